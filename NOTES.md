@@ -1,0 +1,33 @@
+# Notes
+
+## Open questions
+- **When can an editor still "be tried"?** We count one whose turn starts on or before the last useful date. If their usual answer would come after that date they still count, and the page says that it's tight.
+- **How much of a story is private?** The brief names only the subject. We hide the whole story, and share two figures for each editor that name nobody: how many pitches they hold, and how quickly they've answered lately.
+- **Does silence end a pitch?** We say no. The story stays with an editor who is overdue until its writer logs a withdrawal, and the later turns slip a day at a time.
+
+## Rules that always hold
+Who may do what:
+- A visitor sees only the sign-in form. People join by invitation.
+- A writer reads the editor book, and keeps their own stories.
+- A coordinator is a writer who also keeps the editor book, and invites and disables writers.
+- An admin is a coordinator who also gives out roles.
+
+Stories:
+- Nobody but its writer sees a story's subject, not even a coordinator or an admin.
+- Nobody but its writer changes or deletes a story.
+- A story is with only one editor at a time. A pitch can't be dated before the last one ended.
+- A story that has been sold is never pitched again.
+- No pitch ends before it was sent, and nothing is logged for a day that hasn't come.
+- No editor is waiting twice on one ladder.
+
+The projection:
+- Each projected turn starts when the previous wait ends, and lasts as long as that editor usually takes.
+- No projected turn starts in the past.
+- An early refusal moves all later turns forward, by the days that it saved.
+- Everyone above the mark where time runs out can be pitched by the last useful date, and nobody below it can.
+
+The editor book:
+- Only a coordinator or an admin changes the book.
+- An editor is never removed from it, so no writer's ladder loses a name.
+
+## Other rules
