@@ -31,3 +31,5 @@ The editor book:
 - An editor is never removed from it, so no writer's ladder loses a name.
 
 ## Other rules
+- Waits are in calendar days, from 1 to 365.
+- The book has each name only once for a publication, however it's capitalized.

@@ -1,8 +1,41 @@
 // The editor book, which everyone reads and the coordinators keep.
-import server/backend { User }
-import ../share/editor { Listing }
+import calls { Edit }
+import unicode
+import server/backend { Staff, Tx, User }
+import ../share/editor { Editor, Listing }
 import ./state { State }
 
 export query list(_user: User, db: State) -> List<Listing> {
   db.editors.all().map(row => Listing { id: row.key(), editor: row.value() })
+}
+
+// allow(mass-assignment): a coordinator may set every part of an entry.
+export mutation add(_staff: Staff, edit db: State, edit tx: Tx, entry: Editor) -> Text {
+  id = tx.new_id()
+  check_not_listed(db, id, entry)
+  db.editors.insert(id, entry)
+  id
+}
+
+// allow(mass-assignment): a coordinator may set every part of an entry.
+export mutation update(_staff: Staff, edit db: State, id: Text, change: Edit<Editor>) -> Editor {
+  saved = db.editors.get(id) else fail calls.not_found("That editor isn't in the book.")
+  entry = change.over(saved)
+  check_not_listed(db, id, entry)
+  db.editors.put(id, entry)
+  entry
+}
+
+// With two entries, one editor could be waiting twice on a ladder.
+fn check_not_listed(db: State, id: Str, entry: Editor) {
+  for row in db.editors.all() {
+    other = row.value()
+    if row.key() != id and identity(other) == identity(entry) {
+      fail calls.invalid("{other.name} at {other.outlet} is already in the book.", field: "name")
+    }
+  }
+}
+
+fn identity(entry: Editor) -> (Text, Text) {
+  (unicode.name_key(entry.name), unicode.name_key(entry.outlet))
 }

@@ -3,7 +3,9 @@ import fields
 import icons { Icon }
 import extra/data_table
 import ../../share/editor { Listing }
+import ../../src/account
 import ../../src/editors
+import ./editor_dialog { EditEditorDialog, NewEditorDialog }
 import ./layout { Shell }
 
 data BookRow {
@@ -33,6 +35,9 @@ fn BookRow.new(listing: Listing) -> BookRow {
 
 view BookScreen() at "/editors" in Shell {
   live book = await Server.editors.list()
+  live may_edit = await Server.account.is_coordinator()
+  var is_adding = false
+  var edited_id: Text? = none
 
   <title>"Editor book"</title>
   <header>
@@ -40,6 +45,11 @@ view BookScreen() at "/editors" in Shell {
       <h1>"Editor book"</h1>
       <p>"Everyone the collective pitches to. Their usual waits set the dates on every ladder."</p>
     </hgroup>
+    if @may_edit {
+      <button class="primary" on.click={@is_adding = true}>
+        <Icon name={icons.plus}/>"Add an editor"
+      </button>
+    }
   </header>
   if @book.is_empty() {
     <div class="empty">
@@ -48,21 +58,39 @@ view BookScreen() at "/editors" in Shell {
       <p>"A coordinator adds the editors, and writers then rank them for each story."</p>
     </div>
   } else {
-    <BookTable rows={@book.map(listing => BookRow(listing))}/>
+    <BookTable
+      rows={@book.map(listing => BookRow(listing))}
+      may_edit={@may_edit}
+      on.open={@edited_id = value}
+    />
+  }
+
+  if @is_adding { <NewEditorDialog on.close={@is_adding = false}/> }
+  if @book.first_where(it => it.id == @edited_id) is some(listing) {
+    <EditEditorDialog listing={listing} on.close={@edited_id = none}/>
   }
 }
 
-view BookTable(rows: List<BookRow>) {
+view BookTable(rows: List<BookRow>, may_edit: Bool, on.open: Text) {
   live columns = [
     data_table.column("name", "Editor", also_shows: ["email"]),
     data_table.column("outlet", "Outlet", cell_class: "wrap", also_shows: ["wants"]),
     data_table.column("wait_days", "Usual wait"),
-  ]
+    data_table.actions_column("Edit"),
+  ].filter(column => may_edit or not column.is_actions)
   live table = data_table.table(rows, row => row.id, @columns, default_sort: "name")
 
   <data_table.Search table={@table}/>
   <data_table.Table table={@table} label="Editors">
-    view cell(row, field) { <BookCell row={row} field={field}/> }
+    view cell(row, field) {
+      if field == "actions" {
+        <button class="ghost icon small" aria-label="Edit {row.name}" on.click={on.open(row.id)}>
+          <Icon name={icons.pencil}/>
+        </button>
+      } else {
+        <BookCell row={row} field={field}/>
+      }
+    }
   </data_table.Table>
   if @table.page_count > 1 { <data_table.Footer table={@table}/> }
 }
