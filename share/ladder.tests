@@ -1,0 +1,64 @@
+import ./pitch { Outcome, ended, march, sent }
+
+fn with_mara() -> Ladder {
+  Ladder { pitches: [sent("mara", 2)], waiting: ["noor", "otto", "pia"] }
+}
+
+test "a story goes down its ladder until it's sold" {
+  var ladder = Ladder { waiting: ["mara", "noor", "otto"] }
+  ladder.send("mara", march(1))
+  expect ladder.send("noor", march(2)) fails Obstacle.still_out
+  ladder.end_pitch(ended(:refused, 3))
+  expect ladder.end_pitch(ended(:sold, 3)) fails Obstacle.not_out
+  ladder.send("noor", march(3))
+  ladder.end_pitch(ended(:sold, 3))
+  expect ladder.is_sold() and ladder.waiting == ["otto"]
+  expect ladder.send("otto", march(9)) fails Obstacle.already_sold
+  expect ladder.add("pia") fails Obstacle.already_sold
+}
+
+test "dates can't run backward" {
+  var ladder = with_mara()
+  expect ladder.end_pitch(ended(:refused, 1)) fails Obstacle.before_pitch(_)
+  ladder.end_pitch(ended(:withdrawn, 6))
+  expect ladder.send("noor", march(5)) fails Obstacle.before_last_ending(_)
+}
+
+test "undoing takes back an ending, and then its pitch" {
+  var ladder = with_mara()
+  ladder.end_pitch(ended(each(Outcome.refused, Outcome.withdrawn, Outcome.sold), 4))
+  ladder.undo()
+  expect ladder == with_mara()
+  ladder.undo()
+  expect ladder == Ladder { waiting: ["mara", "noor", "otto", "pia"] }
+  expect ladder.undo() fails Obstacle.nothing_to_undo
+}
+
+test "an editor can be tried again, but never waits twice" {
+  var ladder = with_mara()
+  expect ladder.add(each("mara", "otto")) fails Obstacle.already_on_ladder
+  ladder.end_pitch(ended(:withdrawn, 4))
+  ladder.add("mara")
+  expect ladder.waiting == ["noor", "otto", "pia", "mara"]
+  ladder.undo()
+  ladder.undo()
+  expect ladder.waiting == ["mara", "noor", "otto", "pia"]
+}
+
+test "a move puts an editor above another, or last" {
+  var ladder = with_mara()
+  ladder.move("pia", above: "noor")
+  expect ladder.waiting == ["pia", "noor", "otto"]
+  ladder.move("pia", above: "otto")
+  expect ladder.waiting == ["noor", "pia", "otto"]
+  ladder.move("noor", above: none)
+  ladder.move("mara", above: "pia")
+  ladder.move("pia", above: "pia")
+  expect ladder.waiting == ["pia", "otto", "noor"]
+}
+
+test "a ladder has at most 50 rungs, counting those already tried" {
+  var ladder = with_mara()
+  for number in 5..=50 { ladder.add("editor {number}") }
+  expect ladder.add("one more") fails Obstacle.ladder_is_full
+}

@@ -1,0 +1,45 @@
+// One offer of a story to one editor, and the rule that a story's pitches follow.
+import time
+
+// The range catches a mistyped year.
+pub type Day = time.Date where 2000 <= it.year <= 2099, "Choose a date between 2000 and 2099."
+pub type Remark = Text where it.char_count() <= 500, "Keep the note to 500 characters."
+
+pub type Outcome = refused | withdrawn | sold
+pub data Ending { outcome: Outcome, day: Day, note: Remark = "" }
+
+// The editor has the story until the pitch has an ending.
+pub data Pitch { editor_id: Text, sent_on: Day, ending: Ending? = none }
+  where (ending?.day else sent_on) >= sent_on
+
+// A story's pitches, oldest first. No code can make or save a history that breaks this rule.
+pub type History = List<Pitch> where is_one_at_a_time(it)
+
+fn is_one_at_a_time(pitches: [Pitch]) -> Bool {
+  claim result == (every later in 0..pitches.size {
+    every earlier in 0..later { pitches[earlier].is_back_by(pitches[later].sent_on) }
+  })
+
+  for position, pitch in pitches {
+    if not pitches[..position].all(earlier => earlier.is_back_by(pitch.sent_on)) { return false }
+  }
+
+  true
+}
+
+// Whether the story had come back from this editor, unsold, by that day.
+pub fn Pitch.is_back_by(self, day: time.Date) -> Bool {
+  @ending is some(ending) and ending.outcome != :sold and ending.day <= day
+}
+
+// Whether the editor had the story at the end of that day. A buyer has it for good.
+spec fn Pitch.holds_on(self, day: time.Date) -> Bool {
+  @sent_on <= day
+    and (if @ending is some(ending) { ending.outcome == :sold or day < ending.day } else { true })
+}
+
+pub proof fn no_two_editors_ever_hold_a_story(history: History, day: time.Date) {
+  claim every i, one in history {
+    every j, other in history { i == j or not (one.holds_on(day) and other.holds_on(day)) }
+  }
+}
