@@ -35,3 +35,5 @@ The editor book:
 - The book has each name only once for a publication, however it's capitalized.
 - An editor who has had a story can be put on its ladder again, as for a late yes. A ladder has at most 50 rungs, counting those already tried.
 - Undo takes back the last thing that was logged, even a sale, and can be repeated.
+- A change to an editor's usual wait applies at once to every ladder, and to pitches that are already out.
+- An editor who isn't taking pitches keeps their place on a ladder but is skipped. A pitch that they already hold stays open.

@@ -24,3 +24,6 @@ pub data Editor {
 pub Editor is Json
 
 pub data Listing { key id: Text, editor: Editor }
+
+// Editors by id.
+pub type Book = Map<Text, Editor>

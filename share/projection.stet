@@ -1,0 +1,87 @@
+// When each waiting editor's turn would come. Days here are numbers, from `Date.day_number`.
+import time { DayNumber }
+import ./editor { Book }
+import ./ladder { Ladder }
+import ./pitch { Ending }
+
+// The story would be pitched on the day that a turn starts, and answered on the day that it ends.
+pub data Turn { starts: Int, ends: Int }
+
+// An editor who isn't taking pitches is skipped, which takes no time.
+fn days_with(book: Book, editor_id: Str) -> Int {
+  claim if book.get(editor_id) is some(entry) {
+    result == (if entry.takes_pitches { entry.wait_days } else { 0 })
+  }
+
+  if book.get(editor_id) is some(editor) and editor.takes_pitches { editor.wait_days } else { 0 }
+}
+
+// The first day on which the story should be free for another editor.
+pub fn free_from(ladder: Ladder, book: Book, today: DayNumber) -> Int {
+  last = ladder.pitches.last() else return today
+  match last.ending {
+    some(ending) => max(today, ending.day.day_number())
+    none => max(today, last.sent_on.day_number() + (book.get(last.editor_id)?.wait_days else 0))
+  }
+}
+
+// Gives a turn for each editor who is waiting.
+pub fn turns(ladder: Ladder, book: Book, today: DayNumber) -> List<Turn> {
+  claim result.size == ladder.waiting.size
+  claim if result.size > 0 { result[0].starts == free_from(ladder, book, today) }
+  claim every i in 1..result.size { result[i].starts == result[i - 1].ends }
+  claim every i, turn in result {
+    turn.ends == turn.starts + days_with(book, ladder.waiting[i])
+  }
+
+  // A writer is never told to pitch in the past, or to two editors at once.
+  claim every turn in result { today <= turn.starts <= turn.ends }
+  claim every later in 0..result.size {
+    every i in 0..later { result[i].ends <= result[later].starts }
+  }
+
+  var projected = List<Turn>(), starts = free_from(ladder, book, today)
+  for editor_id in ladder.waiting {
+    ends = starts + days_with(book, editor_id)
+    projected.push(Turn { starts, ends })
+    starts = ends
+  }
+
+  projected
+}
+
+// How many turns come before the point where time runs out.
+pub fn cutoff(ladder: Ladder, book: Book, today: DayNumber, last_useful: DayNumber) -> Size {
+  claim result <= ladder.waiting.size
+  claim every i, turn in turns(ladder, book, today) { (i < result) == (turn.starts <= last_useful) }
+
+  projected = turns(ladder, book, today)
+  projected.find_where(turn => turn.starts > last_useful) else projected.size
+}
+
+// Nothing calls this. It proves that logging an early refusal moves every later turn forward by the
+// days that were left to wait.
+pub fn early_refusal_moves_every_turn(
+  ladder: Ladder,
+  book: Book,
+  today: DayNumber,
+  refusal: Ending,
+) -> Bool {
+  claim result
+
+  open = ladder.open_pitch() else return true
+  editor = book.get(open.editor_id) else return true
+  days_saved = open.sent_on.day_number() + editor.wait_days - today
+  if days_saved < 0 or refusal.day.day_number() > today { return true }
+
+  var refused = copy ladder
+  refused.end_pitch(refusal) catch _ { return true }
+  (before, after) = (turns(ladder, book, today), turns(refused, book, today))
+  for i, turn in before {
+    invariant i == 0 or after[i - 1].ends == before[i - 1].ends - days_saved
+
+    if after[i].starts != turn.starts - days_saved { return false }
+  }
+
+  after.size == before.size
+}

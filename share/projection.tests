@@ -1,0 +1,55 @@
+import ./editor { Editor }
+import ./pitch { ended, march, sent }
+
+pub fn sample_book() -> Book {
+  waits = [("mara", 7), ("noor", 3), ("otto", 14), ("pia", 2)]
+  Map.of(
+    waits,
+    ((name, wait_days)) => (Text(name), Editor { name, outlet: "The Ledger", wait_days }),
+  )
+}
+
+// The days of March on which the turns start.
+fn start_days(ladder: Ladder, today: Int, book: Book = sample_book()) -> List<Int> {
+  turns(ladder, book, march(today).day_number())
+    .map(turn => turn.starts - march(1).day_number() + 1)
+}
+
+fn with_mara() -> Ladder {
+  Ladder { pitches: [sent("mara", 2)], waiting: ["noor", "otto", "pia"] }
+}
+
+test "a story that hasn't been pitched starts today" {
+  expect start_days(Ladder { waiting: ["mara", "noor", "otto"] }, today: 2) == [2, 9, 12]
+  expect start_days(Ladder {}, today: 2).is_empty()
+}
+
+test "turns follow the open pitch's usual wait, and slip once it's overdue" {
+  expect start_days(with_mara(), today: each(2, 5, 9)) == [9, 12, 26]
+  expect start_days(with_mara(), today: 11) == [11, 14, 28]
+}
+
+test "an early refusal moves every turn forward, but not into the past" {
+  var ladder = with_mara()
+  ladder.end_pitch(ended(:refused, 4))
+  expect start_days(ladder, today: 4) == [4, 7, 21]
+  expect start_days(ladder, today: 6) == [6, 9, 23]
+
+  // The writer has flown west since they logged it.
+  expect start_days(ladder, today: 3) == [4, 7, 21]
+}
+
+test "an editor who isn't taking pitches takes no time, unless they have the story" {
+  var book = sample_book()
+  for id in ["mara", "otto"] {
+    if edit book.get(id) is some(entry) { entry.takes_pitches = false }
+  }
+
+  expect start_days(with_mara(), today: 2, book: book) == [9, 12, 12]
+}
+
+test "a turn that starts on the last useful date is in time" {
+  (last_useful, in_time) = each((1, 0), (8, 0), (9, 1), (11, 1), (12, 2), (25, 2), (26, 3))
+  expect cutoff(with_mara(), sample_book(), march(2).day_number(), march(last_useful).day_number())
+    == in_time
+}
