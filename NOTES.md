@@ -37,3 +37,5 @@ The editor book:
 - Undo takes back the last thing that was logged, even a sale, and can be repeated.
 - A change to an editor's usual wait applies at once to every ladder, and to pitches that are already out.
 - An editor who isn't taking pitches keeps their place on a ladder but is skipped. A pitch that they already hold stays open.
+- "Today" is the date on the writer's device. The server accepts any date that's today somewhere on Earth.
+- A new story's last useful date can't have passed, but an existing story's can be moved into the past. All dates are from 2000 to 2099.

@@ -1,9 +1,11 @@
 import server/access_test { Customer }
 import server/scenarios { anonymous }
 import server/two_worlds
+import ../share/story { Idea }
 import ./account { joined, signed_in }
 import ./main { play }
 import ./people { invited }
+import ./stories { bees }
 
 // This fails if a user can see or change what's another's, or use what's only for staff. It finds
 // each export by itself. What the app means to share is listed here.
@@ -26,6 +28,20 @@ test "only staff can tell what a member's email address is" with scenarios {
       outsiders: [bo, anonymous()],
       () => admin.post_call(Server.people.invite("Ann", "ann@example.com", :writer)),
       () => admin.post_call(Server.people.invite("Ann", "amy@example.com", :writer)),
+    )
+  })
+}
+
+test "nothing that others read or do tells them a story's subject or notes" with scenarios {
+  set_time_limit(5m)
+  two_worlds.run(play, worlds => {
+    (ann, bo, (cora, _)) = (joined("ann"), joined("bo"), invited("cora", :coordinator))
+    other_idea = Idea { ..bees(), subject: "The mayor's yacht", notes: "Ask the harbor master" }
+    _ = worlds.secretly_either(
+      owner: ann,
+      outsiders: [bo, cora, signed_in("admin"), anonymous()],
+      () => ann.post_call(Server.stories.add(bees())),
+      () => ann.post_call(Server.stories.add(other_idea)),
     )
   })
 }

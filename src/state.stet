@@ -1,19 +1,31 @@
 // What the server saves, and the rules that it follows. Rows are held in memory, and each change is
 // synced to a log on disk before the reply is sent.
 import server/members
+import server/private_rows { Private }
 import server/saved_state
 import server/store
 import ../share/editor { Editor }
+import ../share/ladder { Ladder }
+import ../share/story { Idea }
 import ./roles { Role }
 
 // A form shows the message that follows each `where`.
 pub type UserName = Text
   where not it.is_blank() and it.char_count() <= 100, "Enter a name of up to 100 characters."
 
+pub data Story { idea: Idea, ladder: Ladder = Ladder {} }
+
+pub data StoryIndexes { writer: store.Index<Text> }
+
+pub StoryIndexes is store.Indexes<Text, Private<Story>> {
+  fn add_keys(edit self, _id: Text, stored: Private<Story>) { @writer.add(stored.owner) }
+}
+
 pub type State {
   // By user id. Show these to others, and not email addresses.
   pub names: store.Table<Text, UserName> = store.Table(),
   pub editors: store.Table<Text, Editor> = store.Table(),  // by id
+  pub stories: store.Table<Text, Private<Story>, store.InMemory, StoryIndexes> = store.Table(),
 }
 
 pub State is store.Tables
@@ -39,7 +51,7 @@ pub State is saved_state.Stored {
   // This runs after every change. If a rule is broken, nothing is saved. Each `proved require` has
   // `stet prove` show that no mutation can break that rule.
   fn rules(before: State, after: State, edit tx: saved_state.Tx) {
-    State { names, editors } = after
+    State { names, editors, stories } = after
     is_coordinator = tx.role >= Role.coordinator.rank()
 
     only_own_name = names.all_changes(before.names, (member_id, _, _) => member_id == tx.user_id)
@@ -53,5 +65,11 @@ pub State is saved_state.Stored {
     editors_stay = editors.all_changes(before.editors, (_, _, entry) => entry is not none)
     kept_editors = tx.keeps_rule("an editor is never removed", editors_stay)
     proved require kept_editors
+
+    only_own_stories = stories.all_old_rows(before.stories, row => row.owner == tx.user_id)
+      and stories.all_new_values(before.stories, row => row.owner, id => id == tx.user_id)
+    kept_stories =
+      tx.keeps_rule("only its writer adds, changes or deletes a story", only_own_stories)
+    proved require kept_stories
   }
 }

@@ -1,12 +1,17 @@
 // These tests break each rule in `State.rules` on purpose. The mutations never do, so nothing else
 // would notice if a rule were weakened or removed.
 
+import ./stories { bees }
+
 const mara = Editor { name: "Mara", outlet: "The Ledger", wait_days: 7 }
 
-// Returns whether the rules let `user_id` make this edit, starting with Mara in the book.
+fn story_by(writer: Str) -> Private<Story> { Private(writer, Story { idea: bees() }) }
+
+// Returns whether the rules let `user_id` make this edit. Mara is in the book, and Ann has a story.
 fn is_allowed(user_id: Str, role: Int = 0, make_edit: fn(edit State)) -> Bool {
   var before = State {}
   before.editors.insert("mara", mara)
+  before.stories.insert("bees", story_by("ann"))
   var after = copy before, tx = saved_state.fake_tx(user_id, Moment.epoch(), role)
   make_edit(edit after)
   saved_state.run_rules(before, after, edit tx)
@@ -27,4 +32,14 @@ test "only a coordinator changes the book" {
 
 test "an editor is never removed" {
   expect not is_allowed("admin", Role.admin.rank(), current => current.editors.remove("mara"))
+}
+
+test "only its writer adds, changes or deletes a story" {
+  expect is_allowed("ann", current => current.stories.put("new", story_by("ann")))
+  expect is_allowed("ann", current => current.stories.remove("bees"))
+
+  rank = each(Role.writer, Role.admin).rank()
+  expect not is_allowed("bo", rank, current => current.stories.put("new", story_by("ann")))
+  expect not is_allowed("bo", rank, current => current.stories.put("bees", story_by("bo")))
+  expect not is_allowed("bo", rank, current => current.stories.remove("bees"))
 }

@@ -1,0 +1,26 @@
+// The only way to read a story. A role makes no difference here: a story is its writer's alone.
+import calls
+import server/backend { User }
+import server/private_rows { Private }
+import ../share/story { OwnStory }
+import ./state { State, Story }
+
+// main.stet claims that no query or mutation can look inside a story except through this.
+pub fn unlock(user: User, stored: Private<Story>) -> Story? {
+  claim (result is not none) == (stored.owner == user.id)
+
+  stored.read(private_rows.read_as(user.id))
+}
+
+// Someone else's story gets the same answer as one that doesn't exist.
+pub fn own_story(db: State, user: User, id: Str) -> Story {
+  if db.stories.get(id) is some(stored) and unlock(user, stored) is some(found) { return found }
+  fail calls.not_found("You have no such story. It may have been deleted.")
+}
+
+pub fn own_stories(db: State, user: User) -> List<OwnStory> {
+  db.stories.all_with_key(it => it.writer, user.id).to_list().filter_map(((id, stored)) => {
+    Story { idea, ladder } = try unlock(user, stored)
+    some(OwnStory { id, idea, ladder })
+  })
+}

@@ -1,0 +1,68 @@
+import server/scenarios { TestClient, anonymous, kill, start }
+import ../share/pitch { march }
+import ./account { joined, signed_in }
+import ./main { play }
+import ./people { invited }
+
+with scenarios
+
+// A scene starts on Monday, March 1.
+pub fn bees() -> Idea { Idea { subject: "City bees", last_useful: march(20) } }
+
+test "a story is added once, even if it's sent again after the server is killed" {
+  play(() => {
+    ann = joined("ann")
+    same_call = ann.with_header("idempotency-key", "k1")
+    id = same_call.send(Server.stories.add(bees()))
+    kill()
+    start([])
+    expect same_call.send(Server.stories.add(bees())) == id
+    expect ann.send(Server.stories.mine()).map(it => it.idea) == [bees()]
+  })
+}
+
+test "nobody else can read, change or delete a story, whatever their role" {
+  play(() => {
+    ann = joined("ann")
+    id = ann.send(Server.stories.add(bees()))
+    seen = ann.send(Server.stories.one(id))
+    change = Edit.of(bees(), Idea { ..bees(), subject: "Mine now" })
+    for other in [joined("bo"), invited("cora", :coordinator).0, signed_in("admin")] {
+      expect other.send(Server.stories.mine()).is_empty()
+      expect other.send(Server.stories.one(id)) fails e and e.kind is :not_found
+      expect other.send(Server.stories.update(id, change)) fails e and e.kind is :not_found
+      expect other.send(Server.stories.delete(Seen.of(seen))) fails e and e.kind is :not_found
+    }
+
+    expect anonymous().send(Server.stories.one(id)) fails e and e.kind is :signed_out
+    expect ann.send(Server.stories.one(id)) == seen
+  })
+}
+
+test "a new story can't be stale already, but an old one can be made so" {
+  play(() => {
+    ann = joined("ann")
+    scenarios.wait(48h)
+    scooped = Idea { ..bees(), last_useful: march(1) }
+    expect ann.send(Server.stories.add(scooped)) fails e
+      and e.message == "That date has already passed."
+
+    // It's still March 2 in Hawaii.
+    last_minute = Idea { ..bees(), last_useful: march(2) }
+    id = ann.send(Server.stories.add(last_minute))
+    expect ann.send(Server.stories.update(id, Edit.of(last_minute, scooped))) == scooped
+  })
+}
+
+test "a screen that's out of date can't overwrite or delete a story" {
+  play(() => {
+    ann = joined("ann")
+    id = ann.send(Server.stories.add(bees()))
+    seen = ann.send(Server.stories.one(id))
+    _ = ann.send(Server.stories.update(id, Edit.of(bees(), Idea { ..bees(), notes: "Ask Jo" })))
+    late_change = Edit.of(bees(), Idea { ..bees(), notes: "Ask Al" })
+    expect ann.send(Server.stories.update(id, late_change)) fails e
+      and e.code == "changed_elsewhere"
+    expect ann.send(Server.stories.delete(Seen.of(seen))) fails e and e.code == "changed_elsewhere"
+  })
+}
