@@ -39,3 +39,5 @@ The editor book:
 - An editor who isn't taking pitches keeps their place on a ladder but is skipped. A pitch that they already hold stays open.
 - "Today" is the date on the writer's device. The server accepts any date that's today somewhere on Earth.
 - A new story's last useful date can't have passed, but an existing story's can be moved into the past. All dates are from 2000 to 2099.
+- A pitch always goes to the highest waiting editor who is taking pitches. To pitch another, move them up.
+- Entries can be backdated. A pitch can't be dated after the last useful date, but a refusal, a withdrawal or a sale can.

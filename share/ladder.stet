@@ -1,4 +1,5 @@
 // A story's ladder: the editors who have had it, and then those who are waiting, in rank order.
+import ./editor { Book }
 import ./pitch { Day, Ending, History, Pitch }
 
 pub const max_rungs = 50
@@ -37,6 +38,11 @@ pub fn Ladder.open_pitch(self) -> Pitch? {
 }
 
 pub fn Ladder.is_sold(self) -> Bool { @pitches.last()?.ending?.outcome == :sold }
+
+// The highest editor who is waiting and is taking pitches.
+pub fn Ladder.next_editor(self, book: Book) -> Text? {
+  @waiting.first_where(id => book.get(id)?.takes_pitches == true)
+}
 
 // ## Logging what happened
 

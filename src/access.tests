@@ -1,8 +1,13 @@
+import calls { Edit }
 import server/access_test { Customer }
-import server/scenarios { anonymous }
+import server/scenarios { TestClient, anonymous }
 import server/two_worlds
+import ../share/editor { Editor }
+import ../share/pitch { ended, march }
 import ../share/story { Idea }
 import ./account { joined, signed_in }
+import ./editors { fill_book, mara }
+import ./ladders { TestStory }
 import ./main { play }
 import ./people { invited }
 import ./stories { bees }
@@ -14,6 +19,7 @@ test "each route keeps users apart" with scenarios {
   access_test.run(play, set_up_users, [
     :shared("/_calls/reset/*"),
     :shared("/_calls/editors/list"),
+    :shared_input("POST /_calls/ladders/add", "editor_id"),  // Every writer picks from one book.
   ])
 }
 
@@ -29,20 +35,33 @@ test "only staff can tell what a member's email address is" with scenarios {
       () => admin.post_call(Server.people.invite("Ann", "ann@example.com", :writer)),
       () => admin.post_call(Server.people.invite("Ann", "amy@example.com", :writer)),
     )
+    _ = bo.post_call(Server.editors.update("mara", Edit.of(mara, mara)))
   })
 }
 
 test "nothing that others read or do tells them a story's subject or notes" with scenarios {
   set_time_limit(5m)
   two_worlds.run(play, worlds => {
-    (ann, bo, (cora, _)) = (joined("ann"), joined("bo"), invited("cora", :coordinator))
-    other_idea = Idea { ..bees(), subject: "The mayor's yacht", notes: "Ask the harbor master" }
+    (ids, ann) = (fill_book(), joined("ann"))
+    outsiders = [joined("bo"), invited("cora", :coordinator).0, signed_in("admin"), anonymous()]
+    anns = TestStory(ann, [ids.mara, ids.noor])
+    anns.pitch(march(1))
+    yacht = Idea { ..bees(), subject: "The mayor's yacht", notes: "Ask the harbor master" }
+    jet = Idea { ..bees(), subject: "The bishop's jet", notes: "Ask the pilot" }
     _ = worlds.secretly_either(
       owner: ann,
-      outsiders: [bo, cora, signed_in("admin"), anonymous()],
-      () => ann.post_call(Server.stories.add(bees())),
-      () => ann.post_call(Server.stories.add(other_idea)),
+      outsiders: outsiders,
+      () => ann.post_call(Server.stories.update(anns.id, Edit.of(bees(), yacht))),
+      () => ann.post_call(Server.stories.update(anns.id, Edit.of(bees(), jet))),
     )
+
+    // The test makes up every other call by itself.
+    for outsider in outsiders {
+      _ = outsider.post_call(Server.editors.update(ids.mara, Edit.of(mara, mara)))
+      _ = outsider.post_call(Server.ladders.log_pitch(anns.seen(), march(1)))
+      _ = outsider.post_call(Server.ladders.log_ending(anns.seen(), ended(:sold, 1)))
+      _ = outsider.post_call(Server.ladders.undo(anns.seen()))
+    }
   })
 }
 
@@ -59,6 +78,7 @@ fn set_up_users(name: Str) -> Customer {
   expect signed_out.post("/_calls/sign_out", "").status() == 204
   ((clerk, _), (leaver, leaver_id)) =
     (invited("clerk-{name}", :coordinator), invited("left-{name}", :coordinator))
+  use_a_ladder(user, admin, name)
   Customer {
     people: [user],
     staff: [copy admin, copy clerk],  // They may see every user's data.
@@ -66,4 +86,14 @@ fn set_up_users(name: Str) -> Customer {
     refused: [(signed_out, "/_calls/account/my_name"), (clerk, only_for_admins)],
     leavers: [(leaver, admin.new_call(Server.people.set_disabled(leaver_id, true)))],
   }
+}
+
+// Sends the calls whose arguments the test can't make up.
+fn use_a_ladder(writer: TestClient, admin: TestClient, name: Str) {
+  number = admin.send(Server.editors.list()).size
+  editor_id = admin.send(Server.editors.add(Editor { ..mara, name: "Editor {number}" }))
+  theirs = TestStory(writer, [editor_id], Idea { ..bees(), subject: "The bees of {name}" })
+  theirs.pitch(march(1))
+  theirs.end(ended(:refused, 1))
+  writer.send(Server.ladders.undo(theirs.seen()))
 }

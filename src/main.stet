@@ -18,7 +18,8 @@ import ./routes
 import ./state { database }
 
 // Only access.unlock can look inside a saved story, and it does so only for the story's writer.
-claim never uses private_rows.read_as except [access.unlock]
+// The rules look too, but can't send anything.
+claim never uses private_rows.read_as except [access.unlock, state.State.rules]
 
 fn main() {
   system.private_file_modes()  // so that this machine's other users can't read what it saves

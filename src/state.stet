@@ -7,6 +7,7 @@ import server/store
 import ../share/editor { Editor }
 import ../share/ladder { Ladder }
 import ../share/story { Idea }
+import ./calendar
 import ./roles { Role }
 
 // A form shows the message that follows each `where`.
@@ -71,5 +72,15 @@ pub State is saved_state.Stored {
     kept_stories =
       tx.keeps_rule("only its writer adds, changes or deletes a story", only_own_stories)
     proved require kept_stories
+
+    nothing_is_postdated = stories.all_new_values(
+      before.stories,
+      row => {
+        last = try (try row.read(private_rows.read_as(row.owner))).ladder.pitches.last()
+        some(last.ending?.day else last.sent_on)
+      },
+      latest_entry => latest_entry is not some(day) or day <= calendar.latest_today(tx.now),
+    )
+    tx.guard_rule("nothing is logged for a day that hasn't come", nothing_is_postdated)
   }
 }

@@ -1,6 +1,7 @@
 // These tests break each rule in `State.rules` on purpose. The mutations never do, so nothing else
 // would notice if a rule were weakened or removed.
 
+import ../share/pitch { ended, march, sent }
 import ./stories { bees }
 
 const mara = Editor { name: "Mara", outlet: "The Ledger", wait_days: 7 }
@@ -12,7 +13,7 @@ fn is_allowed(user_id: Str, role: Int = 0, make_edit: fn(edit State)) -> Bool {
   var before = State {}
   before.editors.insert("mara", mara)
   before.stories.insert("bees", story_by("ann"))
-  var after = copy before, tx = saved_state.fake_tx(user_id, Moment.epoch(), role)
+  var after = copy before, tx = saved_state.fake_tx(user_id, march(2).start_of_day(), role)
   make_edit(edit after)
   saved_state.run_rules(before, after, edit tx)
   tx.broken_rule is none  // It's an Error, whose text() is the rule's message, or else its name.
@@ -42,4 +43,14 @@ test "only its writer adds, changes or deletes a story" {
   expect not is_allowed("bo", rank, current => current.stories.put("new", story_by("ann")))
   expect not is_allowed("bo", rank, current => current.stories.put("bees", story_by("bo")))
   expect not is_allowed("bo", rank, current => current.stories.remove("bees"))
+}
+
+test "nothing is logged for a day that hasn't come" {
+  (logged, has_come) = each(
+    (sent("mara", 2, ended(:sold, 2)), true),
+    (sent("mara", 2, ended(:sold, 3)), false),
+    (sent("mara", 3), false),
+  )
+  row = Private("ann", Story { idea: bees(), ladder: Ladder { pitches: [logged] } })
+  expect is_allowed("ann", current => current.stories.put("bees", row)) == has_come
 }

@@ -1,0 +1,155 @@
+// These call the server directly, as anyone could.
+import calls { ExportCall }
+import tasks
+import server/scenarios { TestClient, wait }
+import ../share/editor { Editor }
+import ../share/pitch { Outcome, ended, march, sent }
+import ../share/story { Idea }
+import ./account { joined, signed_in }
+import ./editors { change_entry, fill_book, mara }
+import ./main { play }
+import ./stories { bees }
+
+with scenarios
+
+// A writer and one of their stories.
+pub data TestStory { writer: TestClient, id: Text }
+
+pub fn TestStory.new(writer: TestClient, editor_ids: [Text], idea: Idea = bees()) -> TestStory {
+  id = writer.send(Server.stories.add(idea))
+  for editor_id in editor_ids { writer.send(Server.ladders.add(id, editor_id)) }
+  TestStory { writer, id }
+}
+
+pub fn TestStory.ladder(self) -> Ladder { copy @writer.send(Server.stories.one(@id)).ladder }
+
+pub fn TestStory.seen(self) -> Seen<Position> {
+  book = Map.of(@writer.send(Server.editors.list()), it => (it.id, it.editor))
+  Seen.of(Position(@id, @ladder(), book))
+}
+
+pub fn TestStory.pitch(self, day: Day) { @writer.send(Server.ladders.log_pitch(@seen(), day)) }
+
+pub fn TestStory.end(self, ending: Ending) {
+  @writer.send(Server.ladders.log_ending(@seen(), ending))
+}
+
+test "each step that's out of order is refused, with its reason" {
+  play(() => {
+    (ids, ann) = (fill_book(), joined("ann"))
+    mine = TestStory(ann, [ids.mara, ids.noor, ids.otto])
+    wait(24h * 4)
+    expect mine.end(ended(:sold, 2)) fails e and e.message == "No editor is considering this story."
+    expect ann.send(Server.ladders.undo(mine.seen())) fails e
+      and e.message.contains("Nothing has been logged")
+    expect mine.pitch(march(6)) fails e and e.message == "That day hasn't come yet."
+
+    mine.pitch(march(2))
+    expect mine.pitch(march(3)) fails e and e.message.contains("Another editor has this story")
+    expect mine.end(ended(:refused, 1)) fails e
+      and e.message == "You didn't pitch it until March 2."
+    expect mine.end(ended(:refused, 6)) fails e and e.message == "That day hasn't come yet."
+
+    mine.end(ended(:refused, 4))
+    expect mine.pitch(march(3)) fails e and e.message.contains("had this story until March 4")
+    mine.pitch(march(4))
+    mine.end(ended(:sold, 5))
+    expect mine.pitch(march(5)) fails e and e.message == "This story has been sold."
+    expect mine.ladder().pitches
+      == [sent(ids.mara, 2, ended(:refused, 4)), sent(ids.noor, 4, ended(:sold, 5))]
+  })
+}
+
+test "a stale story can get an answer, but not a new pitch" {
+  play(() => {
+    ids = fill_book()
+    mine = TestStory(joined("ann"), [ids.mara, ids.noor], Idea { ..bees(), last_useful: march(2) })
+    wait(48h)
+    mine.pitch(march(2))
+    mine.end(ended(:refused, 3))
+    expect mine.pitch(march(3)) fails e and e.message.contains("last useful date is March 2")
+  })
+}
+
+test "a ladder takes only editors who are in the book and taking pitches, once each" {
+  play(() => {
+    (ids, ann) = (fill_book(), joined("ann"))
+    mine = TestStory(ann, [ids.mara, ids.noor])
+    expect ann.send(Server.ladders.add(mine.id, ids.noor)) fails e
+      and e.message.contains("already on")
+    expect ann.send(Server.ladders.add(mine.id, "nobody")) fails e and e.kind is :not_found
+
+    change_entry(ids.mara, mara, Editor { ..mara, takes_pitches: false })
+    expect TestStory(ann, [ids.mara]) fails e and e.message == "Mara isn't taking pitches."
+    mine.pitch(march(1))
+    expect mine.ladder() == Ladder { pitches: [sent(ids.noor, 1)], waiting: [ids.mara] }
+    mine.end(ended(:withdrawn, 1))
+    expect mine.pitch(march(1)) fails e and e.message == "Add an editor to the ladder first."
+  })
+}
+
+test "nobody else can touch a ladder" {
+  play(() => {
+    ids = fill_book()
+    mine = TestStory(joined("ann"), [ids.mara, ids.noor, ids.otto])
+    mine.pitch(march(1))
+    attempts: List<ExportCall<()>> = [
+      Server.ladders.add(mine.id, ids.pia),
+      Server.ladders.remove(mine.id, ids.noor),
+      Server.ladders.move(mine.id, ids.noor, none),
+      Server.ladders.log_pitch(mine.seen(), march(1)),
+      Server.ladders.log_ending(mine.seen(), ended(:sold, 1)),
+      Server.ladders.undo(mine.seen()),
+    ]
+
+    for other in [joined("bo"), signed_in("admin")] {
+      for attempt in attempts { expect other.send(attempt) fails e and e.kind is :not_found }
+    }
+  })
+}
+
+test "when several devices log at once, only one of them does" {
+  play(() => {
+    (ids, ann) = (fill_book(), joined("ann"))
+    mine = TestStory(ann, [ids.mara, ids.noor, ids.otto])
+    simulate(only: [], () => {
+      pitching = Server.ladders.log_pitch(mine.seen(), march(1))
+      pitches = tasks.map_index(3, _ => ann.post_call(pitching))
+      expect pitches.count(reply => reply.status() == 200) == 1
+
+      seen = mine.seen()
+      endings = tasks.map_index(
+        3,
+        i => ann.post_call(Server.ladders.log_ending(seen, ended(Outcome.all[i], 1))),
+      )
+      expect endings.count(reply => reply.status() == 200) == 1
+      expect mine.ladder().waiting == [ids.noor, ids.otto]
+    })
+  })
+}
+
+test "an old screen can't log a sale against the next editor, or undo what it hasn't seen" {
+  play(() => {
+    (ids, ann) = (fill_book(), joined("ann"))
+    mine = TestStory(ann, [ids.mara, ids.noor])
+    mine.pitch(march(1))
+    with_mara = mine.seen()
+    mine.end(ended(:refused, 1))
+    mine.pitch(march(1))
+    expect ann.send(Server.ladders.log_ending(with_mara, ended(:sold, 1))) fails e
+      and e.message.contains("has moved on")
+    expect ann.send(Server.ladders.undo(with_mara)) fails e and e.message.contains("has moved on")
+  })
+}
+
+test "a pitch is saved once, even if the server crashes or its disk fails" {
+  play(() => {
+    (ids, ann) = (fill_book(), joined("ann"))
+    mine = TestStory(ann, [ids.mara, ids.noor])
+    same_call = ann.with_header("idempotency-key", "first-pitch")
+    pitching = Server.ladders.log_pitch(mine.seen(), march(1))
+    _ = simulate(() => same_call.post_call(pitching))
+    same_call.send(pitching)
+    expect mine.ladder() == Ladder { pitches: [sent(ids.mara, 1)], waiting: [ids.noor] }
+  })
+}
