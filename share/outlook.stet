@@ -1,0 +1,133 @@
+// Where a story stands today, and what's in store for each rung of its ladder. The page works this
+// out, so that it follows the writer's own date, and follows a drag at once. Days are numbers here,
+// as in projection.stet.
+import time { DayNumber }
+import ./editor { Book, Editor }
+import ./ladder { Ladder }
+import ./pitch { Outcome, Pitch }
+import ./projection { Turn }
+
+pub type Standing =
+  | ended(Outcome)
+  | out
+  | overdue
+  | in_time
+  | tight  // They can be pitched in time, but would usually answer too late.
+  | too_late
+  | skipped
+
+// An open pitch's rung `ends` on the day that its answer is due.
+pub data Rung {
+  editor_id: Text,
+  editor: Editor,
+  starts: Int,
+  ends: Int,
+  standing: Standing,
+  note: Text = "",
+}
+
+pub fn Rung.can_be_tried(self) -> Bool { @standing is :in_time | :tight }
+
+pub type Status = overdue | stale_but_out | ready | needs_editors | out | sold | stale
+
+pub data Outlook {
+  today: DayNumber,
+  last_useful: DayNumber,
+  tried: List<Rung>,
+  waiting: List<Rung>,
+  cutoff: Size,  // How many of `waiting` are above the point where time runs out.
+}
+
+pub fn Outlook.new(
+  ladder: Ladder,
+  book: Book,
+  today: DayNumber,
+  last_useful: DayNumber,
+) -> Outlook {
+  claim result.waiting.size == ladder.waiting.size
+  claim every i, rung in result.waiting {
+    rung.can_be_tried() == (i < result.cutoff and rung.editor.takes_pitches)
+  }
+
+  // No writer is led to count on a pitch that would be in the past, or after the story is stale.
+  claim every rung in result.waiting {
+    if rung.can_be_tried() { today <= rung.starts <= last_useful }
+  }
+
+  turns = projection.turns(ladder, book, today)
+  Outlook {
+    today,
+    last_useful,
+    tried: ladder.pitches.map(pitch => tried_rung(pitch, book, today)),
+    waiting: List.filled_by(
+      turns.size,
+      i => waiting_rung(ladder.waiting[i], turns[i], book, last_useful),
+    ),
+    cutoff: projection.cutoff(ladder, book, today, last_useful),
+  }
+}
+
+fn tried_rung(pitch: Pitch, book: Book, today: DayNumber) -> Rung {
+  (editor_id, editor, starts) =
+    (pitch.editor_id, entry(book, pitch.editor_id), pitch.sent_on.day_number())
+  if pitch.ending is some(ending) {
+    ends = ending.day.day_number()
+    return Rung {
+      editor_id,
+      editor,
+      starts,
+      ends,
+      standing: :ended(ending.outcome),
+      note: ending.note,
+    }
+  }
+
+  due = starts + editor.wait_days
+  Rung { editor_id, editor, starts, ends: due, standing: if today > due { :overdue } else { :out } }
+}
+
+fn waiting_rung(editor_id: Str, turn: Turn, book: Book, last_useful: DayNumber) -> Rung {
+  editor = entry(book, editor_id)
+  standing = prospect(editor.takes_pitches, turn.starts <= last_useful, turn.ends <= last_useful)
+  Rung { editor_id, editor, starts: turn.starts, ends: turn.ends, standing }
+}
+
+table prospect(takes_pitches: Bool, starts_in_time: Bool, ends_in_time: Bool) -> Standing {
+  false | _     | _     => :skipped
+  true  | false | _     => :too_late
+  true  | true  | false => :tight
+  true  | true  | true  => :in_time
+}
+
+// A page fetches a ladder and the book separately, so for a moment it may lack a new editor.
+fn entry(book: Book, editor_id: Str) -> Editor {
+  book.get(editor_id) else Editor { name: "…", outlet: "…", wait_days: 1, takes_pitches: false }
+}
+
+pub fn Outlook.status(self) -> Status {
+  is_stale = @today > @last_useful
+  match @tried.last()?.standing {
+    some(:ended(:sold)) => :sold
+    some(:out | :overdue) if is_stale => :stale_but_out
+    some(:out) => :out
+    some(:overdue) => :overdue
+    else => if is_stale { :stale } else if @next() is none { :needs_editors } else { :ready }
+  }
+}
+
+// The editor who is considering the story, or who has bought it.
+pub fn Outlook.holder(self) -> Rung? {
+  last = try @tried.last()
+  if last.standing is :out | :overdue | :ended(:sold) { last } else { none }
+}
+
+pub fn Outlook.next(self) -> Rung? { @waiting.first_where(rung => rung.standing != :skipped) }
+
+pub fn Outlook.tries_left(self) -> Int { @waiting.count(rung => rung.can_be_tried()) }
+pub fn Outlook.editors_left(self) -> Int { @waiting.count(rung => rung.standing != :skipped) }
+
+// The last day on which the next pitch can go out without one more editor being too late.
+pub fn Outlook.move_on_by(self) -> Int? {
+  last_in_time = try @waiting.last_where(rung => rung.can_be_tried())
+  @waiting[0].starts + @last_useful - last_in_time.starts
+}

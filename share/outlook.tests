@@ -1,0 +1,46 @@
+import ./pitch { ended, march, sent }
+import ./projection { sample_book }
+
+// Mara takes 7 days, Noor 3, Otto 14 and Pia 2.
+fn in_march(ladder: Ladder, today: Int, last_useful: Int, book: Book = sample_book()) -> Outlook {
+  Outlook(ladder, book, march(today).day_number(), march(last_useful).day_number())
+}
+
+test "each waiting editor is in time, tight or too late" {
+  ladder = Ladder { waiting: ["mara", "noor", "otto", "pia"] }
+  outlook = in_march(ladder, today: 1, last_useful: each(11, 24))
+  expect outlook.waiting.map(rung => rung.standing) == [:in_time, :in_time, :tight, :too_late]
+  expect outlook.tries_left() == 3 and outlook.editors_left() == 4
+}
+
+test "an editor who isn't taking pitches is neither next nor counted" {
+  var book = sample_book()
+  if edit book.get("mara") is some(mara) { mara.takes_pitches = false }
+  outlook =
+    in_march(Ladder { waiting: ["mara", "otto", "pia"] }, today: 1, last_useful: 9, book: book)
+  expect outlook.next()?.editor_id == "otto"
+  expect outlook.tries_left() == 1 and outlook.editors_left() == 2 and outlook.cutoff == 2
+}
+
+test "a story's status follows its last pitch and the date" {
+  out = Ladder { pitches: [sent("mara", 1)] }
+  (ladder, today, status) = each(
+    (Ladder {}, 1, Status.needs_editors),
+    (Ladder { waiting: ["mara"] }, 20, Status.ready),
+    (Ladder { waiting: ["mara"] }, 21, Status.stale),
+    (out, 8, Status.out),
+    (out, 9, Status.overdue),
+    (out, 21, Status.stale_but_out),
+    (Ladder { pitches: [sent("mara", 1, ended(:refused, 2))] }, 2, Status.needs_editors),
+    (Ladder { pitches: [sent("mara", 1, ended(:sold, 2))] }, 21, Status.sold),
+  )
+  expect in_march(ladder, today, last_useful: 20).status() == status
+}
+
+test "the day to move on by is the last that loses nobody" {
+  (ladder, last_useful) = (Ladder { waiting: ["mara", "noor", "otto", "pia"] }, each(1..=30))
+  outlook = in_march(ladder, 1, last_useful)
+  day = (outlook.move_on_by() else never) - march(1).day_number() + 1
+  expect in_march(ladder, day, last_useful).tries_left() == outlook.tries_left()
+  expect in_march(ladder, day + 1, last_useful).tries_left() == outlook.tries_left() - 1
+}
