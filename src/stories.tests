@@ -1,6 +1,7 @@
-import server/scenarios { TestClient, anonymous, kill, start }
+import test_tabs { css, open_blank_tab }
+import server/scenarios { anonymous, kill, start }
 import ../share/pitch { march }
-import ./account { joined, signed_in }
+import ./account { joined, sign_in_by_form, signed_in }
 import ./main { play }
 import ./people { invited }
 
@@ -64,5 +65,55 @@ test "a screen that's out of date can't overwrite or delete a story" {
     expect ann.send(Server.stories.update(id, late_change)) fails e
       and e.code == "changed_elsewhere"
     expect ann.send(Server.stories.delete(Seen.of(seen))) fails e and e.code == "changed_elsewhere"
+  })
+}
+
+// ## Through the page
+
+test "a writer lists a story, edits it and deletes it" with test_tabs {
+  play(() => {
+    tab = joined("ann").open_tab("/")
+    tab.click("New story")
+    tab.type("Subject", "City bees")
+    tab.type("Last useful date", "2027-02-20")
+    tab.click("Start its ladder")
+    expect tab.is_visible("That date has already passed.")
+    tab.type("Last useful date", "2027-03-20")
+    tab.click("Start its ladder")
+    expect tab.is_visible("Last useful in 19 days: Sat, Mar 20, 2027")
+
+    tab.click("Edit")
+    tab.type("Subject", "Rooftop bees")
+    tab.type("Notes", "Ask Jo")
+    tab.click("Save")
+    expect tab.texts(css("h1")) == ["Rooftop bees"] and tab.is_visible("Ask Jo")
+
+    tab.click("Stories")
+    tab.click("Rooftop bees")
+    tab.click("Delete")
+    tab.click("Delete it")
+    expect tab.address() == "/" and tab.is_visible("Got a story that won't keep?")
+  })
+}
+
+test "today is the writer's own, and moves on at their midnight" with test_tabs {
+  play(() => {
+    ann = joined("ann")
+    id = ann.send(Server.stories.add(Idea { ..bees(), last_useful: march(1) }))
+    tab = open_blank_tab()
+    tab.set_time_zone("Pacific/Honolulu")
+    tab.visit("/stories/{id}")
+    sign_in_by_form(tab, "ann", "a-password")
+    expect tab.is_visible("Last useful tomorrow: Mon, Mar 1, 2027")
+    scenarios.wait(61m)
+    expect tab.is_visible("Last useful today: Mon, Mar 1, 2027")
+  })
+}
+
+test "a link to someone else's story shows nothing of it" with test_tabs {
+  play(() => {
+    id = joined("ann").send(Server.stories.add(bees()))
+    tab = signed_in("admin").open_tab("/stories/{id}")
+    expect tab.texts(css("h1")) == ["You have no such story. It may have been deleted."]
   })
 }

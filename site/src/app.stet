@@ -2,17 +2,17 @@
 // import that file here.
 import calls { CallError }
 import site
-import ./layout { Lobby, Shell }
+import ./layout { Lobby }
 import ./account_screen
 import ./book_screen
+import ./desk_screen
 import ./people_screen
 import ./reset_screens
 import ./sign_in { SignInForm }
+import ./story_screen
 
 // The page's settings, which an ordinary app leaves as they are.
 const config = site.Config {}
-
-view Home() at "/" in Shell { <h1>"Your stories"</h1> }
 
 // This takes a screen's place if there's no such address, or if a query that the screen awaits is
 // refused.
@@ -22,6 +22,6 @@ view ErrorPage(error: CallError) at else in Lobby {
     <SignInForm/>
   } else {
     <h1>{error.message}</h1>
-    <a href="/">"Back to the start"</a>
+    <a href="/">"Back to your stories"</a>
   }
 }

@@ -2,6 +2,7 @@
 import avatar { Avatar }
 import icons { Icon }
 import router
+import widgets/dialog
 import ../../src/account
 import ./sign_in { SignInAgain }
 
@@ -32,6 +33,9 @@ pub view Shell(children: view()) in Layout {
     <header>
       <a class="brand" href="/"><Logo/>"The Pitch Ladder"</a>
       <nav>
+        <a href="/" aria-current={if @section == "stories" { "page" }}>
+          <Icon name={icons.newspaper}/>"Stories"
+        </a>
         <a href="/editors" aria-current={if @section == "editors" { "page" }}>
           <Icon name={icons.book_user}/>"Editor book"
         </a>
@@ -50,6 +54,7 @@ pub view Shell(children: view()) in Layout {
     </header>
     <main class="flow">children()</main>
   </div>
+  <dialog.ConfirmDialog/>
 }
 
 // A ladder, with the rung where time runs out in red.

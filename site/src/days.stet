@@ -1,0 +1,39 @@
+// Today's date on this device, and days in words. Days are numbers, from `Date.day_number`.
+import locale
+import time { Date, DayNumber }
+
+pub var today: DayNumber = read_clock()
+
+// A tab may be left open for weeks, and its dates have to move on at midnight.
+task follow_the_clock {
+  loop {
+    await sleep(1m)
+    @today = read_clock()
+  }
+}
+
+fn read_clock() -> DayNumber {
+  now = Clock.now()
+  (locale.local_date(now) else time.date(now)).day_number()
+}
+
+pub fn date(day: Int) -> Date { Date.from_day_number(day) }
+
+// Such as "Mar 4".
+pub fn short(day: Int) -> Text { locale.date(date(day), :month_and_day) }
+
+// Such as "Thu, Mar 4, 2027".
+pub fn long(day: Int) -> Text {
+  "{locale.date(date(day), :short_weekday)}, {locale.date(date(day))}"
+}
+
+pub fn count(days: Int) -> Text { days.with_noun("day", "days") }
+
+pub fn from_now(days: Int) -> Text {
+  match days {
+    -1 => "yesterday"
+    0 => "today"
+    1 => "tomorrow"
+    else => if days > 0 { "in {days} days" } else { "{-days} days ago" }
+  }
+}

@@ -1,0 +1,7 @@
+.story-header { align-items: start }
+.story-header hgroup { flex: 1 1 24rem }
+.story-header .row { --gap: .25rem }
+.facts { display: flex; flex-wrap: wrap; gap: .25rem 1.5rem; margin-top: .5rem }
+.facts span { display: inline-flex; align-items: center; gap: .4rem }
+.last-useful { color: var(--stale); font-weight: 600 }
+.notes { max-width: 46rem; white-space: pre-wrap; overflow-wrap: anywhere; color: var(--muted-foreground) }
