@@ -39,6 +39,11 @@ pub fn Ladder.open_pitch(self) -> Pitch? {
 
 pub fn Ladder.is_sold(self) -> Bool { @pitches.last()?.ending?.outcome == :sold }
 
+// Whether this editor has the story now, or is waiting for it.
+pub fn Ladder.has(self, editor_id: Text) -> Bool {
+  @waiting.has(editor_id) or @open_pitch()?.editor_id == editor_id
+}
+
 // The highest editor who is waiting and is taking pitches.
 pub fn Ladder.next_editor(self, book: Book) -> Text? {
   @waiting.first_where(id => book.get(id)?.takes_pitches == true)
@@ -98,10 +103,7 @@ pub fn Ladder.add(edit self, editor_id: Text) {
   claim never panics
 
   if @is_sold() { fail Obstacle.already_sold }
-  if @waiting.has(editor_id) or @open_pitch()?.editor_id == editor_id {
-    fail Obstacle.already_on_ladder
-  }
-
+  if @has(editor_id) { fail Obstacle.already_on_ladder }
   if @pitches.size + @waiting.size >= max_rungs { fail Obstacle.ladder_is_full }
   @waiting.push(editor_id)
 }

@@ -9,6 +9,13 @@
   --stale: light-dark(#bb2d1f, #ff8a7a);
 }
 
+/* A rung's standing sets its color, wherever it's drawn. */
+.tone-past { --tone: var(--muted-foreground) }
+.tone-out, .tone-in-time { --tone: var(--primary-text) }
+.tone-overdue, .tone-tight { --tone: light-dark(#96590a, #f0b65a) }
+.tone-too-late { --tone: var(--stale) }
+.tone-sold { --tone: light-dark(#1f7145, #6fd19b) }
+
 h1 { font-size: 2.1rem; line-height: 1.15; overflow-wrap: anywhere }
 h2 { font-size: 1.35rem }
 

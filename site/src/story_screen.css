@@ -5,3 +5,7 @@
 .facts span { display: inline-flex; align-items: center; gap: .4rem }
 .last-useful { color: var(--stale); font-weight: 600 }
 .notes { max-width: 46rem; white-space: pre-wrap; overflow-wrap: anywhere; color: var(--muted-foreground) }
+
+.ladder-card { padding: 0 0 1.25rem }
+.ladder-card hgroup { padding: 1.25rem 1.5rem .75rem }
+.picker { display: grid; max-width: 34rem; padding: 1rem 1.5rem 0 }

@@ -3,18 +3,50 @@ import calls
 import icons { Icon }
 import router
 import widgets/dialog
+import ../../share/ladder { Ladder }
+import ../../share/outlook { Outlook }
 import ../../share/story { OwnStory }
+import ../../src/editors
+import ../../src/ladders
 import ../../src/stories
 import ./days
+import ./editor_picker { EditorPicker }
 import ./idea_dialog { EditIdeaDialog }
+import ./ladder_view { LadderView }
 import ./layout { Shell }
 
 view StoryScreen(id: Text) at "/stories/{id}" in Shell {
   live own = await Server.stories.one(id)
+  live listings = await Server.editors.list()
+  live book = Map.of(@listings, it => (it.id, it.editor))
+
+  // A move shows at once, with its new dates, before the server has saved it.
+  live shown_ladder = {
+    var moved = copy @own.ladder
+    for call in Server.ladders.move.pending {
+      if call.args.id == id { moved.move(call.args.editor_id, call.args.above) }
+    }
+
+    moved
+  }
+
+  live ahead = Outlook(@shown_ladder, @book, days.today, @own.idea.last_useful.day_number())
 
   // The subject is kept out of the title, which a browser saves in its history.
   <title>"Your story"</title>
   <StoryHeader own={@own}/>
+  <div class="card ladder-card">
+    <hgroup>
+      <h2>"The ladder"</h2>
+      if @ahead.status() != :sold {
+        <p>"Put your first choice at the top. Drag an editor up or down, and the dates follow."</p>
+      }
+    </hgroup>
+    <LadderView story_id={id} ahead={@ahead}/>
+    if @ahead.status() != :sold {
+      <div class="picker"><EditorPicker own={@own} listings={@listings}/></div>
+    }
+  </div>
 }
 
 view StoryHeader(own: OwnStory) {

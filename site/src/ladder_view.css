@@ -1,0 +1,23 @@
+.ladder {
+  --ladder-columns: 3rem 16rem 12rem 1fr 2rem;
+  --rail: light-dark(#c9bfa9, #5a5344);
+}
+
+.tried, .waiting { display: block; margin: 0; padding: 0; list-style: none }
+
+/* The rows that can be dragged look like those above them, with their handles in the margin. */
+.waiting > :global(li) { position: relative; display: block; margin: 0; padding: 0; border: 0; border-radius: 0; background: var(--card) }
+.waiting > :global(li > button) { position: absolute; inset: auto auto 1rem 0 }
+
+.cutoff {
+  display: flex;
+  align-items: center;
+  gap: .5rem;
+  margin: 0;
+  padding: .35rem 1rem .35rem 3rem;
+  border-top: 2px solid var(--stale);
+  background: color-mix(in srgb, var(--stale) 10%, var(--card));
+  color: var(--stale);
+  font-size: .875rem;
+  font-weight: 700;
+}

@@ -1,0 +1,61 @@
+// A story's ladder: who has had it, who is waiting, and the point where time runs out.
+import icons { Icon }
+import extra/sortable { Sortable }
+import ../../share/outlook { Outlook, Rung }
+import ../../src/ladders
+import ./days
+import ./rung_row { RungRow }
+
+pub view LadderView(story_id: Str, ahead: Outlook) {
+  <div class="ladder">
+    <ol class="tried" aria-label="Editors who have had it">
+      for i, rung in ahead.tried key i {
+        <li><RungRow rung={rung} number={i + 1} ahead={ahead}/></li>
+      }
+    </ol>
+    if ahead.status() != :sold and not ahead.waiting.is_empty() {
+      <WaitingRungs story_id={story_id} ahead={ahead}/>
+    }
+  </div>
+}
+
+view WaitingRungs(story_id: Str, ahead: Outlook) {
+  <Sortable
+    class="waiting"
+    items={ahead.waiting}
+    id={rung => rung.editor_id}
+    name={rung => rung.editor.name}
+    label="Editors who are waiting"
+    on.move={Server.ladders.move(story_id, value.id, value.before)}
+  >
+    view row(rung) {
+      <WaitingRung story_id={story_id} rung={rung} ahead={ahead}/>
+    }
+  </Sortable>
+  if ahead.cutoff == ahead.waiting.size { <Cutoff last_useful={ahead.last_useful}/> }
+}
+
+view WaitingRung(story_id: Str, rung: Rung, ahead: Outlook) {
+  live place = ahead.waiting.find_where(other => other.editor_id == rung.editor_id) else 0
+
+  <div class="waiting-rung">
+    if @place == ahead.cutoff { <Cutoff last_useful={ahead.last_useful}/> }
+    <RungRow rung={rung} number={ahead.tried.size + @place + 1} ahead={ahead}>
+      <button
+        class="ghost icon small"
+        aria-label="Take {rung.editor.name} off the ladder"
+        on.click={await Server.ladders.remove(story_id, rung.editor_id)}
+      >
+        <Icon name={icons.x}/>
+      </button>
+    </RungRow>
+  </div>
+}
+
+view Cutoff(last_useful: Int) {
+  live verb = if days.today > last_useful { "ran" } else { "runs" }
+
+  <p class="cutoff">
+    <Icon name={icons.hourglass}/>"Time {@verb} out here, after {days.short(last_useful)}"
+  </p>
+}

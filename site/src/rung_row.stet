@@ -1,0 +1,57 @@
+// One editor's place on a ladder.
+import ../../share/outlook { Outlook, Rung, Standing }
+import ./days
+
+pub table tone(standing: Standing) -> Literal {
+  :ended(:sold)         => "tone-sold"
+  :ended(_) or :skipped => "tone-past"
+  :out                  => "tone-out"
+  :overdue              => "tone-overdue"
+  :in_time              => "tone-in-time"
+  :tight                => "tone-tight"
+  :too_late             => "tone-too-late"
+}
+
+pub view RungRow(rung: Rung, number: Int, ahead: Outlook, children: view()) {
+  <div class="rung {tone(rung.standing)}">
+    <div class="rails"><span>{number}</span></div>
+    <div class="who two-lines">
+      <strong>{rung.editor.name}</strong>
+      <small>
+        <cite>{rung.editor.outlet}</cite>" · usually {days.count(rung.editor.wait_days)}"
+      </small>
+      if not rung.note.is_blank() { <q>{rung.note}</q> }
+    </div>
+    <div class="when two-lines">
+      <span>{dates(rung)}</span>
+      <small>{verdict(rung, ahead)}</small>
+    </div>
+    <div class="tools">children()</div>
+  </div>
+}
+
+fn dates(rung: Rung) -> Text {
+  if rung.standing is :skipped { return "Skipped" }
+  if rung.starts == rung.ends { return days.short(rung.starts) }
+  "{days.short(rung.starts)} – {days.short(rung.ends)}"
+}
+
+fn verdict(rung: Rung, ahead: Outlook) -> Text {
+  took = if rung.ends == rung.starts {
+    "the same day"
+  } else {
+    "after {days.count(rung.ends - rung.starts)}"
+  }
+
+  match rung.standing {
+    :ended(:refused) => "Refused {took}"
+    :ended(:withdrawn) => "Withdrawn {took}"
+    :ended(:sold) => "Sold {took}"
+    :out => "Answer due {days.from_now(rung.ends - ahead.today)}"
+    :overdue => "{days.count(ahead.today - rung.ends)} overdue"
+    :in_time => "In time"
+    :tight => "Tight: may answer too late"
+    :too_late => "{days.count(rung.starts - ahead.last_useful)} too late"
+    :skipped => "Not taking pitches"
+  }
+}

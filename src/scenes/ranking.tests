@@ -1,0 +1,69 @@
+// Scenes start on March 1. Mara takes 7 days, Noor 3, Otto 14 and Pia 2, and the story's last
+// useful date is March 20.
+import test_tabs { BrowserTab, css }
+import server/scenarios { becomes_true, wait }
+import /share/editor { Editor }
+import /src/account { joined }
+import /src/editors { change_entry, fill_book, mara }
+import /src/ladders { TestStory }
+import /src/main { play }
+
+with scenarios, test_tabs
+
+pub const mark = "Time runs out here, after Mar 20"
+
+pub fn open_story(mine: TestStory) -> BrowserTab { mine.writer.open_tab("/stories/{mine.id}") }
+pub fn names_and_mark(tab: BrowserTab) -> List<Text> { tab.texts(css(".who strong, .cutoff")) }
+pub fn turn_dates(tab: BrowserTab) -> List<Text> { tab.texts(css(".when span")) }
+pub fn verdicts(tab: BrowserTab) -> List<Text> { tab.texts(css(".when small")) }
+
+test "a writer builds a ladder, and sees each turn and where time runs out" {
+  play(() => {
+    _ = fill_book()
+    tab = open_story(TestStory(joined("ann"), []))
+    for typed in ["ledger", "noor", "otto"] {
+      tab.type("Add an editor", typed)
+      tab.press("enter")
+    }
+
+    expect names_and_mark(tab) == ["Mara", "Noor", "Otto", mark]
+    tab.type("Add an editor", "a")
+    expect tab.texts(css("[role=option] span")) == ["Pia, The Daily"]
+    tab.press("enter")
+    expect names_and_mark(tab) == ["Mara", "Noor", "Otto", mark, "Pia"]
+    expect turn_dates(tab)
+      == ["Mar 1 – Mar 8", "Mar 8 – Mar 11", "Mar 11 – Mar 25", "Mar 25 – Mar 27"]
+    expect verdicts(tab) == ["In time", "In time", "Tight: may answer too late", "5 days too late"]
+
+    tab.click("Take Mara off the ladder")
+    expect names_and_mark(tab) == ["Noor", "Otto", "Pia", mark]
+  })
+}
+
+test "a move changes the dates at once, and is then saved" {
+  play(() => {
+    ids = fill_book()
+    mine = TestStory(joined("ann"), [ids.mara, ids.otto, ids.pia])
+    tab = open_story(mine)
+    tab.set_network(:late_request(5s))
+    tab.press_in(css(".waiting > li:nth-child(3) > button"), "space")
+    tab.press("up")
+    tab.press("space")
+    expect names_and_mark(tab) == ["Mara", "Pia", "Otto", mark]
+    expect turn_dates(tab) == ["Mar 1 – Mar 8", "Mar 8 – Mar 10", "Mar 10 – Mar 24"]
+    wait(10s)
+    expect mine.ladder().waiting == [ids.mara, ids.pia, ids.otto]
+  })
+}
+
+test "an open ladder follows the coordinator's changes to the book" {
+  play(() => {
+    ids = fill_book()
+    tab = open_story(TestStory(joined("ann"), [ids.mara, ids.noor]))
+    slower = Editor { ..mara, wait_days: 20 }
+    change_entry(ids.mara, mara, slower)
+    expect becomes_true(15s, () => names_and_mark(tab) == ["Mara", mark, "Noor"])
+    change_entry(ids.mara, slower, Editor { ..slower, takes_pitches: false })
+    expect becomes_true(15s, () => turn_dates(tab) == ["Skipped", "Mar 1 – Mar 4"])
+  })
+}
