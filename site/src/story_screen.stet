@@ -5,7 +5,7 @@ import router
 import widgets/dialog
 import ../../share/ladder { Ladder }
 import ../../share/outlook { Outlook }
-import ../../share/story { OwnStory }
+import ../../share/story { OwnStory, Position }
 import ../../src/editors
 import ../../src/ladders
 import ../../src/stories
@@ -14,6 +14,7 @@ import ./editor_picker { EditorPicker }
 import ./idea_dialog { EditIdeaDialog }
 import ./ladder_view { LadderView }
 import ./layout { Shell }
+import ./next_step { NextStep }
 
 view StoryScreen(id: Text) at "/stories/{id}" in Shell {
   live own = await Server.stories.one(id)
@@ -35,6 +36,7 @@ view StoryScreen(id: Text) at "/stories/{id}" in Shell {
   // The subject is kept out of the title, which a browser saves in its history.
   <title>"Your story"</title>
   <StoryHeader own={@own}/>
+  <NextStep position={Position(id, @shown_ladder, @book)} ahead={@ahead}/>
   <div class="card ladder-card">
     <hgroup>
       <h2>"The ladder"</h2>

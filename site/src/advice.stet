@@ -1,0 +1,63 @@
+// A story's outlook in words.
+import ../../share/outlook { Outlook, Status }
+import ./days
+
+pub view StatusBadge(status: Status) {
+  (words, color) = badge(status)
+
+  <span class="badge {color}">{words}</span>
+}
+
+table badge(status: Status) -> (Literal, Literal) {
+  :overdue       => ("Answer overdue", "warning")
+  :stale_but_out => ("Stale, still out", "danger")
+  :ready         => ("Ready to pitch", "primary")
+  :needs_editors => ("Needs editors", "warning")
+  :out           => ("With an editor", "")
+  :sold          => ("Sold", "success")
+  :stale         => ("Stale", "")
+}
+
+pub fn headline(ahead: Outlook) -> Text {
+  if ahead.holder() is some(holder) {
+    verb = if ahead.status() is :sold { "Sold to" } else { "With" }
+    return "{verb} {holder.editor.name} at {holder.editor.outlet}"
+  }
+
+  if ahead.status() is :stale { return "Time has run out" }
+  next = ahead.next() else return "Choose who to try"
+  "Pitch {next.editor.name} at {next.editor.outlet}"
+}
+
+pub fn detail(ahead: Outlook) -> Text {
+  due = ahead.holder()?.ends else ahead.today
+  match ahead.status() {
+    :needs_editors => "Add editors from the book to the ladder below."
+    :ready => deadline(ahead, "Send it")
+    :out => "An answer is due {days.from_now(due - ahead.today)}. {deadline(ahead, "If none comes, move on")}"
+    :overdue => "An answer was due {days.from_now(due - ahead.today)}. {deadline(ahead, "Nudge them, or move on")}"
+    :stale_but_out => "Its last useful date has passed. Withdraw it, or log their answer."
+    :stale =>
+      "If the story finds a new peg, edit its last useful date and carry on down the ladder."
+    :sold => "It took {ahead.tried.size.with_noun("pitch", "pitches")}."
+  }
+}
+
+// Says how long the writer can put off `step` at no cost.
+fn deadline(ahead: Outlook, step: Str) -> Text {
+  next = ahead.next() else return "Nobody else is waiting for it."
+  last_day = ahead.move_on_by()
+    else return "To try {next.editor.name}, you'd have to withdraw it {by_day(ahead.last_useful, ahead)}."
+
+  kept = match ahead.tries_left() {
+    1 => "{next.editor.name}"
+    2 => "both tries"
+    else => "all {ahead.tries_left()} tries"
+  }
+
+  "{step} {by_day(last_day, ahead)} to leave time for {kept}."
+}
+
+fn by_day(day: Int, ahead: Outlook) -> Text {
+  if day == ahead.today { "today" } else { "by {days.short(day)}" }
+}

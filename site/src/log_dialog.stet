@@ -1,0 +1,83 @@
+// The forms for logging a pitch, and for logging how it ended.
+import calls
+import widgets/dialog { Dialog }
+import ../../share/editor { Editor }
+import ../../share/pitch { Day, Ending, Outcome, Remark }
+import ../../share/story { Position }
+import ../../src/ladders
+import ./days
+import ./layout { Field, FormButtons }
+
+// What a form is about is fixed when it opens. If the story moves on meanwhile, as on another
+// device, the server refuses the form, and doesn't apply it to the next editor.
+pub data Entry { position: Position, editor: Editor, outcome: Outcome? }
+
+pub view LogDialog(entry: Entry, on.close) {
+  live words = wording(entry.outcome)
+
+  fn save(day: Day, note: Remark?) {
+    // allow(unchecked-edit): an Entry is a copy, which no refresh can change.
+    seen = calls.Seen.of(entry.position)
+    if entry.outcome is some(outcome) {
+      await Server.ladders.log_ending(seen, Ending { outcome, day, note: note else "" })
+    } else {
+      await Server.ladders.log_pitch(seen, day)
+    }
+  }
+
+  <Dialog aria-label="Log a {@words.noun}" on.close={on.close()}>
+    // What's typed isn't kept, or an old date could come back in another editor's form.
+    <form
+      data-never-store=""
+      on.submit={
+        // allow(unchecked-edit): the form only suggests today's date.
+        await save(form)
+        on.close()
+      }
+    >
+      <hgroup>
+        <h2>"Log a {@words.noun}"</h2>
+        <p>"{entry.editor.name} at {entry.editor.outlet}"</p>
+      </hgroup>
+      <Field
+        label={@words.date_label}
+        name="day"
+        type="date"
+        value="{days.date(days.today)}"
+        required
+      />
+      <fieldset name="note" class="unboxed">
+        if entry.outcome is not none {
+          <Field label="Note" hint={@words.note_hint} name="note" autocomplete="off"/>
+        }
+      </fieldset>
+      <FormButtons accept="Log the {@words.noun}" on.cancel={on.close()}/>
+    </form>
+  </Dialog>
+}
+
+data Wording { noun: Text, date_label: Text, note_hint: Text = "" }
+
+fn wording(outcome: Outcome?) -> Wording {
+  match outcome {
+    none => Wording { noun: "pitch", date_label: "Sent on" }
+    some(:refused) => Wording {
+      noun: "refusal",
+      date_label: "Refused on",
+      note_hint: "Optional. What did they say?",
+    }
+    some(:withdrawn) => Wording {
+      noun: "withdrawal",
+      date_label: "Withdrawn on",
+      note_hint: "Optional. Remember to tell the editor too.",
+    }
+    some(:sold) => Wording {
+      noun: "sale",
+      date_label: "Sold on",
+      note_hint: "Optional. The fee, length and deadline.",
+    }
+  }
+}
+
+// What an entry is called. One with no outcome is a pitch.
+pub fn noun(outcome: Outcome?) -> Text { wording(outcome).noun }

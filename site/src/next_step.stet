@@ -1,0 +1,83 @@
+// Where a story stands, with the buttons that log what happens next.
+import calls
+import icons { Icon }
+import widgets/dialog
+import widgets/toasts
+import ../../share/outlook { Outlook, Rung }
+import ../../share/pitch { Outcome }
+import ../../share/story { Position }
+import ../../src/ladders
+import ./advice { StatusBadge }
+import ./log_dialog { Entry, LogDialog }
+
+pub view NextStep(position: Position, ahead: Outlook) {
+  live status = ahead.status()
+  var logging: Entry? = none
+
+  fn begin(rung: Rung, outcome: Outcome?) {
+    @logging = Entry { position, editor: rung.editor, outcome }
+  }
+
+  <div class="card next-step">
+    if @status is not :sold | :stale | :stale_but_out and ahead.editors_left() > 0 {
+      <p class="tally" class.none-left={ahead.tries_left() == 0}>
+        <strong>"{ahead.tries_left()} of {ahead.editors_left()}"</strong>
+        <span>"waiting can be tried in time"</span>
+      </p>
+    }
+    <div class="standing">
+      <StatusBadge status={@status}/>
+      <h2>{advice.headline(ahead)}</h2>
+      <p class="advice">{advice.detail(ahead)}</p>
+      <div class="row">
+        if @status != :sold and ahead.holder() is some(holder) {
+          <button on.click={begin(holder, :sold)}><Icon name={icons.check}/>"Sold"</button>
+          <button on.click={begin(holder, :refused)}><Icon name={icons.x}/>"Refused"</button>
+          <button on.click={begin(holder, :withdrawn)}>
+            <Icon name={icons.corner_up_left}/>"Withdrawn"
+          </button>
+          <MailLink rung={holder}/>
+        } else if ahead.next() is some(next) {
+          if @status is :ready {
+            <button class="primary" on.click={begin(next, none)}>
+              <Icon name={icons.send}/>"I've pitched it"
+            </button>
+            <MailLink rung={next}/>
+          } else if @status is :stale {
+            <button on.click={begin(next, none)}>"Log an earlier pitch"</button>
+          }
+        }
+        if ahead.tried.last() is some(last) {
+          <UndoButton position={position} name={last.editor.name}/>
+        }
+      </div>
+    </div>
+  </div>
+  if @logging is some(entry) { <LogDialog entry={entry} on.close={@logging = none}/> }
+}
+
+view MailLink(rung: Rung) {
+  if rung.editor.email is some(address) {
+    to: Text = "{address}"
+    <a class="button ghost" href="mailto:{to}">
+      <Icon name={icons.mail}/>"Email them"
+    </a>
+  }
+}
+
+view UndoButton(position: Position, name: Str) {
+  live decision = calls.deciding_on(position)
+  live noun = log_dialog.noun(position.last_pitch?.ending?.outcome)
+
+  fn undo() {
+    logged = "the {@noun} that you logged for {name}"
+    if await dialog.confirm("Take back {logged}?", accept: "Take it back") {
+      await Server.ladders.undo(@decision.seen)
+      toasts.show("Took back {logged}.")
+    }
+  }
+
+  <button class="ghost small end" on.click={await undo()}>
+    <Icon name={icons.undo_2}/>"Undo the {@noun}"
+  </button>
+}

@@ -1,0 +1,143 @@
+// Scenes start on March 1. Mara takes 7 days, Noor 3, Otto 14 and Pia 2, and the story's last
+// useful date is March 20.
+import test_tabs { BrowserTab, css }
+import server/scenarios { kill, start, wait }
+import /share/pitch { ended, march, sent }
+import /share/story { Idea }
+import /src/account { joined }
+import /src/editors { fill_book }
+import /src/ladders { TestStory }
+import /src/main { play }
+import /src/stories { bees }
+import ./ranking { mark, names_and_mark, open_story, turn_dates, verdicts }
+
+with scenarios, test_tabs
+
+fn summary(tab: BrowserTab) -> List<Text> { tab.texts(css(".tally strong, .standing h2, .advice")) }
+
+test "an early refusal moves every turn forward, and brings another editor into reach" {
+  play(() => {
+    ids = fill_book()
+    mine = TestStory(joined("ann"), [ids.mara, ids.otto, ids.noor, ids.pia])
+    wait(72h)
+    tab = open_story(mine)
+    expect summary(tab)
+      == ["2 of 4", "Pitch Mara at The Ledger", "Send it by Mar 13 to leave time for both tries."]
+
+    tab.click("I've pitched it")
+    tab.type("Sent on", "2027-03-02")
+    tab.click("Log the pitch")
+    expect turn_dates(tab)
+      == ["Mar 2 – Mar 9", "Mar 9 – Mar 23", "Mar 23 – Mar 26", "Mar 26 – Mar 28"]
+    expect names_and_mark(tab) == ["Mara", "Otto", mark, "Noor", "Pia"]
+    expect summary(tab) == [
+      "1 of 3",
+      "With Mara at The Ledger",
+      "An answer is due in 5 days. If none comes, move on by Mar 20 to leave time for Otto.",
+    ]
+
+    tab.click("Refused")
+    tab.type("Note", "Ran one last week")
+    tab.click("Log the refusal")
+    expect turn_dates(tab)
+      == ["Mar 2 – Mar 4", "Mar 4 – Mar 18", "Mar 18 – Mar 21", "Mar 21 – Mar 23"]
+    expect names_and_mark(tab) == ["Mara", "Otto", "Noor", mark, "Pia"]
+    expect verdicts(tab)
+      == ["Refused after 2 days", "In time", "Tight: may answer too late", "1 day too late"]
+    expect tab.texts(css(".rails")) == ["1", "2", "3", "4"]
+    expect summary(tab)[0] == "2 of 3" and tab.is_visible("Ran one last week")
+  })
+}
+
+test "a writer withdraws from a silent editor, and sells to the next after a restart" {
+  play(() => {
+    ids = fill_book()
+    mine = TestStory(joined("ann"), [ids.noor, ids.otto, ids.pia])
+    mine.pitch(march(1))
+    wait(24h * 5)
+    tab = open_story(mine)
+    expect verdicts(tab)[0] == "2 days overdue" and turn_dates(tab)[1] == "Mar 6 – Mar 20"
+    expect summary(tab)[2]
+      == "An answer was due 2 days ago. Nudge them, or move on today to leave time for both tries."
+    expect not tab.is_visible("I've pitched it")
+
+    for step in ["Withdrawn", "Log the withdrawal", "I've pitched it", "Log the pitch"] {
+      tab.click(step)
+    }
+
+    kill()
+    start([])
+    tab.reload()
+    tab.click("Sold")
+    tab.click("Log the sale")
+    expect summary(tab) == ["Sold to Otto at Longhand", "It took 2 pitches."]
+    expect verdicts(tab) == ["Withdrawn after 5 days", "Sold the same day"]
+    expect not tab.is_visible("I've pitched it") and not tab.is_visible("Add an editor")
+
+    tab.click("Undo the sale")
+    tab.click("Take it back")
+    expect verdicts(tab)[1] == "Answer due in 14 days"
+    tab.click("Undo the pitch")
+    tab.click("Take it back")
+    expect summary(tab)[1] == "Pitch Otto at Longhand"
+  })
+}
+
+test "a writer is told when waiting would use up all the time that's left" {
+  play(() => {
+    ids = fill_book()
+    mine = TestStory(joined("ann"), [ids.otto, ids.pia], Idea { ..bees(), last_useful: march(9) })
+    mine.pitch(march(1))
+    expect summary(open_story(mine)) == [
+      "0 of 1",
+      "With Otto at Longhand",
+      "An answer is due in 14 days. To try Pia, you'd have to withdraw it by Mar 9.",
+    ]
+  })
+}
+
+test "a stale story takes only a pitch that was sent in time" {
+  play(() => {
+    ids = fill_book()
+    mine = TestStory(joined("ann"), [ids.mara], Idea { ..bees(), last_useful: march(1) })
+    wait(24h)
+    tab = open_story(mine)
+    expect names_and_mark(tab) == ["Time ran out here, after Mar 1", "Mara"]
+    tab.click("Log an earlier pitch")
+    tab.click("Log the pitch")
+    expect tab.is_visible("The story's last useful date is March 1. Move that first.")
+    tab.type("Sent on", "2027-03-01")
+    tab.click("Log the pitch")
+    expect tab.is_visible("Stale, still out")
+  })
+}
+
+test "a pitch is logged once, whatever the network does" {
+  play(() => {
+    ids = fill_book()
+    mine = TestStory(joined("ann"), [ids.mara, ids.noor])
+    tab = open_story(mine)
+    tab.click("I've pitched it")
+    tab.set_network(each(:lost_request(1), :lost_reply(1), :repeat(5s)))
+    tab.click("Log the pitch")
+    wait(45s)
+    expect mine.ladder().pitches == [sent(ids.mara, 1)] and not tab.is_visible("Log the pitch")
+  })
+}
+
+test "a form that was opened for one editor is never applied to the next" {
+  play(() => {
+    ids = fill_book()
+    mine = TestStory(joined("ann"), [ids.mara, ids.noor])
+    mine.pitch(march(1))
+    tab = open_story(mine)
+    tab.click("Refused")
+
+    mine.end(ended(:refused, 1))
+    mine.pitch(march(1))
+    wait(15s)
+    tab.click("Log the refusal")
+    expect tab.has_text(css("dialog"), "This story has moved on")
+    expect mine.ladder().open_pitch() == sent(ids.noor, 1)
+  })
+}
