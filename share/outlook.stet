@@ -115,6 +115,11 @@ pub fn Outlook.status(self) -> Status {
   }
 }
 
+// The rungs to show. Once a story is sold, nobody is waiting for it.
+pub fn Outlook.rungs(self) -> List<Rung> {
+  if @status() is :sold { @tried } else { @tried + @waiting }
+}
+
 // The editor who is considering the story, or who has bought it.
 pub fn Outlook.holder(self) -> Rung? {
   last = try @tried.last()

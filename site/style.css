@@ -17,7 +17,7 @@
 .tone-sold { --tone: light-dark(#1f7145, #6fd19b) }
 
 h1 { font-size: 2.1rem; line-height: 1.15; overflow-wrap: anywhere }
-h2 { font-size: 1.35rem }
+h2 { font-family: var(--font-heading); font-size: 1.45rem }
 
 .brand { font-family: var(--font-heading); font-size: 1.2rem; white-space: nowrap }
 .logo { width: 1.6rem; height: 1.6rem; padding: 0; background: none; fill: none; stroke: var(--primary-text); stroke-width: 2.2; stroke-linecap: round }

@@ -20,7 +20,7 @@ pub view EditorPicker(own: OwnStory, listings: List<Listing>) {
 
   <Combobox
     aria-label="Add an editor"
-    placeholder="Add an editor by name, publication or interest…"
+    placeholder="Add an editor from the book…"
     text={@typed}
     options={@offered}
     mode={:auto_highlight}

@@ -13,6 +13,7 @@
   display: flex;
   align-items: center;
   gap: .5rem;
+  max-width: none;
   margin: 0;
   padding: .35rem 1rem .35rem 3rem;
   border-top: 2px solid var(--stale);
@@ -20,4 +21,12 @@
   color: var(--stale);
   font-size: .875rem;
   font-weight: 700;
+}
+
+.ladder-axis { display: grid; grid-template-columns: var(--ladder-columns); column-gap: 1rem; padding-inline: 2rem .5rem; border-bottom: 1px solid var(--border) }
+.ladder-axis > div { grid-column: 4 }
+
+@media (max-width: 56rem) {
+  .ladder-axis { display: none }
+  .waiting > :global(li > button) { bottom: 2.25rem }
 }

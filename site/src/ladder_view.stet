@@ -5,21 +5,26 @@ import ../../share/outlook { Outlook, Rung }
 import ../../src/ladders
 import ./days
 import ./rung_row { RungRow }
+import ./timeline { Axis, Scale }
 
 pub view LadderView(story_id: Str, ahead: Outlook) {
+  live scale = Scale.around(ahead.rungs(), [ahead.today, ahead.last_useful])
+
+  if ahead.rungs().is_empty() { return }
   <div class="ladder">
+    <div class="ladder-axis"><div><Axis scale={@scale}/></div></div>
     <ol class="tried" aria-label="Editors who have had it">
       for i, rung in ahead.tried key i {
-        <li><RungRow rung={rung} number={i + 1} ahead={ahead}/></li>
+        <li><RungRow rung={rung} number={i + 1} ahead={ahead} scale={@scale}/></li>
       }
     </ol>
     if ahead.status() != :sold and not ahead.waiting.is_empty() {
-      <WaitingRungs story_id={story_id} ahead={ahead}/>
+      <WaitingRungs story_id={story_id} ahead={ahead} scale={@scale}/>
     }
   </div>
 }
 
-view WaitingRungs(story_id: Str, ahead: Outlook) {
+view WaitingRungs(story_id: Str, ahead: Outlook, scale: Scale) {
   <Sortable
     class="waiting"
     items={ahead.waiting}
@@ -29,18 +34,18 @@ view WaitingRungs(story_id: Str, ahead: Outlook) {
     on.move={Server.ladders.move(story_id, value.id, value.before)}
   >
     view row(rung) {
-      <WaitingRung story_id={story_id} rung={rung} ahead={ahead}/>
+      <WaitingRung story_id={story_id} rung={rung} ahead={ahead} scale={scale}/>
     }
   </Sortable>
   if ahead.cutoff == ahead.waiting.size { <Cutoff last_useful={ahead.last_useful}/> }
 }
 
-view WaitingRung(story_id: Str, rung: Rung, ahead: Outlook) {
+view WaitingRung(story_id: Str, rung: Rung, ahead: Outlook, scale: Scale) {
   live place = ahead.waiting.find_where(other => other.editor_id == rung.editor_id) else 0
 
   <div class="waiting-rung">
     if @place == ahead.cutoff { <Cutoff last_useful={ahead.last_useful}/> }
-    <RungRow rung={rung} number={ahead.tried.size + @place + 1} ahead={ahead}>
+    <RungRow rung={rung} number={ahead.tried.size + @place + 1} ahead={ahead} scale={scale}>
       <button
         class="ghost icon small"
         aria-label="Take {rung.editor.name} off the ladder"

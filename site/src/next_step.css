@@ -2,7 +2,7 @@
 
 .tally {
   display: grid;
-  flex: 0 0 12rem;
+  flex: 0 0 13rem;
   align-content: center;
   padding-right: 2rem;
   border-right: 1px solid var(--border);
@@ -13,6 +13,7 @@
 .tally strong { color: var(--primary-text); font: 700 3rem / 1.1 var(--font-heading); white-space: nowrap }
 .none-left strong { color: var(--stale) }
 .standing { display: grid; flex: 1; gap: .4rem; justify-items: start; overflow-wrap: anywhere }
+.standing :is(h2, p) { margin: 0 }
 .standing .row { --gap: .5rem; justify-self: stretch; margin-top: .6rem }
 .standing .row:empty { display: none }
 

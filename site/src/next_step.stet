@@ -22,7 +22,7 @@ pub view NextStep(position: Position, ahead: Outlook) {
     if @status is not :sold | :stale | :stale_but_out and ahead.editors_left() > 0 {
       <p class="tally" class.none-left={ahead.tries_left() == 0}>
         <strong>"{ahead.tries_left()} of {ahead.editors_left()}"</strong>
-        <span>"waiting can be tried in time"</span>
+        <span>"waiting editors can be tried before it goes stale"</span>
       </p>
     }
     <div class="standing">

@@ -11,6 +11,7 @@
 .who q { margin-top: .2rem; font-size: .85rem; white-space: pre-wrap }
 .when { grid-area: when; font-variant-numeric: tabular-nums }
 .when small { color: var(--tone); font-weight: 600 }
+.calendar { grid-area: track; align-self: stretch }
 .tools { grid-area: tools }
 .tone-past, .tone-too-late { color: var(--muted-foreground) }
 .tone-out, .tone-overdue, .tone-sold { background: color-mix(in srgb, var(--tone) 7%, transparent) }

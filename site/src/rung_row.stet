@@ -1,6 +1,7 @@
 // One editor's place on a ladder.
 import ../../share/outlook { Outlook, Rung, Standing }
 import ./days
+import ./timeline { Scale, Track }
 
 pub table tone(standing: Standing) -> Literal {
   :ended(:sold)         => "tone-sold"
@@ -12,7 +13,7 @@ pub table tone(standing: Standing) -> Literal {
   :too_late             => "tone-too-late"
 }
 
-pub view RungRow(rung: Rung, number: Int, ahead: Outlook, children: view()) {
+pub view RungRow(rung: Rung, number: Int, ahead: Outlook, scale: Scale, children: view()) {
   <div class="rung {tone(rung.standing)}">
     <div class="rails"><span>{number}</span></div>
     <div class="who two-lines">
@@ -26,11 +27,12 @@ pub view RungRow(rung: Rung, number: Int, ahead: Outlook, children: view()) {
       <span>{dates(rung)}</span>
       <small>{verdict(rung, ahead)}</small>
     </div>
+    <div class="calendar"><Track scale={scale} rungs={[rung]} ahead={ahead}/></div>
     <div class="tools">children()</div>
   </div>
 }
 
-fn dates(rung: Rung) -> Text {
+pub fn dates(rung: Rung) -> Text {
   if rung.standing is :skipped { return "Skipped" }
   if rung.starts == rung.ends { return days.short(rung.starts) }
   "{days.short(rung.starts)} – {days.short(rung.ends)}"

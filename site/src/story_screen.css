@@ -8,4 +8,5 @@
 
 .ladder-card { padding: 0 0 1.25rem }
 .ladder-card hgroup { padding: 1.25rem 1.5rem .75rem }
-.picker { display: grid; max-width: 34rem; padding: 1rem 1.5rem 0 }
+.ladder-foot { display: flex; flex-wrap: wrap; align-items: center; justify-content: space-between; gap: 1rem; padding: 1rem 1.5rem 0 }
+.picker { display: grid; flex: 0 1 30rem }

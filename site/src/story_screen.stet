@@ -15,6 +15,7 @@ import ./idea_dialog { EditIdeaDialog }
 import ./ladder_view { LadderView }
 import ./layout { Shell }
 import ./next_step { NextStep }
+import ./timeline { Legend }
 
 view StoryScreen(id: Text) at "/stories/{id}" in Shell {
   live own = await Server.stories.one(id)
@@ -45,9 +46,12 @@ view StoryScreen(id: Text) at "/stories/{id}" in Shell {
       }
     </hgroup>
     <LadderView story_id={id} ahead={@ahead}/>
-    if @ahead.status() != :sold {
-      <div class="picker"><EditorPicker own={@own} listings={@listings}/></div>
-    }
+    <div class="ladder-foot">
+      <div class="picker">
+        if @ahead.status() != :sold { <EditorPicker own={@own} listings={@listings}/> }
+      </div>
+      if not @ahead.rungs().is_empty() { <Legend/> }
+    </div>
   </div>
 }
 

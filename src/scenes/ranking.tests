@@ -67,3 +67,20 @@ test "an open ladder follows the coordinator's changes to the book" {
     expect becomes_true(15s, () => turn_dates(tab) == ["Skipped", "Mar 1 – Mar 4"])
   })
 }
+
+pub fn style_of(tab: BrowserTab, selector: Str) -> Text {
+  tab.attribute(css(selector), "style") else ""
+}
+
+// The calendar has 25 days, from the day before the first turn to three days after the last.
+test "the bars and lines are drawn at their dates" {
+  play(() => {
+    ids = fill_book()
+    tab = open_story(TestStory(joined("ann"), [ids.mara, ids.otto]))
+    expect tab.texts(css(".axis span")) == ["Mar 1", "Mar 8", "Mar 15", "Mar 22"]
+    expect style_of(tab, ".track .tone-in-time") == "left: 4%; width: 28%;"
+    expect style_of(tab, ".track .tone-tight") == "left: 32%; width: 56%;"
+    expect style_of(tab, ".tone-tight .today") == "left: 4%;"
+    expect style_of(tab, ".tone-tight .stale-zone") == "left: 82%;"
+  })
+}
