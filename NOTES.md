@@ -41,3 +41,4 @@ The editor book:
 - A new story's last useful date can't have passed, but an existing story's can be moved into the past. All dates are from 2000 to 2099.
 - A pitch always goes to the highest waiting editor who is taking pitches. To pitch another, move them up.
 - Entries can be backdated. A pitch can't be dated after the last useful date, but a refusal, a withdrawal or a sale can.
+- A stale story stays in play while an editor still has it, so that its writer remembers to withdraw it.

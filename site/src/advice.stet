@@ -13,7 +13,7 @@ table badge(status: Status) -> (Literal, Literal) {
   :stale_but_out => ("Stale, still out", "danger")
   :ready         => ("Ready to pitch", "primary")
   :needs_editors => ("Needs editors", "warning")
-  :out           => ("With an editor", "")
+  :out           => ("Awaiting answer", "")
   :sold          => ("Sold", "success")
   :stale         => ("Stale", "")
 }

@@ -1,27 +1,82 @@
-// The first screen, with all of a writer's stories.
+// The first screen, with all of a writer's stories, the most pressing first.
 import icons { Icon }
+import widgets/tabs
+import ../../share/outlook { Outlook, Status }
+import ../../src/editors
 import ../../src/stories
+import ./days
 import ./idea_dialog { NewIdeaDialog }
 import ./layout { Logo, Shell }
+import ./story_list { StoryList, Summary }
+import ./timeline { Legend }
 
-view DeskScreen() at "/" in Shell {
+table Shelf | label: Str | when_empty: Str {
+  active    | "In play"  | "Nothing is in play. Time for a new idea?"
+  sold      | "Sold"     | "The stories that you sell will be kept here."
+  stale     | "Stale"    | "None of your stories has run out of time."
+}
+
+table shelf_for(status: Status) -> Shelf {
+  :sold  => :sold
+  :stale => :stale
+  else   => :active
+}
+
+view DeskScreen(edit shelf: Shelf = :active) at "/" in Shell {
   live mine = await Server.stories.mine()
+  live listings = await Server.editors.list()
+  live book = Map.of(@listings, it => (it.id, it.editor))
+  live summaries = @mine.map(own => Summary {
+    id: own.id,
+    subject: own.idea.subject,
+    ahead: Outlook(own.ladder, @book, days.today, own.idea.last_useful.day_number()),
+  })
+
   var is_adding = false
 
   <title>"Your stories"</title>
   <header>
-    <h1>"Your stories"</h1>
+    <hgroup><h1>"Your stories"</h1><p>{days.long(days.today)}</p></hgroup>
     <button class="primary" on.click={@is_adding = true}>
       <Icon name={icons.plus}/>"New story"
     </button>
   </header>
-  if @mine.is_empty() { <FirstSteps/> }
-  <ul class="list">
-    for own in @mine {
-      <li><a href="/stories/{own.id}">{own.idea.subject}</a></li>
-    }
-  </ul>
+  if @mine.is_empty() {
+    <FirstSteps/>
+  } else {
+    <tabs.Tabs
+      id="shelves"
+      aria-label="Which stories"
+      items={Shelf.all}
+      selected={@shelf}
+      on.select={@shelf = value}
+    >
+      view label(tab) { "{tab.label} ({on_shelf(@summaries, tab).size})" }
+    </tabs.Tabs>
+    <tabs.Panel id="shelves" class="stack">
+      <ShelfContents shelf={@shelf} summaries={on_shelf(@summaries, @shelf)}/>
+    </tabs.Panel>
+  }
   if @is_adding { <NewIdeaDialog on.close={@is_adding = false}/> }
+}
+
+// Stories in play are listed by how soon they go stale, and the others with the most recent first.
+fn on_shelf(summaries: [Summary], shelf: Shelf) -> List<Summary> {
+  summaries.filter(it => shelf_for(it.ahead.status()) == shelf).sorted_by(it => {
+    if shelf is :active { it.closing_day() } else { -it.closing_day() }
+  })
+}
+
+view ShelfContents(shelf: Shelf, summaries: List<Summary>) {
+  if summaries.is_empty() {
+    <p class="empty">{shelf.when_empty}</p>
+  } else if shelf is :active {
+    <StoryList heading="Your move" summaries={summaries.filter(it => it.ahead.status() != :out)}/>
+    <StoryList heading="Their move" summaries={summaries.filter(it => it.ahead.status() == :out)}/>
+    <Legend/>
+  } else {
+    <StoryList heading={shelf.label} summaries={summaries} has_calendar={false}/>
+  }
 }
 
 view FirstSteps() {

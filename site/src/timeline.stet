@@ -55,10 +55,10 @@ pub view Track(scale: Scale, rungs: List<Rung>, ahead: Outlook, has_labels: Bool
       <div class="today" style.left="{scale.place(F64(ahead.today)).round_to(1)}%"></div>
     }
     for i, rung in rungs key i {
-      if rung.standing is :skipped or rung.ends <= scale.first or rung.starts >= scale.last {
-        continue
-      }
-      (left, right) = (scale.place(F64(rung.starts)), scale.place(F64(rung.ends)))
+      // An editor who is overdue still has the story, so their bar runs on to today.
+      ends = if rung.standing is :overdue { ahead.today } else { rung.ends }
+      if rung.standing is :skipped or ends <= scale.first or rung.starts >= scale.last { continue }
+      (left, right) = (scale.place(F64(rung.starts)), scale.place(F64(ends)))
       <div
         class="bar {tone(rung.standing)}"
         style.left="{left.round_to(1)}%"
@@ -75,6 +75,7 @@ pub view Legend() {
   <p class="legend" aria-hidden="true">
     <span><i class="today"></i>"Today"</span>
     <span><i class="bar tone-out"></i>"Out now"</span>
+    <span><i class="bar tone-overdue"></i>"Overdue"</span>
     <span><i class="bar tone-in-time"></i>"In time"</span>
     <span><i class="bar tone-tight"></i>"Tight"</span>
     <span><i class="stale-zone"></i>"Stale"</span>

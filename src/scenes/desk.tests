@@ -1,0 +1,81 @@
+// Scenes start on March 1. Mara takes 7 days, Noor 3, Otto 14 and Pia 2.
+import test_tabs { css }
+import server/scenarios { TestClient, wait }
+import /share/pitch { Ending, ended, march }
+import /share/story { Idea }
+import /src/account { joined }
+import /src/editors { fill_book }
+import /src/ladders { TestStory }
+import /src/main { play }
+import ./ranking { style_of }
+
+with scenarios, test_tabs
+
+fn about(subject: Str, last_useful: Int) -> Idea {
+  Idea { subject, last_useful: march(last_useful) }
+}
+
+// Gives Ann a story of each kind, as of March 6.
+fn busy_writer() -> TestClient {
+  (ids, ann) = (fill_book(), joined("ann"))
+  _ = TestStory(joined("bo"), [ids.mara], about("Bo's scoop", 9))
+  _ = TestStory(ann, [], about("Unranked", 30))
+  _ = TestStory(ann, [ids.mara, ids.otto, ids.pia], about("Fresh", 20))
+  _ = TestStory(ann, [ids.mara], about("Long gone", 2))
+  _ = TestStory(ann, [ids.mara], about("Missed", 5))
+  TestStory(ann, [ids.noor, ids.pia], about("Unanswered", 7)).pitch(march(1))
+  TestStory(ann, [ids.otto, ids.pia], about("Patient", 10)).pitch(march(1))
+  bought = TestStory(ann, [ids.pia, ids.otto], about("Bought", 4))
+  bought.pitch(march(1))
+  wait(24h * 5)
+  bought.end(Ending { ..ended(:sold, 3), note: "$400" })
+  ann
+}
+
+test "stories are grouped by whose move it is, with the soonest to go stale first" {
+  play(() => {
+    tab = busy_writer().open_tab("/")
+    expect tab.texts(css("[role=tab]")) == ["In play (4)", "Sold (1)", "Stale (2)"]
+    expect tab.texts(css("[aria-label='Your move'] a")) == ["Unanswered", "Fresh", "Unranked"]
+    expect tab.texts(css("[aria-label='Their move'] a")) == ["Patient"]
+    expect tab.texts(css(".story .badge"))
+      == ["Answer overdue", "Ready to pitch", "Needs editors", "Awaiting answer"]
+    expect tab.texts(css(".story small")) == [
+      "Last useful tomorrow · time to try 1 of 1 waiting",
+      "Last useful in 14 days · time to try 2 of 3 waiting",
+      "Last useful in 24 days",
+      "Last useful in 4 days · time to try 0 of 1 waiting",
+    ]
+
+    // Otto's 14 days, and the 5 that Noor has had so far, start 2 days into a calendar of 49.
+    expect style_of(tab, ".track .tone-out") == "left: 4.1%; width: 28.6%;"
+    expect style_of(tab, ".track .tone-overdue") == "left: 4.1%; width: 10.2%;"
+
+    tab.click("Sold (1)")
+    expect tab.texts(css(".story a, .story small, .last-note"))
+      == ["Bought", "Sold on Wed, Mar 3, 2027", "$400"]
+    tab.click("Stale (2)")
+    tab.reload()
+    expect tab.texts(css(".story a")) == ["Missed", "Long gone"]
+  })
+}
+
+test "the screens fit a phone" {
+  play(() => {
+    tab = busy_writer().open_tab("/")
+    tab.resize(360, 740)
+    for link in ["Fresh", "Editor book", "Stories"] {
+      tab.click(link)
+      expect not tab.overflows_horizontally(css("html"))
+    }
+  })
+}
+
+test "clicking and typing at random never breaks the page" {
+  set_time_limit(2m)
+  play(() => {
+    tab = busy_writer().open_tab("/")
+    tab.click(each("Fresh", "Unanswered"))
+    tab.run_random_steps(60)
+  })
+}
