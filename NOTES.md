@@ -42,3 +42,4 @@ The editor book:
 - A pitch always goes to the highest waiting editor who is taking pitches. To pitch another, move them up.
 - Entries can be backdated. A pitch can't be dated after the last useful date, but a refusal, a withdrawal or a sale can.
 - A stale story stays in play while an editor still has it, so that its writer remembers to withdraw it.
+- An editor's recent wait is the median of their last ten refusals and sales (the longer of the middle two), once there are three. It's pointed out when it's three days or more from the book's, but changes no ladder by itself. Deleting a story takes its pitches out of these figures.

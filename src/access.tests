@@ -19,6 +19,7 @@ test "each route keeps users apart" with scenarios {
   access_test.run(play, set_up_users, [
     :shared("/_calls/reset/*"),
     :shared("/_calls/editors/list"),
+    :shared("/_calls/editors/activity"),
     :shared_input("POST /_calls/ladders/add", "editor_id"),  // Every writer picks from one book.
   ])
 }

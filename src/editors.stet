@@ -9,6 +9,24 @@ export query list(_user: User, db: State) -> List<Listing> {
   db.editors.all().map(row => Listing { id: row.key(), editor: row.value() })
 }
 
+// What the collective's pitches say about an editor. It names no writer and no story.
+pub data Activity { editor_id: Text, pitches_held: Int, recent_wait: Int? }
+
+const answers_to_sample = 10
+const fewest_answers = 3
+
+export query activity(_user: User, db: State) -> List<Activity> {
+  db.editors.all().keys().map(editor_id => {
+    newest_first = db.stories.all_by(it => it.answers).under(editor_id).reversed()
+    waits = newest_first.limit(answers_to_sample).map(row => row.walk_key().2).sorted()
+    Activity {
+      editor_id,
+      pitches_held: db.stories.count_by(it => it.holder, editor_id),
+      recent_wait: if waits.size >= fewest_answers { waits[waits.size / 2] } else { none },
+    }
+  })
+}
+
 // allow(mass-assignment): a coordinator may set every part of an entry.
 export mutation add(_staff: Staff, edit db: State, edit tx: Tx, entry: Editor) -> Text {
   id = tx.new_id()

@@ -21,6 +21,9 @@ import ./state { database }
 // The rules look too, but can't send anything.
 claim never uses private_rows.read_as except [access.unlock, state.State.rules]
 
+// The one other way in is for the indexes, which take only editors' ids and dates.
+claim never uses private_rows.Private.read_for_index except [state.StoryIndexes.add_keys]
+
 fn main() {
   system.private_file_modes()  // so that this machine's other users can't read what it saves
   host = settings.host("HOST") else "127.0.0.1"

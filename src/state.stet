@@ -1,5 +1,6 @@
 // What the server saves, and the rules that it follows. Rows are held in memory, and each change is
 // synced to a log on disk before the reply is sent.
+import time
 import server/members
 import server/private_rows { Private }
 import server/saved_state
@@ -16,10 +17,25 @@ pub type UserName = Text
 
 pub data Story { idea: Idea, ladder: Ladder = Ladder {} }
 
-pub data StoryIndexes { writer: store.Index<Text> }
+// An index isn't private, so these hold only what the collective may know of a story.
+pub data StoryIndexes {
+  writer: store.Index<Text>,
+  holder: store.Index<Text>,                     // The editor who is considering it.
+  answers: store.Index<(Text, time.Date, Int)>,  // Which editor, when, and after how many days.
+}
 
 pub StoryIndexes is store.Indexes<Text, Private<Story>> {
-  fn add_keys(edit self, _id: Text, stored: Private<Story>) { @writer.add(stored.owner) }
+  fn add_keys(edit self, _id: Text, stored: Private<Story>) {
+    @writer.add(stored.owner)
+    for pitch in stored.read_for_index(@answers).ladder.pitches {
+      match pitch.ending {
+        none => @holder.add(pitch.editor_id)
+        some(ending) if ending.outcome != :withdrawn =>
+          @answers.add((pitch.editor_id, ending.day, time.days_between(pitch.sent_on, ending.day)))
+        else => {}
+      }
+    }
+  }
 }
 
 pub type State {

@@ -1,0 +1,49 @@
+// What the book shows of everyone's pitches. It lists Mara (7 days), Noor (3), Otto (14) and Pia
+// (2).
+import test_tabs { css }
+import server/scenarios { TestClient, wait }
+import /share/pitch { Ending, ended, march }
+import /src/account { joined }
+import /src/editors { fill_book }
+import /src/ladders { TestStory }
+import /src/main { play }
+
+with scenarios, test_tabs
+
+fn log_round(writer: TestClient, editor_id: Text, sent_on: Int, ending: Ending) {
+  theirs = TestStory(writer, [editor_id])
+  theirs.pitch(march(sent_on))
+  theirs.end(ending)
+}
+
+test "the book counts every writer's open pitches, and their answers but not their withdrawals" {
+  play(() => {
+    (ids, ann, bo) = (fill_book(), joined("ann"), joined("bo"))
+    wait(24h * 12)
+    for editor_id in [ids.mara, ids.noor, ids.otto] {
+      log_round(ann, editor_id, 1, ended(:refused, 7))
+      log_round(bo, editor_id, 8, ended(:sold, 8))
+      log_round(
+        bo,
+        editor_id,
+        2,
+        ended(if editor_id == ids.otto { :withdrawn } else { :refused }, 9),
+      )
+    }
+
+    for writer in [copy ann, bo] { TestStory(writer, [ids.otto, ids.pia]).pitch(march(12)) }
+    tab = ann.open_tab("/editors")
+    expect tab.texts(css(".lately")) == ["6 days", "Slower: 6 days", "–", "–"]
+    expect tab.texts(css(".held")) == ["0", "0", "2", "0"]
+  })
+}
+
+test "only an editor's last ten answers count" {
+  play(() => {
+    (ids, ann) = (fill_book(), joined("ann"))
+    wait(24h * 12)
+    for _ in 0..6 { log_round(ann, ids.mara, 8, ended(:refused, 12)) }
+    for _ in 0..7 { log_round(ann, ids.mara, 1, ended(:refused, 10)) }
+    expect ann.open_tab("/editors").texts(css(".lately"))[0] == "Quicker: 4 days"
+  })
+}
