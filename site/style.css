@@ -22,6 +22,7 @@ h2 { font-family: var(--font-heading); font-size: 1.45rem }
 .brand { font-family: var(--font-heading); font-size: 1.2rem; white-space: nowrap }
 .logo { width: 1.6rem; height: 1.6rem; padding: 0; background: none; fill: none; stroke: var(--primary-text); stroke-width: 2.2; stroke-linecap: round }
 .logo .last-rung { stroke: var(--stale) }
+.person { align-items: center; column-gap: .75rem }
 .me { display: flex; align-items: center; gap: .5rem; color: inherit; text-decoration: none }
 
 .field-pair { display: grid; grid-template-columns: repeat(auto-fit, minmax(11rem, 1fr)); gap: 1rem }

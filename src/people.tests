@@ -32,9 +32,12 @@ test "an admin invites someone as a coordinator, demotes them, and disables them
 
     ann = signed_in("ann")
     expect ann.send(Server.people.list()).size == 2
-    office.click("Make ann@example.com writer")
+    office.click("Change ann@example.com")
+    office.click("Make writer")
     expect ann.send(Server.people.list()) fails e and e.kind is :forbidden
-    office.click("Disable ann@example.com")
+    office.click("Change ann@example.com")
+    office.click("Disable")
+    expect office.is_visible("Disabled")
     expect ann.send(Server.people.list()) fails e and e.kind is :signed_out
   })
 }
@@ -56,5 +59,14 @@ test "an admin can disable another, even the first, but not themselves" with sce
     ann.send(Server.people.set_disabled(id_of(ann, "admin"), true))
     expect first.send(Server.people.list()) fails e and e.kind is :signed_out
     expect ann.send(Server.people.set_disabled(ann_id, true)) fails e and e.kind is :forbidden
+  })
+}
+
+test "a writer can't invite anyone" with scenarios, test_tabs {
+  play(() => {
+    (ann, _) = invited("ann")
+    expect not ann.open_tab("/").is_visible("People")
+    expect ann.send(Server.people.invite("cy", "cy@example.com", :writer)) fails e
+      and e.kind is :forbidden
   })
 }
