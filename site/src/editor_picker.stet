@@ -33,10 +33,10 @@ pub view EditorPicker(own: OwnStory, listings: List<Listing>) {
   >
     view row(listing) {
       entry = listing.editor
-      <div class="two-lines">
+      <div class="candidate two-lines">
         <span>"{entry.name}, {entry.outlet}"</span>
         <small>
-          if own.ladder.pitches.any(pitch => pitch.editor_id == listing.id) { "Already tried · " }
+          if was_tried(own, listing) { "Already tried · " }
           "Usually {days.count(entry.wait_days)}"
           if not entry.wants.is_blank() { " · {entry.wants}" }
         </small>
@@ -45,12 +45,18 @@ pub view EditorPicker(own: OwnStory, listings: List<Listing>) {
   </Combobox>
 }
 
+// These are in order of name, but with those who have already had the story last.
 fn candidates(own: OwnStory, listings: [Listing], typed: Str) -> List<Listing> {
   var found = listings.filter(
     it => it.editor.takes_pitches and not own.ladder.has(it.id) and matches(it.editor, typed)
   )
   locale.sort_by(edit found, it => it.editor.name)
+  found.sort_by(it => was_tried(own, it))
   found
+}
+
+fn was_tried(own: OwnStory, listing: Listing) -> Bool {
+  own.ladder.pitches.any(pitch => pitch.editor_id == listing.id)
 }
 
 fn matches(entry: Editor, typed: Str) -> Bool {

@@ -23,6 +23,9 @@
   font-weight: 700;
 }
 
+/* The mark is part of the row below it, so it would ride along with a drag. */
+.is-dragging .cutoff { visibility: hidden }
+
 .ladder-axis { display: grid; grid-template-columns: var(--ladder-columns); column-gap: 1rem; padding-inline: 2rem .5rem; border-bottom: 1px solid var(--border) }
 .ladder-axis > div { grid-column: 4 }
 

@@ -1,6 +1,6 @@
 // A story's ladder: who has had it, who is waiting, and the point where time runs out.
 import icons { Icon }
-import extra/sortable { Sortable }
+import extra/sortable
 import ../../share/outlook { Outlook, Rung }
 import ../../src/ladders
 import ./days
@@ -25,36 +25,36 @@ pub view LadderView(story_id: Str, ahead: Outlook) {
 }
 
 view WaitingRungs(story_id: Str, ahead: Outlook, scale: Scale) {
-  <Sortable
-    class="waiting"
-    items={ahead.waiting}
-    id={rung => rung.editor_id}
-    name={rung => rung.editor.name}
-    label="Editors who are waiting"
-    on.move={Server.ladders.move(story_id, value.id, value.before)}
-  >
+  live board = sortable.board(
+    [ahead.waiting],
+    rung => rung.editor_id,
+    rung => rung.editor.name,
+    on.move: Server.ladders.move(story_id, value.id, value.before),
+  )
+
+  <sortable.Column class="waiting" board={@board} index={0} label="Editors who are waiting">
     view row(rung) {
-      <WaitingRung story_id={story_id} rung={rung} ahead={ahead} scale={scale}/>
+      <div class.is-dragging={@board.holding is not none}>
+        <WaitingRung story_id={story_id} rung={rung} ahead={ahead} scale={scale}/>
+      </div>
     }
-  </Sortable>
+  </sortable.Column>
   if ahead.cutoff == ahead.waiting.size { <Cutoff last_useful={ahead.last_useful}/> }
 }
 
 view WaitingRung(story_id: Str, rung: Rung, ahead: Outlook, scale: Scale) {
   live place = ahead.waiting.find_where(other => other.editor_id == rung.editor_id) else 0
 
-  <div class="waiting-rung">
-    if @place == ahead.cutoff { <Cutoff last_useful={ahead.last_useful}/> }
-    <RungRow rung={rung} number={ahead.tried.size + @place + 1} ahead={ahead} scale={scale}>
-      <button
-        class="ghost icon small"
-        aria-label="Take {rung.editor.name} off the ladder"
-        on.click={await Server.ladders.remove(story_id, rung.editor_id)}
-      >
-        <Icon name={icons.x}/>
-      </button>
-    </RungRow>
-  </div>
+  if @place == ahead.cutoff { <Cutoff last_useful={ahead.last_useful}/> }
+  <RungRow rung={rung} number={ahead.tried.size + @place + 1} ahead={ahead} scale={scale}>
+    <button
+      class="ghost icon small"
+      aria-label="Take {rung.editor.name} off the ladder"
+      on.click={await Server.ladders.remove(story_id, rung.editor_id)}
+    >
+      <Icon name={icons.x}/>
+    </button>
+  </RungRow>
 }
 
 view Cutoff(last_useful: Int) {

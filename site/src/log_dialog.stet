@@ -44,6 +44,7 @@ pub view LogDialog(entry: Entry, on.close) {
         name="day"
         type="date"
         value="{days.date(days.today)}"
+        max="{days.date(days.today)}"
         required
       />
       <fieldset name="note" class="unboxed">

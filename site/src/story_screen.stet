@@ -3,7 +3,7 @@ import calls
 import icons { Icon }
 import router
 import widgets/dialog
-import ../../share/ladder { Ladder }
+import ../../share/editor { Listing }
 import ../../share/outlook { Outlook }
 import ../../share/story { OwnStory, Position }
 import ../../src/editors
@@ -38,20 +38,26 @@ view StoryScreen(id: Text) at "/stories/{id}" in Shell {
   <title>"Your story"</title>
   <StoryHeader own={@own}/>
   <NextStep position={Position(id, @shown_ladder, @book)} ahead={@ahead}/>
+  <LadderCard own={@own} listings={@listings} ahead={@ahead}/>
+}
+
+view LadderCard(own: OwnStory, listings: List<Listing>, ahead: Outlook) {
+  live is_sold = own.ladder.is_sold()
+
   <div class="card ladder-card">
     <hgroup>
       <h2>"The ladder"</h2>
-      if @ahead.status() != :sold {
+      if not @is_sold {
         <p>"Put your first choice at the top. Drag an editor up or down, and the dates follow."</p>
       }
     </hgroup>
-    <LadderView story_id={id} ahead={@ahead}/>
-    <div class="ladder-foot">
-      <div class="picker">
-        if @ahead.status() != :sold { <EditorPicker own={@own} listings={@listings}/> }
+    <LadderView story_id={own.id} ahead={ahead}/>
+    if not @is_sold {
+      <div class="ladder-foot">
+        <div class="picker"><EditorPicker own={own} listings={listings}/></div>
+        if not ahead.rungs().is_empty() { <Legend/> }
       </div>
-      if not @ahead.rungs().is_empty() { <Legend/> }
-    </div>
+    }
   </div>
 }
 
@@ -77,7 +83,7 @@ view StoryHeader(own: OwnStory) {
     <hgroup>
       <h1>{own.idea.subject}</h1>
       <p class="facts">
-        <span class="last-useful">
+        <span class.last-useful={not own.ladder.is_sold()}>
           <Icon name={icons.hourglass}/>
           "Last useful {days.from_now(@last_useful - days.today)}: {days.long(@last_useful)}"
         </span>

@@ -12,6 +12,7 @@
 }
 
 .bar {
+  container-type: inline-size;
   display: flex;
   align-items: center;
   min-width: 4px;
@@ -30,6 +31,10 @@
 .bar:is(.tone-out, .tone-overdue, .tone-sold) { background: var(--tone); color: var(--card) }
 .bar.tone-past { border-color: transparent }
 .bar.tone-too-late { border-style: dashed; background: var(--card) }
+
+@container (max-width: 3rem) {
+  .bar span { display: none }
+}
 
 .legend { display: flex; flex-wrap: wrap; gap: .25rem 1rem; color: var(--muted-foreground); font-size: .8rem }
 .legend span { display: flex; align-items: center; gap: .35rem }

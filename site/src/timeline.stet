@@ -65,7 +65,7 @@ pub view Track(scale: Scale, rungs: List<Rung>, ahead: Outlook, has_labels: Bool
         style.width="{(right - left).round_to(1)}%"
         data-tip="{rung.editor.name}, {rung.editor.outlet}: {dates(rung)}"
       >
-        if has_labels and right - left > 7.0 { <span>{rung.editor.outlet}</span> }
+        if has_labels { <span>{rung.editor.outlet}</span> }
       </div>
     }
   </div>

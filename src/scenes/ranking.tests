@@ -3,6 +3,7 @@
 import test_tabs { BrowserTab, css }
 import server/scenarios { becomes_true, wait }
 import /share/editor { Editor }
+import /share/pitch { ended, march }
 import /src/account { joined }
 import /src/editors { change_entry, fill_book, mara }
 import /src/ladders { TestStory }
@@ -82,5 +83,19 @@ test "the bars and lines are drawn at their dates" {
     expect style_of(tab, ".track .tone-tight") == "left: 32%; width: 56%;"
     expect style_of(tab, ".tone-tight .today") == "left: 4%;"
     expect style_of(tab, ".tone-tight .stale-zone") == "left: 82%;"
+  })
+}
+
+test "the picker opens at a click, and offers an editor who has been tried last" {
+  play(() => {
+    ids = fill_book()
+    mine = TestStory(joined("ann"), [ids.noor, ids.otto])
+    mine.pitch(march(1))
+    mine.end(ended(:withdrawn, 1))
+    change_entry(ids.mara, mara, Editor { ..mara, takes_pitches: false })
+    tab = open_story(mine)
+    tab.click("Add an editor")
+    expect tab.texts(css(".candidate > *"))
+      == ["Pia, The Daily", "Usually 2 days", "Noor, Fieldnotes", "Already tried · Usually 3 days"]
   })
 }
