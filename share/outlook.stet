@@ -45,6 +45,12 @@ pub fn Outlook.new(
   last_useful: DayNumber,
 ) -> Outlook {
   claim result.waiting.size == ladder.waiting.size
+  claim every i, turn in projection.turns(ladder, book, today) {
+    shown = result.waiting[i]
+    (shown.editor_id, shown.starts, shown.ends) == (ladder.waiting[i], turn.starts, turn.ends)
+  }
+
+  claim every i, rung in result.waiting { (i < result.cutoff) == (rung.starts <= last_useful) }
   claim every i, rung in result.waiting {
     rung.can_be_tried() == (i < result.cutoff and rung.editor.takes_pitches)
   }

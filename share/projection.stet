@@ -18,6 +18,15 @@ fn days_with(book: Book, editor_id: Str) -> Int {
 
 // The first day on which the story should be free for another editor.
 pub fn free_from(ladder: Ladder, book: Book, today: DayNumber) -> Int {
+  claim if ladder.pitches.is_empty() { result == today }
+  claim if ladder.open_pitch() is some(open) and book.get(open.editor_id) is some(holder) {
+    result == max(today, open.sent_on.day_number() + holder.wait_days)
+  }
+
+  claim if ladder.pitches.last()?.ending is some(answer) {
+    result == max(today, answer.day.day_number())
+  }
+
   last = ladder.pitches.last() else return today
   match last.ending {
     some(ending) => max(today, ending.day.day_number())

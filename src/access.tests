@@ -3,7 +3,7 @@ import server/access_test { Customer }
 import server/scenarios { TestClient, anonymous }
 import server/two_worlds
 import ../share/editor { Editor }
-import ../share/pitch { ended, march }
+import ../share/pitch { Outcome, ended, march }
 import ../share/story { Idea }
 import ./account { joined, signed_in }
 import ./editors { fill_book, mara }
@@ -95,6 +95,8 @@ fn use_a_ladder(writer: TestClient, admin: TestClient, name: Str) {
   editor_id = admin.send(Server.editors.add(Editor { ..mara, name: "Editor {number}" }))
   theirs = TestStory(writer, [editor_id], Idea { ..bees(), subject: "The bees of {name}" })
   theirs.pitch(march(1))
-  theirs.end(ended(:refused, 1))
-  writer.send(Server.ladders.undo(theirs.seen()))
+  for outcome in Outcome.all {
+    theirs.end(ended(outcome, 1))
+    writer.send(Server.ladders.undo(theirs.seen()))
+  }
 }
