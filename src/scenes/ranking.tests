@@ -1,10 +1,11 @@
 // Scenes start on March 1. Mara takes 7 days, Noor 3, Otto 14 and Pia 2, and the story's last
 // useful date is March 20.
+import email { Email }
 import test_tabs { BrowserTab, css }
 import server/scenarios { becomes_true, wait }
 import /share/editor { Editor }
 import /share/pitch { ended, march }
-import /src/account { joined }
+import /src/account { joined, signed_in }
 import /src/editors { change_entry, fill_book, mara }
 import /src/ladders { TestStory }
 import /src/main { play }
@@ -97,5 +98,28 @@ test "the picker opens at a click, and offers an editor who has been tried last"
     tab.click("Add an editor")
     expect tab.texts(css(".candidate > *"))
       == ["Pia, The Daily", "Usually 2 days", "Noor, Fieldnotes", "Already tried · Usually 3 days"]
+  })
+}
+
+test "a ladder with the longest names and waits fits a phone, and links to the next editor" {
+  play(() => {
+    slowest = Editor {
+      ..mara,
+      outlet: "W".repeat(80),
+      wait_days: 365,
+      email: Email.read("desk@ledger.example"),
+    }
+
+    admin = signed_in("admin")
+    ids = ["A", "B", "C"].map(letter => admin.send(Server.editors.add(Editor {
+      ..slowest,
+      name: letter.repeat(80),
+    })))
+
+    tab = open_story(TestStory(joined("ann"), ids))
+    tab.resize(360, 740)
+    expect verdicts(tab) == ["Tight: may answer too late", "346 days too late", "711 days too late"]
+    expect not tab.overflows_horizontally(css("html"))
+    expect tab.attribute("Email them", "href") == "mailto:desk@ledger.example"
   })
 }

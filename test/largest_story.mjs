@@ -1,0 +1,71 @@
+#!/usr/bin/env node
+// Gives the built server the largest story that it allows, kills it, and reads the story back.
+import assert from "node:assert/strict";
+import { spawn } from "node:child_process";
+import { once } from "node:events";
+import { setTimeout as sleep } from "node:timers/promises";
+
+const { PROGRAM, URL } = process.env;
+const admin = { email: "admin@example.com", password: "a-long-test-password" };
+const longest = (characters) => "🐝".repeat(characters);
+let server;
+let cookie = "";
+
+async function start() {
+  const env = { ...process.env, ADMIN_EMAIL: admin.email, ADMIN_PASSWORD: admin.password };
+  server = spawn(PROGRAM, { env, stdio: "ignore", timeout: 120_000 });
+  for (let tries = 0; tries < 300; tries++) {
+    if (await fetch(`${URL}/healthz`).then((reply) => reply.ok, () => false)) return;
+    await sleep(100);
+  }
+  assert.fail("the server didn't start");
+}
+
+async function call(name, args) {
+  const headers = { "content-type": "application/json", origin: URL, cookie };
+  const body = JSON.stringify(args);
+  const reply = await fetch(`${URL}/_calls/${name}`, { method: "POST", headers, body });
+  cookie = reply.headers.getSetCookie().map((line) => line.split(";")[0]).join("; ") || cookie;
+  const text = await reply.text();
+  assert.ok(reply.ok, `${name}: ${reply.status} ${text}`);
+  return text && JSON.parse(text);
+}
+
+async function addRung(id, number) {
+  const entry = { name: `Editor ${number}`, outlet: longest(80), wait_days: 365 };
+  const editor_id = await call("editors/add", { entry });
+  await call("ladders/add", { id, editor_id });
+}
+
+async function position(id) {
+  const { pitches, waiting } = (await call("stories/one", { id })).ladder;
+  const last_pitch = pitches.at(-1);
+  return { story_id: id, pitch_count: pitches.length, last_pitch, next_editor_id: waiting[0] };
+}
+
+try {
+  await start();
+  await call("account/sign_in", admin);
+  const idea = { subject: longest(160), notes: longest(5000), last_useful: "2099-12-31" };
+  const id = await call("stories/add", { idea });
+  const ending = { outcome: "refused", day: "2000-01-01", note: longest(500) };
+  for (let number = 1; number <= 50; number++) {
+    await addRung(id, number);
+    await call("ladders/log_pitch", { seen: await position(id), day: ending.day });
+    await call("ladders/log_ending", { seen: await position(id), ending });
+  }
+  await assert.rejects(addRung(id, 51), /room for 50 editors/);
+
+  const saved = await call("stories/one", { id });
+  assert.equal(saved.ladder.pitches.length, 50);
+  server.kill("SIGKILL");
+  await once(server, "exit");
+  await start();
+  assert.deepEqual(await call("stories/mine", {}), [saved]);
+
+  // Deleting sends the whole story back, so it's the largest request of all.
+  await call("stories/delete", { seen: saved });
+  assert.deepEqual(await call("stories/mine", {}), []);
+} finally {
+  server?.kill("SIGKILL");
+}
