@@ -16,7 +16,7 @@ Stories:
 - Nobody but its writer sees a story's subject, not even a coordinator or an admin.
 - Nobody but its writer changes or deletes a story.
 - A story is with only one editor at a time. A pitch can't be dated before the last one ended.
-- A story that has been sold is never pitched again.
+- A story that has been sold is never pitched again, unless its writer undoes the sale.
 - No pitch ends before it was sent, and nothing is logged for a day that hasn't come.
 - No editor is waiting twice on one ladder.
 
@@ -24,7 +24,7 @@ The projection:
 - Each projected turn starts when the previous wait ends, and lasts as long as that editor usually takes.
 - No projected turn starts in the past.
 - An early refusal moves all later turns forward, by the days that it saved.
-- Everyone above the mark where time runs out can be pitched by the last useful date, and nobody below it can.
+- Every turn above the mark where time runs out starts by the last useful date, and none below it does.
 
 The editor book:
 - Only a coordinator or an admin changes the book.

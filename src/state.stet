@@ -39,7 +39,7 @@ pub StoryIndexes is store.Indexes<Text, Private<Story>> {
 }
 
 pub type State {
-  // By user id. Show these to others, and not email addresses.
+  // By user id.
   pub names: store.Table<Text, UserName> = store.Table(),
   pub editors: store.Table<Text, Editor> = store.Table(),  // by id
   pub stories: store.Table<Text, Private<Story>, store.InMemory, StoryIndexes> = store.Table(),
@@ -55,7 +55,7 @@ pub const store_options: saved_state.Options = saved_state.Options {
     token_transport: :cookie,
     names: :confirmed_emails,
     // So that an admin who leaves can be removed by another. Any admin can then demote or disable
-    // the rest, so say that in your README.
+    // the rest.
     top_role: Role.admin.rank(),
   },
 }
