@@ -60,6 +60,15 @@ test "stories are grouped by whose move it is, with the soonest to go stale firs
   })
 }
 
+test "a story is still in play on its last useful date" {
+  play(() => {
+    (ids, ann) = (fill_book(), joined("ann"))
+    _ = TestStory(ann, [ids.mara, ids.pia], about("Last call", 1))
+    tab = ann.open_tab("/")
+    expect tab.texts(css(".story small")) == ["Last useful today · time to try 1 of 2 waiting"]
+  })
+}
+
 test "the screens fit a phone" {
   play(() => {
     tab = busy_writer().open_tab("/")

@@ -67,6 +67,7 @@ test "an open ladder follows the coordinator's changes to the book" {
     expect becomes_true(15s, () => names_and_mark(tab) == ["Mara", mark, "Noor"])
     change_entry(ids.mara, slower, Editor { ..slower, takes_pitches: false })
     expect becomes_true(15s, () => turn_dates(tab) == ["Skipped", "Mar 1 – Mar 4"])
+    expect names_and_mark(tab) == ["Mara", "Noor", mark]
   })
 }
 
