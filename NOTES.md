@@ -4,6 +4,7 @@
 - **When can an editor still "be tried"?** We count one whose turn starts on or before the last useful date. If their usual answer would come after that date they still count, and the page says that it's tight.
 - **How much of a story is private?** The brief names only the subject. We hide the whole story, and share two figures for each editor that name nobody: how many pitches they hold, and how quickly they've answered lately.
 - **Does silence end a pitch?** We say no. The story stays with an editor who is overdue until its writer logs a withdrawal, and the later turns slip a day at a time.
+- **Where does an editor go when their pitch is undone?** We put them at the top, so that they're next again. A pitch doesn't save where they were waiting, so they end up above any skipped editor whom they had passed. If they've been added again lower down, they lose that place, since nobody waits twice.
 
 ## Rules that always hold
 Who may do what:

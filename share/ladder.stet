@@ -34,10 +34,16 @@ pub type Obstacle =
 
 // The pitch that's waiting for an answer.
 pub fn Ladder.open_pitch(self) -> Pitch? {
+  claim result == @pitches.first_where(pitch => pitch.ending is none)
+
   if @pitches.last() is some(last) and last.ending is none { last } else { none }
 }
 
-pub fn Ladder.is_sold(self) -> Bool { @pitches.last()?.ending?.outcome == :sold }
+pub fn Ladder.is_sold(self) -> Bool {
+  claim result == (any pitch in @pitches { pitch.ending?.outcome == :sold })
+
+  @pitches.last()?.ending?.outcome == :sold
+}
 
 // Whether this editor has the story now, or is waiting for it.
 pub fn Ladder.has(self, editor_id: Text) -> Bool {
@@ -46,17 +52,35 @@ pub fn Ladder.has(self, editor_id: Text) -> Bool {
 
 // The highest editor who is waiting and is taking pitches.
 pub fn Ladder.next_editor(self, book: Book) -> Text? {
+  claim (result is none) == (every id in @waiting { book.get(id)?.takes_pitches != true })
+  claim every i, id in @waiting {
+    is_highest = every higher in 0..i { book.get(@waiting[higher])?.takes_pitches != true }
+    if is_highest and book.get(id)?.takes_pitches == true { result == id }
+  }
+
   @waiting.first_where(id => book.get(id)?.takes_pitches == true)
 }
+
+// Everyone else who is waiting, in their order.
+pub spec fn Ladder.waiting_except(self, editor_id: Text) -> [Text] {
+  @waiting.filter(id => id != editor_id)
+}
+
+pub fn Ladder.rung_count(self) -> Int { @pitches.size + @waiting.size }
 
 // ## Logging what happened
 
 pub fn Ladder.send(edit self, editor_id: Text, day: Day) {
   claim succeeds == (every pitch in old @pitches { pitch.is_back_by(day) })
   claim if succeeds {
-    @pitches == old @pitches + [Pitch { editor_id, sent_on: day }] and not @waiting.has(editor_id)
+    @pitches == old @pitches + [Pitch { editor_id, sent_on: day }]
   }
 
+  claim if succeeds {
+    @waiting == (old self).waiting_except(editor_id) and not @waiting.has(editor_id)
+  }
+
+  claim if fails { self == old self }
   claim never panics
 
   if @pitches.last() is some(last) {
@@ -75,6 +99,13 @@ pub fn Ladder.end_pitch(edit self, ending: Ending) {
     @pitches.size == old @pitches.size and @pitches.last()?.ending == ending
   }
 
+  // The editor, the day sent, the earlier pitches and the ranking all stay as they were.
+  claim if succeeds and old @open_pitch() is some(pitch) {
+    @pitches == old @pitches[..@pitches.size - 1] + [Pitch { ..pitch, ending }]
+  }
+
+  claim @waiting == old @waiting
+  claim if fails { self == old self }
   claim never panics
 
   open = @open_pitch() else fail Obstacle.not_out
@@ -84,6 +115,18 @@ pub fn Ladder.end_pitch(edit self, ending: Ending) {
 
 // Takes back the last thing that was logged. An unsent pitch's editor is next again.
 pub fn Ladder.undo(edit self) {
+  claim fails == old @pitches.is_empty()
+  claim if old @pitches.last() is some(undone) {
+    earlier = old @pitches[..@pitches.size - 1]
+    if undone.ending is none {
+      @pitches == earlier
+        and @waiting == [undone.editor_id] + (old self).waiting_except(undone.editor_id)
+    } else {
+      @pitches == earlier + [Pitch { ..undone, ending: none }] and @waiting == old @waiting
+    }
+  }
+
+  claim if fails { self == old self }
   claim never panics
 
   last = copy (@pitches.last() else fail Obstacle.nothing_to_undo)
@@ -96,20 +139,47 @@ pub fn Ladder.undo(edit self) {
   }
 }
 
+// Nothing calls these two. They prove that a mistaken ending, or a mistaken pitch to the editor at
+// the top, leaves no trace once it's undone.
+pub fn undoing_an_ending_restores(ladder: Ladder, ending: Ending) -> Bool fails nothing {
+  claim result
+
+  var changed = copy ladder
+  changed.end_pitch(ending) catch _ { return true }
+  changed.undo() catch _ { return false }
+  changed == ladder
+}
+
+pub fn undoing_a_pitch_restores(ladder: Ladder, day: Day) -> Bool fails nothing {
+  claim result
+
+  first_choice = ladder.waiting.first() else return true
+  var changed = copy ladder
+  changed.send(first_choice, day) catch _ { return true }
+  changed.undo() catch _ { return false }
+  changed == ladder
+}
+
 // ## Ranking those who are waiting
 
 // An editor who has had the story can be added again, since one may come back with a late yes.
 pub fn Ladder.add(edit self, editor_id: Text) {
+  spec is_listed = old (@waiting.has(editor_id) or @open_pitch()?.editor_id == editor_id)
+  spec has_room = old (@pitches.size + @waiting.size < 50)
+  claim succeeds == (has_room and not is_listed and not old @is_sold())
+  claim if succeeds { @waiting == old @waiting + [editor_id] } else { @waiting == old @waiting }
+  claim @pitches == old @pitches
   claim never panics
 
   if @is_sold() { fail Obstacle.already_sold }
   if @has(editor_id) { fail Obstacle.already_on_ladder }
-  if @pitches.size + @waiting.size >= max_rungs { fail Obstacle.ladder_is_full }
+  if @rung_count() >= max_rungs { fail Obstacle.ladder_is_full }
   @waiting.push(editor_id)
 }
 
 pub fn Ladder.remove(edit self, editor_id: Text) {
   claim not @waiting.has(editor_id) and identical(@pitches, old @pitches)
+  claim @waiting == (old self).waiting_except(editor_id)
   claim never panics
 
   if @waiting.find(editor_id) is some(position) { _ = @waiting.remove(position) }
@@ -117,6 +187,16 @@ pub fn Ladder.remove(edit self, editor_id: Text) {
 
 // Puts an editor just above another, or last if that one isn't waiting.
 pub fn Ladder.move(edit self, editor_id: Text, above: Text?) {
+  claim @pitches == old @pitches and @waiting.size == old @waiting.size
+  claim @waiting_except(editor_id) == (old self).waiting_except(editor_id)
+  claim if not old @waiting.has(editor_id) or above == editor_id {
+    @waiting == old @waiting
+  } else if above is some(lower) and old @waiting.has(lower) {
+    any i in 1..@waiting.size { @waiting[i - 1] == editor_id and @waiting[i] == lower }
+  } else {
+    @waiting.last() == editor_id
+  }
+
   claim never panics
 
   if not @waiting.has(editor_id) or above == editor_id { return }
