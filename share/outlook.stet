@@ -60,6 +60,26 @@ pub fn Outlook.new(
     if rung.can_be_tried() { today <= rung.starts <= last_useful }
   }
 
+  // Each rung has its own editor's entry, and is tight just if their answer would come too late.
+  claim result.today == today and result.last_useful == last_useful
+  claim every rung in result.waiting {
+    if book.get(rung.editor_id) is some(editor) { rung.editor == editor }
+  }
+
+  claim every rung in result.waiting {
+    is_taking = book.get(rung.editor_id)?.takes_pitches == true
+    match rung.standing {
+      :in_time => is_taking and rung.starts < rung.ends <= last_useful
+      :tight => is_taking and rung.starts <= last_useful < rung.ends
+      :too_late => is_taking and last_useful < rung.starts
+      :skipped => not is_taking
+      else => false
+    }
+  }
+
+  claim result.tried.size == ladder.pitches.size
+  claim every i, pitch in ladder.pitches { result.tried[i].shows(pitch, book, today) }
+
   turns = projection.turns(ladder, book, today)
   Outlook {
     today,
@@ -71,6 +91,20 @@ pub fn Outlook.new(
     ),
     cutoff: projection.cutoff(ladder, book, today, last_useful),
   }
+}
+
+// An answer is due after the editor's usual wait, and is overdue from the day after that.
+spec fn Rung.shows(self, pitch: Pitch, book: Book, today: DayNumber) -> Bool {
+  if @editor_id != pitch.editor_id or @starts != pitch.sent_on.day_number() { return false }
+  if book.get(@editor_id) is some(listed) and @editor != listed { return false }
+  if pitch.ending is some(ending) {
+    return @standing == :ended(ending.outcome)
+      and @ends == ending.day.day_number()
+      and @note == ending.note
+  }
+
+  @ends == @starts + @editor.wait_days
+    and (if today <= @ends { @standing is :out } else { @standing is :overdue })
 }
 
 fn tried_rung(pitch: Pitch, book: Book, today: DayNumber) -> Rung {
@@ -141,4 +175,49 @@ pub fn Outlook.editors_left(self) -> Int { @waiting.count(rung => rung.standing 
 pub fn Outlook.move_on_by(self) -> Int? {
   last_in_time = try @waiting.last_where(rung => rung.can_be_tried())
   @waiting[0].starts + @last_useful - last_in_time.starts
+}
+
+// ## What the page tells a writer, in terms of their ladder and the book
+
+// The page names an editor by `next`, and the server logs the pitch against `next_editor`.
+pub proof fn the_editor_named_is_the_one_pitched(
+  ladder: Ladder,
+  book: Book,
+  today: DayNumber,
+  last_useful: DayNumber,
+) {
+  claim Outlook(ladder, book, today, last_useful).next()?.editor_id == ladder.next_editor(book)
+}
+
+// An answer is logged against the open pitch, and the page names its editor by `holder`.
+pub proof fn the_editor_named_is_the_one_who_has_it(
+  ladder: Ladder,
+  book: Book,
+  today: DayNumber,
+  last_useful: DayNumber,
+) {
+  spec named = Outlook(ladder, book, today, last_useful).holder()?.editor_id
+  claim if ladder.is_sold() {
+    named == ladder.pitches.last()?.editor_id
+  } else {
+    named == ladder.open_pitch()?.editor_id
+  }
+}
+
+pub proof fn editors_are_counted_by_their_turns(
+  ladder: Ladder,
+  book: Book,
+  today: DayNumber,
+  last_useful: DayNumber,
+) {
+  spec ahead = Outlook(ladder, book, today, last_useful)
+  spec turns = projection.turns(ladder, book, today)
+  claim ahead.editors_left() == ladder.waiting.count(id => book.get(id)?.takes_pitches == true)
+  claim ahead.tries_left() == range_list(0, turns.size).count(i => {
+    book.get(ladder.waiting[i])?.takes_pitches == true and turns[i].starts <= last_useful
+  })
+
+  // Nobody is promised more tries than there are editors, or any at all for a stale story.
+  claim ahead.tries_left() <= ahead.editors_left()
+  claim if today > last_useful { ahead.tries_left() == 0 }
 }
