@@ -45,6 +45,12 @@ pub fn Ladder.is_sold(self) -> Bool {
   @pitches.last()?.ending?.outcome == :sold
 }
 
+// The day of the last thing that was logged.
+pub fn Ladder.last_logged(self) -> Day? {
+  last = try @pitches.last()
+  last.ending?.day else last.sent_on
+}
+
 // Whether this editor has the story now, or is waiting for it.
 pub fn Ladder.has(self, editor_id: Text) -> Bool {
   @waiting.has(editor_id) or @open_pitch()?.editor_id == editor_id

@@ -33,6 +33,7 @@ pub type Status = overdue | stale_but_out | ready | needs_editors | out | sold |
 pub data Outlook {
   today: DayNumber,
   last_useful: DayNumber,
+  is_stale: Bool,
   tried: List<Rung>,
   waiting: List<Rung>,
   cutoff: Size,  // How many of `waiting` are above the point where time runs out.
@@ -84,6 +85,8 @@ pub fn Outlook.new(
   Outlook {
     today,
     last_useful,
+    // An entry can be dated after today, if the writer has traveled west since they logged it.
+    is_stale: max(today, ladder.last_logged()?.day_number() else today) > last_useful,
     tried: ladder.pitches.map(pitch => tried_rung(pitch, book, today)),
     waiting: List.filled_by(
       turns.size,
@@ -145,13 +148,12 @@ fn entry(book: Book, editor_id: Str) -> Editor {
 }
 
 pub fn Outlook.status(self) -> Status {
-  is_stale = @today > @last_useful
   match @tried.last()?.standing {
     some(:ended(:sold)) => :sold
-    some(:out | :overdue) if is_stale => :stale_but_out
+    some(:out | :overdue) if @is_stale => :stale_but_out
     some(:out) => :out
     some(:overdue) => :overdue
-    else => if is_stale { :stale } else if @next() is none { :needs_editors } else { :ready }
+    else => if @is_stale { :stale } else if @next() is none { :needs_editors } else { :ready }
   }
 }
 
@@ -220,4 +222,34 @@ pub proof fn editors_are_counted_by_their_turns(
   // Nobody is promised more tries than there are editors, or any at all for a stale story.
   claim ahead.tries_left() <= ahead.editors_left()
   claim if today > last_useful { ahead.tries_left() == 0 }
+}
+
+pub proof fn status_follows_the_ladder(
+  ladder: Ladder,
+  book: Book,
+  today: DayNumber,
+  last_useful: DayNumber,
+) {
+  spec ahead = Outlook(ladder, book, today, last_useful)
+  spec status = ahead.status()
+  spec is_stale = today > last_useful
+    or (any pitch in ladder.pitches {
+      (pitch.ending?.day else pitch.sent_on).day_number() > last_useful
+    })
+
+  claim (status is :sold) == ladder.is_sold()
+  claim (status is :out | :overdue | :stale_but_out) == (ladder.open_pitch() is not none)
+  claim (status is :stale | :stale_but_out) == (is_stale and not ladder.is_sold())
+  claim if status is :ready | :needs_editors {
+    (status is :ready) == (ladder.next_editor(book) is not none)
+  }
+
+  claim if not is_stale
+      and ladder.open_pitch() is some(open)
+      and book.get(open.editor_id) is some(holder) {
+    (status is :overdue) == (today > open.sent_on.day_number() + holder.wait_days)
+  }
+
+  // Nobody is told to send a pitch when there's no time left for one.
+  claim if status is :ready { ahead.tries_left() > 0 }
 }

@@ -43,6 +43,10 @@ pub fn turns(ladder: Ladder, book: Book, today: DayNumber) -> List<Turn> {
     turn.ends == turn.starts + days_with(book, ladder.waiting[i])
   }
 
+  claim every i, turn in result {
+    turn.starts == result[0].starts + ladder.waiting[..i].sum(id => days_with(book, id))
+  }
+
   // A writer is never told to pitch in the past, or to two editors at once.
   claim every turn in result { today <= turn.starts <= turn.ends }
   claim every later in 0..result.size {

@@ -112,6 +112,21 @@ test "a stale story takes only a pitch that was sent in time" {
   })
 }
 
+// The refusal is logged where it's already March 2, and the writer then flies west.
+test "a story that came back after its last useful date is stale, whatever the device's date" {
+  play(() => {
+    ids = fill_book()
+    mine = TestStory(joined("ann"), [ids.mara, ids.noor], Idea { ..bees(), last_useful: march(1) })
+    mine.pitch(march(1))
+    wait(2h)
+    mine.end(ended(:refused, 2))
+    expect summary(open_story(mine)) == [
+      "Time has run out",
+      "If the story finds a new peg, edit its last useful date and carry on down the ladder.",
+    ]
+  })
+}
+
 test "a pitch is logged once, whatever the network does" {
   play(() => {
     ids = fill_book()
