@@ -253,3 +253,23 @@ pub proof fn status_follows_the_ladder(
   // Nobody is told to send a pitch when there's no time left for one.
   claim if status is :ready { ahead.tries_left() > 0 }
 }
+
+// Waiting until the day to move on by loses no editor, and waiting any longer loses one.
+pub proof fn the_day_to_move_on_by_is_the_last_safe_one(
+  ladder: Ladder,
+  book: Book,
+  today: DayNumber,
+  last_useful: DayNumber,
+  later: DayNumber,
+) {
+  require later >= today
+
+  spec ahead = Outlook(ladder, book, today, last_useful)
+  spec then = Outlook(ladder, book, later, last_useful)
+  claim (ahead.move_on_by() is none) == (ahead.tries_left() == 0)
+  claim if ahead.move_on_by() is some(last_day) { today <= last_day <= last_useful }
+  claim if ahead.move_on_by() is some(last_day) {
+    (later <= last_day)
+      == (every i, rung in ahead.waiting { rung.can_be_tried() == then.waiting[i].can_be_tried() })
+  }
+}
