@@ -7,9 +7,23 @@ import ./access
 import ./calendar
 import ./state { State, Story }
 
-export query mine(user: User, db: State) -> List<OwnStory> { access.own_stories(db, user) }
+export query mine(user: User, db: State) -> List<OwnStory> {
+  claim succeeds and every listed in result {
+    db.stories.row(listed.id)?.owner == user.id
+      and access.saved_story(db, user, listed.id)
+        == Story { idea: listed.idea, ladder: listed.ladder }
+  }
+
+  access.own_stories(db, user)
+}
 
 export query one(user: User, db: State, id: Text) -> OwnStory {
+  claim succeeds == (db.stories.row(id)?.owner == user.id)
+  claim if succeeds {
+    result.id == id
+      and access.saved_story(db, user, id) == Story { idea: result.idea, ladder: result.ladder }
+  }
+
   Story { idea, ladder } = access.own_story(db, user, id)
   OwnStory { id, idea, ladder }
 }
