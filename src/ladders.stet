@@ -4,15 +4,27 @@ import zone
 import server/backend { Tx, User }
 import server/private_rows { Private }
 import ../share/ladder { Ladder, Obstacle, max_rungs }
-import ../share/pitch { Day, Ending }
+import ../share/pitch { Day, Ending, Pitch }
 import ../share/story { Position }
 import ./access
+import ./access { saved_story }
 import ./calendar
 import ./state { State }
 
 // ## Ranking
 
 export mutation add(user: User, edit db: State, id: Text, editor_id: Text) {
+  claim if old saved_ladder(db, user, id) is some(was) {
+    fits = was.rung_count() < 50 and not was.is_sold() and not was.has(editor_id)
+    succeeds == (fits and old db.editors.row(editor_id)?.takes_pitches == true)
+  }
+
+  claim if succeeds and old saved_ladder(db, user, id) is some(was) {
+    saved_ladder(db, user, id) == Ladder { ..was, waiting: was.waiting + [editor_id] }
+  }
+
+  claim only_ladder_differs(old db, db, user, id)
+
   editor = db.editors.get(editor_id)
   change_ladder(edit db, user, id, ladder => {
     entry = editor else fail calls.not_found("That editor isn't in the book.")
@@ -22,16 +34,57 @@ export mutation add(user: User, edit db: State, id: Text, editor_id: Text) {
 }
 
 export mutation remove(user: User, edit db: State, id: Text, editor_id: Text) {
+  claim if old saved_ladder(db, user, id) is some(was) {
+    succeeds
+      and saved_ladder(db, user, id) is some(now)
+      and now.pitches == was.pitches
+      and now.waiting == was.waiting_except(editor_id)
+  }
+
+  claim only_ladder_differs(old db, db, user, id)
+
   change_ladder(edit db, user, id, ladder => ladder.remove(editor_id))
 }
 
 export mutation move(user: User, edit db: State, id: Text, editor_id: Text, above: Text?) {
+  claim if old saved_ladder(db, user, id) is some(was) {
+    succeeds
+      and saved_ladder(db, user, id) is some(now)
+      and now.pitches == was.pitches
+      and now.waiting.size == was.waiting.size
+      and now.waiting_except(editor_id) == was.waiting_except(editor_id)
+  }
+
+  claim only_ladder_differs(old db, db, user, id)
+
   change_ladder(edit db, user, id, ladder => ladder.move(editor_id, above))
 }
 
 // ## Logging
 
 export mutation log_pitch(user: User, edit db: State, edit tx: Tx, seen: Seen<Position>, day: Day) {
+  spec id = seen.value.story_id
+  claim if old saved_story(db, user, id) is some(was) {
+    succeeds
+      == (is_current(seen.value, was.ladder, db)
+        and seen.value.next_editor_id is not none
+        and day <= was.idea.last_useful
+        and day <= calendar.latest_today(tx.now)
+        and every pitch in was.ladder.pitches { pitch.is_back_by(day) })
+  }
+
+  // It goes to the editor whom the writer's screen named, who is taking pitches.
+  claim if succeeds {
+    seen.value.next_editor_id is some(editor_id)
+      and db.editors.row(editor_id)?.takes_pitches == true
+      and old saved_ladder(db, user, id) is some(was)
+      and saved_ladder(db, user, id) is some(now)
+      and now.pitches == was.pitches + [Pitch { editor_id, sent_on: day }]
+      and now.waiting == was.waiting_except(editor_id)
+  }
+
+  claim only_ladder_differs(old db, db, user, id)
+
   position = current_position(db, user, seen)
   last_useful = copy access.own_story(db, user, position.story_id).idea.last_useful
   editor_id = position.next_editor_id else fail calls.invalid("Add an editor to the ladder first.")
@@ -53,6 +106,25 @@ export mutation log_ending(
   seen: Seen<Position>,
   ending: Ending,
 ) {
+  spec id = seen.value.story_id
+  claim if old saved_ladder(db, user, id) is some(was) {
+    succeeds
+      == (is_current(seen.value, was, db)
+        and was.open_pitch() is some(open)
+        and open.sent_on <= ending.day <= calendar.latest_today(tx.now))
+  }
+
+  // It ends the pitch that the writer's screen showed.
+  claim if succeeds {
+    seen.value.last_pitch is some(shown)
+      and old saved_ladder(db, user, id) is some(was)
+      and saved_ladder(db, user, id) is some(now)
+      and now.pitches == was.pitches[..seen.value.pitch_count - 1] + [Pitch { ..shown, ending }]
+      and now.waiting == was.waiting
+  }
+
+  claim only_ladder_differs(old db, db, user, id)
+
   position = current_position(db, user, seen)
   check_has_come(ending.day, tx.now)
   change_ladder(edit db, user, position.story_id, ladder => {
@@ -61,15 +133,53 @@ export mutation log_ending(
 }
 
 export mutation undo(user: User, edit db: State, seen: Seen<Position>) {
+  spec id = seen.value.story_id
+  claim if old saved_ladder(db, user, id) is some(was) {
+    succeeds == (is_current(seen.value, was, db) and not was.pitches.is_empty())
+  }
+
+  // It takes back the entry that the writer's screen showed.
+  claim if succeeds {
+    seen.value.last_pitch is some(shown)
+      and old saved_ladder(db, user, id) is some(was)
+      and saved_ladder(db, user, id) is some(now)
+      and now.pitches
+        == was.pitches[..seen.value.pitch_count - 1]
+          + (if shown.ending is none { [] } else { [Pitch { ..shown, ending: none }] })
+  }
+
+  claim only_ladder_differs(old db, db, user, id)
+
   position = current_position(db, user, seen)
   change_ladder(edit db, user, position.story_id, ladder => {
     ladder.undo() catch obstacle { fail explain(obstacle) }
   })
 }
 
+// ## For claims
+
+spec fn saved_ladder(db: State, user: User, id: Str) -> Ladder? {
+  saved_story(db, user, id)?.ladder
+}
+
+spec fn only_ladder_differs(before: State, after: State, user: User, id: Str) -> Bool {
+  after.stories.differs_only_at(before.stories, id)
+    and saved_story(after, user, id)?.idea == saved_story(before, user, id)?.idea
+}
+
+// Whether a screen shows the ladder's last entry, and its highest editor who is taking pitches.
+spec fn is_current(seen: Position, ladder: Ladder, db: State) -> Bool {
+  seen.pitch_count == ladder.pitches.size
+    and seen.last_pitch == ladder.pitches.last()
+    and seen.next_editor_id
+      == ladder.waiting.first_where(id => db.editors.row(id)?.takes_pitches == true)
+}
+
 // ## Helpers
 
 fn change_ladder(edit db: State, user: User, id: Str, change: fn(edit Ladder) fails CallError) {
+  claim only_ladder_differs(old db, db, user, id)
+
   var saved = access.own_story(db, user, id)
   change(edit saved.ladder)
   db.stories.put(id, Private(user.id, saved))

@@ -29,6 +29,12 @@ export query one(user: User, db: State, id: Text) -> OwnStory {
 }
 
 export mutation add(user: User, edit db: State, edit tx: Tx, idea: Idea) -> Text {
+  claim succeeds == (idea.last_useful >= calendar.earliest_today(old tx.now))
+  claim if succeeds {
+    access.saved_story(db, user, result) == Story { idea }
+      and db.stories.differs_only_at(old db.stories, result)
+  }
+
   if idea.last_useful < calendar.earliest_today(tx.now) {
     fail calls.invalid("That date has already passed.", field: "last_useful")
   }
@@ -40,6 +46,13 @@ export mutation add(user: User, edit db: State, edit tx: Tx, idea: Idea) -> Text
 
 // The date may be moved into the past, as when someone else has broken the story.
 export mutation update(user: User, edit db: State, id: Text, change: Edit<Idea>) -> Idea {
+  claim if succeeds {
+    old access.saved_story(db, user, id) is some(was)
+      and access.saved_story(db, user, id) == Story { idea: result, ladder: was.ladder }
+  }
+
+  claim db.stories.differs_only_at(old db.stories, id)
+
   saved = access.own_story(db, user, id)
   idea = change.over(saved.idea)
   db.stories.put(id, Private(user.id, Story { ..saved, idea }))
@@ -47,6 +60,11 @@ export mutation update(user: User, edit db: State, id: Text, change: Edit<Idea>)
 }
 
 export mutation delete(user: User, edit db: State, seen: Seen<OwnStory>) {
+  spec shown = Story { idea: seen.value.idea, ladder: seen.value.ladder }
+  claim succeeds == (old access.saved_story(db, user, seen.value.id) == shown)
+  claim if succeeds { db.stories.row(seen.value.id) is none }
+  claim db.stories.differs_only_at(old db.stories, seen.value.id)
+
   seen.check_unchanged(one(user, db, seen.value.id))
   db.stories.remove(seen.value.id)
 }
