@@ -139,13 +139,17 @@ export mutation undo(user: User, edit db: State, seen: Seen<Position>) {
   }
 
   // It takes back the entry that the writer's screen showed.
-  claim if succeeds {
-    seen.value.last_pitch is some(shown)
-      and old saved_ladder(db, user, id) is some(was)
-      and saved_ladder(db, user, id) is some(now)
-      and now.pitches
-        == was.pitches[..seen.value.pitch_count - 1]
-          + (if shown.ending is none { [] } else { [Pitch { ..shown, ending: none }] })
+  claim if succeeds
+      and seen.value.last_pitch is some(shown)
+      and old saved_ladder(db, user, id) is some(was) {
+    earlier = was.pitches[..seen.value.pitch_count - 1]
+    saved_ladder(db, user, id) is some(now)
+      and (if shown.ending is none {
+        now.pitches == earlier
+          and now.waiting == [shown.editor_id] + was.waiting_except(shown.editor_id)
+      } else {
+        now.pitches == earlier + [Pitch { ..shown, ending: none }] and now.waiting == was.waiting
+      })
   }
 
   claim only_ladder_differs(old db, db, user, id)

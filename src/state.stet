@@ -6,7 +6,7 @@ import server/private_rows { Private }
 import server/saved_state
 import server/store
 import ../share/editor { Editor }
-import ../share/ladder { Ladder }
+import ../share/ladder { Ladder, max_rungs }
 import ../share/story { Idea }
 import ./calendar
 import ./roles { Role }
@@ -72,7 +72,11 @@ pub State is saved_state.Stored {
     is_coordinator = tx.role >= Role.coordinator.rank()
 
     only_own_name = names.all_changes(before.names, (member_id, _, _) => member_id == tx.user_id)
-    tx.guard_rule("only a coordinator can set someone else's name", only_own_name or is_coordinator)
+    kept_names = tx.keeps_rule(
+      "only a coordinator can set someone else's name",
+      only_own_name or is_coordinator,
+    )
+    proved require kept_names
 
     book_is_unchanged = editors.all_changes(before.editors, (_, _, _) => false)
     kept_book =
@@ -89,12 +93,18 @@ pub State is saved_state.Stored {
       tx.keeps_rule("only its writer adds, changes or deletes a story", only_own_stories)
     proved require kept_stories
 
+    ladders_fit = stories.all_changes(before.stories, (_, was, now) => {
+      reader = private_rows.read_as((now else return true).owner)
+      rungs_before = was?.read(reader)?.ladder.rung_count() else 0
+      (now?.read(reader)?.ladder.rung_count() else 0) <= max(max_rungs, rungs_before)
+    })
+
+    kept_ladders = tx.keeps_rule("no ladder grows past its limit", ladders_fit)
+    proved require kept_ladders
+
     nothing_is_postdated = stories.all_new_values(
       before.stories,
-      row => {
-        last = try (try row.read(private_rows.read_as(row.owner))).ladder.pitches.last()
-        some(last.ending?.day else last.sent_on)
-      },
+      row => row.read(private_rows.read_as(row.owner))?.ladder.last_logged(),
       latest_entry => latest_entry is not some(day) or day <= calendar.latest_today(tx.now),
     )
     tx.guard_rule("nothing is logged for a day that hasn't come", nothing_is_postdated)

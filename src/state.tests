@@ -45,6 +45,17 @@ test "only its writer adds, changes or deletes a story" {
   expect not is_allowed("bo", rank, current => current.stories.remove("bees"))
 }
 
+test "no ladder grows past its limit" {
+  (id, (count, fits)) = (each("bees", "new"), each((49, true), (50, false)))
+  waiting = ladder.Ranking.of(List.filled_by(count, i => "editor {i}")) else never
+  row = Private("ann", Story {
+    idea: bees(),
+    ladder: Ladder { pitches: [sent("mara", 2)], waiting },
+  })
+
+  expect is_allowed("ann", current => current.stories.put(id, row)) == fits
+}
+
 test "nothing is logged for a day that hasn't come" {
   (logged, has_come) = each(
     (sent("mara", 2, ended(:sold, 2)), true),
