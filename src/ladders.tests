@@ -123,7 +123,9 @@ test "when several devices log at once, only one of them does" {
         i => ann.post_call(Server.ladders.log_ending(seen, ended(Outcome.all[i], 1))),
       )
       expect endings.count(reply => reply.status() == 200) == 1
-      expect mine.ladder().waiting == [ids.noor, ids.otto]
+      outcome = Outcome.all[endings.find_where(reply => reply.status() == 200) else never]
+      expect mine.ladder()
+        == Ladder { pitches: [sent(ids.mara, 1, ended(outcome, 1))], waiting: [ids.noor, ids.otto] }
     })
   })
 }
