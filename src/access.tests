@@ -1,16 +1,17 @@
-import calls { Edit }
+import calls { Edit, Seen }
 import server/access_test { Customer }
-import server/scenarios { TestClient, anonymous }
+import server/scenarios { TestClient, anonymous, checkpoint, wait }
 import server/two_worlds
 import ../share/editor { Editor }
-import ../share/pitch { Outcome, ended, march }
-import ../share/story { Idea }
+import ../share/pitch { Ending, Outcome, ended, march, sent }
+import ../share/story { Idea, Position }
 import ./account { joined, signed_in }
-import ./editors { fill_book, mara }
+import ./editors { EditorIds, fill_book, mara }
 import ./ladders { TestStory }
 import ./main { play }
 import ./people { invited }
 import ./stories { bees }
+import ../share/ladder { Ladder }
 
 // This fails if a user can see or change what's another's, or use what's only for staff. It finds
 // each export by itself. What the app means to share is listed here.
@@ -40,28 +41,102 @@ test "only staff can tell what a member's email address is" with scenarios {
   })
 }
 
-test "nothing that others read or do tells them a story's subject or notes" with scenarios {
+// The two worlds share only what the book's figures are made of: who has a story, and when each
+// editor answered.
+test "nothing that others read or do tells them what's in a story" with scenarios {
   set_time_limit(5m)
   two_worlds.run(play, worlds => {
     (ids, ann) = (fill_book(), joined("ann"))
     outsiders = [joined("bo"), invited("cora", :coordinator).0, signed_in("admin"), anonymous()]
-    anns = TestStory(ann, [ids.mara, ids.noor])
-    anns.pitch(march(1))
-    yacht = Idea { ..bees(), subject: "The mayor's yacht", notes: "Ask the harbor master" }
-    jet = Idea { ..bees(), subject: "The bishop's jet", notes: "Ask the pilot" }
+    (out, sold) =
+      (TestStory(ann, [ids.mara, ids.noor, ids.otto, ids.pia]), TestStory(ann, [ids.mara]))
+    for story in [out, sold] { story.pitch(march(1)) }
+
+    // In one world the story is stale already.
+    yacht = Idea {
+      subject: "The mayor's yacht",
+      last_useful: march(25),
+      notes: "Ask the harbor master",
+    }
+
+    jet = Idea {
+      subject: "The bishop's jet",
+      last_useful: (march(1).plus_days(-10) else never),
+      notes: "Ask the pilot",
+    }
+
     _ = worlds.secretly_either(
       owner: ann,
       outsiders: outsiders,
-      () => ann.post_call(Server.stories.update(anns.id, Edit.of(bees(), yacht))),
-      () => ann.post_call(Server.stories.update(anns.id, Edit.of(bees(), jet))),
+      () => {
+        sold.end(Ending { ..ended(:sold, 1), note: "For 900 dollars" })
+        out.end(Ending { ..ended(:refused, 1), note: "Too local" })
+        out.pitch(march(1))
+        ann.send(Server.ladders.remove(out.id, ids.pia))
+        ann.post_call(Server.stories.update(out.id, Edit.of(bees(), yacht)))
+      },
+      () => {
+        sold.end(Ending { ..ended(:sold, 1), note: "Paid by the word" })
+        out.end(Ending { ..ended(:refused, 1), note: "Their lawyers object" })
+        out.pitch(march(1))
+        ann.send(Server.ladders.move(out.id, ids.pia, ids.otto))
+        ann.post_call(Server.stories.update(out.id, Edit.of(bees(), jet)))
+      },
     )
 
-    // The test makes up every other call by itself.
+    // This guess is right in the first world.
+    refused = sent(ids.mara, 1, Ending { ..ended(:refused, 1), note: "Too local" })
+    ladder = Ladder { pitches: [refused, sent(ids.noor, 1)], waiting: [ids.otto] }
     for outsider in outsiders {
-      _ = outsider.post_call(Server.editors.update(ids.mara, Edit.of(mara, mara)))
-      _ = outsider.post_call(Server.ladders.log_pitch(anns.seen(), march(1)))
-      _ = outsider.post_call(Server.ladders.log_ending(anns.seen(), ended(:sold, 1)))
-      _ = outsider.post_call(Server.ladders.undo(anns.seen()))
+      try_guess(outsider, ids, OwnStory { id: out.id, idea: yacht, ladder })
+    }
+  })
+}
+
+test "nobody else can tell that a writer has listed a story" with scenarios {
+  set_time_limit(5m)
+  two_worlds.run(play, worlds => {
+    (ids, ann, admin) = (fill_book(), joined("ann"), signed_in("admin"))
+    added = worlds.secretly(
+      owner: ann,
+      outsiders: [admin],
+      () => ann.post_call(Server.stories.add(bees())),
+    )
+    try_guess(admin, ids, OwnStory { id: added.text_at(""), idea: bees(), ladder: Ladder {} })
+  })
+}
+
+// Sends the calls whose arguments two_worlds can't make up.
+fn try_guess(outsider: TestClient, ids: EditorIds, guess: OwnStory) {
+  book = Map.of(guess.ladder.waiting, editor_id => (editor_id, mara))
+  seen = Seen.of(Position(guess.id, guess.ladder, book))
+  _ = outsider.post_call(Server.stories.update(guess.id, Edit.of(guess.idea, guess.idea)))
+  _ = outsider.post_call(Server.stories.delete(Seen.of(guess)))
+  _ = outsider.post_call(Server.ladders.log_pitch(seen, march(1)))
+  _ = outsider.post_call(Server.ladders.log_ending(seen, ended(:sold, 1)))
+  _ = outsider.post_call(Server.ladders.undo(seen))
+  _ = outsider.post_call(Server.editors.update(ids.mara, Edit.of(mara, mara)))
+}
+
+test "a story's words reach no log and no mail, even when a call is refused" with scenarios {
+  play(() => {
+    (ids, since) = (fill_book(), checkpoint())
+    idea = Idea { ..bees(), notes: "Ask the beekeeper" }
+    mine = TestStory(joined("ann"), [ids.mara], idea)
+    refusal = Ending { ..ended(:refused, 1), note: "Too local" }
+    expect mine.end(refusal) fails
+    mine.pitch(march(1))
+    mine.end(refusal)
+    expect mine.writer.send(Server.stories.update(mine.id, Edit.of(bees(), Idea {
+      ..idea,
+      notes: "Ask Jo",
+    }))) fails
+
+    wait(10s)
+
+    expect since.places_reached(mine.id) == [:log]
+    for words in [idea.subject, idea.notes, refusal.note] {
+      expect since.places_reached(words).is_empty()
     }
   })
 }
