@@ -45,6 +45,13 @@ test "an editor can be tried again, but never waits twice" {
   expect ladder.waiting == ["mara", "noor", "otto", "pia"]
 }
 
+test "an undone pitch's editor goes above anyone whom it had skipped" {
+  var ladder = Ladder { waiting: ["mara", "noor", "otto"] }
+  ladder.send("noor", march(1))
+  ladder.undo()
+  expect ladder == Ladder { waiting: ["noor", "mara", "otto"] }
+}
+
 test "a move puts an editor above another, or last" {
   var ladder = with_mara()
   ladder.move("pia", above: "noor")

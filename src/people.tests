@@ -5,6 +5,7 @@ import ./main { play }
 import ./people
 import ./reset
 import ./roles { Role }
+import ./stories
 
 // Returns someone whom the admin has invited, and their account's id.
 pub fn invited(name: Str, role: Role = :writer) -> (TestClient, Text) {
@@ -68,5 +69,29 @@ test "a writer can't invite anyone" with scenarios, test_tabs {
     expect not ann.open_tab("/").is_visible("People")
     expect ann.send(Server.people.invite("cy", "cy@example.com", :writer)) fails e
       and e.kind is :forbidden
+  })
+}
+
+test "a coordinator can't demote or rename anyone by inviting them again" with scenarios {
+  play(() => {
+    ((cora, _), _, admin) = (invited("cora", :coordinator), invited("ann"), signed_in("admin"))
+    admin.send(Server.people.invite("dee", "dee@example.com", :admin))
+    everyone = admin.send(Server.people.list())
+    for name in ["ann", "admin", "dee"] {
+      expect cora.send(Server.people.invite("Nobody", "{name}@example.com", :writer)) fails
+    }
+
+    expect admin.send(Server.people.list()) == everyone
+  })
+}
+
+test "a coordinator invites a writer, and disables one" with scenarios {
+  play(() => {
+    ((cora, _), since) = (invited("cora", :coordinator), checkpoint())
+    cora.send(Server.people.invite("ann", "ann@example.com", :writer))
+    anonymous().send(Server.reset.set_password(mailed_code("ann", since), "a-password"))
+    ann = signed_in("ann")
+    cora.send(Server.people.set_disabled(id_of(cora, "ann"), true))
+    expect ann.send(Server.stories.mine()) fails e and e.kind is :signed_out
   })
 }

@@ -20,18 +20,22 @@ pub data Story { idea: Idea, ladder: Ladder = Ladder {} }
 // An index isn't private, so these hold only what the collective may know of a story.
 pub data StoryIndexes {
   writer: store.Index<Text>,
-  holder: store.Index<Text>,                     // The editor who is considering it.
-  answers: store.Index<(Text, time.Date, Int)>,  // Which editor, when, and after how many days.
+  holder: store.Index<Text>,  // The editor who is considering it.
+
+  // Which editor, when, and after how many days. The pitch's position keeps equal answers apart.
+  answers: store.Index<(Text, time.Date, Int, Int)>,
 }
 
 pub StoryIndexes is store.Indexes<Text, Private<Story>> {
   fn add_keys(edit self, _id: Text, stored: Private<Story>) {
     @writer.add(stored.owner)
-    for pitch in stored.read_for_index(@answers).ladder.pitches {
+    for position, pitch in stored.read_for_index(@answers).ladder.pitches {
       match pitch.ending {
         none => @holder.add(pitch.editor_id)
-        some(ending) if ending.outcome != :withdrawn =>
-          @answers.add((pitch.editor_id, ending.day, time.days_between(pitch.sent_on, ending.day)))
+        some(ending) if ending.outcome != :withdrawn => {
+          days_taken = time.days_between(pitch.sent_on, ending.day)
+          @answers.add((pitch.editor_id, ending.day, days_taken, position))
+        }
         else => {}
       }
     }

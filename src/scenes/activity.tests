@@ -1,5 +1,6 @@
 // What the book shows of everyone's pitches. It lists Mara (7 days), Noor (3), Otto (14) and Pia
 // (2).
+import calls { Seen }
 import test_tabs { css }
 import server/scenarios { TestClient, wait }
 import /share/pitch { Ending, ended, march }
@@ -7,6 +8,7 @@ import /src/account { joined }
 import /src/editors { fill_book }
 import /src/ladders { TestStory }
 import /src/main { play }
+import /src/stories
 
 with scenarios, test_tabs
 
@@ -45,5 +47,43 @@ test "only an editor's last ten answers count" {
     for _ in 0..6 { log_round(ann, ids.mara, 8, ended(:refused, 12)) }
     for _ in 0..7 { log_round(ann, ids.mara, 1, ended(:refused, 10)) }
     expect ann.open_tab("/editors").texts(css(".lately"))[0] == "Quicker: 4 days"
+  })
+}
+
+fn figures(reader: TestClient, editor_id: Str) -> (Int, Int?) {
+  all = reader.send(Server.editors.activity())
+  found = all.first_where(it => it.editor_id == editor_id) else never
+  (found.pitches_held, found.recent_wait)
+}
+
+test "the figures take the longer of the middle two, and follow an undo or a deletion" {
+  play(() => {
+    (ids, ann) = (fill_book(), joined("ann"))
+    wait(24h * 12)
+    for day in [2, 3, 6] { log_round(ann, ids.mara, 1, ended(:refused, day)) }
+    slowest = TestStory(ann, [ids.mara])
+    slowest.pitch(march(1))
+    slowest.end(ended(:refused, 10))
+    expect figures(ann, ids.mara) == (0, 5)
+
+    ann.send(Server.ladders.undo(slowest.seen()))
+    expect figures(ann, ids.mara) == (1, 2)
+
+    for story in ann.send(Server.stories.mine()) { ann.send(Server.stories.delete(Seen.of(story))) }
+    expect figures(ann, ids.mara) == (0, none)
+  })
+}
+
+test "each answer counts, even if one story got several from an editor on one day" {
+  play(() => {
+    (ids, ann) = (fill_book(), joined("ann"))
+    mine = TestStory(ann, [])
+    for _ in 0..3 {
+      ann.send(Server.ladders.add(mine.id, ids.mara))
+      mine.pitch(march(1))
+      mine.end(ended(:refused, 1))
+    }
+
+    expect figures(ann, ids.mara) == (0, 0)
   })
 }
