@@ -12,19 +12,31 @@ Sign in at http://127.0.0.1:8080, fill the editor book, and invite writers and c
 To work on it, use `stet run --watch`, `stet test --scripts` and `stet prove`, with Node 22.15 or later and Chromium. Run `stet accept` after changing a saved type.
 
 ## What's proved
-- **A story is with one editor at a time.** No two editors ever hold it at the end of the same day, and a buyer holds it for good, unless the writer undoes the sale. No change to a ladder can break that, or leave an editor waiting twice.
-- **The projection.** The first turn starts when the open pitch's usual wait ends, and never in the past. Each later one starts when the one before ends, and lasts for that editor's usual wait. An early refusal moves every turn forward by the days that were left to wait. Exactly the turns that start by the last useful date are above the mark. Reading today's date, counting the editors and drawing the result are only tested.
-- **A saved story opens only for its writer.** Queries and mutations have one way to look inside a story, which refuses any other user. That they pass it the real caller, and that the book's figures give away no subject, is only tested.
-- **Who changes what.** No mutation lets anyone but its writer add, change or delete a story, lets a writer change the book, or removes an editor from it.
+The server's proofs take the store's word for how it keeps rows.
+
+- **A story is with one editor at a time.** No two editors ever hold it at the end of the same day, and a buyer holds it for good, unless the writer undoes the sale. No change to a ladder can break that, leave an editor waiting twice, or take it past 50 rungs.
+- **A change to a ladder does one thing.** Pitching, adding, removing or moving an editor keeps the others in their order. An answer or a withdrawal leaves the editor, the day sent, the earlier pitches and the ranking alone. An undo takes back just the last entry, and puts an unsent pitch's editor at the top. None of these touches the idea or another story, and editing an idea leaves its ladder alone. That a drag reaches the ladder with the right destination is only tested.
+- **An entry is accepted exactly when it should be.** The writer's screen has to be up to date, and the day in order and not in the future. A pitch also needs an editor, a story that's free, and a day no later than the last useful date. Which days have come somewhere on Earth, the wording of a refusal, and that an edit to an idea is accepted as typed, are only tested.
+- **The page names the editor whom the server logs.** A pitch goes to the highest waiting editor who is taking pitches, and an answer is logged against the one who has the story. That a screen takes the name and the call from the same ladder and book is only tested.
+- **The projection.** The first turn starts when the open pitch's usual wait ends, and never in the past. Each later one starts when the one before ends, and lasts for that editor's usual wait, or no time if they're skipped. An early refusal moves every turn forward by the days that were left to wait. Exactly the turns that start by the last useful date are above the mark. Reading today's date and drawing the result are only tested.
+- **How many editors can be tried.** It's the number who are taking pitches, and whose turn starts by the last useful date. One of those is tight exactly when their usual answer would come after it. The day to move on by is the last that loses none of them. Hiding these figures once a story is sold is only tested.
+- **A story's status.** Whether it's sold, out, overdue, stale, ready or short of editors follows from its ladder, the book and the dates. An answer is due after the editor's usual wait, and overdue from the next day. A story that's ready to pitch always has a try left. The words for each status, and the order of the list, are only tested.
+- **A story opens only for its writer.** It always opens for them, and their list has nobody else's. Each call that names a story gives any other user the same reply or refusal, whatever is in the story and whether or not it exists, and copies none of it (src/privacy.stet). That's proved of the queries and mutations themselves, which have only one way to look inside a story. It says nothing of timing. That sign-in finds the right user, that a list misses none of a writer's own, and that the book's figures tell no more than NOTES.md allows, are only tested.
+- **Who changes what.** No mutation lets anyone but its writer add, change or delete a story, lets a writer change the book or someone else's name, or removes an editor from the book. Who gets which role is only tested.
+
+## What's checked at run time
+Every save checks that no story's log gains a date in the future. That's proved of logging a pitch or an ending, but not of an undo, or of a route that's added later.
 
 ## What's only tested
-Everything else: accounts and roles, the advice and figures on each screen, screens that are out of date, simultaneous calls, lost replies and crashes. That nothing is dated in the future is checked on every save.
+Everything else, including accounts, the book's figures, lost replies and crashes, and these two:
+- **Leaks through any route.** src/access.tests plays a scene twice, changing a story's subject, notes, last useful date and ranking, and the notes on a refusal and a sale. It compares all that's sent to a writer, a coordinator, an admin and a visitor. It also looks for a story's words in the log and in mail.
+- **Simultaneous calls.** src/scenes/races.tests has three devices make generated calls at once, 200 times under `--thorough`. The replies and the saved ladder have to match some order of those calls.
 
 Whoever runs the server can read its data folder, which isn't encrypted.
 
 ## The code
 - share/ has the rules, which the server and the page both use. Read pitch, ladder, projection and outlook.stet in that order.
-- src/ is the server. state.stet has the saved data and its rules, and access.stet is the only way to a story. src/scenes/ tests the page against it.
+- src/ is the server. state.stet has the saved data and its rules, and access.stet is the only way to a story. A new export that takes a story's id needs a proof in privacy.stet. src/scenes/ tests the page against it.
 - site/ is the page, which starts in site/src/app.stet.
 
 The page uses Stet's look, data table, sortable list, combobox, dialogs, tabs, menus, toasts and tooltips. A ladder isn't a data table, since its rows are dragged, and nor is the list of stories, whose rows are drawings on one calendar in a fixed order. The editor picker isn't a MultiSelect, whose chips would repeat the ladder. There are too few commands to need shortcuts.
