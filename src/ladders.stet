@@ -191,6 +191,11 @@ fn change_ladder(edit db: State, user: User, id: Str, change: fn(edit Ladder) fa
 
 // Refuses a screen that's out of date, which could log an answer against the wrong editor.
 fn current_position(db: State, user: User, seen: Seen<Position>) -> Position {
+  claim succeeds
+    == (saved_ladder(db, user, seen.value.story_id) is some(saved)
+      and is_current(seen.value, saved, db))
+  claim if succeeds { result == seen.value }
+
   id = seen.value.story_id
   position = Position(id, access.own_story(db, user, id).ladder, db.editors.all().to_map())
   seen.check_unchanged(
