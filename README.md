@@ -30,7 +30,7 @@ Every save checks that no story's log gains a date in the future. That's proved 
 ## What's only tested
 Everything else, including accounts, the book's figures, lost replies and crashes, and these two:
 - **Leaks through any route.** src/access.tests plays a scene twice, changing a story's subject, notes, last useful date and ranking, and the notes on a refusal and a sale. It compares all that's sent to a writer, a coordinator, an admin and a visitor. It also looks for a story's words in the log and in mail.
-- **Simultaneous calls.** src/scenes/races.tests has three devices make generated calls at once, 200 times under `--thorough`. The replies and the saved ladder have to match some order of those calls.
+- **Simultaneous calls.** src/scenes/races.tests has three devices make generated calls at once, 200 times under `--thorough`. The replies and the saved ladder have to match some order of those calls. src/ladders.tests races three pitches, and then three endings, about as often.
 
 Whoever runs the server can read its data folder, which isn't encrypted.
 

@@ -3,7 +3,7 @@ import calls { ExportCall }
 import tasks
 import server/scenarios { TestClient, wait }
 import ../share/editor { Editor }
-import ../share/pitch { Outcome, ended, march, sent }
+import ../share/pitch { Outcome, Remark, ended, march, sent }
 import ../share/story { Idea }
 import ./account { joined, signed_in }
 import ./editors { change_entry, fill_book, mara }
@@ -108,7 +108,9 @@ test "nobody else can touch a ladder" {
   })
 }
 
-test "when several devices log at once, only one of them does" {
+// Each generated note is tried in another order. With no parameter, even the shortest scene gets
+// only about a dozen.
+test "when several devices log at once, only one of them does" (note: Remark) {
   play(() => {
     (ids, ann) = (fill_book(), joined("ann"))
     mine = TestStory(ann, [ids.mara, ids.noor, ids.otto])
@@ -118,14 +120,17 @@ test "when several devices log at once, only one of them does" {
       expect pitches.count(reply => reply.status() == 200) == 1
 
       seen = mine.seen()
-      endings = tasks.map_index(
-        3,
-        i => ann.post_call(Server.ladders.log_ending(seen, ended(Outcome.all[i], 1))),
-      )
+      endings = tasks.map_index(3, i => ann.post_call(Server.ladders.log_ending(seen, Ending {
+        ..ended(Outcome.all[i], 1),
+        note,
+      })))
+
       expect endings.count(reply => reply.status() == 200) == 1
       outcome = Outcome.all[endings.find_where(reply => reply.status() == 200) else never]
-      expect mine.ladder()
-        == Ladder { pitches: [sent(ids.mara, 1, ended(outcome, 1))], waiting: [ids.noor, ids.otto] }
+      expect mine.ladder() == Ladder {
+        pitches: [sent(ids.mara, 1, Ending { ..ended(outcome, 1), note })],
+        waiting: [ids.noor, ids.otto],
+      }
     })
   })
 }

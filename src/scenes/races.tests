@@ -1,6 +1,5 @@
-// Three of a writer's devices show the same screen, and all call at once. A scene that calls
-// `simulate` gets only a dozen orders, however short it is. One that has parameters runs each input
-// in another order, so it gets far more.
+// Three of a writer's devices show the same screen, and all call at once. Each generated input is
+// run with the tasks in another order.
 import calls { ExportCall, Seen }
 import tasks
 import server/scenarios
