@@ -83,6 +83,22 @@ test "a writer withdraws from a silent editor, and sells to the next after a res
   })
 }
 
+test "an editor who gets a story back by an undo takes no second turn" {
+  play(() => {
+    (ids, ann) = (fill_book(), joined("ann"))
+    mine = TestStory(ann, [ids.otto])
+    mine.pitch(march(1))
+    mine.end(ended(:withdrawn, 1))
+    for editor_id in [ids.otto, ids.pia] { ann.send(Server.ladders.add(mine.id, editor_id)) }
+
+    tab = open_story(mine)
+    tab.click("Undo the withdrawal")
+    tab.click("Take it back")
+    expect names_and_mark(tab) == ["Otto", "Pia", mark]
+    expect turn_dates(tab) == ["Mar 1 – Mar 15", "Mar 15 – Mar 17"]
+  })
+}
+
 test "a writer is told when waiting would use up all the time that's left" {
   play(() => {
     ids = fill_book()
