@@ -56,6 +56,11 @@ pub fn Ladder.has(self, editor_id: Text) -> Bool {
   @waiting.has(editor_id) or @open_pitch()?.editor_id == editor_id
 }
 
+// Whether the editor who has the story is also waiting for it, which would count their wait twice.
+pub fn Ladder.holder_is_waiting(self) -> Bool {
+  @open_pitch() is some(open) and @waiting.has(open.editor_id)
+}
+
 // The highest editor who is waiting and is taking pitches.
 pub fn Ladder.next_editor(self, book: Book) -> Text? {
   claim (result is none) == (every id in @waiting { book.get(id)?.takes_pitches != true })

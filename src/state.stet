@@ -106,6 +106,14 @@ pub State is saved_state.Stored {
     kept_ladders = tx.keeps_rule("no ladder grows past its limit", ladders_fit)
     proved require kept_ladders
 
+    holders_dont_wait = stories.all_new_values(
+      before.stories,
+      row => row.read(private_rows.read_as(row.owner))?.ladder.holder_is_waiting(),
+      is_waiting => is_waiting != true,
+    )
+    kept_holders = tx.keeps_rule("no editor waits for a story that they have", holders_dont_wait)
+    proved require kept_holders
+
     nothing_is_postdated = stories.all_new_values(
       before.stories,
       row => row.read(private_rows.read_as(row.owner))?.ladder.last_logged(),

@@ -56,6 +56,17 @@ test "no ladder grows past its limit" {
   expect is_allowed("ann", current => current.stories.put(id, row)) == fits
 }
 
+test "no editor waits for a story that they have" {
+  (logged, may_wait) = each(
+    (sent("mara", 1), false),
+    (sent("mara", 1, ended(:refused, 1)), true),
+    (sent("noor", 1), true),
+  )
+  ranked = Ladder { pitches: [logged], waiting: ["otto", "mara"] }
+  row = Private("ann", Story { idea: bees(), ladder: ranked })
+  expect is_allowed("ann", current => current.stories.put("bees", row)) == may_wait
+}
+
 test "nothing is logged for a day that hasn't come" {
   (logged, has_come) = each(
     (sent("mara", 2, ended(:sold, 2)), true),
