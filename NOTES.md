@@ -19,7 +19,7 @@ Stories:
 - A story is with only one editor at a time. A pitch can't be dated before the last one ended.
 - A story that has been sold is never pitched again, unless its writer undoes the sale.
 - No pitch ends before it was sent, and nothing is logged for a day that hasn't come.
-- No editor is waiting twice on one ladder.
+- No editor is waiting twice on one ladder, or is left waiting for a story that they have.
 
 The projection:
 - Each projected turn starts when the previous wait ends, and lasts as long as that editor usually takes.
@@ -35,7 +35,7 @@ The editor book:
 - Waits are in calendar days, from 1 to 365.
 - The book has each name only once for a publication, however it's capitalized.
 - An editor who has had a story can be put on its ladder again, as for a late yes. A ladder has at most 50 rungs, counting those already tried.
-- Undo takes back the last thing that was logged, even a sale, and can be repeated.
+- Undo takes back the last thing that was logged, even a sale, and can be repeated. An editor who gets the story back by an undo loses any later place on its ladder.
 - A change to an editor's usual wait applies at once to every ladder, and to pitches that are already out.
 - An editor who isn't taking pitches keeps their place on a ladder but is skipped. A pitch that they already hold stays open.
 - "Today" is the date on the writer's device. The server accepts any date that's today somewhere on Earth.

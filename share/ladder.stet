@@ -124,7 +124,8 @@ pub fn Ladder.end_pitch(edit self, ending: Ending) {
   @pitches[@pitches.size - 1] = Pitch { ..open, ending }
 }
 
-// Takes back the last thing that was logged. An unsent pitch's editor is next again.
+// Takes back the last thing that was logged. An unsent pitch's editor is next again, and one who
+// gets the story back stops waiting for it.
 pub fn Ladder.undo(edit self) {
   claim fails == old @pitches.is_empty()
   claim if old @pitches.last() is some(undone) {
@@ -133,17 +134,19 @@ pub fn Ladder.undo(edit self) {
       @pitches == earlier
         and @waiting == [undone.editor_id] + (old self).waiting_except(undone.editor_id)
     } else {
-      @pitches == earlier + [Pitch { ..undone, ending: none }] and @waiting == old @waiting
+      @pitches == earlier + [Pitch { ..undone, ending: none }]
+        and @waiting == (old self).waiting_except(undone.editor_id)
     }
   }
 
+  claim not @holder_is_waiting()
   claim if fails { self == old self }
   claim never panics
 
   last = copy (@pitches.last() else fail Obstacle.nothing_to_undo)
+  @remove(last.editor_id)
   if last.ending is none {
     _ = @pitches.pop()
-    @remove(last.editor_id)
     @waiting.insert(0, last.editor_id)
   } else {
     @pitches[@pitches.size - 1] = Pitch { ..last, ending: none }
@@ -155,6 +158,7 @@ pub fn Ladder.undo(edit self) {
 pub fn undoing_an_ending_restores(ladder: Ladder, ending: Ending) -> Bool fails nothing {
   claim result
 
+  if ladder.holder_is_waiting() { return true }  // The server saves no such ladder.
   var changed = copy ladder
   changed.end_pitch(ending) catch _ { return true }
   changed.undo() catch _ { return false }

@@ -148,7 +148,8 @@ export mutation undo(user: User, edit db: State, seen: Seen<Position>) {
         now.pitches == earlier
           and now.waiting == [shown.editor_id] + was.waiting_except(shown.editor_id)
       } else {
-        now.pitches == earlier + [Pitch { ..shown, ending: none }] and now.waiting == was.waiting
+        now.pitches == earlier + [Pitch { ..shown, ending: none }]
+          and now.waiting == was.waiting_except(shown.editor_id)
       })
   }
 
