@@ -71,6 +71,19 @@ test "a stale story can get an answer, but not a new pitch" {
   })
 }
 
+test "entries that a fast clock let in can be undone once it's put right" {
+  play(() => {
+    (ids, ann) = (fill_book(), joined("ann"))
+    mine = TestStory(ann, [ids.mara])
+    scenarios.move_clock(96h)
+    mine.pitch(march(4))
+    mine.end(ended(:refused, 5))
+    scenarios.move_clock(-96h)
+    for _ in 0..2 { ann.send(Server.ladders.undo(mine.seen())) }
+    expect mine.ladder() == Ladder { waiting: [ids.mara] }
+  })
+}
+
 test "a ladder takes only editors who are in the book and taking pitches, once each" {
   play(() => {
     (ids, ann) = (fill_book(), joined("ann"))
