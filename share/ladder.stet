@@ -47,6 +47,8 @@ pub fn Ladder.is_sold(self) -> Bool {
 
 // The day of the last thing that was logged.
 pub fn Ladder.last_logged(self) -> Day? {
+  claim result == @pitches.map(pitch => pitch.ending?.day else pitch.sent_on).max()
+
   last = try @pitches.last()
   last.ending?.day else last.sent_on
 }

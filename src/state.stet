@@ -119,6 +119,7 @@ pub State is saved_state.Stored {
       row => row.read(private_rows.read_as(row.owner))?.ladder.last_logged(),
       latest_entry => latest_entry is not some(day) or day <= calendar.latest_today(tx.now),
     )
-    tx.guard_rule("nothing is logged for a day that hasn't come", nothing_is_postdated)
+    kept_dates = tx.keeps_rule("nothing is logged for a day that hasn't come", nothing_is_postdated)
+    proved require kept_dates
   }
 }
