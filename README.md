@@ -14,7 +14,7 @@ To work on it, use `stet run --watch`, `stet test --scripts` and `stet prove`, w
 ## What's proved
 The server's proofs take the store's word for how it keeps rows.
 
-- **A story is with one editor at a time.** No two editors ever hold it at the end of the same day, and a buyer holds it for good, unless the writer undoes the sale. No change to a ladder can break that, leave an editor waiting twice, or take it past 50 rungs.
+- **A story is with one editor at a time.** No two editors ever hold it at the end of the same day, and a buyer holds it for good, unless the writer undoes the sale. No change to a ladder can break that, make an editor wait twice or for a story that they have, take it past 50 rungs, or move its log on to a day that hasn't come.
 - **A change to a ladder does one thing.** Pitching, adding, removing or moving an editor keeps the others in their order. An answer or a withdrawal leaves the editor, the day sent, the earlier pitches and the ranking alone. An undo takes back just the last entry, and puts an unsent pitch's editor at the top. None of these touches the idea or another story, and editing an idea leaves its ladder alone. That a drag reaches the ladder with the right destination is only tested.
 - **An entry is accepted exactly when it should be.** The writer's screen has to be up to date, and the day in order and not in the future. A pitch also needs an editor, a story that's free, and a day no later than the last useful date. Which days have come somewhere on Earth, the wording of a refusal, and that an edit to an idea is accepted as typed, are only tested.
 - **The page names the editor whom the server logs.** A pitch goes to the highest waiting editor who is taking pitches, and an answer is logged against the one who has the story. That a screen takes the name and the call from the same ladder and book is only tested.
@@ -23,9 +23,6 @@ The server's proofs take the store's word for how it keeps rows.
 - **A story's status.** Whether it's sold, out, overdue, stale, ready or short of editors follows from its ladder, the book and the dates. An answer is due after the editor's usual wait, and overdue from the next day. A story that's ready to pitch always has a try left. The words for each status, and the order of the list, are only tested.
 - **A story opens only for its writer.** It always opens for them, and their list has nobody else's. Each call that names a story gives any other user the same reply or refusal, whatever is in the story and whether or not it exists, and copies none of it (src/privacy.stet). That's proved of the queries and mutations themselves, which have only one way to look inside a story. It says nothing of timing. That sign-in finds the right user, that a list misses none of a writer's own, and that the book's figures tell no more than NOTES.md allows, are only tested.
 - **Who changes what.** No mutation lets anyone but its writer add, change or delete a story, lets a writer change the book or someone else's name, or removes an editor from the book. Who gets which role is only tested.
-
-## What's checked at run time
-Every save checks that no story's log gains a date in the future. That's proved of logging a pitch or an ending, but not of an undo, or of a route that's added later.
 
 ## What's only tested
 Everything else, including accounts, the book's figures, lost replies and crashes, and these two:

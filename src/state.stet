@@ -114,11 +114,15 @@ pub State is saved_state.Stored {
     kept_holders = tx.keeps_rule("no editor waits for a story that they have", holders_dont_wait)
     proved require kept_holders
 
-    nothing_is_postdated = stories.all_new_values(
-      before.stories,
-      row => row.read(private_rows.read_as(row.owner))?.ladder.last_logged(),
-      latest_entry => latest_entry is not some(day) or day <= calendar.latest_today(tx.now),
-    )
+    // If the clock has been put back, a log may be ahead of it already, and can still be undone.
+    nothing_is_postdated = stories.all_changes(before.stories, (_, was, now) => {
+      reader = private_rows.read_as((now else return true).owner)
+      latest = now?.read(reader)?.ladder.last_logged() else return true
+      latest <= calendar.latest_today(tx.now)
+        or (was?.read(reader)?.ladder.last_logged() is some(latest_before)
+          and latest <= latest_before)
+    })
+
     kept_dates = tx.keeps_rule("nothing is logged for a day that hasn't come", nothing_is_postdated)
     proved require kept_dates
   }

@@ -9,10 +9,15 @@ const mara = Editor { name: "Mara", outlet: "The Ledger", wait_days: 7 }
 fn story_by(writer: Str) -> Private<Story> { Private(writer, Story { idea: bees() }) }
 
 // Returns whether the rules let `user_id` make this edit. Mara is in the book, and Ann has a story.
-fn is_allowed(user_id: Str, role: Int = 0, make_edit: fn(edit State)) -> Bool {
+fn is_allowed(
+  user_id: Str,
+  role: Int = 0,
+  saved: Ladder = Ladder {},
+  make_edit: fn(edit State),
+) -> Bool {
   var before = State {}
   before.editors.insert("mara", mara)
-  before.stories.insert("bees", story_by("ann"))
+  before.stories.insert("bees", Private("ann", Story { idea: bees(), ladder: saved }))
   var after = copy before, tx = saved_state.fake_tx(user_id, march(2).start_of_day(), role)
   make_edit(edit after)
   saved_state.run_rules(before, after, edit tx)
@@ -75,4 +80,11 @@ test "nothing is logged for a day that hasn't come" {
   )
   row = Private("ann", Story { idea: bees(), ladder: Ladder { pitches: [logged] } })
   expect is_allowed("ann", current => current.stories.put("bees", row)) == has_come
+}
+
+test "a log that's ahead of the clock can go back, but no further ahead" {
+  ahead = Ladder { pitches: [sent("mara", 4, ended(:refused, 5))] }
+  (logged, is_earlier) = each((sent("mara", 4), true), (sent("mara", 4, ended(:refused, 6)), false))
+  row = Private("ann", Story { idea: bees(), ladder: Ladder { pitches: [logged] } })
+  expect is_allowed("ann", saved: ahead, current => current.stories.put("bees", row)) == is_earlier
 }
