@@ -2,10 +2,11 @@
 // useful date is March 20.
 import test_tabs { BrowserTab, css }
 import server/scenarios { kill, start, wait }
+import /share/editor { Editor }
 import /share/pitch { ended, march, sent }
 import /share/story { Idea }
 import /src/account { joined }
-import /src/editors { fill_book }
+import /src/editors { change_entry, fill_book, noor }
 import /src/ladders { TestStory }
 import /src/main { play }
 import /src/stories { bees }
@@ -170,5 +171,21 @@ test "a form that was opened for one editor is never applied to the next" {
     tab.click("Log the refusal")
     expect tab.has_text(css("dialog"), "This story has moved on")
     expect mine.ladder().open_pitch() == sent(ids.noor, 1)
+  })
+}
+
+test "a sale is logged even if the next editor stops taking pitches while its form is open" {
+  play(() => {
+    ids = fill_book()
+    mine = TestStory(joined("ann"), [ids.mara, ids.noor])
+    mine.pitch(march(1))
+    tab = open_story(mine)
+    tab.click("Sold")
+    tab.type("Note", "900 dollars")
+
+    change_entry(ids.noor, noor, Editor { ..noor, takes_pitches: false })
+    wait(15s)
+    tab.click("Log the sale")
+    expect mine.ladder().is_sold() and tab.is_visible("900 dollars")
   })
 }
