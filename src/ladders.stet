@@ -66,7 +66,8 @@ export mutation log_pitch(user: User, edit db: State, edit tx: Tx, seen: Seen<Po
   spec id = seen.value.story_id
   claim if old saved_story(db, user, id) is some(was) {
     succeeds
-      == (is_current(seen.value, was.ladder, db)
+      == (is_current(seen.value, was.ladder)
+        and seen.value.next_editor_id == next_in_line(was.ladder, db)
         and seen.value.next_editor_id is not none
         and day <= was.idea.last_useful
         and day <= calendar.latest_today(tx.now)
@@ -109,7 +110,7 @@ export mutation log_ending(
   spec id = seen.value.story_id
   claim if old saved_ladder(db, user, id) is some(was) {
     succeeds
-      == (is_current(seen.value, was, db)
+      == (is_current(seen.value, was)
         and was.open_pitch() is some(open)
         and open.sent_on <= ending.day <= calendar.latest_today(tx.now))
   }
@@ -135,7 +136,7 @@ export mutation log_ending(
 export mutation undo(user: User, edit db: State, seen: Seen<Position>) {
   spec id = seen.value.story_id
   claim if old saved_ladder(db, user, id) is some(was) {
-    succeeds == (is_current(seen.value, was, db) and not was.pitches.is_empty())
+    succeeds == (is_current(seen.value, was) and not was.pitches.is_empty())
   }
 
   // It takes back the entry that the writer's screen showed.
@@ -172,12 +173,13 @@ spec fn only_ladder_differs(before: State, after: State, user: User, id: Str) ->
     and saved_story(after, user, id)?.idea == saved_story(before, user, id)?.idea
 }
 
-// Whether a screen shows the ladder's last entry, and its highest editor who is taking pitches.
-spec fn is_current(seen: Position, ladder: Ladder, db: State) -> Bool {
-  seen.pitch_count == ladder.pitches.size
-    and seen.last_pitch == ladder.pitches.last()
-    and seen.next_editor_id
-      == ladder.waiting.first_where(id => db.editors.row(id)?.takes_pitches == true)
+// Whether a screen shows the ladder's last entry.
+spec fn is_current(seen: Position, ladder: Ladder) -> Bool {
+  seen.pitch_count == ladder.pitches.size and seen.last_pitch == ladder.pitches.last()
+}
+
+spec fn next_in_line(ladder: Ladder, db: State) -> Text? {
+  ladder.waiting.first_where(id => db.editors.row(id)?.takes_pitches == true)
 }
 
 // ## Helpers
@@ -194,7 +196,8 @@ fn change_ladder(edit db: State, user: User, id: Str, change: fn(edit Ladder) fa
 fn current_position(db: State, user: User, seen: Seen<Position>) -> Position {
   claim succeeds
     == (saved_ladder(db, user, seen.value.story_id) is some(saved)
-      and is_current(seen.value, saved, db))
+      and is_current(seen.value, saved)
+      and seen.value.next_editor_id == next_in_line(saved, db))
   claim if succeeds { result == seen.value }
 
   id = seen.value.story_id

@@ -28,11 +28,11 @@ fn call_for(step: Step, seen: Seen<Position>, ids: EditorIds) -> ExportCall<()> 
 
 // What a step does when it has the ladder to itself. Returns whether it's accepted.
 fn take_alone(edit ladder: Ladder, step: Step, shown: Ladder, ids: EditorIds) -> Bool {
-  is_current = ladder.pitches == shown.pitches and ladder.waiting.first() == shown.waiting.first()
   match step {
     :move_otto_up => ladder.move(ids.otto, ids.noor)
     :remove_noor => ladder.remove(ids.noor)
-    _ if not is_current => return false
+    _ if ladder.pitches != shown.pitches => return false
+    :pitch if ladder.waiting.first() != shown.waiting.first() => return false
     :pitch => ladder.send(shown.waiting[0], march(1)) catch _ { return false }
     :end(outcome) => ladder.end_pitch(ended(outcome, 1)) catch _ { return false }
     :undo => ladder.undo() catch _ { return false }
