@@ -1,6 +1,5 @@
 // A story as its writer sees it.
 import unicode
-import ./editor { Book }
 import ./ladder { Ladder }
 import ./pitch { Day, Pitch }
 
@@ -13,14 +12,10 @@ pub type Notes = Text where it.char_count() <= 5_000, "Keep the notes to 5,000 c
 pub data Idea { subject: Subject, last_useful: Day, notes: Notes = "" }
 pub data OwnStory { key id: Text, idea: Idea, ladder: Ladder }
 
-// All that the next entry in a story's log depends on. The page sends back the one that it showed.
-pub data Position { story_id: Text, pitch_count: Int, last_pitch: Pitch?, next_editor_id: Text? }
+// How far a story's log has got. To add or undo an entry, the page sends back the one that it
+// showed.
+pub data Position { story_id: Text, pitch_count: Int, last_pitch: Pitch? }
 
-pub fn Position.new(story_id: Str, ladder: Ladder, book: Book) -> Position {
-  Position {
-    story_id,
-    pitch_count: ladder.pitches.size,
-    last_pitch: ladder.pitches.last(),
-    next_editor_id: ladder.next_editor(book),
-  }
+pub fn Position.new(story_id: Str, ladder: Ladder) -> Position {
+  Position { story_id, pitch_count: ladder.pitches.size, last_pitch: ladder.pitches.last() }
 }

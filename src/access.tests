@@ -108,11 +108,10 @@ test "nobody else can tell that a writer has listed a story" with scenarios {
 
 // Sends the calls whose arguments two_worlds can't make up.
 fn try_guess(outsider: TestClient, ids: EditorIds, guess: OwnStory) {
-  book = Map.of(guess.ladder.waiting, editor_id => (editor_id, mara))
-  seen = Seen.of(Position(guess.id, guess.ladder, book))
+  seen = Seen.of(Position(guess.id, guess.ladder))
   _ = outsider.post_call(Server.stories.update(guess.id, Edit.of(guess.idea, guess.idea)))
   _ = outsider.post_call(Server.stories.delete(Seen.of(guess)))
-  _ = outsider.post_call(Server.ladders.log_pitch(seen, march(1)))
+  _ = outsider.post_call(Server.ladders.log_pitch(seen, ids.otto, march(1)))
   _ = outsider.post_call(Server.ladders.log_ending(seen, ended(:sold, 1)))
   _ = outsider.post_call(Server.ladders.undo(seen))
   _ = outsider.post_call(Server.editors.update(ids.mara, Edit.of(mara, mara)))

@@ -62,13 +62,19 @@ export mutation move(user: User, edit db: State, id: Text, editor_id: Text, abov
 
 // ## Logging
 
-export mutation log_pitch(user: User, edit db: State, edit tx: Tx, seen: Seen<Position>, day: Day) {
+export mutation log_pitch(
+  user: User,
+  edit db: State,
+  edit tx: Tx,
+  seen: Seen<Position>,
+  editor_id: Text,
+  day: Day,
+) {
   spec id = seen.value.story_id
   claim if old saved_story(db, user, id) is some(was) {
     succeeds
       == (is_current(seen.value, was.ladder)
-        and seen.value.next_editor_id == next_in_line(was.ladder, db)
-        and seen.value.next_editor_id is not none
+        and next_in_line(was.ladder, db) == editor_id
         and day <= was.idea.last_useful
         and day <= calendar.latest_today(tx.now)
         and every pitch in was.ladder.pitches { pitch.is_back_by(day) })
@@ -76,8 +82,7 @@ export mutation log_pitch(user: User, edit db: State, edit tx: Tx, seen: Seen<Po
 
   // It goes to the editor whom the writer's screen named, who is taking pitches.
   claim if succeeds {
-    seen.value.next_editor_id is some(editor_id)
-      and db.editors.row(editor_id)?.takes_pitches == true
+    db.editors.row(editor_id)?.takes_pitches == true
       and old saved_ladder(db, user, id) is some(was)
       and saved_ladder(db, user, id) is some(now)
       and now.pitches == was.pitches + [Pitch { editor_id, sent_on: day }]
@@ -87,11 +92,13 @@ export mutation log_pitch(user: User, edit db: State, edit tx: Tx, seen: Seen<Po
   claim only_ladder_differs(old db, db, user, id)
 
   position = current_position(db, user, seen)
-  last_useful = copy access.own_story(db, user, position.story_id).idea.last_useful
-  editor_id = position.next_editor_id else fail calls.invalid("Add an editor to the ladder first.")
+  saved = access.own_story(db, user, position.story_id)
+  check_is_next(editor_id, saved.ladder, db)
   check_has_come(day, tx.now)
-  if day > last_useful {
-    fail bad_day("The story's last useful date is {spoken(last_useful)}. Move that first.")
+  if day > saved.idea.last_useful {
+    fail bad_day(
+      "The story's last useful date is {spoken(saved.idea.last_useful)}. Move that first."
+    )
   }
 
   change_ladder(edit db, user, position.story_id, ladder => {
@@ -192,21 +199,27 @@ fn change_ladder(edit db: State, user: User, id: Str, change: fn(edit Ladder) fa
   db.stories.put(id, Private(user.id, saved))
 }
 
+const has_moved_on = "This story has moved on since you saw it. Take another look."
+
 // Refuses a screen that's out of date, which could log an answer against the wrong editor.
 fn current_position(db: State, user: User, seen: Seen<Position>) -> Position {
   claim succeeds
     == (saved_ladder(db, user, seen.value.story_id) is some(saved)
-      and is_current(seen.value, saved)
-      and seen.value.next_editor_id == next_in_line(saved, db))
+      and is_current(seen.value, saved))
   claim if succeeds { result == seen.value }
 
   id = seen.value.story_id
-  position = Position(id, access.own_story(db, user, id).ladder, db.editors.all().to_map())
-  seen.check_unchanged(
-    position,
-    message: "This story has moved on since you saw it. Take another look.",
-  )
+  position = Position(id, access.own_story(db, user, id).ladder)
+  seen.check_unchanged(position, message: has_moved_on)
   position
+}
+
+fn check_is_next(editor_id: Str, ladder: Ladder, db: State) {
+  claim succeeds == (next_in_line(ladder, db) == editor_id)
+
+  next = ladder.next_editor(db.editors.all().to_map())
+    else fail calls.invalid("Add an editor to the ladder first.")
+  if next != editor_id { fail calls.invalid(has_moved_on) }
 }
 
 fn check_has_come(day: Day, now: Moment) {

@@ -23,12 +23,12 @@ pub fn TestStory.new(writer: TestClient, editor_ids: [Text], idea: Idea = bees()
 
 pub fn TestStory.ladder(self) -> Ladder { copy @writer.send(Server.stories.one(@id)).ladder }
 
-pub fn TestStory.seen(self) -> Seen<Position> {
-  book = Map.of(@writer.send(Server.editors.list()), it => (it.id, it.editor))
-  Seen.of(Position(@id, @ladder(), book))
-}
+pub fn TestStory.seen(self) -> Seen<Position> { Seen.of(Position(@id, @ladder())) }
 
-pub fn TestStory.pitch(self, day: Day) { @writer.send(Server.ladders.log_pitch(@seen(), day)) }
+pub fn TestStory.pitch(self, day: Day) {
+  book = Map.of(@writer.send(Server.editors.list()), it => (it.id, it.editor))
+  @writer.send(Server.ladders.log_pitch(@seen(), @ladder().next_editor(book) else "nobody", day))
+}
 
 pub fn TestStory.end(self, ending: Ending) {
   @writer.send(Server.ladders.log_ending(@seen(), ending))
@@ -110,7 +110,7 @@ test "nobody else can touch a ladder" {
       Server.ladders.add(mine.id, ids.pia),
       Server.ladders.remove(mine.id, ids.noor),
       Server.ladders.move(mine.id, ids.noor, none),
-      Server.ladders.log_pitch(mine.seen(), march(1)),
+      Server.ladders.log_pitch(mine.seen(), ids.noor, march(1)),
       Server.ladders.log_ending(mine.seen(), ended(:sold, 1)),
       Server.ladders.undo(mine.seen()),
     ]
@@ -128,7 +128,7 @@ test "when several devices log at once, only one of them does" (note: Remark) {
     (ids, ann) = (fill_book(), joined("ann"))
     mine = TestStory(ann, [ids.mara, ids.noor, ids.otto])
     simulate(only: [], () => {
-      pitching = Server.ladders.log_pitch(mine.seen(), march(1))
+      pitching = Server.ladders.log_pitch(mine.seen(), ids.mara, march(1))
       pitches = tasks.map_index(3, _ => ann.post_call(pitching))
       expect pitches.count(reply => reply.status() == 200) == 1
 
@@ -167,7 +167,7 @@ test "a pitch is saved once, even if the server crashes or its disk fails" {
     (ids, ann) = (fill_book(), joined("ann"))
     mine = TestStory(ann, [ids.mara, ids.noor])
     same_call = ann.with_header("idempotency-key", "first-pitch")
-    pitching = Server.ladders.log_pitch(mine.seen(), march(1))
+    pitching = Server.ladders.log_pitch(mine.seen(), ids.mara, march(1))
     _ = simulate(() => same_call.post_call(pitching))
     same_call.send(pitching)
     expect mine.ladder() == Ladder { pitches: [sent(ids.mara, 1)], waiting: [ids.noor] }

@@ -123,11 +123,17 @@ pub fn log_pitch(
   db: State,
   edit tx: Tx,
   seen: Seen<Position>,
+  editor_id: Text,
   day: Day,
 ) -> ProofOnly<Bool> {
   claim result
 
-  is_kept(secret, user, db, world => ladders.log_pitch(user, edit world, edit tx, seen, day))
+  is_kept(
+    secret,
+    user,
+    db,
+    world => ladders.log_pitch(user, edit world, edit tx, seen, editor_id, day),
+  )
 }
 
 pub fn log_ending(

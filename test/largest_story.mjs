@@ -35,12 +35,13 @@ async function addRung(id, number) {
   const entry = { name: `Editor ${number}`, outlet: longest(80), wait_days: 365 };
   const editor_id = await call("editors/add", { entry });
   await call("ladders/add", { id, editor_id });
+  return editor_id;
 }
 
 async function position(id) {
-  const { pitches, waiting } = (await call("stories/one", { id })).ladder;
+  const { pitches } = (await call("stories/one", { id })).ladder;
   const last_pitch = pitches.at(-1);
-  return { story_id: id, pitch_count: pitches.length, last_pitch, next_editor_id: waiting[0] };
+  return { story_id: id, pitch_count: pitches.length, last_pitch };
 }
 
 try {
@@ -50,8 +51,8 @@ try {
   const id = await call("stories/add", { idea });
   const ending = { outcome: "refused", day: "2000-01-01", note: longest(500) };
   for (let number = 1; number <= 50; number++) {
-    await addRung(id, number);
-    await call("ladders/log_pitch", { seen: await position(id), day: ending.day });
+    const editor_id = await addRung(id, number);
+    await call("ladders/log_pitch", { seen: await position(id), editor_id, day: ending.day });
     await call("ladders/log_ending", { seen: await position(id), ending });
   }
   await assert.rejects(addRung(id, 51), /room for 50 editors/);

@@ -10,7 +10,7 @@ import ./layout { Field, FormButtons }
 
 // What a form is about is fixed when it opens. If the story moves on meanwhile, as on another
 // device, the server refuses the form, and doesn't apply it to the next editor.
-pub data Entry { position: Position, editor: Editor, outcome: Outcome? }
+pub data Entry { position: Position, editor_id: Text, editor: Editor, outcome: Outcome? }
 
 pub view LogDialog(entry: Entry, on.close) {
   live words = wording(entry.outcome)
@@ -21,7 +21,7 @@ pub view LogDialog(entry: Entry, on.close) {
     if entry.outcome is some(outcome) {
       await Server.ladders.log_ending(seen, Ending { outcome, day, note: note else "" })
     } else {
-      await Server.ladders.log_pitch(seen, day)
+      await Server.ladders.log_pitch(seen, entry.editor_id, day)
     }
   }
 

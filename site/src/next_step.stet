@@ -15,7 +15,7 @@ pub view NextStep(position: Position, ahead: Outlook) {
   var logging: Entry? = none
 
   fn begin(rung: Rung, outcome: Outcome?) {
-    @logging = Entry { position, editor: rung.editor, outcome }
+    @logging = Entry { position, editor_id: rung.editor_id, editor: rung.editor, outcome }
   }
 
   <div class="card next-step">

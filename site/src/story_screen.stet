@@ -37,7 +37,7 @@ view StoryScreen(id: Text) at "/stories/{id}" in Shell {
   // The subject is kept out of the title, which a browser saves in its history.
   <title>"Your story"</title>
   <StoryHeader own={@own}/>
-  <NextStep position={Position(id, @shown_ladder, @book)} ahead={@ahead}/>
+  <NextStep position={Position(id, @own.ladder)} ahead={@ahead}/>
   <LadderCard own={@own} listings={@listings} ahead={@ahead}/>
 }
 

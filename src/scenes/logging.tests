@@ -189,3 +189,18 @@ test "a sale is logged even if the next editor stops taking pitches while its fo
     expect mine.ladder().is_sold() and tab.is_visible("900 dollars")
   })
 }
+
+test "a pitch isn't logged if the ranking changes while its form is open" {
+  play(() => {
+    ids = fill_book()
+    mine = TestStory(joined("ann"), [ids.mara, ids.noor])
+    tab = open_story(mine)
+    tab.click("I've pitched it")
+
+    mine.writer.send(Server.ladders.move(mine.id, ids.noor, ids.mara))
+    wait(15s)
+    tab.click("Log the pitch")
+    expect tab.has_text(css("dialog"), "This story has moved on")
+    expect mine.ladder().pitches.is_empty()
+  })
+}

@@ -18,7 +18,7 @@ type Step = pitch | end(Outcome) | undo | move_otto_up | remove_noor
 
 fn call_for(step: Step, seen: Seen<Position>, ids: EditorIds) -> ExportCall<()> {
   match step {
-    :pitch => Server.ladders.log_pitch(seen, march(1))
+    :pitch => Server.ladders.log_pitch(seen, ids.noor, march(1))
     :end(outcome) => Server.ladders.log_ending(seen, ended(outcome, 1))
     :undo => Server.ladders.undo(seen)
     :move_otto_up => Server.ladders.move(seen.value.story_id, ids.otto, ids.noor)
