@@ -144,6 +144,32 @@ test "a story that came back after its last useful date is stale, whatever the d
   })
 }
 
+test "a story that was withdrawn after going stale isn't offered an earlier pitch" {
+  play(() => {
+    ids = fill_book()
+    mine = TestStory(joined("ann"), [ids.mara, ids.noor], Idea { ..bees(), last_useful: march(2) })
+    mine.pitch(march(1))
+    wait(48h)
+    (withdrawn_on, has_room) = each((2, true), (3, false))
+    mine.end(ended(:withdrawn, withdrawn_on))
+    expect open_story(mine).is_visible("Log an earlier pitch") == has_room
+  })
+}
+
+test "a writer who has flown west can carry on from the day that they last logged" {
+  play(() => {
+    ids = fill_book()
+    mine = TestStory(joined("ann"), [ids.mara, ids.noor])
+    wait(2h)
+    mine.pitch(march(2))
+    tab = open_story(mine)
+    tab.click("Refused")
+    expect tab.attribute("Refused on", "max") == "2027-03-02"
+    for step in ["Log the refusal", "I've pitched it", "Log the pitch"] { tab.click(step) }
+    expect mine.ladder().pitches == [sent(ids.mara, 2, ended(:refused, 2)), sent(ids.noor, 2)]
+  })
+}
+
 test "a pitch is logged once, whatever the network does" {
   play(() => {
     ids = fill_book()
