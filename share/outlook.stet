@@ -170,6 +170,11 @@ pub fn Outlook.holder(self) -> Rung? {
 
 pub fn Outlook.next(self) -> Rung? { @waiting.first_where(rung => rung.standing != :skipped) }
 
+pub fn Outlook.can_log_pitch(self) -> Bool { @status() is :ready | :stale and @next() is not none }
+
+// The last day that a form offers for a new entry.
+pub fn Outlook.latest_day(self) -> Int { @today }
+
 pub fn Outlook.tries_left(self) -> Int { @waiting.count(rung => rung.can_be_tried()) }
 pub fn Outlook.editors_left(self) -> Int { @waiting.count(rung => rung.standing != :skipped) }
 
@@ -204,6 +209,26 @@ pub proof fn the_editor_named_is_the_one_who_has_it(
   } else {
     named == ladder.open_pitch()?.editor_id
   }
+}
+
+// A pitch has to be dated from the last entry to the last useful date, and an answer from its
+// pitch.
+pub proof fn a_form_always_has_a_day_that_fits(
+  ladder: Ladder,
+  book: Book,
+  today: DayNumber,
+  last_useful: DayNumber,
+) {
+  spec ahead = Outlook(ladder, book, today, last_useful)
+  spec is_back_in_time = every pitch in ladder.pitches {
+    pitch.ending is some(ending)
+      and ending.outcome != :sold
+      and ending.day.day_number() <= last_useful
+  }
+
+  claim ahead.can_log_pitch() == (is_back_in_time and ladder.next_editor(book) is not none)
+  claim ahead.latest_day() >= today
+  claim if ladder.last_logged() is some(day) { ahead.latest_day() >= day.day_number() }
 }
 
 pub proof fn editors_are_counted_by_their_turns(

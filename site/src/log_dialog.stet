@@ -12,7 +12,7 @@ import ./layout { Field, FormButtons }
 // device, the server refuses the form, and doesn't apply it to the next editor.
 pub data Entry { position: Position, editor_id: Text, editor: Editor, outcome: Outcome? }
 
-pub view LogDialog(entry: Entry, on.close) {
+pub view LogDialog(entry: Entry, latest_day: Int, on.close) {
   live words = wording(entry.outcome)
 
   fn save(day: Day, note: Remark?) {
@@ -43,8 +43,8 @@ pub view LogDialog(entry: Entry, on.close) {
         label={@words.date_label}
         name="day"
         type="date"
-        value="{days.date(days.today)}"
-        max="{days.date(days.today)}"
+        value="{days.date(latest_day)}"
+        max="{days.date(latest_day)}"
         required
       />
       <fieldset name="note" class="unboxed">

@@ -37,13 +37,13 @@ pub view NextStep(position: Position, ahead: Outlook) {
             <Icon name={icons.corner_up_left}/>"Withdrawn"
           </button>
           <MailLink rung={holder}/>
-        } else if ahead.next() is some(next) {
+        } else if ahead.can_log_pitch() and ahead.next() is some(next) {
           if @status is :ready {
             <button class="primary" on.click={begin(next, none)}>
               <Icon name={icons.send}/>"I've pitched it"
             </button>
             <MailLink rung={next}/>
-          } else if @status is :stale {
+          } else {
             <button on.click={begin(next, none)}>"Log an earlier pitch"</button>
           }
         }
@@ -53,7 +53,9 @@ pub view NextStep(position: Position, ahead: Outlook) {
       </div>
     </div>
   </div>
-  if @logging is some(entry) { <LogDialog entry={entry} on.close={@logging = none}/> }
+  if @logging is some(entry) {
+    <LogDialog entry={entry} latest_day={ahead.latest_day()} on.close={@logging = none}/>
+  }
 }
 
 view MailLink(rung: Rung) {
