@@ -42,6 +42,6 @@ The editor book:
 - A new story's last useful date can't have passed, but an existing story's can be moved into the past. All dates are from 2000 to 2099.
 - A pitch always goes to the highest waiting editor who is taking pitches. To pitch another, move them up.
 - Entries can be backdated. A pitch can't be dated after the last useful date, but a refusal, a withdrawal or a sale can.
-- A story is stale once its last useful date has passed, or once something has been logged for a later day. So it doesn't come back to life when its writer travels west.
+- A story is stale once its last useful date has passed, or once something has been logged for a later day. So it doesn't come back to life when its writer travels west. Their forms then suggest that later day too.
 - A stale story stays in play while an editor still has it, so that its writer remembers to withdraw it.
 - An editor's recent wait is the median of their last ten refusals and sales (the longer of the middle two), once there are three. It's pointed out when it's three days or more from the book's, but changes no ladder by itself. Deleting a story takes its pitches out of these figures.

@@ -33,7 +33,7 @@ pub type Status = overdue | stale_but_out | ready | needs_editors | out | sold |
 pub data Outlook {
   today: DayNumber,
   last_useful: DayNumber,
-  is_stale: Bool,
+  last_logged: DayNumber?,
   tried: List<Rung>,
   waiting: List<Rung>,
   cutoff: Size,  // How many of `waiting` are above the point where time runs out.
@@ -85,8 +85,7 @@ pub fn Outlook.new(
   Outlook {
     today,
     last_useful,
-    // An entry can be dated after today, if the writer has traveled west since they logged it.
-    is_stale: max(today, ladder.last_logged()?.day_number() else today) > last_useful,
+    last_logged: ladder.last_logged()?.day_number(),
     tried: ladder.pitches.map(pitch => tried_rung(pitch, book, today)),
     waiting: List.filled_by(
       turns.size,
@@ -147,13 +146,17 @@ fn entry(book: Book, editor_id: Str) -> Editor {
   book.get(editor_id) else Editor { name: "…", outlet: "…", wait_days: 1, takes_pitches: false }
 }
 
+// Today, unless the writer has logged something for a later day and then traveled west.
+pub fn Outlook.latest_day(self) -> Int { max(@today, @last_logged else @today) }
+
 pub fn Outlook.status(self) -> Status {
+  is_stale = @latest_day() > @last_useful
   match @tried.last()?.standing {
     some(:ended(:sold)) => :sold
-    some(:out | :overdue) if @is_stale => :stale_but_out
+    some(:out | :overdue) if is_stale => :stale_but_out
     some(:out) => :out
     some(:overdue) => :overdue
-    else => if @is_stale { :stale } else if @next() is none { :needs_editors } else { :ready }
+    else => if is_stale { :stale } else if @next() is none { :needs_editors } else { :ready }
   }
 }
 
@@ -170,10 +173,10 @@ pub fn Outlook.holder(self) -> Rung? {
 
 pub fn Outlook.next(self) -> Rung? { @waiting.first_where(rung => rung.standing != :skipped) }
 
-pub fn Outlook.can_log_pitch(self) -> Bool { @status() is :ready | :stale and @next() is not none }
-
-// The last day that a form offers for a new entry.
-pub fn Outlook.latest_day(self) -> Int { @today }
+pub fn Outlook.can_log_pitch(self) -> Bool {
+  has_room = (@last_logged else @last_useful) <= @last_useful
+  @holder() is none and @next() is not none and has_room
+}
 
 pub fn Outlook.tries_left(self) -> Int { @waiting.count(rung => rung.can_be_tried()) }
 pub fn Outlook.editors_left(self) -> Int { @waiting.count(rung => rung.standing != :skipped) }
