@@ -1,6 +1,7 @@
 // Scenes start on March 1. Mara takes 7 days, Noor 3, Otto 14 and Pia 2, and the story's last
 // useful date is March 20.
 import test_tabs { BrowserTab, css }
+import time { Date }
 import server/scenarios { kill, start, wait }
 import /share/editor { Editor }
 import /share/pitch { ended, march, sent }
@@ -110,6 +111,29 @@ test "a writer is told when waiting would use up all the time that's left" {
       "With Otto at Longhand",
       "An answer is due in 14 days. To try Pia, you'd have to withdraw it by Mar 9.",
     ]
+  })
+}
+
+test "a deadline next year doesn't read as one this week" {
+  play(() => {
+    ids = fill_book()
+    anniversary = Idea { ..bees(), last_useful: Date { year: 2028, month: 3, day: 10 } }
+    tab = open_story(TestStory(joined("ann"), [ids.mara, ids.noor], anniversary))
+    expect summary(tab)[2] == "Send it by Mar 3, 2028 to leave time for both tries."
+    expect names_and_mark(tab) == ["Mara", "Noor", "Time runs out here, after Mar 10, 2028"]
+  })
+}
+
+test "a writer who types last year's date can see why it's refused" {
+  play(() => {
+    ids = fill_book()
+    mine = TestStory(joined("ann"), [ids.mara])
+    mine.pitch(march(1))
+    tab = open_story(mine)
+    tab.click("Refused")
+    tab.type("Refused on", "2026-03-01")
+    tab.click("Log the refusal")
+    expect tab.is_visible("You didn't pitch it until March 1, 2027.")
   })
 }
 
