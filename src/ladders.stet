@@ -240,4 +240,4 @@ fn explain(obstacle: Obstacle) -> CallError {
 }
 
 fn bad_day(message: Str) -> CallError { calls.invalid(message, field: "day") }
-fn spoken(day: Day) -> Text { zone.format("%B %-d", day.start_of_day()) }
+fn spoken(day: Day) -> Text { zone.format("%B %-d, %Y", day.start_of_day()) }

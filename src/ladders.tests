@@ -47,7 +47,7 @@ test "each step that's out of order is refused, with its reason" {
     mine.pitch(march(2))
     expect mine.pitch(march(3)) fails e and e.message.contains("Another editor has this story")
     expect mine.end(ended(:refused, 1)) fails e
-      and e.message == "You didn't pitch it until March 2."
+      and e.message == "You didn't pitch it until March 2, 2027."
     expect mine.end(ended(:refused, 6)) fails e and e.message == "That day hasn't come yet."
 
     mine.end(ended(:refused, 4))

@@ -20,7 +20,12 @@ fn read_clock() -> DayNumber {
 pub fn date(day: Int) -> Date { Date.from_day_number(day) }
 
 // Such as "Mar 4".
-pub fn short(day: Int) -> Text { locale.date(date(day), :month_and_day) }
+pub fn month_and_day(day: Int) -> Text { locale.date(date(day), :month_and_day) }
+
+// Such as "Mar 4", or "Mar 4, 2028" if that isn't this year.
+pub fn short(day: Int) -> Text {
+  if date(day).year == date(@today).year { month_and_day(day) } else { locale.date(date(day)) }
+}
 
 // Such as "Thu, Mar 4, 2027".
 pub fn long(day: Int) -> Text {

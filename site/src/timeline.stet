@@ -37,7 +37,7 @@ fn Scale.ticks(self) -> List<Int> {
 pub view Axis(scale: Scale) {
   <div class="axis" aria-hidden="true">
     for day in scale.ticks() {
-      <span style.left="{scale.place(F64(day))}%">{days.short(day)}</span>
+      <span style.left="{scale.place(F64(day))}%">{days.month_and_day(day)}</span>
     }
   </div>
 }

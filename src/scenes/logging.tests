@@ -146,7 +146,7 @@ test "a stale story takes only a pitch that was sent in time" {
     expect names_and_mark(tab) == ["Time ran out here, after Mar 1", "Mara"]
     tab.click("Log an earlier pitch")
     tab.click("Log the pitch")
-    expect tab.is_visible("The story's last useful date is March 1. Move that first.")
+    expect tab.is_visible("The story's last useful date is March 1, 2027. Move that first.")
     tab.type("Sent on", "2027-03-01")
     tab.click("Log the pitch")
     expect tab.is_visible("Stale, still out")
