@@ -1,7 +1,10 @@
 // What someone has typed in a dialog isn't lost by accident.
-import test_tabs
-import server/scenarios
-import /src/account { joined }
+import test_tabs { BrowserTab }
+import server/scenarios { wait }
+import /share/pitch { march }
+import /src/account { joined, signed_in }
+import /src/editors { fill_book }
+import /src/ladders { TestStory }
 import /src/main { play }
 
 with scenarios, test_tabs
@@ -18,5 +21,52 @@ test "a stray Escape doesn't throw away a new story's notes" {
     tab.press("escape")
     tab.click("Discard it")
     expect not tab.is_visible("Notes")
+  })
+}
+
+table Form   | screen: Str   | opener: Str     | field: Str {
+  new_story  | "Stories"     | "New story"     | "Subject"
+  story      | "City bees"   | "Edit"          | "Notes"
+  sale       | "City bees"   | "Sold"          | "Note"
+  new_editor | "Editor book" | "Add an editor" | "What they want"
+  editor     | "Editor book" | "Edit Mara"     | "What they want"
+}
+
+fn open(form: Form) -> BrowserTab {
+  (ids, admin) = (fill_book(), signed_in("admin"))
+  TestStory(admin, [ids.mara]).pitch(march(1))
+  tab = admin.open_tab("/")
+  tab.click(form.screen)
+  tab.click(form.opener)
+  tab
+}
+
+type Accident = escape | reload
+
+test "what's typed in any dialog can still be read after an accident" {
+  (form, accident) = (each(Form.all), each(Accident.all))
+  play(() => {
+    tab = open(form)
+    tab.type(form.field, "Hard-won words")
+    wait(2s)
+    match accident {
+      :escape => tab.press("escape")
+      :reload => tab.reload()
+    }
+
+    expect tab.screen().contains("Hard-won words")
+  })
+}
+
+test "a dialog closes at once by Cancel, or by Escape if nothing was typed" {
+  form = each(Form.all)
+  play(() => {
+    tab = open(form)
+    tab.type(form.field, "Second thoughts")
+    tab.click("Cancel")
+    tab.click(form.opener)
+    expect tab.value(form.field) == ""
+    tab.press("escape")
+    expect not tab.is_visible("Cancel") and not tab.is_visible("Keep editing")
   })
 }
