@@ -45,3 +45,4 @@ The editor book:
 - A story is stale once its last useful date has passed, or once something has been logged for a later day. So it doesn't come back to life when its writer travels west. Their forms then suggest that later day too.
 - A stale story stays in play while an editor still has it, so that its writer remembers to withdraw it.
 - An editor's recent wait is the median of their last ten refusals and sales (the longer of the middle two), once there are three. It's pointed out when it's three days or more from the book's, but changes no ladder by itself. Deleting a story takes its pitches out of these figures.
+- Escape or a click outside a dialog asks before it discards what was typed. Cancel doesn't ask. Unsaved typing is kept on the device for up to a day, or until a sign-out, and is quoted after a reload.

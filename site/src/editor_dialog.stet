@@ -1,15 +1,16 @@
 // The coordinator's forms for adding an editor to the book, and for changing an entry.
 import editing { Draft }
-import widgets/dialog { Dialog }
 import ../../share/editor { Editor, Listing }
 import ../../src/editors
+import ./form_dialog { FormDialog }
 import ./layout { Field, FormButtons }
 
 pub view NewEditorDialog(on.close) {
   var draft = Draft<Editor>.blank()
 
-  <Dialog aria-label="New editor" on.close={on.close()}>
+  <FormDialog label="New editor" form_id="editor-form" on.close={on.close()}>
     <form
+      id="editor-form"
       edits={edit @draft}
       key={1}
       on.submit={
@@ -21,14 +22,15 @@ pub view NewEditorDialog(on.close) {
       <EditorFields entry={edit @draft}/>
       <FormButtons accept="Add to the book" on.cancel={on.close()}/>
     </form>
-  </Dialog>
+  </FormDialog>
 }
 
 pub view EditEditorDialog(listing: Listing, on.close) {
   var draft = Draft.of(listing.editor)
 
-  <Dialog aria-label="Edit an editor" on.close={on.close()}>
+  <FormDialog label="Edit an editor" form_id="editor-form" on.close={on.close()}>
     <form
+      id="editor-form"
       edits={edit @draft}
       key={listing.id}
       on.submit={
@@ -49,7 +51,7 @@ pub view EditEditorDialog(listing: Listing, on.close) {
       </div>
       <FormButtons accept="Save" on.cancel={on.close()}/>
     </form>
-  </Dialog>
+  </FormDialog>
 }
 
 view EditorFields(edit entry: Draft<Editor>) {

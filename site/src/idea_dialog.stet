@@ -1,16 +1,17 @@
 // The forms for listing a story idea, and for changing one.
 import editing { Draft }
 import router
-import widgets/dialog { Dialog }
 import ../../share/story { Idea, OwnStory }
 import ../../src/stories
+import ./form_dialog { FormDialog }
 import ./layout { Field, FormButtons }
 
 pub view NewIdeaDialog(on.close) {
   var draft = Draft<Idea>.blank()
 
-  <Dialog aria-label="List a story idea" on.close={on.close()}>
+  <FormDialog label="List a story idea" form_id="idea-form" on.close={on.close()}>
     <form
+      id="idea-form"
       edits={edit @draft}
       key={1}
       on.submit={
@@ -22,14 +23,15 @@ pub view NewIdeaDialog(on.close) {
       <IdeaFields idea={edit @draft}/>
       <FormButtons accept="Start its ladder" on.cancel={on.close()}/>
     </form>
-  </Dialog>
+  </FormDialog>
 }
 
 pub view EditIdeaDialog(own: OwnStory, on.close) {
   var draft = Draft.of(own.idea)
 
-  <Dialog aria-label="Edit this story" on.close={on.close()}>
+  <FormDialog label="Edit this story" form_id="idea-form" on.close={on.close()}>
     <form
+      id="idea-form"
       edits={edit @draft}
       key={own.id}
       on.submit={
@@ -41,7 +43,7 @@ pub view EditIdeaDialog(own: OwnStory, on.close) {
       <IdeaFields idea={edit @draft}/>
       <FormButtons accept="Save" on.cancel={on.close()}/>
     </form>
-  </Dialog>
+  </FormDialog>
 }
 
 view IdeaFields(edit idea: Draft<Idea>) {

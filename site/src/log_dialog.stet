@@ -1,11 +1,11 @@
 // The forms for logging a pitch, and for logging how it ended.
 import calls
-import widgets/dialog { Dialog }
 import ../../share/editor { Editor }
 import ../../share/pitch { Day, Ending, Outcome, Remark }
 import ../../share/story { Position }
 import ../../src/ladders
 import ./days
+import ./form_dialog { FormDialog }
 import ./layout { Field, FormButtons }
 
 // What a form is about is fixed when it opens. If the story moves on meanwhile, as on another
@@ -25,10 +25,9 @@ pub view LogDialog(entry: Entry, latest_day: Int, on.close) {
     }
   }
 
-  <Dialog aria-label="Log a {@words.noun}" on.close={on.close()}>
-    // What's typed isn't kept, or an old date could come back in another editor's form.
+  <FormDialog label="Log a {@words.noun}" form_id="log-form" on.close={on.close()}>
     <form
-      data-never-store=""
+      id="log-form"
       on.submit={
         // allow(unchecked-edit): the form only suggests today's date.
         await save(form)
@@ -39,6 +38,7 @@ pub view LogDialog(entry: Entry, latest_day: Int, on.close) {
         <h2>"Log a {@words.noun}"</h2>
         <p>"{entry.editor.name} at {entry.editor.outlet}"</p>
       </hgroup>
+      // The date isn't kept, or an old one could come back in another editor's form.
       <Field
         label={@words.date_label}
         name="day"
@@ -46,6 +46,7 @@ pub view LogDialog(entry: Entry, latest_day: Int, on.close) {
         value="{days.date(latest_day)}"
         max="{days.date(latest_day)}"
         required
+        data-never-store=""
       />
       <fieldset name="note" class="unboxed">
         if entry.outcome is not none {
@@ -54,7 +55,7 @@ pub view LogDialog(entry: Entry, latest_day: Int, on.close) {
       </fieldset>
       <FormButtons accept="Log the {@words.noun}" on.cancel={on.close()}/>
     </form>
-  </Dialog>
+  </FormDialog>
 }
 
 data Wording { noun: Text, date_label: Text, note_hint: Text = "" }

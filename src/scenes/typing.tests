@@ -1,7 +1,7 @@
 // What someone has typed in a dialog isn't lost by accident.
 import test_tabs { BrowserTab }
 import server/scenarios { wait }
-import /share/pitch { march }
+import /share/pitch { ended, march }
 import /src/account { joined, signed_in }
 import /src/editors { fill_book }
 import /src/ladders { TestStory }
@@ -68,5 +68,26 @@ test "a dialog closes at once by Cancel, or by Escape if nothing was typed" {
     expect tab.value(form.field) == ""
     tab.press("escape")
     expect not tab.is_visible("Cancel") and not tab.is_visible("Keep editing")
+  })
+}
+
+test "what was typed for one editor doesn't come back in the next one's form" {
+  play(() => {
+    (ids, ann) = (fill_book(), joined("ann"))
+    mine = TestStory(ann, [ids.mara, ids.noor])
+    mine.pitch(march(1))
+    wait(48h)
+    tab = ann.open_tab("/stories/{mine.id}")
+    tab.click("Refused")
+    tab.type("Refused on", "2027-03-02")
+    tab.type("Note", "Too local")
+    wait(2s)
+    mine.end(ended(:refused, 2))
+    mine.pitch(march(2))
+
+    tab.reload()
+    expect tab.screen().contains("Too local")
+    tab.click("Refused")
+    expect tab.value("Refused on") == "2027-03-03" and tab.value("Note") == ""
   })
 }
