@@ -89,6 +89,15 @@ test "an editor is in the book only once for each publication" {
   })
 }
 
+test "a name that's only spaced differently is the same name" {
+  play(() => {
+    (_, admin) = (fill_book(), signed_in("admin"))
+    again = Editor { ..mara, outlet: each("The  Ledger", "The\u{a0}Ledger") }
+    expect admin.send(Server.editors.add(again)) fails e
+      and e.message == "Mara at The Ledger is already in the book."
+  })
+}
+
 test "one coordinator's old form doesn't overwrite another's change" {
   play(() => {
     ids = fill_book()
