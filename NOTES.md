@@ -33,7 +33,7 @@ The editor book:
 
 ## Other rules
 - Waits are in calendar days, from 1 to 365.
-- The book has each name only once for a publication, however it's capitalized.
+- The book has each name only once for a publication, however it's capitalized or spaced.
 - An editor who has had a story can be put on its ladder again, as for a late yes. A ladder has at most 50 rungs, counting those already tried.
 - Undo takes back the last thing that was logged, even a sale, and can be repeated. An editor who gets the story back by an undo loses any later place on its ladder.
 - A change to an editor's usual wait applies at once to every ladder, and to pitches that are already out.

@@ -54,6 +54,7 @@ fn check_not_listed(db: State, id: Str, entry: Editor) {
   }
 }
 
-fn identity(entry: Editor) -> (Text, Text) {
-  (unicode.name_key(entry.name), unicode.name_key(entry.outlet))
-}
+fn identity(entry: Editor) -> (Text, Text) { (as_compared(entry.name), as_compared(entry.outlet)) }
+
+// A page shows any run of spaces as one.
+fn as_compared(name: Str) -> Text { unicode.name_key(unicode.words(name).join(" ")) }
