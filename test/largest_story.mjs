@@ -1,5 +1,6 @@
 #!/usr/bin/env node
 // Gives the built server the largest story that it allows, kills it, and reads the story back.
+// Then it gives one writer as many stories as they may keep.
 import assert from "node:assert/strict";
 import { spawn } from "node:child_process";
 import { once } from "node:events";
@@ -67,6 +68,18 @@ try {
   // Deleting sends the whole story back, so it's the largest request of all.
   await call("stories/delete", { seen: saved });
   assert.deepEqual(await call("stories/mine", {}), []);
+
+  for (let round = 0; round < 100; round++) {
+    await Promise.all(Array.from({ length: 20 }, () => call("stories/add", { idea })));
+  }
+  await assert.rejects(call("stories/add", { idea }), /room for 2,000 stories/);
+  const all = await call("stories/mine", {});
+  assert.equal(all.length, 2000);
+
+  // A full desk can still be worked on, and deleting a story makes room for another.
+  await addRung(all[1].id, 52);
+  await call("stories/delete", { seen: all[0] });
+  await call("stories/add", { idea });
 } finally {
   server?.kill("SIGKILL");
 }
