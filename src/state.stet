@@ -15,6 +15,9 @@ import ./roles { Role }
 pub type UserName = Text
   where not it.is_blank() and it.char_count() <= 100, "Enter a name of up to 100 characters."
 
+// How many one writer may keep, which bounds what an account can take of the server's memory.
+pub const max_stories = 2_000
+
 pub data Story { idea: Idea, ladder: Ladder = Ladder {} }
 
 // An index isn't private, so these hold only what the collective may know of a story.
@@ -28,6 +31,10 @@ pub data StoryIndexes {
 
 pub StoryIndexes is store.Indexes<Text, Private<Story>> {
   fn add_keys(edit self, _id: Text, stored: Private<Story>) {
+    claim every id: Text {
+      @writer.has(id) == (id == stored.owner or (old @writer).has(id))
+    }
+
     @writer.add(stored.owner)
     for position, pitch in stored.read_for_index(@answers).ladder.pitches {
       match pitch.ending {
@@ -96,6 +103,14 @@ pub State is saved_state.Stored {
     kept_stories =
       tx.keeps_rule("only its writer adds, changes or deletes a story", only_own_stories)
     proved require kept_stories
+
+    stories_fit = stories.all_new_values(
+      before.stories,
+      row => row.owner,
+      id => stories.count_by(it => it.writer, id) <= max_stories,
+    )
+    kept_count = tx.keeps_rule("no writer's stories grow past their limit", stories_fit)
+    proved require kept_count
 
     ladders_fit = stories.all_changes(before.stories, (_, was, now) => {
       reader = private_rows.read_as((now else return true).owner)

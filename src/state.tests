@@ -50,6 +50,15 @@ test "only its writer adds, changes or deletes a story" {
   expect not is_allowed("bo", rank, current => current.stories.remove("bees"))
 }
 
+test "no writer's stories grow past their limit" {
+  (writer, added, fits) = each(("ann", 1_999, true), ("ann", 2_000, false), ("bo", 2_000, true))
+  is_saved = is_allowed(writer, current => {
+    for number in 0..added { current.stories.put("story {number}", story_by(writer)) }
+  })
+
+  expect is_saved == fits
+}
+
 test "no ladder grows past its limit" {
   (id, (count, fits)) = (each("bees", "new"), each((49, true), (50, false)))
   waiting = ladder.Ranking.of(List.filled_by(count, i => "editor {i}")) else never
