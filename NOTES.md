@@ -5,6 +5,7 @@
 - **How much of a story is private?** The brief names only the subject. We hide the whole story, and share two figures for each editor that name nobody: how many pitches they hold, and how quickly they've answered lately.
 - **Does silence end a pitch?** We say no. The story stays with an editor who is overdue until its writer logs a withdrawal, and the later turns slip a day at a time.
 - **Where does an editor go when their pitch is undone?** We put them at the top, so that they're next again. A pitch doesn't save where they were waiting, so they end up above any skipped editor whom they had passed. If they've been added again lower down, they lose that place, since nobody waits twice.
+- **How many stories may a writer keep?** The brief sets no limit, but with none, one account can fill the server for everyone. We allow 2,000, counting sold and stale ones, which is four a week for nine years. After that they have to delete one to add one.
 
 ## Rules that always hold
 Who may do what:

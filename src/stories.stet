@@ -5,7 +5,7 @@ import server/private_rows { Private }
 import ../share/story { Idea, OwnStory }
 import ./access
 import ./calendar
-import ./state { State, Story }
+import ./state { State, Story, max_stories }
 
 export query mine(user: User, db: State) -> List<OwnStory> {
   claim succeeds and every listed in result {
@@ -29,7 +29,8 @@ export query one(user: User, db: State, id: Text) -> OwnStory {
 }
 
 export mutation add(user: User, edit db: State, edit tx: Tx, idea: Idea) -> Text {
-  claim succeeds == (idea.last_useful >= calendar.earliest_today(old tx.now))
+  spec has_room = old db.stories.rows_with(it => it.writer, user.id).size() < 2_000
+  claim succeeds == (has_room and idea.last_useful >= calendar.earliest_today(old tx.now))
   claim if succeeds {
     access.saved_story(db, user, result) == Story { idea }
       and db.stories.differs_only_at(old db.stories, result)
@@ -37,6 +38,12 @@ export mutation add(user: User, edit db: State, edit tx: Tx, idea: Idea) -> Text
 
   if idea.last_useful < calendar.earliest_today(tx.now) {
     fail calls.invalid("That date has already passed.", field: "last_useful")
+  }
+
+  if db.stories.count_by(it => it.writer, user.id) >= max_stories {
+    fail calls.invalid(
+      "You have room for {max_stories.with_commas()} stories. Delete an old one first."
+    )
   }
 
   id = tx.new_id()
