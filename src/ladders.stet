@@ -55,6 +55,16 @@ export mutation move(user: User, edit db: State, id: Text, editor_id: Text, abov
       and now.waiting_except(editor_id) == was.waiting_except(editor_id)
   }
 
+  claim if old saved_ladder(db, user, id) is some(was) and saved_ladder(db, user, id) is some(now) {
+    if not was.waiting.has(editor_id) or above == editor_id {
+      now.waiting == was.waiting
+    } else if above is some(lower) and was.waiting.has(lower) {
+      any i in 1..now.waiting.size { now.waiting[i - 1] == editor_id and now.waiting[i] == lower }
+    } else {
+      now.waiting.last() == editor_id
+    }
+  }
+
   claim only_ladder_differs(old db, db, user, id)
 
   change_ladder(edit db, user, id, ladder => ladder.move(editor_id, above))

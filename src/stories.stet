@@ -14,6 +14,12 @@ export query mine(user: User, db: State) -> List<OwnStory> {
         == Story { idea: listed.idea, ladder: listed.ladder }
   }
 
+  claim succeeds and every id: Text {
+    if db.stories.row(id)?.owner == user.id {
+      any listed in result { listed.id == id }
+    }
+  }
+
   access.own_stories(db, user)
 }
 
@@ -53,6 +59,10 @@ export mutation add(user: User, edit db: State, edit tx: Tx, idea: Idea) -> Text
 
 // The date may be moved into the past, as when someone else has broken the story.
 export mutation update(user: User, edit db: State, id: Text, change: Edit<Idea>) -> Idea {
+  claim if old access.saved_story(db, user, id) is some(was) {
+    if typed_over(was.idea, change) is some(typed) { succeeds and result == typed } else { fails }
+  }
+
   claim if succeeds {
     old access.saved_story(db, user, id) is some(was)
       and access.saved_story(db, user, id) == Story { idea: result, ladder: was.ladder }
@@ -64,6 +74,11 @@ export mutation update(user: User, edit db: State, id: Text, change: Edit<Idea>)
   idea = change.over(saved.idea)
   db.stories.put(id, Private(user.id, Story { ..saved, idea }))
   idea
+}
+
+// What the writer typed, unless their form began from some other idea than this.
+spec fn typed_over(saved: Idea, change: Edit<Idea>) -> Idea? {
+  some(change.over(saved) catch _ { return none })
 }
 
 export mutation delete(user: User, edit db: State, seen: Seen<OwnStory>) {
