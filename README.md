@@ -15,14 +15,14 @@ To work on it, use `stet run --watch`, `stet test --scripts` and `stet prove`, w
 The server's proofs take the store's word for how it keeps rows.
 
 - **A story is with one editor at a time.** No two editors ever hold it at the end of the same day, and a buyer holds it for good, unless the writer undoes the sale. No change to a ladder can break that, make an editor wait twice or for a story that they have, take it past 50 rungs, or move its log on to a day that hasn't come.
-- **A change to a ladder does one thing.** Pitching, adding, removing or moving an editor keeps the others in their order. An answer or a withdrawal leaves the editor, the day sent, the earlier pitches and the ranking alone. An undo takes back just the last entry, and puts an unsent pitch's editor at the top. None of these touches the idea or another story, and editing an idea leaves its ladder alone. That a drag reaches the ladder with the right destination is only tested.
-- **An entry is accepted exactly when it should be.** The writer's screen has to be up to date, and the day in order and not in the future. A pitch also needs an editor, a story that's free, and a day no later than the last useful date. Which days have come somewhere on Earth, the wording of a refusal, and that an edit to an idea is accepted as typed, are only tested.
-- **The page names the editor whom the server logs.** A pitch goes to the highest waiting editor who is taking pitches, and an answer is logged against the one who has the story. That a screen takes the name and the call from the same ladder and book is only tested.
+- **A change to a ladder does one thing.** Pitching, adding, removing or moving an editor keeps the others in their order. An answer or a withdrawal leaves the editor, the day sent, the earlier pitches and the ranking alone. An undo takes back just the last entry. It puts an unsent pitch's editor at the top, and takes one who gets the story back out of the ranking. None of these touches the idea or another story, and an up-to-date edit to an idea is saved as typed and leaves its ladder alone. The server puts a moved editor where it's asked to. That a drag asks for the right place is only tested.
+- **An entry is accepted exactly when it should be.** The writer's screen has to show the last entry, and the day in order and not in the future. A pitch also needs the editor who is next, a story that's free, and a day no later than the last useful date. A pitch is offered exactly when there's an editor and some day could fit. Which days have come somewhere on Earth, drawing the buttons and forms, and the wording of a refusal are only tested.
+- **The page names the editor whom the server logs.** A pitch goes to the highest waiting editor who is taking pitches, and an answer is logged against the one who has the story. That a form's call is for the editor whom it names is only tested.
 - **The projection.** The first turn starts when the open pitch's usual wait ends, and never in the past. Each later one starts when the one before ends, and lasts for that editor's usual wait, or no time if they're skipped. An early refusal moves every turn forward by the days that were left to wait. Exactly the turns that start by the last useful date are above the mark. Reading today's date and drawing the result are only tested.
 - **How many editors can be tried.** It's the number who are taking pitches, and whose turn starts by the last useful date. One of those is tight exactly when their usual answer would come after it. The day to move on by is the last that loses none of them. Hiding these figures once a story is sold is only tested.
 - **A story's status.** Whether it's sold, out, overdue, stale, ready or short of editors follows from its ladder, the book and the dates. An answer is due after the editor's usual wait, and overdue from the next day. A story that's ready to pitch always has a try left. The words for each status, and the order of the list, are only tested.
-- **A story opens only for its writer.** It always opens for them, and their list has nobody else's. Each call that names a story gives any other user the same reply or refusal, whatever is in the story and whether or not it exists, and copies none of it (src/privacy.stet). That's proved of the queries and mutations themselves, which have only one way to look inside a story. It says nothing of timing. That sign-in finds the right user, that a list misses none of a writer's own, and that the book's figures tell no more than NOTES.md allows, are only tested.
-- **Who changes what.** No mutation lets anyone but its writer add, change or delete a story, lets a writer change the book or someone else's name, or removes an editor from the book. Who gets which role is only tested.
+- **A story opens only for its writer.** It always opens for them, and their list has all of theirs and nobody else's. Each call that names a story gives any other user the same reply or refusal, whatever is in the story and whether or not it exists, and copies none of it (src/privacy.stet). That's proved of the queries and mutations themselves, which have only one way to look inside a story. It says nothing of timing. That sign-in finds the right user, and that the book's figures tell no more than NOTES.md allows, are only tested.
+- **Who changes what.** No mutation lets anyone but its writer add, change or delete a story, lets a writer change the book or someone else's name, removes an editor from the book, or takes a writer past 2,000 stories. Who gets which role is only tested.
 
 ## What's only tested
 Everything else, including accounts, the book's figures, lost replies and crashes, and these two:
@@ -40,6 +40,8 @@ The page uses Stet's look, data table, sortable list, combobox, dialogs, tabs, m
 
 ## Putting it online
 Stet's pages are experimental, and `stet doc KNOWN.pages` lists their known bugs.
+
+The data is held in memory. One writer who filled every field of 2,000 stories would take about 320 MB, so give the server 1 GB or more.
 
 For a hosting service, run `stet release --verify --target x86_64-linux-gnu` and then `stet deploy docker`, which adds a Dockerfile and out/backup. Ship everything in out/, and give it these settings. `stet doc DEPLOY BACKUPS` has the rest.
 - HOST=0.0.0.0 serves other machines, and PORT is 8080 by default. HOSTS lists the names that people call it by, separated by commas, such as notes.example.com or a router's nas.lan or nas.fritz.box. The server refuses any other, apart from an address or a local name such as localhost.
