@@ -280,6 +280,9 @@ pub proof fn status_follows_the_ladder(
 
   // Nobody is told to send a pitch when there's no time left for one.
   claim if status is :ready { ahead.tries_left() > 0 }
+
+  // Skipped editors take no time, so the next one's turn starts as soon as the story is free.
+  prove if ahead.next() is some(next) { next.starts == projection.free_from(ladder, book, today) }
 }
 
 // Waiting until the day to move on by loses no editor, and waiting any longer loses one.
