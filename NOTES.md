@@ -1,14 +1,9 @@
 # Notes
 
 ## Open questions
-- **When can an editor still "be tried"?** We count one whose turn starts on or before the last useful date. If their usual answer would come after that date they still count, and the page says that it's tight.
-- **How much of a story is private?** The brief names only the subject. We hide the whole story, and share two figures for each editor that name nobody: how many pitches they hold, and how quickly they've answered lately. The first changes as soon as a pitch is logged, so in a small collective someone who watches the book may guess who pitched whom, though never what about.
-- **Does silence end a pitch?** We say no. The story stays with an editor who is overdue until its writer logs a withdrawal, and the later turns slip a day at a time.
-- **Where does an editor go when their pitch is undone?** We put them at the top, so that they're next again. A pitch doesn't save where they were waiting, so they end up above any skipped editor whom they had passed. If they've been added again lower down, they lose that place, since nobody waits twice.
-- **How many stories may a writer keep?** The brief sets no limit, but with none, one account can fill the server for everyone. We allow 2,000, counting sold and stale ones, which is four a week for nine years. After that they have to delete one to add one.
 - **What if an editor moves to another publication?** A pitch points to the book's entry, so changing its name or publication rewrites history: an old sale then reads as sold to the new one. For now, a coordinator should add a new entry and turn the old one off. The alternative is to save both names with each pitch.
-- **Can a writer log a pitch that the app wouldn't have advised?** We refuse one to an editor who isn't taking pitches now, even if it was sent before they stopped, and one after the last useful date. That also blocks a late yes in those cases, unless undo can reach it. The alternative is to warn and accept.
-- **Do the book's figures count everything that's logged?** They do. So a disabled writer's open pitches stay in "Out now" for good, and a late yes that's logged as a new pitch and a sale counts as a very quick answer.
+- **Can a writer log a pitch that the app wouldn't have advised?** We refuse one to an editor who isn't taking pitches now, even if it was sent before they stopped. That also blocks a late yes from them, unless undo can reach it. The alternative is to warn and accept.
+- **Do the book's figures count everything that's logged?** They do. So a late yes that's logged as a new pitch and a sale counts as a very quick answer.
 
 ## Rules that always hold
 Who may do what:
@@ -18,7 +13,7 @@ Who may do what:
 - An admin is a coordinator who also gives out roles.
 
 Stories:
-- Nobody but its writer sees a story's subject, not even a coordinator or an admin.
+- Nobody but its writer sees any part of a story, not even a coordinator or an admin. The book shares only two figures for each editor, which name nobody: how many pitches they hold, and their recent wait.
 - Nobody but its writer changes or deletes a story.
 - A story is with only one editor at a time. A pitch can't be dated before the last one ended.
 - A story that has been sold is never pitched again, unless its writer undoes the sale.
@@ -37,9 +32,13 @@ The editor book:
 
 ## Other rules
 - Waits are in calendar days, from 1 to 365.
+- A writer may keep 2,000 stories, counting sold and stale ones. After that they have to delete one to add one.
+- An editor whose turn starts by the last useful date counts as a try. If their usual answer would come after it, they're tight, and still count.
+- Silence doesn't end a pitch. The story stays with an overdue editor until its writer logs an answer or a withdrawal, and the later turns slip a day at a time.
 - The book has each name only once for a publication, however it's capitalized or spaced.
 - An editor who has had a story can be put on its ladder again, as for a late yes. A ladder has at most 50 rungs, counting those already tried.
 - Undo takes back the last thing that was logged, even a sale, and can be repeated. An editor who gets the story back by an undo loses any later place on its ladder.
+- An undone pitch's editor goes to the top, above any skipped editor whom they had passed.
 - A change to an editor's usual wait applies at once to every ladder, and to pitches that are already out.
 - An editor who isn't taking pitches keeps their place on a ladder but is skipped. A pitch that they already hold stays open.
 - "Today" is the date on the writer's device. The server accepts any date that's today somewhere on Earth.
@@ -49,4 +48,5 @@ The editor book:
 - A story is stale once its last useful date has passed, or once something has been logged for a later day. So it doesn't come back to life when its writer travels west. Their forms then suggest that later day too.
 - A stale story stays in play while an editor still has it, so that its writer remembers to withdraw it.
 - An editor's recent wait is the median of their last ten refusals and sales (the longer of the middle two), once there are three. Of answers on one day, the slower count as the later. It's pointed out when it's three days or more from the book's, but changes no ladder by itself. Deleting a story takes its pitches out of these figures.
+- "Out now" changes as soon as a pitch is logged, and includes a disabled writer's pitches. Someone who watches the book may guess who pitched whom, though never what about.
 - Escape or a click outside a dialog asks before it discards what was typed. Cancel doesn't ask. Unsaved typing is kept on the device for up to a day, or until a sign-out, and is quoted after a reload.
