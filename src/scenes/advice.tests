@@ -1,0 +1,76 @@
+// Scenes start on March 1. Mara takes 7 days, Noor 3, Otto 14 and Pia 2, and the story's last
+// useful date is March 20.
+import test_tabs
+import server/scenarios { wait }
+import /share/pitch { march }
+import /share/story { Idea }
+import /src/account { joined }
+import /src/editors { fill_book }
+import /src/ladders { TestStory }
+import /src/main { play }
+import /src/stories { bees }
+import ./logging { summary }
+import ./ranking { open_story }
+
+with scenarios, test_tabs
+
+test "a writer is told to send a story while its editor could still answer in time" {
+  (today, advised) = each(
+    (1, "Send it by Mar 6 to leave time for Otto."),
+    (6, "Send it today to leave time for Otto."),
+    (7, "Send it by Mar 20. Otto would usually answer too late."),
+  )
+  play(() => {
+    ids = fill_book()
+    mine = TestStory(joined("ann"), [ids.otto])
+    wait(24h * (today - 1))
+    expect summary(open_story(mine)) == ["1 of 1", "Pitch Otto at Longhand", advised]
+  })
+}
+
+test "the day to send or move on by leaves time for every editor's answer" {
+  play(() => {
+    ids = fill_book()
+    tab = open_story(TestStory(joined("ann"), [ids.mara, ids.noor, ids.pia]))
+    expect summary(tab)[2] == "Send it by Mar 8 to leave time for all 3 tries."
+    for step in ["I've pitched it", "Log the pitch"] { tab.click(step) }
+    expect summary(tab)[2]
+      == "An answer is due in 7 days. If none comes, move on by Mar 15 to leave time for both tries."
+  })
+}
+
+test "the advice names an editor who is tight, and promises no time for them" {
+  play(() => {
+    ids = fill_book()
+    tab = open_story(TestStory(joined("ann"), [ids.mara, ids.noor, ids.otto, ids.pia]))
+    expect summary(tab) == [
+      "3 of 4",
+      "Pitch Mara at The Ledger",
+      "Send it by Mar 10. Otto would usually answer too late.",
+    ]
+  })
+}
+
+test "the advice says if an answer is due after the last useful date, until the story is stale" {
+  (last_useful, today, advised) = each(
+    (
+      14,
+      1,
+      "An answer is due in 14 days, after the last useful date. Nobody else is waiting for it.",
+    ),
+    (15, 1, "An answer is due in 14 days. Nobody else is waiting for it."),
+    (
+      2,
+      2,
+      "An answer is due in 13 days, after the last useful date. Nobody else is waiting for it.",
+    ),
+    (2, 3, "Its last useful date has passed. Withdraw it, or log their answer."),
+  )
+  play(() => {
+    ids = fill_book()
+    mine = TestStory(joined("ann"), [ids.otto], Idea { ..bees(), last_useful: march(last_useful) })
+    mine.pitch(march(1))
+    wait(24h * (today - 1))
+    expect summary(open_story(mine)) == ["With Otto at Longhand", advised]
+  })
+}
