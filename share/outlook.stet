@@ -304,3 +304,31 @@ pub proof fn the_day_to_move_on_by_is_the_last_safe_one(
       == (every i, rung in ahead.waiting { rung.can_be_tried() == then.waiting[i].can_be_tried() })
   }
 }
+
+// Whether every waiting editor who is taking pitches would answer by the last useful date.
+spec fn all_answer_in_time(
+  ladder: Ladder,
+  book: Book,
+  today: DayNumber,
+  last_useful: DayNumber,
+) -> Bool {
+  every i, turn in projection.turns(ladder, book, today) {
+    if book.get(ladder.waiting[i])?.takes_pitches == true { turn.ends <= last_useful }
+  }
+}
+
+// If every editor would answer in time, they still would on the day to move on by, and not after.
+pub proof fn following_the_advice_loses_no_answer(
+  ladder: Ladder,
+  book: Book,
+  today: DayNumber,
+  last_useful: DayNumber,
+  later: DayNumber,
+) {
+  require later >= today
+
+  claim if all_answer_in_time(ladder, book, today, last_useful)
+      and Outlook(ladder, book, today, last_useful).move_on_by() is some(last_day) {
+    (later <= last_day) == all_answer_in_time(ladder, book, later, last_useful)
+  }
+}

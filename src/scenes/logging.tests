@@ -15,7 +15,9 @@ import ./ranking { mark, names_and_mark, open_story, turn_dates, verdicts }
 
 with scenarios, test_tabs
 
-pub fn summary(tab: BrowserTab) -> List<Text> { tab.texts(css(".tally strong, .standing h2, .advice")) }
+pub fn summary(tab: BrowserTab) -> List<Text> {
+  tab.texts(css(".tally strong, .standing h2, .advice"))
+}
 
 test "an early refusal moves every turn forward, and brings another editor into reach" {
   play(() => {
