@@ -25,6 +25,7 @@ The projection:
 - No projected turn starts in the past.
 - An early refusal moves all later turns forward, by the days that it saved.
 - Every turn above the mark where time runs out starts by the last useful date, and none below it does.
+- If every waiting editor would answer in time, waiting until the advised day keeps that true.
 
 The editor book:
 - Only a coordinator or an admin changes the book.
@@ -34,6 +35,8 @@ The editor book:
 - Waits are in calendar days, from 1 to 365.
 - A writer may keep 2,000 stories, counting sold and stale ones. After that they have to delete one to add one.
 - An editor whose turn starts by the last useful date counts as a try. If their usual answer would come after it, they're tight, and still count.
+- If every waiting editor who is taking pitches would answer in time, the day to send or move on by is the last on which they all still would. If one is tight, it's the last day that loses no try, and the advice says that they'd usually answer too late.
+- The advice says if an open pitch's answer is due after the last useful date, until the story is stale.
 - Silence doesn't end a pitch. The story stays with an overdue editor until its writer logs an answer or a withdrawal, and the later turns slip a day at a time.
 - The book has each name only once for a publication, however it's capitalized or spaced.
 - An editor who has had a story can be put on its ladder again, as for a late yes. A ladder has at most 50 rungs, counting those already tried.

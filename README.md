@@ -19,7 +19,8 @@ The server's proofs take the store's word for how it keeps rows.
 - **An entry is accepted exactly when it should be.** The writer's screen has to show the last entry, and the day in order and not in the future. A pitch also needs the editor who is next, a story that's free, and a day no later than the last useful date. A pitch is offered exactly when there's an editor and some day could fit. Which days have come somewhere on Earth, drawing the buttons and forms, and the wording of a refusal are only tested.
 - **The page names the editor whom the server logs.** A pitch goes to the highest waiting editor who is taking pitches, and an answer is logged against the one who has the story. That a form's call is for the editor whom it names is only tested.
 - **The projection.** The first turn starts when the open pitch's usual wait ends, and never in the past. Each later one starts when the one before ends, and lasts for that editor's usual wait, or no time if they're skipped. An early refusal moves every turn forward by the days that were left to wait. Exactly the turns that start by the last useful date are above the mark. Reading today's date and drawing the result are only tested.
-- **How many editors can be tried.** It's the number who are taking pitches, and whose turn starts by the last useful date. One of those is tight exactly when their usual answer would come after it. The day to move on by is the last that loses none of them. Hiding these figures once a story is sold is only tested.
+- **How many editors can be tried.** It's the number who are taking pitches, and whose turn starts by the last useful date. One of those is tight exactly when their usual answer would come after it. Hiding these figures once a story is sold is only tested.
+- **The day to send or move on by.** Waiting until then loses no try. If every waiting editor who is taking pitches would answer in time, it's the last day on which they all still would. Otherwise just one is tight, and it's the last day that loses no try. The advice's words, and its warning that an answer is due after the last useful date, are only tested.
 - **A story's status.** Whether it's sold, out, overdue, stale, ready or short of editors follows from its ladder, the book and the dates. An answer is due after the editor's usual wait, and overdue from the next day. A story that's ready to pitch always has a try left. The words for each status, and the order of the list, are only tested.
 - **A story opens only for its writer.** It always opens for them, and their list has all of theirs and nobody else's. Each call that names a story gives any other user the same reply or refusal, whatever is in the story and whether or not it exists, and copies none of it (src/privacy.stet). That's proved of the queries and mutations themselves, which have only one way to look inside a story. It says nothing of timing. That sign-in finds the right user, and that the book's figures tell no more than NOTES.md allows, are only tested.
 - **Who changes what.** No mutation lets anyone but its writer add, change or delete a story, lets a writer change the book or someone else's name, removes an editor from the book, or takes a writer past 2,000 stories. Who gets which role is only tested.

@@ -181,10 +181,15 @@ pub fn Outlook.can_log_pitch(self) -> Bool {
 pub fn Outlook.tries_left(self) -> Int { @waiting.count(rung => rung.can_be_tried()) }
 pub fn Outlook.editors_left(self) -> Int { @waiting.count(rung => rung.standing != :skipped) }
 
-// The last day on which the next pitch can go out without one more editor being too late.
+// Only one editor can be tight, since the next one's turn starts too late.
+pub fn Outlook.tight(self) -> Rung? { @waiting.first_where(rung => rung.standing is :tight) }
+
+// The last day on which the next pitch can go out with time for every answer. If an editor is tight
+// already, it's the last day that still lets them be pitched.
 pub fn Outlook.move_on_by(self) -> Int? {
-  last_in_time = try @waiting.last_where(rung => rung.can_be_tried())
-  @waiting[0].starts + @last_useful - last_in_time.starts
+  last_try = try @waiting.last_where(rung => rung.can_be_tried())
+  has_to_fit = if last_try.standing is :tight { last_try.starts } else { last_try.ends }
+  @waiting[0].starts + @last_useful - has_to_fit
 }
 
 // ## What the page tells a writer, in terms of their ladder and the book
@@ -285,7 +290,7 @@ pub proof fn status_follows_the_ladder(
   prove if ahead.next() is some(next) { next.starts == projection.free_from(ladder, book, today) }
 }
 
-// Waiting until the day to move on by loses no editor, and waiting any longer loses one.
+// Waiting until the day to move on by loses no try. If an editor is tight, any longer loses one.
 pub proof fn the_day_to_move_on_by_is_the_last_safe_one(
   ladder: Ladder,
   book: Book,
@@ -300,8 +305,11 @@ pub proof fn the_day_to_move_on_by_is_the_last_safe_one(
   claim (ahead.move_on_by() is none) == (ahead.tries_left() == 0)
   claim if ahead.move_on_by() is some(last_day) { today <= last_day <= last_useful }
   claim if ahead.move_on_by() is some(last_day) {
-    (later <= last_day)
-      == (every i, rung in ahead.waiting { rung.can_be_tried() == then.waiting[i].can_be_tried() })
+    loses_no_try = every i, rung in ahead.waiting {
+      rung.can_be_tried() == then.waiting[i].can_be_tried()
+    }
+
+    if later <= last_day { loses_no_try } else if ahead.tight() is not none { not loses_no_try }
   }
 }
 
@@ -331,4 +339,19 @@ pub proof fn following_the_advice_loses_no_answer(
       and Outlook(ladder, book, today, last_useful).move_on_by() is some(last_day) {
     (later <= last_day) == all_answer_in_time(ladder, book, later, last_useful)
   }
+}
+
+// The page promises time for the tries that are left unless `tight` gives it an editor to warn of.
+pub proof fn time_is_promised_only_if_every_answer_fits(
+  ladder: Ladder,
+  book: Book,
+  today: DayNumber,
+  last_useful: DayNumber,
+) {
+  spec ahead = Outlook(ladder, book, today, last_useful)
+  claim if ahead.tries_left() > 0 {
+    (ahead.tight() is none) == all_answer_in_time(ladder, book, today, last_useful)
+  }
+
+  claim every rung in ahead.waiting { (rung.standing is :tight) == (ahead.tight() == rung) }
 }

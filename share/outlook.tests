@@ -37,10 +37,17 @@ test "a story's status follows its last pitch and the date" {
   expect in_march(ladder, today, last_useful: 20).status() == status
 }
 
-test "the day to move on by is the last that loses nobody" {
-  (ladder, last_useful) = (Ladder { waiting: ["mara", "noor", "otto", "pia"] }, each(1..=30))
+test "if an editor is tight, the day to move on by is the last that loses nobody" {
+  (ladder, last_useful) = (Ladder { waiting: ["mara", "noor", "otto", "pia"] }, each(1..=26))
   outlook = in_march(ladder, 1, last_useful)
   day = (outlook.move_on_by() else never) - march(1).day_number() + 1
   expect in_march(ladder, day, last_useful).tries_left() == outlook.tries_left()
   expect in_march(ladder, day + 1, last_useful).tries_left() == outlook.tries_left() - 1
+}
+
+test "if nobody is tight, the day to move on by is the last on which nobody would be" {
+  (ladder, last_useful) = (Ladder { waiting: ["mara", "noor", "otto", "pia"] }, each(27..=30))
+  day = (in_march(ladder, 1, last_useful).move_on_by() else never) - march(1).day_number() + 1
+  expect in_march(ladder, day, last_useful).waiting.all(rung => rung.standing is :in_time)
+  expect in_march(ladder, day + 1, last_useful).tight()?.editor_id == "pia"
 }

@@ -34,7 +34,10 @@ pub fn detail(ahead: Outlook) -> Text {
   match ahead.status() {
     :needs_editors => "Add editors from the book to the ladder below."
     :ready => deadline(ahead, "Send it")
-    :out => "An answer is due {days.from_now(due - ahead.today)}. {deadline(ahead, "If none comes, move on")}"
+    :out => {
+      warning = if due > ahead.last_useful { ", after the last useful date" } else { "" }
+      "An answer is due {days.from_now(due - ahead.today)}{warning}. {deadline(ahead, "If none comes, move on")}"
+    }
     :overdue => "An answer was due {days.from_now(due - ahead.today)}. {deadline(ahead, "Nudge them, or move on")}"
     :stale_but_out => "Its last useful date has passed. Withdraw it, or log their answer."
     :stale =>
@@ -48,6 +51,10 @@ fn deadline(ahead: Outlook, step: Str) -> Text {
   next = ahead.next() else return "Nobody else is waiting for it."
   last_day = ahead.move_on_by()
     else return "To try {next.editor.name}, you'd have to withdraw it {by_day(ahead.last_useful, ahead)}."
+
+  if ahead.tight() is some(tight) {
+    return "{step} {by_day(last_day, ahead)}. {tight.editor.name} would usually answer too late."
+  }
 
   kept = match ahead.tries_left() {
     1 => "{next.editor.name}"

@@ -25,8 +25,11 @@ test "an early refusal moves every turn forward, and brings another editor into 
     mine = TestStory(joined("ann"), [ids.mara, ids.otto, ids.noor, ids.pia])
     wait(72h)
     tab = open_story(mine)
-    expect summary(tab)
-      == ["2 of 4", "Pitch Mara at The Ledger", "Send it by Mar 13 to leave time for both tries."]
+    expect summary(tab) == [
+      "2 of 4",
+      "Pitch Mara at The Ledger",
+      "Send it by Mar 13. Otto would usually answer too late.",
+    ]
 
     tab.click("I've pitched it")
     tab.type("Sent on", "2027-03-02")
@@ -37,7 +40,7 @@ test "an early refusal moves every turn forward, and brings another editor into 
     expect summary(tab) == [
       "1 of 3",
       "With Mara at The Ledger",
-      "An answer is due in 5 days. If none comes, move on by Mar 20 to leave time for Otto.",
+      "An answer is due in 5 days. If none comes, move on by Mar 20. Otto would usually answer too late.",
     ]
 
     tab.click("Refused")
@@ -62,7 +65,7 @@ test "a writer withdraws from a silent editor, and sells to the next after a res
     tab = open_story(mine)
     expect verdicts(tab)[0] == "2 days overdue" and turn_dates(tab)[1] == "Mar 6 – Mar 20"
     expect summary(tab)[2]
-      == "An answer was due 2 days ago. Nudge them, or move on today to leave time for both tries."
+      == "An answer was due 2 days ago. Nudge them, or move on today. Pia would usually answer too late."
     expect not tab.is_visible("I've pitched it")
 
     for step in ["Withdrawn", "Log the withdrawal", "I've pitched it", "Log the pitch"] {
@@ -111,7 +114,7 @@ test "a writer is told when waiting would use up all the time that's left" {
     expect summary(open_story(mine)) == [
       "0 of 1",
       "With Otto at Longhand",
-      "An answer is due in 14 days. To try Pia, you'd have to withdraw it by Mar 9.",
+      "An answer is due in 14 days, after the last useful date. To try Pia, you'd have to withdraw it by Mar 9.",
     ]
   })
 }
@@ -121,7 +124,7 @@ test "a deadline next year doesn't read as one this week" {
     ids = fill_book()
     anniversary = Idea { ..bees(), last_useful: Date { year: 2028, month: 3, day: 10 } }
     tab = open_story(TestStory(joined("ann"), [ids.mara, ids.noor], anniversary))
-    expect summary(tab)[2] == "Send it by Mar 3, 2028 to leave time for both tries."
+    expect summary(tab)[2] == "Send it by Feb 29, 2028 to leave time for both tries."
     expect names_and_mark(tab) == ["Mara", "Noor", "Time runs out here, after Mar 10, 2028"]
   })
 }
