@@ -355,3 +355,20 @@ pub proof fn time_is_promised_only_if_every_answer_fits(
 
   claim every rung in ahead.waiting { (rung.standing is :tight) == (ahead.tight() == rung) }
 }
+
+pub proof fn no_edit_to_the_book_moves_a_pitch(
+  ladder: Ladder,
+  book: Book,
+  edited: Book,
+  today: DayNumber,
+  last_useful: DayNumber,
+) {
+  // This is all that State.rules promises of an edit.
+  require every id, _ in book { edited.has(id) }
+
+  spec before = Outlook(ladder, book, today, last_useful)
+  spec after = Outlook(ladder, edited, today, last_useful)
+  claim every i, rung in before.tried {
+    if book.has(rung.editor_id) { after.tried[i].editor.outlet == rung.editor.outlet }
+  }
+}
