@@ -1,7 +1,6 @@
 # Notes
 
 ## Open questions
-- **What if an editor moves to another publication?** A pitch points to the book's entry, so changing its name or publication rewrites history: an old sale then reads as sold to the new one. For now, a coordinator should add a new entry and turn the old one off. The alternative is to save both names with each pitch.
 - **Can a writer log a pitch that the app wouldn't have advised?** We refuse one to an editor who isn't taking pitches now, even if it was sent before they stopped. That also blocks a late yes from them, unless undo can reach it. The alternative is to warn and accept.
 - **Do the book's figures count everything that's logged?** They do. So a late yes that's logged as a new pitch and a sale counts as a very quick answer.
 
@@ -30,6 +29,7 @@ The projection:
 The editor book:
 - Only a coordinator or an admin changes the book.
 - An editor is never removed from it, so no writer's ladder loses a name.
+- No edit to it changes where a story was pitched or sold.
 
 ## Other rules
 - Waits are in calendar days, from 1 to 365.
@@ -42,6 +42,7 @@ The editor book:
 - An editor who has had a story can be put on its ladder again, as for a late yes. A ladder has at most 50 rungs, counting those already tried.
 - Undo takes back the last thing that was logged, even a sale, and can be repeated. An editor who gets the story back by an undo loses any later place on its ladder.
 - An undone pitch's editor goes to the top, above any skipped editor whom they had passed.
+- A pitch keeps the publication that the book gave when it was logged, even if it's backdated. One that was saved with none keeps what the book gave at the upgrade.
 - A change to an editor's usual wait applies at once to every ladder, and to pitches that are already out.
 - An editor who isn't taking pitches keeps their place on a ladder but is skipped. A pitch that they already hold stays open.
 - "Today" is the date on the writer's device. The server accepts any date that's today somewhere on Earth.

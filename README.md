@@ -2,6 +2,8 @@
 
 A pitch tracker for a freelance collective. A writer lists a timely story and ranks the editors to try. The app projects when each one's turn would come, marks where time runs out, and says how long the writer can wait before losing another. Writers log pitches, refusals, withdrawals and sales. Coordinators keep the shared editor book, which also shows how quickly each editor has really been answering. NOTES.md has the rules.
 
+A pitch keeps the publication that it was logged with, so when an editor moves, a coordinator can just edit their entry. Respelling a publication doesn't reach old pitches either. Names, waits and waiting rungs follow the book.
+
 ## Starting it
 
     stet build
@@ -18,6 +20,7 @@ The server's proofs take the store's word for how it keeps rows.
 - **A change to a ladder does one thing.** Pitching, adding, removing or moving an editor keeps the others in their order. An answer or a withdrawal leaves the editor, the day sent, the earlier pitches and the ranking alone. An undo takes back just the last entry. It puts an unsent pitch's editor at the top, and takes one who gets the story back out of the ranking. None of these touches the idea or another story, and an up-to-date edit to an idea is saved as typed and leaves its ladder alone. The server puts a moved editor where it's asked to. That a drag asks for the right place is only tested.
 - **An entry is accepted exactly when it should be.** The writer's screen has to show the last entry, and the day in order and not in the future. A pitch also needs the editor who is next, a story that's free, and a day no later than the last useful date. A pitch is offered exactly when there's an editor and some day could fit. Which days have come somewhere on Earth, drawing the buttons and forms, and the wording of a refusal are only tested.
 - **The page names the editor whom the server logs.** A pitch goes to the highest waiting editor who is taking pitches, and an answer is logged against the one who has the story. That a form's call is for the editor whom it names is only tested.
+- **A pitch stays where it went.** It's saved with the publication that the book gives then, and no edit to the book changes the publication on its rung. That holds for pitches that were saved with none too. That an older release's data opens, and that the page prints its rung's publication, are only tested.
 - **The projection.** The first turn starts when the open pitch's usual wait ends, and never in the past. Each later one starts when the one before ends, and lasts for that editor's usual wait, or no time if they're skipped. An early refusal moves every turn forward by the days that were left to wait. Exactly the turns that start by the last useful date are above the mark. Reading today's date and drawing the result are only tested.
 - **How many editors can be tried.** It's the number who are taking pitches, and whose turn starts by the last useful date. One of those is tight exactly when their usual answer would come after it. Hiding these figures once a story is sold is only tested.
 - **The day to send or move on by.** Waiting until then loses no try. If every waiting editor who is taking pitches would answer in time, it's the last day on which they all still would. Otherwise just one is tight, and it's the last day that loses no try. The advice's words, and its warning that an answer is due after the last useful date, are only tested.

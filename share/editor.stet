@@ -18,10 +18,14 @@ pub data Editor {
   email: Email? = none,
   wants: Advice = "",
   takes_pitches: Bool = true,
+  first_moved_from: Name? = none,  // The server sets this, the first time that `outlet` changes.
 }
 
-// Every member may read all of an entry, and a coordinator may set all of it.
+// Every member may read all of an entry.
 pub Editor is Json
+
+// Where the pitches went that were saved with no publication of their own. It never changes.
+pub fn Editor.original_outlet(self) -> Name { @first_moved_from else @outlet }
 
 pub data Listing { key id: Text, editor: Editor }
 

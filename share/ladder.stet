@@ -1,5 +1,5 @@
 // A story's ladder: the editors who have had it, and then those who are waiting, in rank order.
-import ./editor { Book }
+import ./editor { Book, Name }
 import ./pitch { Day, Ending, History, Pitch }
 
 pub const max_rungs = 50
@@ -83,10 +83,10 @@ pub fn Ladder.rung_count(self) -> Int { @pitches.size + @waiting.size }
 
 // ## Logging what happened
 
-pub fn Ladder.send(edit self, editor_id: Text, day: Day) {
+pub fn Ladder.send(edit self, editor_id: Text, outlet: Name, day: Day) {
   claim succeeds == (every pitch in old @pitches { pitch.is_back_by(day) })
   claim if succeeds {
-    @pitches == old @pitches + [Pitch { editor_id, sent_on: day }]
+    @pitches == old @pitches + [Pitch { editor_id, sent_on: day, outlet }]
   }
 
   claim if succeeds {
@@ -102,7 +102,7 @@ pub fn Ladder.send(edit self, editor_id: Text, day: Day) {
     if day < ending.day { fail Obstacle.before_last_ending(ending.day) }
   }
 
-  @pitches.push(Pitch { editor_id, sent_on: day })
+  @pitches.push(Pitch { editor_id, sent_on: day, outlet })
   @remove(editor_id)
 }
 
@@ -167,12 +167,12 @@ pub fn undoing_an_ending_restores(ladder: Ladder, ending: Ending) -> Bool fails 
   changed == ladder
 }
 
-pub fn undoing_a_pitch_restores(ladder: Ladder, day: Day) -> Bool fails nothing {
+pub fn undoing_a_pitch_restores(ladder: Ladder, outlet: Name, day: Day) -> Bool fails nothing {
   claim result
 
   first_choice = ladder.waiting.first() else return true
   var changed = copy ladder
-  changed.send(first_choice, day) catch _ { return true }
+  changed.send(first_choice, outlet, day) catch _ { return true }
   changed.undo() catch _ { return false }
   changed == ladder
 }

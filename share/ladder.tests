@@ -6,14 +6,14 @@ fn with_mara() -> Ladder {
 
 test "a story goes down its ladder until it's sold" {
   var ladder = Ladder { waiting: ["mara", "noor", "otto"] }
-  ladder.send("mara", march(1))
-  expect ladder.send("noor", march(2)) fails Obstacle.still_out
+  ladder.send("mara", "The Ledger", march(1))
+  expect ladder.send("noor", "The Ledger", march(2)) fails Obstacle.still_out
   ladder.end_pitch(ended(:refused, 3))
   expect ladder.end_pitch(ended(:sold, 3)) fails Obstacle.not_out
-  ladder.send("noor", march(3))
+  ladder.send("noor", "The Ledger", march(3))
   ladder.end_pitch(ended(:sold, 3))
   expect ladder.is_sold() and ladder.waiting == ["otto"]
-  expect ladder.send("otto", march(9)) fails Obstacle.already_sold
+  expect ladder.send("otto", "The Ledger", march(9)) fails Obstacle.already_sold
   expect ladder.add("pia") fails Obstacle.already_sold
 }
 
@@ -21,7 +21,7 @@ test "dates can't run backward" {
   var ladder = with_mara()
   expect ladder.end_pitch(ended(:refused, 1)) fails Obstacle.before_pitch(_)
   ladder.end_pitch(ended(:withdrawn, 6))
-  expect ladder.send("noor", march(5)) fails Obstacle.before_last_ending(_)
+  expect ladder.send("noor", "The Ledger", march(5)) fails Obstacle.before_last_ending(_)
 }
 
 test "undoing takes back an ending, and then its pitch" {
@@ -47,7 +47,7 @@ test "an editor can be tried again, but never waits twice" {
 
 test "an undone pitch's editor goes above anyone whom it had skipped" {
   var ladder = Ladder { waiting: ["mara", "noor", "otto"] }
-  ladder.send("noor", march(1))
+  ladder.send("noor", "The Ledger", march(1))
   ladder.undo()
   expect ladder == Ladder { waiting: ["noor", "mara", "otto"] }
 }

@@ -19,7 +19,7 @@ pub type Standing =
 // An open pitch's rung `ends` on the day that its answer is due.
 pub data Rung {
   editor_id: Text,
-  editor: Editor,
+  editor: Editor,  // As in the book, except that a pitch has the publication that it went to.
   starts: Int,
   ends: Int,
   standing: Standing,
@@ -98,7 +98,12 @@ pub fn Outlook.new(
 // An answer is due after the editor's usual wait, and is overdue from the day after that.
 spec fn Rung.shows(self, pitch: Pitch, book: Book, today: DayNumber) -> Bool {
   if @editor_id != pitch.editor_id or @starts != pitch.sent_on.day_number() { return false }
-  if book.get(@editor_id) is some(listed) and @editor != listed { return false }
+  if book.get(@editor_id) is some(listed) {
+    if @editor != Editor { ..listed, outlet: pitch.outlet else listed.original_outlet() } {
+      return false
+    }
+  }
+
   if pitch.ending is some(ending) {
     return @standing == :ended(ending.outcome)
       and @ends == ending.day.day_number()
@@ -111,7 +116,7 @@ spec fn Rung.shows(self, pitch: Pitch, book: Book, today: DayNumber) -> Bool {
 
 fn tried_rung(pitch: Pitch, book: Book, today: DayNumber) -> Rung {
   (editor_id, editor, starts) =
-    (pitch.editor_id, entry(book, pitch.editor_id), pitch.sent_on.day_number())
+    (pitch.editor_id, entry_as_pitched(book, pitch), pitch.sent_on.day_number())
   if pitch.ending is some(ending) {
     ends = ending.day.day_number()
     return Rung {
@@ -144,6 +149,11 @@ table prospect(takes_pitches: Bool, starts_in_time: Bool, ends_in_time: Bool) ->
 // A page fetches a ladder and the book separately, so for a moment it may lack a new editor.
 fn entry(book: Book, editor_id: Str) -> Editor {
   book.get(editor_id) else Editor { name: "…", outlet: "…", wait_days: 1, takes_pitches: false }
+}
+
+fn entry_as_pitched(book: Book, pitch: Pitch) -> Editor {
+  listed = entry(book, pitch.editor_id)
+  Editor { ..listed, outlet: pitch.outlet else listed.original_outlet() }
 }
 
 // Today, unless the writer has logged something for a later day and then traveled west.
@@ -311,6 +321,12 @@ pub proof fn the_day_to_move_on_by_is_the_last_safe_one(
 
     if later <= last_day { loses_no_try } else if ahead.tight() is not none { not loses_no_try }
   }
+
+  // Waiting puts every turn off by the same number of days.
+  prove every i, rung in ahead.waiting {
+    delay = max(0, later - ahead.waiting[0].starts)
+    then.waiting[i].can_be_tried() == (rung.can_be_tried() and rung.starts + delay <= last_useful)
+  }
 }
 
 // Whether every waiting editor who is taking pitches would answer by the last useful date.
@@ -364,7 +380,9 @@ pub proof fn no_edit_to_the_book_moves_a_pitch(
   last_useful: DayNumber,
 ) {
   // This is all that State.rules promises of an edit.
-  require every id, _ in book { edited.has(id) }
+  require every id, listed in book {
+    edited.get(id)?.original_outlet() == listed.original_outlet()
+  }
 
   spec before = Outlook(ladder, book, today, last_useful)
   spec after = Outlook(ladder, edited, today, last_useful)

@@ -1,5 +1,6 @@
 // One offer of a story to one editor, and the rule that a story's pitches follow.
 import time
+import ./editor { Name }
 
 // The range catches a mistyped year.
 pub type Day = time.Date where 2000 <= it.year <= 2099, "Choose a date between 2000 and 2099."
@@ -9,8 +10,14 @@ pub type Outcome = refused | withdrawn | sold
 pub data Ending { outcome: Outcome, day: Day, note: Remark = "" }
 
 // The editor has the story until the pitch has an ending.
-pub data Pitch { editor_id: Text, sent_on: Day, ending: Ending? = none }
-  where (ending?.day else sent_on) >= sent_on
+pub data Pitch {
+  editor_id: Text,
+  sent_on: Day,
+  ending: Ending? = none,
+
+  // The publication that the book gave when this was logged. Early releases didn't save it.
+  outlet: Name? = none,
+} where (ending?.day else sent_on) >= sent_on
 
 // A story's pitches, oldest first. No code can make or save a history that breaks this rule.
 pub type History = List<Pitch> where is_one_at_a_time(it)

@@ -6,7 +6,7 @@ import ../share/editor { Editor }
 import ../share/pitch { Ending, Outcome, ended, march, sent }
 import ../share/story { Idea, Position }
 import ./account { joined, signed_in }
-import ./editors { EditorIds, fill_book, mara }
+import ./editors { EditorIds, fill_book, mara, noor }
 import ./ladders { TestStory }
 import ./main { play }
 import ./people { invited }
@@ -86,7 +86,7 @@ test "nothing that others read or do tells them what's in a story" with scenario
 
     // This guess is right in the first world.
     refused = sent(ids.mara, 1, Ending { ..ended(:refused, 1), note: "Too local" })
-    ladder = Ladder { pitches: [refused, sent(ids.noor, 1)], waiting: [ids.otto] }
+    ladder = Ladder { pitches: [refused, sent(ids.noor, 1, at: noor.outlet)], waiting: [ids.otto] }
     for outsider in outsiders {
       try_guess(outsider, ids, OwnStory { id: out.id, idea: yacht, ladder })
     }

@@ -27,18 +27,19 @@ export query activity(_user: User, db: State) -> List<Activity> {
   })
 }
 
-// allow(mass-assignment): a coordinator may set every part of an entry.
+// allow(mass-assignment): a coordinator may set all but first_moved_from, which is replaced here.
 export mutation add(_staff: Staff, edit db: State, edit tx: Tx, entry: Editor) -> Text {
   id = tx.new_id()
   check_not_listed(db, id, entry)
-  db.editors.insert(id, entry)
+  db.editors.insert(id, Editor { ..entry, first_moved_from: none })
   id
 }
 
-// allow(mass-assignment): a coordinator may set every part of an entry.
+// allow(mass-assignment): a coordinator may set all but first_moved_from, which is replaced here.
 export mutation update(_staff: Staff, edit db: State, id: Text, change: Edit<Editor>) -> Editor {
   saved = db.editors.get(id) else fail calls.not_found("That editor isn't in the book.")
-  entry = change.over(saved)
+  var entry = Editor { ..change.over(saved), first_moved_from: saved.first_moved_from }
+  if entry.outlet != saved.outlet { entry.first_moved_from = saved.original_outlet() }
   check_not_listed(db, id, entry)
   db.editors.put(id, entry)
   entry

@@ -90,12 +90,13 @@ export mutation log_pitch(
         and every pitch in was.ladder.pitches { pitch.is_back_by(day) })
   }
 
-  // It goes to the editor whom the writer's screen named, who is taking pitches.
+  // It goes to the editor whom the writer's screen named, at the publication that the book gives.
   claim if succeeds {
-    db.editors.row(editor_id)?.takes_pitches == true
+    db.editors.row(editor_id) is some(listed)
+      and listed.takes_pitches
       and old saved_ladder(db, user, id) is some(was)
       and saved_ladder(db, user, id) is some(now)
-      and now.pitches == was.pitches + [Pitch { editor_id, sent_on: day }]
+      and now.pitches == was.pitches + [Pitch { editor_id, sent_on: day, outlet: listed.outlet }]
       and now.waiting == was.waiting_except(editor_id)
   }
 
@@ -111,8 +112,9 @@ export mutation log_pitch(
     )
   }
 
+  entry = db.editors.get(editor_id) else fail calls.not_found("That editor isn't in the book.")
   change_ladder(edit db, user, position.story_id, ladder => {
-    ladder.send(editor_id, day) catch obstacle { fail explain(obstacle) }
+    ladder.send(editor_id, entry.outlet, day) catch obstacle { fail explain(obstacle) }
   })
 }
 

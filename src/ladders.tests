@@ -6,7 +6,7 @@ import ../share/editor { Editor }
 import ../share/pitch { Outcome, Remark, ended, march, sent }
 import ../share/story { Idea }
 import ./account { joined, signed_in }
-import ./editors { change_entry, fill_book, mara }
+import ./editors { change_entry, fill_book, mara, noor }
 import ./main { play }
 import ./stories { bees }
 
@@ -55,8 +55,10 @@ test "each step that's out of order is refused, with its reason" {
     mine.pitch(march(4))
     mine.end(ended(:sold, 5))
     expect mine.pitch(march(5)) fails e and e.message == "This story has been sold."
-    expect mine.ladder().pitches
-      == [sent(ids.mara, 2, ended(:refused, 4)), sent(ids.noor, 4, ended(:sold, 5))]
+    expect mine.ladder().pitches == [
+      sent(ids.mara, 2, ended(:refused, 4)),
+      sent(ids.noor, 4, ended(:sold, 5), at: noor.outlet),
+    ]
   })
 }
 
@@ -95,7 +97,8 @@ test "a ladder takes only editors who are in the book and taking pitches, once e
     change_entry(ids.mara, mara, Editor { ..mara, takes_pitches: false })
     expect TestStory(ann, [ids.mara]) fails e and e.message == "Mara isn't taking pitches."
     mine.pitch(march(1))
-    expect mine.ladder() == Ladder { pitches: [sent(ids.noor, 1)], waiting: [ids.mara] }
+    expect mine.ladder()
+      == Ladder { pitches: [sent(ids.noor, 1, at: noor.outlet)], waiting: [ids.mara] }
     mine.end(ended(:withdrawn, 1))
     expect mine.pitch(march(1)) fails e and e.message == "Add an editor to the ladder first."
   })

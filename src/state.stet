@@ -98,6 +98,13 @@ pub State is saved_state.Stored {
     kept_editors = tx.keeps_rule("an editor is never removed", editors_stay)
     proved require kept_editors
 
+    origins_stay = editors.all_changes(before.editors, (_, was, now) => {
+      was is none or now?.original_outlet() == was?.original_outlet()
+    })
+
+    kept_origins = tx.keeps_rule("no edit to the book moves an old pitch", origins_stay)
+    proved require kept_origins
+
     only_own_stories = stories.all_old_rows(before.stories, row => row.owner == tx.user_id)
       and stories.all_new_values(before.stories, row => row.owner, id => id == tx.user_id)
     kept_stories =

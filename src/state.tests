@@ -40,6 +40,13 @@ test "an editor is never removed" {
   expect not is_allowed("admin", Role.admin.rank(), current => current.editors.remove("mara"))
 }
 
+test "no edit to the book moves an old pitch" {
+  (first_moved_from, stays) = each<(editor.Name?, Bool)>((mara.outlet, true), (none, false))
+  moved = Editor { ..mara, outlet: "The Courier", first_moved_from }
+  expect is_allowed("cora", Role.coordinator.rank(), current => current.editors.put("mara", moved))
+    == stays
+}
+
 test "only its writer adds, changes or deletes a story" {
   expect is_allowed("ann", current => current.stories.put("new", story_by("ann")))
   expect is_allowed("ann", current => current.stories.remove("bees"))

@@ -195,7 +195,8 @@ test "a writer who has flown west can carry on from the day that they last logge
     tab.click("Refused")
     expect tab.attribute("Refused on", "max") == "2027-03-02"
     for step in ["Log the refusal", "I've pitched it", "Log the pitch"] { tab.click(step) }
-    expect mine.ladder().pitches == [sent(ids.mara, 2, ended(:refused, 2)), sent(ids.noor, 2)]
+    expect mine.ladder().pitches
+      == [sent(ids.mara, 2, ended(:refused, 2)), sent(ids.noor, 2, at: noor.outlet)]
   })
 }
 
@@ -225,7 +226,7 @@ test "a form that was opened for one editor is never applied to the next" {
     wait(15s)
     tab.click("Log the refusal")
     expect tab.has_text(css("dialog"), "This story has moved on")
-    expect mine.ladder().open_pitch() == sent(ids.noor, 1)
+    expect mine.ladder().open_pitch() == sent(ids.noor, 1, at: noor.outlet)
   })
 }
 

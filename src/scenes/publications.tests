@@ -1,12 +1,13 @@
 // Mara is at The Ledger, and then moves.
 import test_tabs { css }
-import server/scenarios { kill, start }
+import server/scenarios { TestClient, anonymous, checkpoint, kill, start }
 import /share/editor { Editor }
 import /share/pitch { ended, march }
-import /src/account { joined }
+import /src/account { joined, mailed_code, signed_in }
 import /src/editors { change_entry, fill_book, mara }
 import /src/ladders { TestStory }
 import /src/main { play }
+import /src/reset
 import ./logging { summary }
 import ./ranking { open_story }
 
@@ -29,5 +30,71 @@ test "a sale keeps its publication when the editor moves, and a waiting rung fol
     expect summary(tab)[0] == "Sold to Mara Lee at The Ledger"
     expect tab.texts(css(".who small")) == ["The Ledger · usually 5 days"]
     expect summary(open_story(unsent))[1] == "Pitch Mara Lee at The Courier"
+  })
+}
+
+// Gives the only editor in the book another publication, as a form that had been tampered with
+// might.
+fn move_again(outlet: Str) {
+  listed = copy signed_in("admin").send(Server.editors.list())[0]
+  change_entry(listed.id, listed.editor, Editor { ..moved, outlet, first_moved_from: "Forged" })
+}
+
+test "each pitch keeps the publication that the book gave when it was logged" {
+  play(() => {
+    editor_id = signed_in("admin").send(Server.editors.add(mara))
+    mine = TestStory(joined("ann"), [editor_id])
+    for outlet in ["The Courier", "The Bugle"] {
+      mine.pitch(march(1))
+      move_again(outlet)
+      mine.end(ended(:refused, 1))
+      mine.writer.send(Server.ladders.add(mine.id, editor_id))
+    }
+
+    tab = open_story(mine)
+    expect tab.texts(css(".who cite")) == ["The Ledger", "The Courier", "The Bugle"]
+    tab.click("Stories")
+    expect tab.attribute(css(".track .tone-in-time"), "data-tip")
+      == "Mara Lee, The Bugle: Mar 1 – Mar 6"
+    expect tab.count(css("[data-tip='Mara Lee, The Ledger: Mar 1']")) == 1
+  })
+}
+
+test "a coordinator's form can still be saved after another has moved its editor" {
+  play(() => {
+    (ids, tab) = (fill_book(), signed_in("admin").open_tab("/editors"))
+    tab.click("Edit Mara")
+    tab.type("Usual wait in days", "9")
+    change_entry(ids.mara, mara, Editor { ..mara, outlet: "The Courier" })
+    tab.click("Save")
+    expect tab.is_visible("This changed to “The Courier” while you were editing.")
+    tab.click("Save")
+    expect tab.is_visible("9 days") and tab.is_visible("The Courier")
+  })
+}
+
+// The last build whose pitches had no publication wrote this. The admin pitched two stories to Mara
+// on January 4, and two days later sold "Bought" and withdrew "Taken back".
+const old_disk = embed "old_disk/"
+
+// In a test, no password matches a hash that a real build made.
+fn recovered_admin() -> TestClient {
+  since = checkpoint()
+  anonymous().send(Server.reset.send_link("admin@example.com"))
+  anonymous().send(Server.reset.set_password(mailed_code("admin", since), "a-password"))
+  signed_in("admin")
+}
+
+test "a sale that was saved with no publication keeps the one that it showed" {
+  play(files: old_disk, () => {
+    tab = recovered_admin().open_tab("/?shelf=sold")
+    expect tab.is_visible("Sold to Mara at The Ledger")
+    for outlet in ["The Courier", "The Courier", "The Bugle"] {
+      move_again(outlet)
+      kill()
+      start([])
+      tab.reload()
+      expect tab.is_visible("Sold to Mara Lee at The Ledger")
+    }
   })
 }

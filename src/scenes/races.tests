@@ -8,7 +8,7 @@ import ../../share/ladder { Ladder }
 import ../../share/pitch { Outcome, ended, march }
 import ../../share/story { Position }
 import ../account { signed_in }
-import ../editors { EditorIds, fill_book }
+import ../editors { EditorIds, fill_book, noor }
 import ../ladders { TestStory }
 import ../main { play }
 
@@ -33,7 +33,7 @@ fn take_alone(edit ladder: Ladder, step: Step, shown: Ladder, ids: EditorIds) ->
     :remove_noor => ladder.remove(ids.noor)
     _ if ladder.pitches != shown.pitches => return false
     :pitch if ladder.waiting.first() != shown.waiting.first() => return false
-    :pitch => ladder.send(shown.waiting[0], march(1)) catch _ { return false }
+    :pitch => ladder.send(shown.waiting[0], noor.outlet, march(1)) catch _ { return false }
     :end(outcome) => ladder.end_pitch(ended(outcome, 1)) catch _ { return false }
     :undo => ladder.undo() catch _ { return false }
   }

@@ -1,0 +1,2 @@
+
+3580528691 7020 16 2 4472
