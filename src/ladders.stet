@@ -84,7 +84,7 @@ export mutation log_pitch(
   claim if old saved_story(db, user, id) is some(was) {
     succeeds
       == (is_current(seen.value, was.ladder)
-        and next_in_line(was.ladder, db) == editor_id
+        and passes_nobody_over(editor_id, was.ladder, db)
         and day <= was.idea.last_useful
         and day <= calendar.latest_today(tx.now)
         and every pitch in was.ladder.pitches { pitch.is_back_by(day) })
@@ -93,7 +93,6 @@ export mutation log_pitch(
   // It goes to the editor whom the writer's screen named, at the publication that the book gives.
   claim if succeeds {
     db.editors.row(editor_id) is some(listed)
-      and listed.takes_pitches
       and old saved_ladder(db, user, id) is some(was)
       and saved_ladder(db, user, id) is some(now)
       and now.pitches == was.pitches + [Pitch { editor_id, sent_on: day, outlet: listed.outlet }]
@@ -199,6 +198,15 @@ spec fn is_current(seen: Position, ladder: Ladder) -> Bool {
 
 spec fn next_in_line(ladder: Ladder, db: State) -> Text? {
   ladder.waiting.first_where(id => db.editors.row(id)?.takes_pitches == true)
+}
+
+// Whether an editor in the book is waiting, with nobody above them who is taking pitches.
+spec fn passes_nobody_over(editor_id: Str, ladder: Ladder, db: State) -> Bool {
+  db.editors.row(editor_id) is not none and any i, id in ladder.waiting {
+    id == editor_id and every higher in 0..i {
+      db.editors.row(ladder.waiting[higher])?.takes_pitches != true
+    }
+  }
 }
 
 // ## Helpers
