@@ -1,7 +1,6 @@
 # Notes
 
 ## Open questions
-- **Can a writer log a pitch that the app wouldn't have advised?** We refuse one to an editor who isn't taking pitches now, even if it was sent before they stopped. That also blocks a late yes from them, unless undo can reach it. The alternative is to warn and accept.
 - **Do the book's figures count everything that's logged?** They do. So a late yes that's logged as a new pitch and a sale counts as a very quick answer.
 
 ## Rules that always hold
@@ -47,7 +46,7 @@ The editor book:
 - An editor who isn't taking pitches keeps their place on a ladder but is skipped. A pitch that they already hold stays open.
 - "Today" is the date on the writer's device. The server accepts any date that's today somewhere on Earth.
 - A new story's last useful date can't have passed, but an existing story's can be moved into the past. All dates are from 2000 to 2099.
-- A pitch always goes to the highest waiting editor who is taking pitches. To pitch another, move them up.
+- The page advises the highest waiting editor who is taking pitches. A pitch can be logged to them or, under a warning, to a skipped editor who has nobody taking pitches above them. To pitch another, move them up.
 - Entries can be backdated. A pitch can't be dated after the last useful date, but a refusal, a withdrawal or a sale can.
 - A story is stale once its last useful date has passed, or once something has been logged for a later day. So it doesn't come back to life when its writer travels west. Their forms then suggest that later day too.
 - A stale story stays in play while an editor still has it, so that its writer remembers to withdraw it.

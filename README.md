@@ -18,8 +18,8 @@ The server's proofs take the store's word for how it keeps rows.
 
 - **A story is with one editor at a time.** No two editors ever hold it at the end of the same day, and a buyer holds it for good, unless the writer undoes the sale. No change to a ladder can break that, make an editor wait twice or for a story that they have, take it past 50 rungs, or move its log on to a day that hasn't come.
 - **A change to a ladder does one thing.** Pitching, adding, removing or moving an editor keeps the others in their order. An answer or a withdrawal leaves the editor, the day sent, the earlier pitches and the ranking alone. An undo takes back just the last entry. It puts an unsent pitch's editor at the top, and takes one who gets the story back out of the ranking. None of these touches the idea or another story, and an up-to-date edit to an idea is saved as typed and leaves its ladder alone. The server puts a moved editor where it's asked to. That a drag asks for the right place is only tested.
-- **An entry is accepted exactly when it should be.** The writer's screen has to show the last entry, and the day in order and not in the future. A pitch also needs the editor who is next, a story that's free, and a day no later than the last useful date. A pitch is offered exactly when there's an editor and some day could fit. Which days have come somewhere on Earth, drawing the buttons and forms, and the wording of a refusal are only tested.
-- **The page names the editor whom the server logs.** A pitch goes to the highest waiting editor who is taking pitches, and an answer is logged against the one who has the story. That a form's call is for the editor whom it names is only tested.
+- **An entry is accepted exactly when it should be.** The writer's screen has to show the last entry, and the day in order and not in the future. A pitch also needs a waiting editor who has nobody taking pitches above them, a story that's free, and a day no later than the last useful date. A pitch is offered exactly when there's an editor and some day could fit. Which days have come somewhere on Earth, drawing the buttons and forms, and the wording of a refusal are only tested.
+- **The page names the editor whom the server logs.** It advises the highest waiting editor who is taking pitches, and offers just those skipped editors whom the server would accept. An answer is logged against the one who has the story. That a form's call is for the editor whom it names is only tested.
 - **A pitch stays where it went.** It's saved with the publication that the book gives then, and no edit to the book changes the publication on its rung. That holds for pitches that were saved with none too. That an older release's data opens, and that the page prints its rung's publication, are only tested.
 - **The projection.** The first turn starts when the open pitch's usual wait ends, and never in the past. Each later one starts when the one before ends, and lasts for that editor's usual wait, or no time if they're skipped. An early refusal moves every turn forward by the days that were left to wait. Exactly the turns that start by the last useful date are above the mark. Reading today's date and drawing the result are only tested.
 - **How many editors can be tried.** It's the number who are taking pitches, and whose turn starts by the last useful date. One of those is tight exactly when their usual answer would come after it. Hiding these figures once a story is sold is only tested.

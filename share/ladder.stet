@@ -74,6 +74,12 @@ pub fn Ladder.next_editor(self, book: Book) -> Text? {
   @waiting.first_where(id => book.get(id)?.takes_pitches == true)
 }
 
+// Whether this editor is next, or was skipped on the way there, and so may have been pitched before
+// they were turned off.
+pub fn Ladder.may_pitch(self, editor_id: Str, book: Book) -> Bool {
+  @waiting.first_where(id => id == editor_id or book.get(id)?.takes_pitches == true) == editor_id
+}
+
 // Everyone else who is waiting, in their order.
 pub spec fn Ladder.waiting_except(self, editor_id: Text) -> [Text] {
   @waiting.filter(id => id != editor_id)

@@ -183,9 +183,14 @@ pub fn Outlook.holder(self) -> Rung? {
 
 pub fn Outlook.next(self) -> Rung? { @waiting.first_where(rung => rung.standing != :skipped) }
 
+// The editors who were skipped on the way to the next one. A pitch to them can still be logged.
+pub fn Outlook.passed_over(self) -> List<Rung> {
+  @waiting[..(@waiting.find_where(rung => rung.standing != :skipped) else @waiting.size)]
+}
+
 pub fn Outlook.can_log_pitch(self) -> Bool {
   has_room = (@last_logged else @last_useful) <= @last_useful
-  @holder() is none and @next() is not none and has_room
+  @holder() is none and not @waiting.is_empty() and has_room
 }
 
 pub fn Outlook.tries_left(self) -> Int { @waiting.count(rung => rung.can_be_tried()) }
@@ -204,14 +209,20 @@ pub fn Outlook.move_on_by(self) -> Int? {
 
 // ## What the page tells a writer, in terms of their ladder and the book
 
-// The page names an editor by `next`, and the server logs the pitch against `next_editor`.
+// The page advises `next`, and also offers `passed_over`. The server goes by `may_pitch`.
 pub proof fn the_editor_named_is_the_one_pitched(
   ladder: Ladder,
   book: Book,
   today: DayNumber,
   last_useful: DayNumber,
 ) {
-  claim Outlook(ladder, book, today, last_useful).next()?.editor_id == ladder.next_editor(book)
+  spec ahead = Outlook(ladder, book, today, last_useful)
+  claim ahead.next()?.editor_id == ladder.next_editor(book)
+  claim every rung in ahead.passed_over() { not rung.editor.takes_pitches }
+  claim every id: Text {
+    is_offered = ahead.next()?.editor_id == id or (any rung in ahead.passed_over() { rung.editor_id == id })
+    is_offered == ladder.may_pitch(id, book)
+  }
 }
 
 // An answer is logged against the open pitch, and the page names its editor by `holder`.
@@ -244,7 +255,7 @@ pub proof fn a_form_always_has_a_day_that_fits(
       and ending.day.day_number() <= last_useful
   }
 
-  claim ahead.can_log_pitch() == (is_back_in_time and ladder.next_editor(book) is not none)
+  claim ahead.can_log_pitch() == (is_back_in_time and not ladder.waiting.is_empty())
   claim ahead.latest_day() >= today
   claim if ladder.last_logged() is some(day) { ahead.latest_day() >= day.day_number() }
 }

@@ -3,6 +3,7 @@ import calls { CallError, Seen }
 import zone
 import server/backend { Tx, User }
 import server/private_rows { Private }
+import ../share/editor { Editor }
 import ../share/ladder { Ladder, Obstacle, max_rungs }
 import ../share/pitch { Day, Ending, Pitch }
 import ../share/story { Position }
@@ -103,7 +104,7 @@ export mutation log_pitch(
 
   position = current_position(db, user, seen)
   saved = access.own_story(db, user, position.story_id)
-  check_is_next(editor_id, saved.ladder, db)
+  entry = entry_to_pitch(editor_id, saved.ladder, db)
   check_has_come(day, tx.now)
   if day > saved.idea.last_useful {
     fail bad_day(
@@ -111,7 +112,6 @@ export mutation log_pitch(
     )
   }
 
-  entry = db.editors.get(editor_id) else fail calls.not_found("That editor isn't in the book.")
   change_ladder(edit db, user, position.story_id, ladder => {
     ladder.send(editor_id, entry.outlet, day) catch obstacle { fail explain(obstacle) }
   })
@@ -196,10 +196,6 @@ spec fn is_current(seen: Position, ladder: Ladder) -> Bool {
   seen.pitch_count == ladder.pitches.size and seen.last_pitch == ladder.pitches.last()
 }
 
-spec fn next_in_line(ladder: Ladder, db: State) -> Text? {
-  ladder.waiting.first_where(id => db.editors.row(id)?.takes_pitches == true)
-}
-
 // Whether an editor in the book is waiting, with nobody above them who is taking pitches.
 spec fn passes_nobody_over(editor_id: Str, ladder: Ladder, db: State) -> Bool {
   db.editors.row(editor_id) is not none and any i, id in ladder.waiting {
@@ -234,12 +230,15 @@ fn current_position(db: State, user: User, seen: Seen<Position>) -> Position {
   position
 }
 
-fn check_is_next(editor_id: Str, ladder: Ladder, db: State) {
-  claim succeeds == (next_in_line(ladder, db) == editor_id)
+// The editor's entry, unless it isn't their turn.
+fn entry_to_pitch(editor_id: Str, ladder: Ladder, db: State) -> Editor {
+  claim succeeds == passes_nobody_over(editor_id, ladder, db)
+  claim if succeeds { result == db.editors.row(editor_id) }
 
-  next = ladder.next_editor(db.editors.all().to_map())
-    else fail calls.invalid("Add an editor to the ladder first.")
-  if next != editor_id { fail calls.invalid(has_moved_on) }
+  book = db.editors.all().to_map()
+  if ladder.may_pitch(editor_id, book) and book.get(editor_id) is some(entry) { return entry }
+  if ladder.next_editor(book) is none { fail calls.invalid("Add an editor to the ladder first.") }
+  fail calls.invalid(has_moved_on)
 }
 
 fn check_has_come(day: Day, now: Moment) {

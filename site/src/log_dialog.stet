@@ -38,6 +38,11 @@ pub view LogDialog(entry: Entry, latest_day: Int, on.close) {
         <h2>"Log a {@words.noun}"</h2>
         <p>"{entry.editor.name} at {entry.editor.outlet}"</p>
       </hgroup>
+      if entry.outcome is none and not entry.editor.takes_pitches {
+        <p class="alert warning">
+          "{entry.editor.name} isn't taking pitches. Log this only if you've already sent it."
+        </p>
+      }
       // The date isn't kept, or an old one could come back in another editor's form.
       <Field
         label={@words.date_label}

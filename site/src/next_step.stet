@@ -2,6 +2,7 @@
 import calls
 import icons { Icon }
 import widgets/dialog
+import widgets/menus
 import widgets/toasts
 import ../../share/outlook { Outlook, Rung }
 import ../../share/pitch { Outcome }
@@ -47,6 +48,9 @@ pub view NextStep(position: Position, ahead: Outlook) {
             <button on.click={begin(next, none)}>"Log an earlier pitch"</button>
           }
         }
+        if ahead.can_log_pitch() {
+          <EditorMenu words="I pitched a skipped editor" rungs={ahead.passed_over()} on.pick={begin(value, none)}/>
+        }
         if ahead.tried.last() is some(last) {
           <UndoButton position={position} name={last.editor.name}/>
         }
@@ -56,6 +60,16 @@ pub view NextStep(position: Position, ahead: Outlook) {
   if @logging is some(entry) {
     <LogDialog entry={entry} latest_day={ahead.latest_day()} on.close={@logging = none}/>
   }
+}
+
+view EditorMenu(words: Str, rungs: List<Rung>, on.pick: Rung) {
+  if rungs.is_empty() { return }
+  <menus.Menu>
+    view label() { {words} <Icon name={icons.chevron_down}/> }
+    for rung in rungs key rung.editor_id {
+      <menus.MenuItem on.click={on.pick(rung)}>"{rung.editor.name} at {rung.editor.outlet}"</menus.MenuItem>
+    }
+  </menus.Menu>
 }
 
 view MailLink(rung: Rung) {
