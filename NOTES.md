@@ -1,7 +1,7 @@
 # Notes
 
 ## Open questions
-- **Do the book's figures count everything that's logged?** They do. So a late yes that's logged as a new pitch and a sale counts as a very quick answer.
+- **Does undoing a late yes give its editor their waiting place back?** We say no, since undo takes back the sale alone. The writer can add them again if they're taking pitches.
 
 ## Rules that always hold
 Who may do what:
@@ -14,6 +14,7 @@ Stories:
 - Nobody but its writer sees any part of a story, not even a coordinator or an admin. The book shares only two figures for each editor, which name nobody: how many pitches they hold, and their recent wait.
 - Nobody but its writer changes or deletes a story.
 - A story is with only one editor at a time. A pitch can't be dated before the last one ended.
+- A story has one buyer at most, late or not.
 - A story that has been sold is never pitched again, unless its writer undoes the sale.
 - No pitch ends before it was sent, and nothing is logged for a day that hasn't come.
 - No editor is waiting twice on one ladder, or is left waiting for a story that they have.
@@ -38,7 +39,10 @@ The editor book:
 - The advice says if an open pitch's answer is due after the last useful date, until the story is stale.
 - Silence doesn't end a pitch. The story stays with an overdue editor until its writer logs an answer or a withdrawal, and the later turns slip a day at a time.
 - The book has each name only once for a publication, however it's capitalized or spaced.
-- An editor who has had a story can be put on its ladder again, as for a late yes. A ladder has at most 50 rungs, counting those already tried.
+- An editor who has had a story can be put on its ladder again. A ladder has at most 50 rungs, counting those already tried.
+- A late yes is a sale, with a date and a note, to an editor whose pitch of the story was refused or withdrawn. The story has to be unsold and with no editor, and the date no earlier than the last entry. It isn't a pitch, so it's allowed on a stale story, on a full ladder, and for an editor who isn't taking pitches.
+- A late yes has the publication of that editor's last pitch of the story. They lose any waiting place, and every pitch stays as it ended.
+- If that last pitch was withdrawn, a late yes counts in the editor's recent wait as one answer, timed from when the pitch was sent. If it was refused, the sale adds nothing.
 - Undo takes back the last thing that was logged, even a sale, and can be repeated. An editor who gets the story back by an undo loses any later place on its ladder.
 - An undone pitch's editor goes to the top, above any skipped editor whom they had passed.
 - A pitch keeps the publication that the book gave when it was logged, even if it's backdated. One that was saved with none keeps what the book gave at the upgrade.
