@@ -1,6 +1,6 @@
 // A story's ladder: the editors who have had it, and then those who are waiting, in rank order.
 import ./editor { Book, Name }
-import ./pitch { Day, Ending, History, Pitch }
+import ./pitch { Day, Ending, History, LateYes, Pitch }
 
 pub const max_rungs = 50
 
@@ -19,13 +19,15 @@ fn has_no_repeats(ids: [Text]) -> Bool {
   true
 }
 
-pub data Ladder { pitches: History = [], waiting: Ranking = [] }
+pub data Ladder { pitches: History = [], waiting: Ranking = [], late_yes: LateYes? = none }
+  where late_yes?.can_follow(pitches) != false
 
 // Why a change to a ladder can't be made.
 pub type Obstacle =
   | still_out
   | already_sold
   | not_out
+  | never_pitched
   | before_last_ending(Day)
   | before_pitch(Day)
   | already_on_ladder
@@ -40,17 +42,40 @@ pub fn Ladder.open_pitch(self) -> Pitch? {
 }
 
 pub fn Ladder.is_sold(self) -> Bool {
-  claim result == (any pitch in @pitches { pitch.ending?.outcome == :sold })
+  claim result
+    == (@late_yes is not none or any pitch in @pitches { pitch.ending?.outcome == :sold })
 
-  @pitches.last()?.ending?.outcome == :sold
+  @late_yes is not none or @pitches.last()?.ending?.outcome == :sold
+}
+
+// The position of the pitch that a late yes answers, which is that editor's last.
+pub fn Ladder.answered_late(self) -> Int? {
+  claim (result is none) == (@late_yes is none)
+  claim if result is some(position) and @late_yes is some(sale) {
+    @pitches.get(position)?.editor_id == sale.editor_id
+      and every later in position + 1..@pitches.size { @pitches[later].editor_id != sale.editor_id }
+  }
+
+  sale = try @late_yes
+  @pitches.find_last_where(pitch => pitch.editor_id == sale.editor_id)
 }
 
 // The day of the last thing that was logged.
 pub fn Ladder.last_logged(self) -> Day? {
-  claim result == @pitches.map(pitch => pitch.ending?.day else pitch.sent_on).max()
+  spec of_pitches = @pitches.map(pitch => pitch.ending?.day else pitch.sent_on).max()
+  claim if @late_yes is some(sale) {
+    result == sale.day and of_pitches is some(earlier) and earlier <= sale.day
+  } else {
+    result == of_pitches
+  }
 
+  if @late_yes is some(sale) { return sale.day }
   last = try @pitches.last()
   last.ending?.day else last.sent_on
+}
+
+pub fn Ladder.was_pitched_to(self, editor_id: Str) -> Bool {
+  @pitches.any(pitch => pitch.editor_id == editor_id)
 }
 
 // Whether this editor has the story now, or is waiting for it.
@@ -60,6 +85,7 @@ pub fn Ladder.has(self, editor_id: Text) -> Bool {
 
 // Whether the editor who has the story is also waiting for it, which would count their wait twice.
 pub fn Ladder.holder_is_waiting(self) -> Bool {
+  if @late_yes is some(sale) { return @waiting.has(sale.editor_id) }
   @open_pitch() is some(open) and @waiting.has(open.editor_id)
 }
 
@@ -87,12 +113,22 @@ pub spec fn Ladder.waiting_except(self, editor_id: Text) -> [Text] {
 
 pub fn Ladder.rung_count(self) -> Int { @pitches.size + @waiting.size }
 
+// A late buyer has the story from the day of the sale, and nobody else has it then or afterward.
+pub proof fn a_story_has_one_buyer_at_most(ladder: Ladder, day: Day) {
+  spec sales = ladder.pitches.count(pitch => pitch.ending?.outcome == :sold)
+  claim sales + (if ladder.late_yes is none { 0 } else { 1 }) <= 1
+  claim if ladder.late_yes is some(sale) and sale.day <= day {
+    every pitch in ladder.pitches { not pitch.holds_on(day) }
+  }
+}
+
 // ## Logging what happened
 
 pub fn Ladder.send(edit self, editor_id: Text, outlet: Name, day: Day) {
-  claim succeeds == (every pitch in old @pitches { pitch.is_back_by(day) })
+  claim succeeds
+    == (old @late_yes is none and every pitch in old @pitches { pitch.is_back_by(day) })
   claim if succeeds {
-    @pitches == old @pitches + [Pitch { editor_id, sent_on: day, outlet }]
+    @pitches == old @pitches + [Pitch { editor_id, sent_on: day, outlet }] and @late_yes is none
   }
 
   claim if succeeds {
@@ -102,14 +138,36 @@ pub fn Ladder.send(edit self, editor_id: Text, outlet: Name, day: Day) {
   claim if fails { self == old self }
   claim never panics
 
-  if @pitches.last() is some(last) {
-    ending = last.ending else fail Obstacle.still_out
-    if ending.outcome is :sold { fail Obstacle.already_sold }
-    if day < ending.day { fail Obstacle.before_last_ending(ending.day) }
-  }
-
+  @check_is_free(day)
   @pitches.push(Pitch { editor_id, sent_on: day, outlet })
   @remove(editor_id)
+}
+
+pub fn Ladder.sell_late(edit self, sale: LateYes) {
+  spec was_pitched = any pitch in old @pitches { pitch.editor_id == sale.editor_id }
+  spec is_back = every pitch in old @pitches { pitch.is_back_by(sale.day) }
+  claim succeeds == (was_pitched and is_back and old @late_yes is none)
+  claim if succeeds {
+    @late_yes == sale
+      and @pitches == old @pitches
+      and @waiting == (old self).waiting_except(sale.editor_id)
+  }
+
+  claim if fails { self == old self } else { not @holder_is_waiting() }
+  claim never panics
+
+  @check_is_free(sale.day)
+  if not @was_pitched_to(sale.editor_id) { fail Obstacle.never_pitched }
+  @remove(sale.editor_id)
+  @late_yes = sale
+}
+
+// Fails unless the story is unsold, and back with its writer by that day.
+fn Ladder.check_is_free(self, day: Day) {
+  if @is_sold() { fail Obstacle.already_sold }
+  last = @pitches.last() else return
+  ending = last.ending else fail Obstacle.still_out
+  if day < ending.day { fail Obstacle.before_last_ending(ending.day) }
 }
 
 pub fn Ladder.end_pitch(edit self, ending: Ending) {
@@ -123,7 +181,7 @@ pub fn Ladder.end_pitch(edit self, ending: Ending) {
     @pitches == old @pitches[..@pitches.size - 1] + [Pitch { ..pitch, ending }]
   }
 
-  claim @waiting == old @waiting
+  claim @waiting == old @waiting and @late_yes == old @late_yes
   claim if fails { self == old self }
   claim never panics
 
@@ -136,7 +194,9 @@ pub fn Ladder.end_pitch(edit self, ending: Ending) {
 // gets the story back stops waiting for it.
 pub fn Ladder.undo(edit self) {
   claim fails == old @pitches.is_empty()
-  claim if old @pitches.last() is some(undone) {
+  claim if old @late_yes is not none {
+    @pitches == old @pitches and @waiting == old @waiting
+  } else if old @pitches.last() is some(undone) {
     earlier = old @pitches[..@pitches.size - 1]
     if undone.ending is none {
       @pitches == earlier
@@ -147,9 +207,14 @@ pub fn Ladder.undo(edit self) {
     }
   }
 
-  claim not @holder_is_waiting()
+  claim @late_yes is none and not @holder_is_waiting()
   claim if fails { self == old self }
   claim never panics
+
+  if @late_yes is not none {
+    @late_yes = none
+    return
+  }
 
   last = copy (@pitches.last() else fail Obstacle.nothing_to_undo)
   @remove(last.editor_id)
@@ -185,13 +250,13 @@ pub fn undoing_a_pitch_restores(ladder: Ladder, outlet: Name, day: Day) -> Bool 
 
 // ## Ranking those who are waiting
 
-// An editor who has had the story can be added again, since one may come back with a late yes.
+// An editor who has had the story can be added again, for another pitch.
 pub fn Ladder.add(edit self, editor_id: Text) {
   spec is_listed = old (@waiting.has(editor_id) or @open_pitch()?.editor_id == editor_id)
   spec has_room = old (@pitches.size + @waiting.size < 50)
   claim succeeds == (has_room and not is_listed and not old @is_sold())
   claim if succeeds { @waiting == old @waiting + [editor_id] } else { @waiting == old @waiting }
-  claim @pitches == old @pitches
+  claim @pitches == old @pitches and @late_yes == old @late_yes
   claim never panics
 
   if @is_sold() { fail Obstacle.already_sold }
@@ -202,6 +267,7 @@ pub fn Ladder.add(edit self, editor_id: Text) {
 
 pub fn Ladder.remove(edit self, editor_id: Text) {
   claim not @waiting.has(editor_id) and identical(@pitches, old @pitches)
+  claim @late_yes == old @late_yes
   claim @waiting == (old self).waiting_except(editor_id)
   claim never panics
 
@@ -211,6 +277,7 @@ pub fn Ladder.remove(edit self, editor_id: Text) {
 // Puts an editor just above another, or last if that one isn't waiting.
 pub fn Ladder.move(edit self, editor_id: Text, above: Text?) {
   claim @pitches == old @pitches and @waiting.size == old @waiting.size
+  claim @late_yes == old @late_yes
   claim @waiting_except(editor_id) == (old self).waiting_except(editor_id)
   claim if not old @waiting.has(editor_id) or above == editor_id {
     @waiting == old @waiting

@@ -1,4 +1,4 @@
-import ./pitch { Outcome, ended, march, sent }
+import ./pitch { Outcome, ended, march, sent, yes_from }
 
 fn with_mara() -> Ladder {
   Ladder { pitches: [sent("mara", 2)], waiting: ["noor", "otto", "pia"] }
@@ -68,4 +68,29 @@ test "a ladder has at most 50 rungs, counting those already tried" {
   var ladder = with_mara()
   for number in 5..=50 { ladder.add("editor {number}") }
   expect ladder.add("one more") fails Obstacle.ladder_is_full
+}
+
+test "a late yes needs an editor who was pitched, and a story that's free" {
+  var ladder = with_mara()
+  expect ladder.sell_late(yes_from("mara", 5)) fails Obstacle.still_out
+  ladder.end_pitch(ended(each(Outcome.refused, Outcome.withdrawn), 5))
+  expect ladder.sell_late(yes_from("mara", 4)) fails Obstacle.before_last_ending(_)
+  expect ladder.sell_late(yes_from("noor", 5)) fails Obstacle.never_pitched
+  ladder.sell_late(yes_from("mara", 5))
+  expect ladder.sell_late(yes_from("mara", 6)) fails Obstacle.already_sold
+  expect ladder.send("noor", "The Ledger", march(6)) fails Obstacle.already_sold
+  expect ladder.end_pitch(ended(:sold, 6)) fails Obstacle.not_out
+  expect ladder.add("quinn") fails Obstacle.already_sold
+}
+
+test "a late yes fits a full ladder and takes its editor's place, and undo takes back the sale alone" {
+  var ladder = with_mara()
+  ladder.end_pitch(ended(:withdrawn, 4))
+  for number in 5..=49 { ladder.add("editor {number}") }
+  without_mara = copy ladder
+  ladder.add("mara")
+  ladder.sell_late(yes_from("mara", 9))
+  expect ladder == Ladder { ..without_mara, late_yes: yes_from("mara", 9) }
+  ladder.undo()
+  expect ladder == without_mara
 }

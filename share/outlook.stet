@@ -9,6 +9,7 @@ import ./projection { Turn }
 
 pub type Standing =
   | ended(Outcome)
+  | late_yes
   | out
   | overdue
   | in_time
@@ -35,6 +36,7 @@ pub data Outlook {
   last_useful: DayNumber,
   last_logged: DayNumber?,
   tried: List<Rung>,
+  late_yes: Rung?,
   waiting: List<Rung>,
   cutoff: Size,  // How many of `waiting` are above the point where time runs out.
 }
@@ -81,12 +83,21 @@ pub fn Outlook.new(
   claim result.tried.size == ladder.pitches.size
   claim every i, pitch in ladder.pitches { result.tried[i].shows(pitch, book, today) }
 
+  // A late yes has the editor and the publication of the pitch that it answers.
+  claim (result.late_yes is none) == (ladder.late_yes is none)
+  claim if ladder.late_yes is some(sale) and ladder.answered_late() is some(position) {
+    result.late_yes is some(shown)
+      and (shown.editor_id, shown.editor) == (sale.editor_id, result.tried[position].editor)
+      and (shown.ends, shown.note) == (sale.day.day_number(), sale.note)
+  }
+
   turns = projection.turns(ladder, book, today)
   Outlook {
     today,
     last_useful,
     last_logged: ladder.last_logged()?.day_number(),
     tried: ladder.pitches.map(pitch => tried_rung(pitch, book, today)),
+    late_yes: late_yes_rung(ladder, book),
     waiting: List.filled_by(
       turns.size,
       i => waiting_rung(ladder.waiting[i], turns[i], book, last_useful),
@@ -133,6 +144,20 @@ fn tried_rung(pitch: Pitch, book: Book, today: DayNumber) -> Rung {
   Rung { editor_id, editor, starts, ends: due, standing: if today > due { :overdue } else { :out } }
 }
 
+fn late_yes_rung(ladder: Ladder, book: Book) -> Rung? {
+  sale = try ladder.late_yes
+  editor = entry_as_pitched(book, ladder.pitches[try ladder.answered_late()])
+  day = sale.day.day_number()
+  Rung {
+    editor_id: sale.editor_id,
+    editor,
+    starts: day,
+    ends: day,
+    standing: :late_yes,
+    note: sale.note,
+  }
+}
+
 fn waiting_rung(editor_id: Str, turn: Turn, book: Book, last_useful: DayNumber) -> Rung {
   editor = entry(book, editor_id)
   standing = prospect(editor.takes_pitches, turn.starts <= last_useful, turn.ends <= last_useful)
@@ -159,7 +184,13 @@ fn entry_as_pitched(book: Book, pitch: Pitch) -> Editor {
 // Today, unless the writer has logged something for a later day and then traveled west.
 pub fn Outlook.latest_day(self) -> Int { max(@today, @last_logged else @today) }
 
+// The rung that shows the last thing that was logged.
+pub fn Outlook.last_entry(self) -> Rung? {
+  if @late_yes is none { @tried.last() } else { @late_yes }
+}
+
 pub fn Outlook.status(self) -> Status {
+  if @late_yes is not none { return :sold }
   is_stale = @latest_day() > @last_useful
   match @tried.last()?.standing {
     some(:ended(:sold)) => :sold
@@ -172,13 +203,14 @@ pub fn Outlook.status(self) -> Status {
 
 // The rungs to show. Once a story is sold, nobody is waiting for it.
 pub fn Outlook.rungs(self) -> List<Rung> {
+  if @late_yes is some(sale) { return @tried + [sale] }
   if @status() is :sold { @tried } else { @tried + @waiting }
 }
 
 // The editor who is considering the story, or who has bought it.
 pub fn Outlook.holder(self) -> Rung? {
-  last = try @tried.last()
-  if last.standing is :out | :overdue | :ended(:sold) { last } else { none }
+  last = try @last_entry()
+  if last.standing is :out | :overdue | :ended(:sold) | :late_yes { last } else { none }
 }
 
 pub fn Outlook.next(self) -> Rung? { @waiting.first_where(rung => rung.standing != :skipped) }
@@ -220,7 +252,8 @@ pub proof fn the_editor_named_is_the_one_pitched(
   claim ahead.next()?.editor_id == ladder.next_editor(book)
   claim every rung in ahead.passed_over() { not rung.editor.takes_pitches }
   claim every id: Text {
-    is_offered = ahead.next()?.editor_id == id or (any rung in ahead.passed_over() { rung.editor_id == id })
+    is_offered =
+      ahead.next()?.editor_id == id or (any rung in ahead.passed_over() { rung.editor_id == id })
     is_offered == ladder.may_pitch(id, book)
   }
 }
@@ -233,7 +266,9 @@ pub proof fn the_editor_named_is_the_one_who_has_it(
   last_useful: DayNumber,
 ) {
   spec named = Outlook(ladder, book, today, last_useful).holder()?.editor_id
-  claim if ladder.is_sold() {
+  claim if ladder.late_yes is some(sale) {
+    named == sale.editor_id
+  } else if ladder.is_sold() {
     named == ladder.pitches.last()?.editor_id
   } else {
     named == ladder.open_pitch()?.editor_id
@@ -255,7 +290,8 @@ pub proof fn a_form_always_has_a_day_that_fits(
       and ending.day.day_number() <= last_useful
   }
 
-  claim ahead.can_log_pitch() == (is_back_in_time and not ladder.waiting.is_empty())
+  claim ahead.can_log_pitch()
+    == (is_back_in_time and ladder.late_yes is none and not ladder.waiting.is_empty())
   claim ahead.latest_day() >= today
   claim if ladder.last_logged() is some(day) { ahead.latest_day() >= day.day_number() }
 }
@@ -399,5 +435,9 @@ pub proof fn no_edit_to_the_book_moves_a_pitch(
   spec after = Outlook(ladder, edited, today, last_useful)
   claim every i, rung in before.tried {
     if book.has(rung.editor_id) { after.tried[i].editor.outlet == rung.editor.outlet }
+  }
+
+  claim if before.holder() is some(holder) and book.has(holder.editor_id) {
+    after.holder()?.editor.outlet == holder.editor.outlet
   }
 }

@@ -1,4 +1,4 @@
-import ./pitch { ended, march, sent }
+import ./pitch { ended, march, sent, yes_from }
 import ./projection { sample_book }
 
 // Mara takes 7 days, Noor 3, Otto 14 and Pia 2.
@@ -50,4 +50,21 @@ test "if nobody is tight, the day to move on by is the last on which nobody woul
   day = (in_march(ladder, 1, last_useful).move_on_by() else never) - march(1).day_number() + 1
   expect in_march(ladder, day, last_useful).waiting.all(rung => rung.standing is :in_time)
   expect in_march(ladder, day + 1, last_useful).tight()?.editor_id == "pia"
+}
+
+test "a late yes sells a story at the publication of its editor's last pitch" {
+  ladder = Ladder {
+    pitches: [
+      sent("mara", 1, ended(:refused, 2), at: "The Bugle"),
+      sent("mara", 2, ended(:withdrawn, 3), at: "The Courier"),
+      sent("noor", 3, ended(:refused, 4)),
+    ],
+    waiting: ["otto"],
+    late_yes: yes_from("mara", 21),
+  }
+
+  outlook = in_march(ladder, today: 22, last_useful: 20)
+  expect outlook.status() == :sold and outlook.holder()?.editor.outlet == "The Courier"
+  expect outlook.rungs().map(rung => rung.standing)
+    == [:ended(:refused), :ended(:withdrawn), :ended(:refused), :late_yes]
 }

@@ -39,8 +39,16 @@ pub fn Pitch.is_back_by(self, day: time.Date) -> Bool {
   @ending is some(ending) and ending.outcome != :sold and ending.day <= day
 }
 
+// A sale to an editor whose pitch had already been refused or withdrawn.
+pub data LateYes { editor_id: Text, day: Day, note: Remark = "" }
+
+pub fn LateYes.can_follow(self, pitches: [Pitch]) -> Bool {
+  pitches.any(pitch => pitch.editor_id == @editor_id)
+    and pitches.all(pitch => pitch.is_back_by(@day))
+}
+
 // Whether the editor had the story at the end of that day. A buyer has it for good.
-spec fn Pitch.holds_on(self, day: time.Date) -> Bool {
+pub spec fn Pitch.holds_on(self, day: time.Date) -> Bool {
   @sent_on <= day
     and (if @ending is some(ending) { ending.outcome == :sold or day < ending.day } else { true })
 }

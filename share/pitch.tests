@@ -6,6 +6,8 @@ pub fn sent(editor_id: Str, day: Int, ending: Ending? = none, at: Name = "The Le
   Pitch { editor_id, sent_on: march(day), ending, outlet: at }
 }
 
+pub fn yes_from(editor_id: Str, day: Int) -> LateYes { LateYes { editor_id, day: march(day) } }
+
 test "a pitch may follow a refusal or a withdrawal, even on the same day" {
   first = sent("mara", 1, ended(each(Outcome.refused, Outcome.withdrawn), 4))
   expect is_one_at_a_time([first, sent("noor", each(4, 5))])

@@ -250,6 +250,7 @@ fn explain(obstacle: Obstacle) -> CallError {
     :still_out => calls.invalid("Another editor has this story. Log their answer, or withdraw it.")
     :already_sold => calls.invalid("This story has been sold.")
     :not_out => calls.invalid("No editor is considering this story.")
+    :never_pitched => calls.invalid("You haven't pitched this story to that editor.")
     :before_last_ending(day) => bad_day("The last editor had this story until {spoken(day)}.")
     :before_pitch(day) => bad_day("You didn't pitch it until {spoken(day)}.")
     :already_on_ladder => calls.invalid("That editor is already on this ladder.")

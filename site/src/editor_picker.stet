@@ -36,7 +36,7 @@ pub view EditorPicker(own: OwnStory, listings: List<Listing>) {
       <div class="candidate two-lines">
         <span>"{entry.name}, {entry.outlet}"</span>
         <small>
-          if was_tried(own, listing) { "Already tried · " }
+          if own.ladder.was_pitched_to(listing.id) { "Already tried · " }
           "Usually {days.count(entry.wait_days)}"
           if not entry.wants.is_blank() { " · {entry.wants}" }
         </small>
@@ -51,12 +51,8 @@ fn candidates(own: OwnStory, listings: [Listing], typed: Str) -> List<Listing> {
     it => it.editor.takes_pitches and not own.ladder.has(it.id) and matches(it.editor, typed)
   )
   locale.sort_by(edit found, it => it.editor.name)
-  found.sort_by(it => was_tried(own, it))
+  found.sort_by(it => own.ladder.was_pitched_to(it.id))
   found
-}
-
-fn was_tried(own: OwnStory, listing: Listing) -> Bool {
-  own.ladder.pitches.any(pitch => pitch.editor_id == listing.id)
 }
 
 fn matches(entry: Editor, typed: Str) -> Bool {

@@ -49,7 +49,11 @@ pub view NextStep(position: Position, ahead: Outlook) {
           }
         }
         if ahead.can_log_pitch() {
-          <EditorMenu words="I pitched a skipped editor" rungs={ahead.passed_over()} on.pick={begin(value, none)}/>
+          <EditorMenu
+            words="I pitched a skipped editor"
+            rungs={ahead.passed_over()}
+            on.pick={begin(value, none)}
+          />
         }
         if ahead.tried.last() is some(last) {
           <UndoButton position={position} name={last.editor.name}/>
@@ -67,7 +71,9 @@ view EditorMenu(words: Str, rungs: List<Rung>, on.pick: Rung) {
   <menus.Menu>
     view label() { {words} <Icon name={icons.chevron_down}/> }
     for rung in rungs key rung.editor_id {
-      <menus.MenuItem on.click={on.pick(rung)}>"{rung.editor.name} at {rung.editor.outlet}"</menus.MenuItem>
+      <menus.MenuItem on.click={on.pick(rung)}>
+        "{rung.editor.name} at {rung.editor.outlet}"
+      </menus.MenuItem>
     }
   </menus.Menu>
 }

@@ -4,13 +4,13 @@ import ./days
 import ./timeline { Scale, Track }
 
 pub table tone(standing: Standing) -> Literal {
-  :ended(:sold)         => "tone-sold"
-  :ended(_) or :skipped => "tone-past"
-  :out                  => "tone-out"
-  :overdue              => "tone-overdue"
-  :in_time              => "tone-in-time"
-  :tight                => "tone-tight"
-  :too_late             => "tone-too-late"
+  :ended(:sold) or :late_yes => "tone-sold"
+  :ended(_) or :skipped      => "tone-past"
+  :out                       => "tone-out"
+  :overdue                   => "tone-overdue"
+  :in_time                   => "tone-in-time"
+  :tight                     => "tone-tight"
+  :too_late                  => "tone-too-late"
 }
 
 pub view RungRow(rung: Rung, number: Int, ahead: Outlook, scale: Scale, children: view()) {
@@ -49,6 +49,7 @@ fn verdict(rung: Rung, ahead: Outlook) -> Text {
     :ended(:refused) => "Refused {took}"
     :ended(:withdrawn) => "Withdrawn {took}"
     :ended(:sold) => "Sold {took}"
+    :late_yes => "Sold on a late yes"
     :out => "Answer due {days.from_now(rung.ends - ahead.today)}"
     :overdue => "{days.count(ahead.today - rung.ends)} overdue"
     :in_time => "In time"
