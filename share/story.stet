@@ -1,7 +1,7 @@
 // A story as its writer sees it.
 import unicode
 import ./ladder { Ladder }
-import ./pitch { Day, Pitch }
+import ./pitch { Day, LateYes, Pitch }
 
 pub type Subject = Text
   where not unicode.trim(it).is_empty() and it.char_count() <= 160,
@@ -14,8 +14,13 @@ pub data OwnStory { key id: Text, idea: Idea, ladder: Ladder }
 
 // How far a story's log has got. To add or undo an entry, the page sends back the one that it
 // showed.
-pub data Position { story_id: Text, pitch_count: Int, last_pitch: Pitch? }
+pub data Position { story_id: Text, pitch_count: Int, last_pitch: Pitch?, late_yes: LateYes? }
 
 pub fn Position.new(story_id: Str, ladder: Ladder) -> Position {
-  Position { story_id, pitch_count: ladder.pitches.size, last_pitch: ladder.pitches.last() }
+  Position {
+    story_id,
+    pitch_count: ladder.pitches.size,
+    last_pitch: ladder.pitches.last(),
+    late_yes: ladder.late_yes,
+  }
 }

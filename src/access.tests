@@ -3,7 +3,7 @@ import server/access_test { Customer }
 import server/scenarios { TestClient, anonymous, checkpoint, wait }
 import server/two_worlds
 import ../share/editor { Editor }
-import ../share/pitch { Ending, Outcome, ended, march, sent }
+import ../share/pitch { Ending, LateYes, Outcome, ended, march, sent, yes_from }
 import ../share/story { Idea, Position }
 import ./account { joined, signed_in }
 import ./editors { EditorIds, fill_book, mara, noor }
@@ -50,7 +50,9 @@ test "nothing that others read or do tells them what's in a story" with scenario
     outsiders = [joined("bo"), invited("cora", :coordinator).0, signed_in("admin"), anonymous()]
     (out, sold) =
       (TestStory(ann, [ids.mara, ids.noor, ids.otto, ids.pia]), TestStory(ann, [ids.mara]))
-    for story in [out, sold] { story.pitch(march(1)) }
+    returned = TestStory(ann, [ids.mara])
+    for story in [out, sold, returned] { story.pitch(march(1)) }
+    returned.end(ended(:refused, 1))
 
     // In one world the story is stale already.
     yacht = Idea {
@@ -69,6 +71,7 @@ test "nothing that others read or do tells them what's in a story" with scenario
       owner: ann,
       outsiders: outsiders,
       () => {
+        returned.sell_late(yes_from(ids.mara, 1))
         sold.end(Ending { ..ended(:sold, 1), note: "For 900 dollars" })
         out.end(Ending { ..ended(:refused, 1), note: "Too local" })
         out.pitch(march(1))
@@ -113,6 +116,7 @@ fn try_guess(outsider: TestClient, ids: EditorIds, guess: OwnStory) {
   _ = outsider.post_call(Server.stories.delete(Seen.of(guess)))
   _ = outsider.post_call(Server.ladders.log_pitch(seen, ids.otto, march(1)))
   _ = outsider.post_call(Server.ladders.log_ending(seen, ended(:sold, 1)))
+  _ = outsider.post_call(Server.ladders.log_late_yes(seen, yes_from(ids.mara, 1)))
   _ = outsider.post_call(Server.ladders.undo(seen))
   _ = outsider.post_call(Server.editors.update(ids.mara, Edit.of(mara, mara)))
 }
@@ -126,6 +130,8 @@ test "a story's words reach no log and no mail, even when a call is refused" wit
     expect mine.end(refusal) fails
     mine.pitch(march(1))
     mine.end(refusal)
+    sale = LateYes { ..yes_from(ids.mara, 1), note: "For 900 dollars" }
+    mine.sell_late(sale)
     expect mine.writer.send(Server.stories.update(mine.id, Edit.of(bees(), Idea {
       ..idea,
       notes: "Ask Jo",
@@ -134,7 +140,7 @@ test "a story's words reach no log and no mail, even when a call is refused" wit
     wait(10s)
 
     expect since.places_reached(mine.id) == [:log]
-    for words in [idea.subject, idea.notes, refusal.note] {
+    for words in [idea.subject, idea.notes, refusal.note, sale.note] {
       expect since.places_reached(words).is_empty()
     }
   })
@@ -173,4 +179,8 @@ fn use_a_ladder(writer: TestClient, admin: TestClient, name: Str) {
     theirs.end(ended(outcome, 1))
     writer.send(Server.ladders.undo(theirs.seen()))
   }
+
+  theirs.end(ended(:withdrawn, 1))
+  theirs.sell_late(yes_from(editor_id, 1))
+  for _ in 0..2 { writer.send(Server.ladders.undo(theirs.seen())) }
 }

@@ -5,7 +5,7 @@ import server/backend { Tx, User }
 import server/private_rows { Private }
 import ../share/editor { Editor }
 import ../share/ladder { Ladder, Obstacle, max_rungs }
-import ../share/pitch { Day, Ending, Pitch }
+import ../share/pitch { Day, Ending, LateYes, Pitch }
 import ../share/story { Position }
 import ./access
 import ./access { saved_story }
@@ -39,6 +39,7 @@ export mutation remove(user: User, edit db: State, id: Text, editor_id: Text) {
     succeeds
       and saved_ladder(db, user, id) is some(now)
       and now.pitches == was.pitches
+      and now.late_yes == was.late_yes
       and now.waiting == was.waiting_except(editor_id)
   }
 
@@ -52,6 +53,7 @@ export mutation move(user: User, edit db: State, id: Text, editor_id: Text, abov
     succeeds
       and saved_ladder(db, user, id) is some(now)
       and now.pitches == was.pitches
+      and now.late_yes == was.late_yes
       and now.waiting.size == was.waiting.size
       and now.waiting_except(editor_id) == was.waiting_except(editor_id)
   }
@@ -88,6 +90,7 @@ export mutation log_pitch(
         and passes_nobody_over(editor_id, was.ladder, db)
         and day <= was.idea.last_useful
         and day <= calendar.latest_today(tx.now)
+        and was.ladder.late_yes is none
         and every pitch in was.ladder.pitches { pitch.is_back_by(day) })
   }
 
@@ -97,6 +100,7 @@ export mutation log_pitch(
       and old saved_ladder(db, user, id) is some(was)
       and saved_ladder(db, user, id) is some(now)
       and now.pitches == was.pitches + [Pitch { editor_id, sent_on: day, outlet: listed.outlet }]
+      and now.late_yes is none
       and now.waiting == was.waiting_except(editor_id)
   }
 
@@ -139,6 +143,7 @@ export mutation log_ending(
       and old saved_ladder(db, user, id) is some(was)
       and saved_ladder(db, user, id) is some(now)
       and now.pitches == was.pitches[..seen.value.pitch_count - 1] + [Pitch { ..shown, ending }]
+      and now.late_yes is none
       and now.waiting == was.waiting
   }
 
@@ -148,6 +153,41 @@ export mutation log_ending(
   check_has_come(ending.day, tx.now)
   change_ladder(edit db, user, position.story_id, ladder => {
     ladder.end_pitch(ending) catch obstacle { fail explain(obstacle) }
+  })
+}
+
+// This isn't a pitch, so the last useful date, the book and the ladder's size make no difference.
+export mutation log_late_yes(
+  user: User,
+  edit db: State,
+  edit tx: Tx,
+  seen: Seen<Position>,
+  sale: LateYes,
+) {
+  spec id = seen.value.story_id
+  claim if old saved_ladder(db, user, id) is some(was) {
+    succeeds
+      == (is_current(seen.value, was)
+        and was.late_yes is none
+        and sale.day <= calendar.latest_today(tx.now)
+        and (any pitch in was.pitches { pitch.editor_id == sale.editor_id })
+        and every pitch in was.pitches { pitch.is_back_by(sale.day) })
+  }
+
+  claim if succeeds {
+    old saved_ladder(db, user, id) is some(was)
+      and saved_ladder(db, user, id) is some(now)
+      and now.late_yes == sale
+      and now.pitches == was.pitches
+      and now.waiting == was.waiting_except(sale.editor_id)
+  }
+
+  claim only_ladder_differs(old db, db, user, id)
+
+  position = current_position(db, user, seen)
+  check_has_come(sale.day, tx.now)
+  change_ladder(edit db, user, position.story_id, ladder => {
+    ladder.sell_late(sale) catch obstacle { fail explain(obstacle) }
   })
 }
 
@@ -163,7 +203,10 @@ export mutation undo(user: User, edit db: State, seen: Seen<Position>) {
       and old saved_ladder(db, user, id) is some(was) {
     earlier = was.pitches[..seen.value.pitch_count - 1]
     saved_ladder(db, user, id) is some(now)
-      and (if shown.ending is none {
+      and now.late_yes is none
+      and (if seen.value.late_yes is not none {
+        now.pitches == was.pitches and now.waiting == was.waiting
+      } else if shown.ending is none {
         now.pitches == earlier
           and now.waiting == [shown.editor_id] + was.waiting_except(shown.editor_id)
       } else {
@@ -193,7 +236,9 @@ spec fn only_ladder_differs(before: State, after: State, user: User, id: Str) ->
 
 // Whether a screen shows the ladder's last entry.
 spec fn is_current(seen: Position, ladder: Ladder) -> Bool {
-  seen.pitch_count == ladder.pitches.size and seen.last_pitch == ladder.pitches.last()
+  seen.pitch_count == ladder.pitches.size
+    and seen.last_pitch == ladder.pitches.last()
+    and seen.late_yes == ladder.late_yes
 }
 
 // Whether an editor in the book is waiting, with nobody above them who is taking pitches.

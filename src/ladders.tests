@@ -3,7 +3,7 @@ import calls { ExportCall }
 import tasks
 import server/scenarios { TestClient, wait }
 import ../share/editor { Editor }
-import ../share/pitch { Outcome, Remark, ended, march, sent }
+import ../share/pitch { Outcome, Remark, ended, march, sent, yes_from }
 import ../share/story { Idea }
 import ./account { joined, signed_in }
 import ./editors { change_entry, fill_book, mara, noor }
@@ -32,6 +32,10 @@ pub fn TestStory.pitch(self, day: Day) {
 
 pub fn TestStory.end(self, ending: Ending) {
   @writer.send(Server.ladders.log_ending(@seen(), ending))
+}
+
+pub fn TestStory.sell_late(self, sale: LateYes) {
+  @writer.send(Server.ladders.log_late_yes(@seen(), sale))
 }
 
 test "each step that's out of order is refused, with its reason" {
@@ -70,6 +74,33 @@ test "a stale story can get an answer, but not a new pitch" {
     mine.pitch(march(2))
     mine.end(ended(:refused, 3))
     expect mine.pitch(march(3)) fails e and e.message.contains("last useful date is March 2")
+  })
+}
+
+test "a late yes is accepted once, for a story that's free, from its last entry to today" {
+  play(() => {
+    ids = fill_book()
+    mine = TestStory(joined("ann"), [ids.mara, ids.noor, ids.otto])
+    wait(24h * 9)
+    mine.pitch(march(1))
+    mine.end(ended(:withdrawn, 9))
+    mine.pitch(march(9))
+    expect mine.sell_late(yes_from(ids.mara, 10)) fails e and e.message.contains("withdraw it")
+
+    mine.end(ended(:withdrawn, 10))
+    expect mine.sell_late(yes_from(ids.mara, 9)) fails e and e.message.contains("until March 10")
+    expect mine.sell_late(yes_from(ids.mara, 11)) fails e
+      and e.message == "That day hasn't come yet."
+    expect mine.sell_late(yes_from(ids.otto, 10)) fails e and e.message.contains("haven't pitched")
+    unsold = mine.seen()
+    mine.sell_late(yes_from(ids.mara, 10))
+    expect mine.sell_late(yes_from(ids.noor, 10)) fails e
+      and e.message == "This story has been sold."
+    expect mine.pitch(march(10)) fails e and e.message == "This story has been sold."
+
+    // A screen from before the sale means to undo the withdrawal.
+    expect mine.writer.send(Server.ladders.undo(unsold)) fails e
+      and e.message.contains("has moved on")
   })
 }
 
@@ -115,6 +146,7 @@ test "nobody else can touch a ladder" {
       Server.ladders.move(mine.id, ids.noor, none),
       Server.ladders.log_pitch(mine.seen(), ids.noor, march(1)),
       Server.ladders.log_ending(mine.seen(), ended(:sold, 1)),
+      Server.ladders.log_late_yes(mine.seen(), yes_from(ids.mara, 1)),
       Server.ladders.undo(mine.seen()),
     ]
 

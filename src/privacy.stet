@@ -4,7 +4,7 @@ import calls { Edit, Seen }
 import error
 import server/backend { Tx, User }
 import server/private_rows { Private }
-import ../share/pitch { Day, Ending }
+import ../share/pitch { Day, Ending, LateYes }
 import ../share/story { Idea, OwnStory, Position }
 import ./ladders
 import ./state { State, Story }
@@ -147,6 +147,19 @@ pub fn log_ending(
   claim result
 
   is_kept(secret, user, db, world => ladders.log_ending(user, edit world, edit tx, seen, ending))
+}
+
+pub fn log_late_yes(
+  secret: Secret,
+  user: User,
+  db: State,
+  edit tx: Tx,
+  seen: Seen<Position>,
+  sale: LateYes,
+) -> ProofOnly<Bool> {
+  claim result
+
+  is_kept(secret, user, db, world => ladders.log_late_yes(user, edit world, edit tx, seen, sale))
 }
 
 pub fn undo(secret: Secret, user: User, db: State, seen: Seen<Position>) -> ProofOnly<Bool> {

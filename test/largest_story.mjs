@@ -40,9 +40,9 @@ async function addRung(id, number) {
 }
 
 async function position(id) {
-  const { pitches } = (await call("stories/one", { id })).ladder;
+  const { pitches, late_yes } = (await call("stories/one", { id })).ladder;
   const last_pitch = pitches.at(-1);
-  return { story_id: id, pitch_count: pitches.length, last_pitch };
+  return { story_id: id, pitch_count: pitches.length, last_pitch, late_yes };
 }
 
 try {
@@ -57,9 +57,13 @@ try {
     await call("ladders/log_ending", { seen: await position(id), ending });
   }
   await assert.rejects(addRung(id, 51), /room for 50 editors/);
+  const seen = await position(id);
+  const sale = { editor_id: seen.last_pitch.editor_id, day: ending.day, note: longest(500) };
+  await call("ladders/log_late_yes", { seen, sale });
 
   const saved = await call("stories/one", { id });
   assert.equal(saved.ladder.pitches.length, 50);
+  assert.deepEqual(saved.ladder.late_yes, sale);
   server.kill("SIGKILL");
   await once(server, "exit");
   await start();

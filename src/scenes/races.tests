@@ -5,7 +5,7 @@ import tasks
 import server/scenarios
 import ../../share/editor { Book }
 import ../../share/ladder { Ladder }
-import ../../share/pitch { Outcome, ended, march }
+import ../../share/pitch { Outcome, ended, march, yes_from }
 import ../../share/story { Position }
 import ../account { signed_in }
 import ../editors { EditorIds, fill_book, noor }
@@ -14,12 +14,13 @@ import ../main { play }
 
 with scenarios
 
-type Step = pitch | end(Outcome) | undo | move_otto_up | remove_noor
+type Step = pitch | end(Outcome) | late_yes | undo | move_otto_up | remove_noor
 
 fn call_for(step: Step, seen: Seen<Position>, ids: EditorIds) -> ExportCall<()> {
   match step {
     :pitch => Server.ladders.log_pitch(seen, ids.noor, march(1))
     :end(outcome) => Server.ladders.log_ending(seen, ended(outcome, 1))
+    :late_yes => Server.ladders.log_late_yes(seen, yes_from(ids.mara, 1))
     :undo => Server.ladders.undo(seen)
     :move_otto_up => Server.ladders.move(seen.value.story_id, ids.otto, ids.noor)
     :remove_noor => Server.ladders.remove(seen.value.story_id, ids.noor)
@@ -31,10 +32,11 @@ fn take_alone(edit ladder: Ladder, step: Step, shown: Ladder, ids: EditorIds) ->
   match step {
     :move_otto_up => ladder.move(ids.otto, ids.noor)
     :remove_noor => ladder.remove(ids.noor)
-    _ if ladder.pitches != shown.pitches => return false
+    _ if ladder.pitches != shown.pitches or ladder.late_yes != shown.late_yes => return false
     :pitch if ladder.waiting.first() != shown.waiting.first() => return false
     :pitch => ladder.send(shown.waiting[0], noor.outlet, march(1)) catch _ { return false }
     :end(outcome) => ladder.end_pitch(ended(outcome, 1)) catch _ { return false }
+    :late_yes => ladder.sell_late(yes_from(ids.mara, 1)) catch _ { return false }
     :undo => ladder.undo() catch _ { return false }
   }
 
