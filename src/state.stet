@@ -36,15 +36,20 @@ pub StoryIndexes is store.Indexes<Text, Private<Story>> {
     }
 
     @writer.add(stored.owner)
-    for position, pitch in stored.read_for_index(@answers).ladder.pitches {
-      match pitch.ending {
-        none => @holder.add(pitch.editor_id)
-        some(ending) if ending.outcome != :withdrawn => {
-          days_taken = time.days_between(pitch.sent_on, ending.day)
-          @answers.add((pitch.editor_id, ending.day, days_taken, position))
-        }
-        else => {}
+    ladder = stored.read_for_index(@answers).ladder
+    answered_late = ladder.answered_late()
+    for position, pitch in ladder.pitches {
+      if pitch.ending is none { @holder.add(pitch.editor_id) }
+
+      // A pitch has one answer at most, so a late yes adds nothing to a refusal.
+      answered_on = match (pitch.ending, ladder.late_yes) {
+        (some(ending), _) if ending.outcome != :withdrawn => ending.day
+        (_, some(sale)) if position == answered_late => sale.day
+        else => continue
       }
+
+      days_taken = time.days_between(pitch.sent_on, answered_on)
+      @answers.add((pitch.editor_id, answered_on, days_taken, position))
     }
   }
 }

@@ -3,7 +3,7 @@
 import calls { Seen }
 import test_tabs { css }
 import server/scenarios { TestClient, wait }
-import /share/pitch { Ending, ended, march }
+import /share/pitch { Ending, Outcome, ended, march, yes_from }
 import /src/account { joined }
 import /src/editors { fill_book }
 import /src/ladders { TestStory }
@@ -85,5 +85,48 @@ test "each answer counts, even if one story got several from an editor on one da
     }
 
     expect figures(ann, ids.mara) == (0, 0)
+  })
+}
+
+test "a late yes is an answer to a withdrawn pitch, and adds nothing to a refusal" {
+  (outcome, before, after) = each<(Outcome, Int?, Int)>((:withdrawn, none, 20), (:refused, 8, 8))
+  play(() => {
+    (ids, ann) = (fill_book(), joined("ann"))
+    three = List.filled_by(3, _ => TestStory(ann, [ids.mara]))
+    wait(24h * 22)
+    for story in three {
+      story.pitch(march(1))
+      story.end(ended(outcome, 9))
+    }
+
+    expect figures(ann, ids.mara) == (0, before)
+    for i, day in [19, 21, 23] { three[i].sell_late(yes_from(ids.mara, day)) }
+    expect figures(ann, ids.mara) == (0, after)
+    ann.send(Server.ladders.undo(three[0].seen()))
+    expect figures(ann, ids.mara) == (0, before)
+  })
+}
+
+// Mara has two other answers, of 0 and 12 days, so her recent wait is the sale's, if that counts.
+test "only its editor's last pitch decides whether a late yes counts, and from when" {
+  (first, last, wait_days) =
+    each<(Outcome, Outcome, Int?)>((:refused, :withdrawn, 7), (:withdrawn, :refused, none))
+  play(() => {
+    (ids, ann) = (fill_book(), joined("ann"))
+    wait(24h * 12)
+    log_round(ann, ids.mara, 1, ended(:refused, 13))
+    mine = TestStory(ann, [])
+    for (editor_id, day, outcome) in [
+      (ids.mara, 1, first),
+      (ids.mara, 3, last),
+      (ids.noor, 5, Outcome.withdrawn),
+    ] {
+      ann.send(Server.ladders.add(mine.id, editor_id))
+      mine.pitch(march(day))
+      mine.end(ended(outcome, day))
+    }
+
+    mine.sell_late(yes_from(ids.mara, 10))
+    expect figures(ann, ids.mara) == (0, wait_days)
   })
 }
