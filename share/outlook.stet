@@ -225,6 +225,17 @@ pub fn Outlook.can_log_pitch(self) -> Bool {
   @holder() is none and not @waiting.is_empty() and has_room
 }
 
+// Each editor's last pitch, if it was refused or withdrawn. A late yes would answer one of these.
+pub fn Outlook.came_back(self) -> List<Rung> {
+  var found = List<Rung>()
+  for i, rung in @tried {
+    is_their_last = @tried[i + 1..].all(later => later.editor_id != rung.editor_id)
+    if is_their_last and rung.standing is :ended(:refused | :withdrawn) { found.push(rung) }
+  }
+
+  found
+}
+
 pub fn Outlook.tries_left(self) -> Int { @waiting.count(rung => rung.can_be_tried()) }
 pub fn Outlook.editors_left(self) -> Int { @waiting.count(rung => rung.standing != :skipped) }
 

@@ -17,6 +17,9 @@ pub view LadderView(story_id: Str, ahead: Outlook) {
       for i, rung in ahead.tried key i {
         <li><RungRow rung={rung} number={i + 1} ahead={ahead} scale={@scale}/></li>
       }
+      if ahead.late_yes is some(sale) {
+        <li><RungRow rung={sale} number={none} ahead={ahead} scale={@scale}/></li>
+      }
     </ol>
     if ahead.status() != :sold and not ahead.waiting.is_empty() {
       <WaitingRungs story_id={story_id} ahead={ahead} scale={@scale}/>

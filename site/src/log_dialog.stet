@@ -1,27 +1,33 @@
-// The forms for logging a pitch, and for logging how it ended.
+// The forms for logging a pitch, how it ended, and a late yes.
 import calls
 import ../../share/editor { Editor }
-import ../../share/pitch { Day, Ending, Outcome, Remark }
+import ../../share/pitch { Day, Ending, LateYes, Outcome, Remark }
 import ../../share/story { Position }
 import ../../src/ladders
 import ./days
 import ./form_dialog { FormDialog }
 import ./layout { Field, FormButtons }
 
+pub type EntryKind = pitch | ending(Outcome) | late_yes
+
 // What a form is about is fixed when it opens. If the story moves on meanwhile, as on another
 // device, the server refuses the form, and doesn't apply it to the next editor.
-pub data Entry { position: Position, editor_id: Text, editor: Editor, outcome: Outcome? }
+pub data Entry { position: Position, editor_id: Text, editor: Editor, kind: EntryKind }
 
 pub view LogDialog(entry: Entry, latest_day: Int, on.close) {
-  live words = wording(entry.outcome)
+  live words = wording(entry.kind)
 
   fn save(day: Day, note: Remark?) {
     // allow(unchecked-edit): an Entry is a copy, which no refresh can change.
     seen = calls.Seen.of(entry.position)
-    if entry.outcome is some(outcome) {
-      await Server.ladders.log_ending(seen, Ending { outcome, day, note: note else "" })
-    } else {
-      await Server.ladders.log_pitch(seen, entry.editor_id, day)
+    match entry.kind {
+      :pitch => await Server.ladders.log_pitch(seen, entry.editor_id, day)
+      :ending(outcome) =>
+        await Server.ladders.log_ending(seen, Ending { outcome, day, note: note else "" })
+      :late_yes => {
+        sale = LateYes { editor_id: entry.editor_id, day, note: note else "" }
+        await Server.ladders.log_late_yes(seen, sale)
+      }
     }
   }
 
@@ -38,7 +44,7 @@ pub view LogDialog(entry: Entry, latest_day: Int, on.close) {
         <h2>"Log a {@words.noun}"</h2>
         <p>"{entry.editor.name} at {entry.editor.outlet}"</p>
       </hgroup>
-      if entry.outcome is none and not entry.editor.takes_pitches {
+      if entry.kind is :pitch and not entry.editor.takes_pitches {
         <p class="alert warning">
           "{entry.editor.name} isn't taking pitches. Log this only if you've already sent it."
         </p>
@@ -54,7 +60,7 @@ pub view LogDialog(entry: Entry, latest_day: Int, on.close) {
         data-never-store=""
       />
       <fieldset name="note" class="unboxed">
-        if entry.outcome is not none {
+        if entry.kind is not :pitch {
           <Field label="Note" hint={@words.note_hint} name="note" autocomplete="off"/>
         }
       </fieldset>
@@ -65,26 +71,35 @@ pub view LogDialog(entry: Entry, latest_day: Int, on.close) {
 
 data Wording { noun: Text, date_label: Text, note_hint: Text = "" }
 
-fn wording(outcome: Outcome?) -> Wording {
-  match outcome {
-    none => Wording { noun: "pitch", date_label: "Sent on" }
-    some(:refused) => Wording {
+fn wording(kind: EntryKind) -> Wording {
+  match kind {
+    :pitch => Wording { noun: "pitch", date_label: "Sent on" }
+    :ending(:refused) => Wording {
       noun: "refusal",
       date_label: "Refused on",
       note_hint: "Optional. What did they say?",
     }
-    some(:withdrawn) => Wording {
+    :ending(:withdrawn) => Wording {
       noun: "withdrawal",
       date_label: "Withdrawn on",
       note_hint: "Optional. Remember to tell the editor too.",
     }
-    some(:sold) => Wording {
+    :ending(:sold) => Wording {
       noun: "sale",
       date_label: "Sold on",
       note_hint: "Optional. The fee, length and deadline.",
     }
+    :late_yes => Wording { ..wording(:ending(:sold)), noun: "late yes" }
   }
 }
 
-// What an entry is called. One with no outcome is a pitch.
-pub fn noun(outcome: Outcome?) -> Text { wording(outcome).noun }
+// What the last thing that was logged is called.
+pub fn last_noun(position: Position) -> Text {
+  kind: EntryKind = match (position.late_yes, position.last_pitch?.ending) {
+    (some(_), _) => :late_yes
+    (none, some(ending)) => :ending(ending.outcome)
+    (none, none) => :pitch
+  }
+
+  wording(kind).noun
+}

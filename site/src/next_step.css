@@ -16,6 +16,7 @@
 .standing :is(h2, p) { margin: 0 }
 .standing .row { --gap: .5rem; justify-self: stretch; margin-top: .6rem }
 .standing .row:empty { display: none }
+.choice { white-space: normal; overflow-wrap: anywhere }
 
 @media (max-width: 40rem) {
   .next-step { flex-direction: column; padding: 1rem }

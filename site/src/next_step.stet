@@ -5,18 +5,17 @@ import widgets/dialog
 import widgets/menus
 import widgets/toasts
 import ../../share/outlook { Outlook, Rung }
-import ../../share/pitch { Outcome }
 import ../../share/story { Position }
 import ../../src/ladders
 import ./advice { StatusBadge }
-import ./log_dialog { Entry, LogDialog }
+import ./log_dialog { Entry, EntryKind, LogDialog }
 
 pub view NextStep(position: Position, ahead: Outlook) {
   live status = ahead.status()
   var logging: Entry? = none
 
-  fn begin(rung: Rung, outcome: Outcome?) {
-    @logging = Entry { position, editor_id: rung.editor_id, editor: rung.editor, outcome }
+  fn begin(rung: Rung, kind: EntryKind) {
+    @logging = Entry { position, editor_id: rung.editor_id, editor: rung.editor, kind }
   }
 
   <div class="card next-step">
@@ -32,33 +31,47 @@ pub view NextStep(position: Position, ahead: Outlook) {
       <p class="advice">{advice.detail(ahead)}</p>
       <div class="row">
         if @status != :sold and ahead.holder() is some(holder) {
-          <button on.click={begin(holder, :sold)}><Icon name={icons.check}/>"Sold"</button>
-          <button on.click={begin(holder, :refused)}><Icon name={icons.x}/>"Refused"</button>
-          <button on.click={begin(holder, :withdrawn)}>
+          <button on.click={begin(holder, :ending(:sold))}><Icon name={icons.check}/>"Sold"</button>
+          <button on.click={begin(holder, :ending(:refused))}>
+            <Icon name={icons.x}/>"Refused"
+          </button>
+          <button on.click={begin(holder, :ending(:withdrawn))}>
             <Icon name={icons.corner_up_left}/>"Withdrawn"
           </button>
           <MailLink rung={holder}/>
         } else if ahead.can_log_pitch() and ahead.next() is some(next) {
           if @status is :ready {
-            <button class="primary" on.click={begin(next, none)}>
+            <button class="primary" on.click={begin(next, :pitch)}>
               <Icon name={icons.send}/>"I've pitched it"
             </button>
             <MailLink rung={next}/>
           } else {
-            <button on.click={begin(next, none)}>"Log an earlier pitch"</button>
+            <button on.click={begin(next, :pitch)}>"Log an earlier pitch"</button>
           }
         }
         if ahead.can_log_pitch() {
           <EditorMenu
             words="I pitched a skipped editor"
             rungs={ahead.passed_over()}
-            on.pick={begin(value, none)}
+            on.pick={begin(value, :pitch)}
           />
         }
-        if ahead.tried.last() is some(last) {
+        if ahead.holder() is none {
+          <EditorMenu
+            words="Log a late yes"
+            rungs={ahead.came_back()}
+            on.pick={begin(value, :late_yes)}
+          />
+        }
+        if ahead.last_entry() is some(last) {
           <UndoButton position={position} name={last.editor.name}/>
         }
       </div>
+      if @status != :sold and ahead.holder() is some(holder) and not ahead.came_back().is_empty() {
+        <small class="hint">
+          "To log another editor's late yes, withdraw the story from {holder.editor.name} first."
+        </small>
+      }
     </div>
   </div>
   if @logging is some(entry) {
@@ -72,7 +85,7 @@ view EditorMenu(words: Str, rungs: List<Rung>, on.pick: Rung) {
     view label() { {words} <Icon name={icons.chevron_down}/> }
     for rung in rungs key rung.editor_id {
       <menus.MenuItem on.click={on.pick(rung)}>
-        "{rung.editor.name} at {rung.editor.outlet}"
+        <span class="choice">"{rung.editor.name} at {rung.editor.outlet}"</span>
       </menus.MenuItem>
     }
   </menus.Menu>
@@ -89,7 +102,7 @@ view MailLink(rung: Rung) {
 
 view UndoButton(position: Position, name: Str) {
   live decision = calls.deciding_on(position)
-  live noun = log_dialog.noun(position.last_pitch?.ending?.outcome)
+  live noun = log_dialog.last_noun(position)
 
   fn undo() {
     logged = "the {@noun} that you logged for {name}"

@@ -1,4 +1,5 @@
 // One editor's place on a ladder.
+import icons { Icon }
 import ../../share/outlook { Outlook, Rung, Standing }
 import ./days
 import ./timeline { Scale, Track }
@@ -13,9 +14,14 @@ pub table tone(standing: Standing) -> Literal {
   :too_late                  => "tone-too-late"
 }
 
-pub view RungRow(rung: Rung, number: Int, ahead: Outlook, scale: Scale, children: view()) {
+// A late yes has no number, since it isn't a pitch.
+pub view RungRow(rung: Rung, number: Int?, ahead: Outlook, scale: Scale, children: view()) {
   <div class="rung {tone(rung.standing)}">
-    <div class="rails"><span>{number}</span></div>
+    <div class="rails">
+      <span>
+        if number is some(place) { {place} } else { <Icon name={icons.check}/> }
+      </span>
+    </div>
     <div class="who two-lines">
       <strong>{rung.editor.name}</strong>
       <small>

@@ -32,7 +32,7 @@ pub view StoryList(heading: Str, summaries: List<Summary>, has_calendar: Bool = 
           if has_calendar {
             <Track scale={@scale} rungs={ahead.rungs()} ahead={ahead} has_labels/>
           } else {
-            <p class="last-note">{ahead.tried.last()?.note else ""}</p>
+            <p class="last-note">{ahead.last_entry()?.note else ""}</p>
           }
         </li>
       }

@@ -98,3 +98,16 @@ test "a sale that was saved with no publication keeps the one that it showed" {
     }
   })
 }
+
+test "a late yes to a pitch that was saved with no publication has the one that it showed" {
+  play(files: old_disk, () => {
+    admin = recovered_admin()
+    move_again("The Courier")
+    tab = admin.open_tab("/")
+    for step in ["Taken back", "Log a late yes", "Mara Lee at The Ledger", "Log the late yes"] {
+      tab.click(step)
+    }
+
+    expect summary(tab) == ["Sold to Mara Lee at The Ledger", "It took 1 pitch."]
+  })
+}

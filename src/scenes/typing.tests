@@ -2,10 +2,12 @@
 import test_tabs { BrowserTab }
 import server/scenarios { wait }
 import /share/pitch { ended, march }
+import /share/story { Idea }
 import /src/account { joined, signed_in }
 import /src/editors { fill_book }
 import /src/ladders { TestStory }
 import /src/main { play }
+import /src/stories { bees }
 
 with scenarios, test_tabs
 
@@ -24,21 +26,30 @@ test "a stray Escape doesn't throw away a new story's notes" {
   })
 }
 
-table Form   | screen: Str   | opener: Str     | field: Str {
-  new_story  | "Stories"     | "New story"     | "Subject"
-  story      | "City bees"   | "Edit"          | "Notes"
-  sale       | "City bees"   | "Sold"          | "Note"
-  new_editor | "Editor book" | "Add an editor" | "What they want"
-  editor     | "Editor book" | "Edit Mara"     | "What they want"
+table Form   | screen: Str   | menu: Str?       | opener: Str          | field: Str {
+  new_story  | "Stories"     | none             | "New story"          | "Subject"
+  story      | "City bees"   | none             | "Edit"               | "Notes"
+  sale       | "City bees"   | none             | "Sold"               | "Note"
+  late_yes   | "Turned down" | "Log a late yes" | "Mara at The Ledger" | "Note"
+  new_editor | "Editor book" | none             | "Add an editor"      | "What they want"
+  editor     | "Editor book" | none             | "Edit Mara"          | "What they want"
 }
 
 fn open(form: Form) -> BrowserTab {
   (ids, admin) = (fill_book(), signed_in("admin"))
   TestStory(admin, [ids.mara]).pitch(march(1))
+  refused = TestStory(admin, [ids.mara], Idea { ..bees(), subject: "Turned down" })
+  refused.pitch(march(1))
+  refused.end(ended(:refused, 1))
   tab = admin.open_tab("/")
   tab.click(form.screen)
-  tab.click(form.opener)
+  open_in(tab, form)
   tab
+}
+
+fn open_in(tab: BrowserTab, form: Form) {
+  if form.menu is some(menu) { tab.click(menu) }
+  tab.click(form.opener)
 }
 
 type Accident = escape | reload
@@ -64,7 +75,7 @@ test "a dialog closes at once by Cancel, or by Escape if nothing was typed" {
     tab = open(form)
     tab.type(form.field, "Second thoughts")
     tab.click("Cancel")
-    tab.click(form.opener)
+    open_in(tab, form)
     expect tab.value(form.field) == ""
     tab.press("escape")
     expect not tab.is_visible("Cancel") and not tab.is_visible("Keep editing")
