@@ -164,6 +164,8 @@ pub fn Ladder.sell_late(edit self, sale: LateYes) {
 
 // Fails unless the story is unsold, and back with its writer by that day.
 fn Ladder.check_is_free(self, day: Day) {
+  claim succeeds == (@late_yes is none and every pitch in @pitches { pitch.is_back_by(day) })
+
   if @is_sold() { fail Obstacle.already_sold }
   last = @pitches.last() else return
   ending = last.ending else fail Obstacle.still_out
@@ -173,7 +175,7 @@ fn Ladder.check_is_free(self, day: Day) {
 pub fn Ladder.end_pitch(edit self, ending: Ending) {
   claim succeeds == (old @open_pitch() is some(pitch) and pitch.sent_on <= ending.day)
   claim if succeeds {
-    @pitches.size == old @pitches.size and @pitches.last()?.ending == ending
+    @pitches.size == old @pitches.size and @pitches.last()?.ending == ending and @late_yes is none
   }
 
   // The editor, the day sent, the earlier pitches and the ranking all stay as they were.
@@ -279,6 +281,7 @@ pub fn Ladder.move(edit self, editor_id: Text, above: Text?) {
   claim @pitches == old @pitches and @waiting.size == old @waiting.size
   claim @late_yes == old @late_yes
   claim @waiting_except(editor_id) == (old self).waiting_except(editor_id)
+  claim @holder_is_waiting() == old @holder_is_waiting()
   claim if not old @waiting.has(editor_id) or above == editor_id {
     @waiting == old @waiting
   } else if above is some(lower) and old @waiting.has(lower) {

@@ -227,6 +227,12 @@ pub fn Outlook.can_log_pitch(self) -> Bool {
 
 // Each editor's last pitch, if it was refused or withdrawn. A late yes would answer one of these.
 pub fn Outlook.came_back(self) -> List<Rung> {
+  claim every rung in result { @tried.has(rung) }
+  claim every i, rung in @tried {
+    is_their_last = every later in i + 1..@tried.size { @tried[later].editor_id != rung.editor_id }
+    if is_their_last and rung.standing is :ended(:refused | :withdrawn) { result.has(rung) }
+  }
+
   var found = List<Rung>()
   for i, rung in @tried {
     is_their_last = @tried[i + 1..].all(later => later.editor_id != rung.editor_id)
@@ -283,6 +289,31 @@ pub proof fn the_editor_named_is_the_one_who_has_it(
     named == ladder.pitches.last()?.editor_id
   } else {
     named == ladder.open_pitch()?.editor_id
+  }
+}
+
+// When a story is free, the page offers a late yes from just those whom the server would accept.
+pub proof fn a_late_yes_is_offered_from_each_editor_tried(
+  ladder: Ladder,
+  book: Book,
+  today: DayNumber,
+  last_useful: DayNumber,
+  editor_id: Text,
+) {
+  spec ahead = Outlook(ladder, book, today, last_useful)
+  claim if ahead.holder() is none {
+    (any rung in ahead.came_back() { rung.editor_id == editor_id })
+      == ladder.was_pitched_to(editor_id)
+  }
+
+  spec their_last = ladder.pitches.find_last_where(pitch => pitch.editor_id == editor_id)
+  prove every i, rung in ahead.tried { rung.editor_id == ladder.pitches[i].editor_id }
+  prove if ahead.holder() is none {
+    every rung in ahead.tried { rung.standing is :ended(:refused | :withdrawn) }
+  }
+
+  prove if ahead.holder() is none and their_last is some(i) {
+    ahead.came_back().has(ahead.tried[i])
   }
 }
 
@@ -428,6 +459,11 @@ pub proof fn time_is_promised_only_if_every_answer_fits(
   }
 
   claim every rung in ahead.waiting { (rung.standing is :tight) == (ahead.tight() == rung) }
+
+  // If time runs out partway down the ladder, it does so during the last turn above the mark.
+  prove if 0 < ahead.cutoff < ahead.waiting.size {
+    ahead.waiting[ahead.cutoff - 1].standing is :tight
+  }
 }
 
 pub proof fn no_edit_to_the_book_moves_a_pitch(

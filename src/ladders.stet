@@ -68,6 +68,14 @@ export mutation move(user: User, edit db: State, id: Text, editor_id: Text, abov
     }
   }
 
+  // State.rules goes by these two.
+  claim if succeeds {
+    old saved_ladder(db, user, id) is some(was)
+      and saved_ladder(db, user, id) is some(now)
+      and now.holder_is_waiting() == was.holder_is_waiting()
+      and now.last_logged() == was.last_logged()
+  }
+
   claim only_ladder_differs(old db, db, user, id)
 
   change_ladder(edit db, user, id, ladder => ladder.move(editor_id, above))
