@@ -91,6 +91,7 @@ pub fn early_refusal_moves_every_turn(
   refused.end_pitch(refusal) catch _ { return true }
   (before, after) = (turns(ladder, book, today), turns(refused, book, today))
   for i, turn in before {
+    // Each turn starts where the one before it ends, and that has moved already.
     invariant i == 0 or after[i - 1].ends == before[i - 1].ends - days_saved
 
     if after[i].starts != turn.starts - days_saved { return false }
