@@ -2,6 +2,7 @@
 
 ## Open questions
 - **Does undoing a late yes give its editor their waiting place back?** We say no, since undo takes back the sale alone. The writer can add them again if they're taking pitches.
+- **What if the open pitch's usual wait leaves no try at all?** Then nobody is in time or tight, so we say "To try Pia, you'd have to withdraw it by" the last useful date. That leaves time to pitch her, but not for her answer.
 
 ## Rules that always hold
 Who may do what:

@@ -1,6 +1,6 @@
 # The Pitch Ladder
 
-A pitch tracker for a freelance collective. A writer lists a timely story and ranks the editors to try. The app projects when each one's turn would come, marks where time runs out, and says how long the writer can wait before losing another. Writers log pitches, refusals, withdrawals and sales. Coordinators keep the shared editor book, which also shows how quickly each editor has really been answering. NOTES.md has the rules.
+A pitch tracker for a freelance collective. A writer lists a timely story and ranks the editors to try. The app projects when each one's turn would come, marks where time runs out, and says how long the writer can wait before losing another. Writers log pitches, refusals, withdrawals and sales, including a late yes from an editor who had it earlier. Coordinators keep the shared editor book, which also shows how quickly each editor has really been answering. NOTES.md has the rules.
 
 A pitch keeps the publication that it was logged with, so when an editor moves, a coordinator can just edit their entry. Respelling a publication doesn't reach old pitches either. Names, waits and waiting rungs follow the book.
 
@@ -16,11 +16,11 @@ To work on it, use `stet run --watch`, `stet test --scripts` and `stet prove`, w
 ## What's proved
 The server's proofs take the store's word for how it keeps rows.
 
-- **A story is with one editor at a time.** No two editors ever hold it at the end of the same day, and a buyer holds it for good, unless the writer undoes the sale. No change to a ladder can break that, make an editor wait twice or for a story that they have, take it past 50 rungs, or move its log on to a day that hasn't come.
-- **A change to a ladder does one thing.** Pitching, adding, removing or moving an editor keeps the others in their order. An answer or a withdrawal leaves the editor, the day sent, the earlier pitches and the ranking alone. An undo takes back just the last entry. It puts an unsent pitch's editor at the top, and takes one who gets the story back out of the ranking. None of these touches the idea or another story, and an up-to-date edit to an idea is saved as typed and leaves its ladder alone. The server puts a moved editor where it's asked to. That a drag asks for the right place is only tested.
-- **An entry is accepted exactly when it should be.** The writer's screen has to show the last entry, and the day in order and not in the future. A pitch also needs a waiting editor who has nobody taking pitches above them, a story that's free, and a day no later than the last useful date. A pitch is offered exactly when there's an editor and some day could fit. Which days have come somewhere on Earth, drawing the buttons and forms, and the wording of a refusal are only tested.
+- **A story is with one editor at a time.** No two editors ever hold it at the end of the same day. It has one buyer at most, late or not, who holds it for good unless the writer undoes the sale. No change to a ladder can break that, make an editor wait twice or for a story that they have, take it past 50 rungs, or move its log on to a day that hasn't come.
+- **A change to a ladder does one thing.** Pitching, adding, removing or moving an editor keeps the others in their order. An answer or a withdrawal leaves the editor, the day sent, the earlier pitches and the ranking alone. A late yes leaves every pitch as it ended, and takes just its editor out of the ranking. An undo takes back just the last entry. It puts an unsent pitch's editor at the top, and takes one who gets the story back out of the ranking. None of these touches the idea or another story, and an up-to-date edit to an idea is saved as typed and leaves its ladder alone. The server puts a moved editor where it's asked to. That a drag asks for the right place is only tested.
+- **An entry is accepted exactly when it should be.** The writer's screen has to show the last entry, and the day in order and not in the future. A pitch also needs a waiting editor who has nobody taking pitches above them, a story that's free, and a day no later than the last useful date. A pitch is offered exactly when there's an editor and some day could fit. A late yes needs a story that's free and an editor who has had it, and just those editors are offered. Which days have come somewhere on Earth, drawing the buttons and forms, and the wording of a refusal are only tested.
 - **The page names the editor whom the server logs.** It advises the highest waiting editor who is taking pitches, and offers just those skipped editors whom the server would accept. An answer is logged against the one who has the story. That a form's call is for the editor whom it names is only tested.
-- **A pitch stays where it went.** It's saved with the publication that the book gives then, and no edit to the book changes the publication on its rung. That holds for pitches that were saved with none too. That an older release's data opens, and that the page prints its rung's publication, are only tested.
+- **A pitch stays where it went.** It's saved with the publication that the book gives then, and no edit to the book changes the publication on its rung. That holds for pitches that were saved with none too. A late yes has the publication of its editor's last pitch. That an older release's data opens, and that the page prints its rung's publication, are only tested.
 - **The projection.** The first turn starts when the open pitch's usual wait ends, and never in the past. Each later one starts when the one before ends, and lasts for that editor's usual wait, or no time if they're skipped. An early refusal moves every turn forward by the days that were left to wait. Exactly the turns that start by the last useful date are above the mark. Reading today's date and drawing the result are only tested.
 - **How many editors can be tried.** It's the number who are taking pitches, and whose turn starts by the last useful date. One of those is tight exactly when their usual answer would come after it. Hiding these figures once a story is sold is only tested.
 - **The day to send or move on by.** Waiting until then loses no try. If every waiting editor who is taking pitches would answer in time, it's the last day on which they all still would. Otherwise just one is tight, and it's the last day that loses no try. The advice's words, and its warning that an answer is due after the last useful date, are only tested.
@@ -30,7 +30,7 @@ The server's proofs take the store's word for how it keeps rows.
 
 ## What's only tested
 Everything else, including accounts, the book's figures, lost replies and crashes, and these two:
-- **Leaks through any route.** src/access.tests plays a scene twice, changing a story's subject, notes, last useful date and ranking, and the notes on a refusal and a sale. It compares all that's sent to a writer, a coordinator, an admin and a visitor. It also looks for a story's words in the log and in mail.
+- **Leaks through any route.** src/access.tests plays a scene twice, changing a story's subject, notes, last useful date and ranking, the notes on a refusal and a sale, and whether a late yes follows a refusal. It compares all that's sent to a writer, a coordinator, an admin and a visitor. It also looks for a story's words in the log and in mail.
 - **Simultaneous calls.** src/scenes/races.tests has three devices make generated calls at once, 200 times under `--thorough`. The replies and the saved ladder have to match some order of those calls. src/ladders.tests races three pitches, and then three endings, about as often.
 
 Whoever runs the server can read its data folder, which isn't encrypted.
@@ -45,7 +45,9 @@ The page uses Stet's look, data table, sortable list, combobox, dialogs, tabs, m
 ## Putting it online
 Stet's pages are experimental, and `stet doc KNOWN.pages` lists their known bugs.
 
-The data is held in memory. One writer who filled every field of 2,000 stories would take about 320 MB, so give the server 1 GB or more.
+The data is held in memory. One writer who filled every field of 2,000 stories would take about 360 MB, so give the server 1 GB or more.
+
+Take a backup before an upgrade, since an older release won't start on data that has fields it doesn't know. Tabs that were open need a reload.
 
 For a hosting service, run `stet release --verify --target x86_64-linux-gnu` and then `stet deploy docker`, which adds a Dockerfile and out/backup. Ship everything in out/, and give it these settings. `stet doc DEPLOY BACKUPS` has the rest.
 - HOST=0.0.0.0 serves other machines, and PORT is 8080 by default. HOSTS lists the names that people call it by, separated by commas, such as notes.example.com or a router's nas.lan or nas.fritz.box. The server refuses any other, apart from an address or a local name such as localhost.
