@@ -1,8 +1,7 @@
 # Notes
 
 ## Open questions
-- **Does undoing a late yes give its editor their waiting place back?** We say no, since undo takes back the sale alone. The writer can add them again if they're taking pitches.
-- **What if the open pitch's usual wait leaves no try at all?** Then nobody is in time or tight, so we say "To try Pia, you'd have to withdraw it by" the last useful date. That leaves time to pitch her, but not for her answer.
+None.
 
 ## Rules that always hold
 Who may do what:
@@ -13,19 +12,22 @@ Who may do what:
 
 Stories:
 - Nobody but its writer sees any part of a story, not even a coordinator or an admin. The book shares only two figures for each editor, which name nobody: how many pitches they hold, and their recent wait.
+- Limits and deadlines are part of a story, and change neither of the book's figures.
 - Nobody but its writer changes or deletes a story.
 - A story is with only one editor at a time. A pitch can't be dated before the last one ended.
 - A story has one buyer at most, late or not.
 - A story that has been sold is never pitched again, unless its writer undoes the sale.
-- No pitch ends before it was sent, and nothing is logged for a day that hasn't come.
+- No pitch ends before it was sent, and nothing is logged for a day that hasn't come. A deadline may be in the future, but is never before the day sent.
+- A deadline changes only when its writer logs a new one or undoes one. No edit to the book, a limit or the story moves it.
 - No editor is waiting twice on one ladder, or is left waiting for a story that they have.
 
 The projection:
-- Each projected turn starts when the previous wait ends, and lasts as long as that editor usually takes.
+- Each projected turn starts when the previous wait ends, and lasts for the limit that applies, or else as long as that editor usually takes.
 - No projected turn starts in the past.
 - An early refusal moves all later turns forward, by the days that it saved.
 - Every turn above the mark where time runs out starts by the last useful date, and none below it does.
 - If every waiting editor would answer in time, waiting until the advised day keeps that true.
+- With the story limit that the page offers, every waiting editor who is taking pitches has a turn that ends by the last useful date. With one day more, someone doesn't.
 
 The editor book:
 - Only a coordinator or an admin changes the book.
@@ -33,21 +35,22 @@ The editor book:
 - No edit to it changes where a story was pitched or sold.
 
 ## Other rules
-- Waits are in calendar days, from 1 to 365.
+- Waits and limits are in calendar days, from 1 to 365.
 - A writer may keep 2,000 stories, counting sold and stale ones. After that they have to delete one to add one.
-- An editor whose turn starts by the last useful date counts as a try. If their usual answer would come after it, they're tight, and still count.
-- If every waiting editor who is taking pitches would answer in time, the day to send or move on by is the last on which they all still would. If one is tight, it's the last day that loses no try, and the advice says that they'd usually answer too late.
+- An editor whose turn starts by the last useful date counts as a try. If their turn ends after it, they're tight, and still count.
+- If every waiting editor who is taking pitches would answer in time, the day to send or move on by is the last on which they all still would. If one is tight, it's the last day that loses no try, and the advice says that they'd usually answer too late, or that their limit runs past the last useful date if one applies.
+- If the open pitch leaves no try, the advice is to withdraw it by the last day that lets the next editor's turn end in time. Once that has passed, it gives the last useful date, with the warning for a tight editor. It says if the advised day is before the pitch's deadline.
 - The advice says if an open pitch's answer is due after the last useful date, until the story is stale.
-- Silence doesn't end a pitch. The story stays with an overdue editor until its writer logs an answer or a withdrawal, and the later turns slip a day at a time.
+- Silence doesn't end a pitch. The story stays with an editor who is overdue, or whose time is up, until its writer logs an answer or a withdrawal, and the later turns slip a day at a time.
 - The book has each name only once for a publication, however it's capitalized or spaced.
 - An editor who has had a story can be put on its ladder again. A ladder has at most 50 rungs, counting those already tried.
 - A late yes is a sale, with a date and a note, to an editor whose pitch of the story was refused or withdrawn. The story has to be unsold and with no editor, and the date no earlier than the last entry. It isn't a pitch, so it's allowed on a stale story, on a full ladder, and for an editor who isn't taking pitches.
-- A late yes has the publication of that editor's last pitch of the story. They lose any waiting place, and every pitch stays as it ended.
+- A late yes has the publication of that editor's last pitch of the story. They lose any waiting place, which undoing the late yes doesn't give back, and every pitch stays as it ended.
 - If that last pitch was withdrawn, a late yes counts in the editor's recent wait as one answer, timed from when the pitch was sent. If it was refused, the sale adds nothing.
 - Undo takes back the last thing that was logged, even a sale, and can be repeated. An editor who gets the story back by an undo loses any later place on its ladder.
 - An undone pitch's editor goes to the top, above any skipped editor whom they had passed.
 - A pitch keeps the publication that the book gave when it was logged, even if it's backdated. One that was saved with none keeps what the book gave at the upgrade.
-- A change to an editor's usual wait applies at once to every ladder, and to pitches that are already out.
+- A change to an editor's usual wait applies at once to every ladder, and to pitches that are already out with no deadline.
 - An editor who isn't taking pitches keeps their place on a ladder but is skipped. A pitch that they already hold stays open.
 - "Today" is the date on the writer's device. The server accepts any date that's today somewhere on Earth.
 - A new story's last useful date can't have passed, but an existing story's can be moved into the past. All dates are from 2000 to 2099.
@@ -58,3 +61,14 @@ The editor book:
 - An editor's recent wait is the median of their last ten refusals and sales (the longer of the middle two), once there are three. Of answers on one day, the slower count as the later. It's pointed out when it's three days or more from the book's, but changes no ladder by itself. Deleting a story takes its pitches out of these figures.
 - "Out now" changes as soon as a pitch is logged, and includes a disabled writer's pitches. Someone who watches the book may guess who pitched whom, though never what about.
 - Escape or a click outside a dialog asks before it discards what was typed. Cancel doesn't ask. Unsaved typing is kept on the device for up to a day, or until a sign-out, and is quoted after a reload.
+
+Limits and deadlines:
+- A story may have a limit, and so may each waiting editor. An editor's own limit applies, whether it's longer or shorter than their usual wait. Otherwise the story's applies if it's shorter than that wait. A skipped editor still takes no time.
+- An own limit follows a drag, and goes when its editor leaves the ranking, for whatever reason. Undoing their pitch brings back the one that they had when it was logged.
+- A pitch may have a deadline, even one after the last useful date. If a limit applies, the form suggests the day sent plus that limit, and follows the day sent until the writer changes or clears the deadline.
+- An answer is due on the deadline. With none, it's due after the usual wait, whatever the limits are.
+- From the day after its deadline, a story's status is "Time's up", under "Your move". "Stale, still out" comes first.
+- Any open pitch can be given a new deadline, earlier or later, even if it had none or the story is stale. It takes ten, besides the one that it was sent with. Repeating its current deadline is refused.
+- A new deadline is an entry with no date of its own. Undo takes it back alone, and an out-of-date screen can't log it or undo it.
+- A pitch's rung shows its current deadline, and its first if that differs, also after it ends. If it was sent with none, its first is the first that was logged.
+- If a story is neither sold nor stale, and a waiting editor who is taking pitches has a turn that ends after the last useful date, the page offers the longest story limit with which none would, or says that there is none. Taking the offer leaves own limits and the open pitch alone.
