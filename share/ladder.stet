@@ -1,6 +1,6 @@
 // A story's ladder: the editors who have had it, and then those who are waiting, in rank order.
-import ./editor { Book, Name }
-import ./pitch { Day, Ending, History, LateYes, Pitch }
+import ./editor { Book, Name, WaitDays }
+import ./pitch { Day, Ending, History, LateYes, Limit, Pitch }
 
 pub const max_rungs = 50
 
@@ -19,8 +19,13 @@ fn has_no_repeats(ids: [Text]) -> Bool {
   true
 }
 
-pub data Ladder { pitches: History = [], waiting: Ranking = [], late_yes: LateYes? = none }
-  where late_yes?.can_follow(pitches) != false
+pub data Ladder {
+  pitches: History = [],
+  waiting: Ranking = [],
+  late_yes: LateYes? = none,
+  story_limit: Limit? = none,
+  own_limits: Map<Text, Limit> = Map(),  // by editor's id
+} where late_yes?.can_follow(pitches) != false and own_limits.all((id, _) => waiting.has(id))
 
 // Why a change to a ladder can't be made.
 pub type Obstacle =
@@ -31,6 +36,7 @@ pub type Obstacle =
   | before_last_ending(Day)
   | before_pitch(Day)
   | already_on_ladder
+  | not_waiting
   | ladder_is_full
   | nothing_to_undo
 
@@ -111,6 +117,23 @@ pub spec fn Ladder.waiting_except(self, editor_id: Text) -> [Text] {
   @waiting.filter(id => id != editor_id)
 }
 
+// Whether the story's limit, and everyone else's own, are as they were.
+pub spec fn Ladder.keeps_limits_except(self, editor_id: Text, before: Ladder) -> Bool {
+  @story_limit == before.story_limit and every id: Text {
+    id == editor_id or @own_limits.get(id) == before.own_limits.get(id)
+  }
+}
+
+pub spec fn Ladder.keeps_limits(self, before: Ladder) -> Bool {
+  @story_limit == before.story_limit and @own_limits == before.own_limits
+}
+
+// The limit that applies to a waiting editor with this usual wait.
+pub fn Ladder.limit_for(self, editor_id: Str, usual: WaitDays) -> Limit? {
+  if @own_limits.get(editor_id) is some(own) { return own }
+  if @story_limit is some(days) and days < usual { days } else { none }
+}
+
 pub fn Ladder.rung_count(self) -> Int { @pitches.size + @waiting.size }
 
 // A late buyer has the story from the day of the sale, and nobody else has it then or afterward.
@@ -128,18 +151,21 @@ pub fn Ladder.send(edit self, editor_id: Text, outlet: Name, day: Day) {
   claim succeeds
     == (old @late_yes is none and every pitch in old @pitches { pitch.is_back_by(day) })
   claim if succeeds {
-    @pitches == old @pitches + [Pitch { editor_id, sent_on: day, outlet }] and @late_yes is none
+    own_limit = (old @own_limits).get(editor_id)
+    @pitches == old @pitches + [Pitch { editor_id, sent_on: day, outlet, own_limit }]
+      and @late_yes is none
   }
 
   claim if succeeds {
     @waiting == (old self).waiting_except(editor_id) and not @waiting.has(editor_id)
   }
 
+  claim @keeps_limits_except(editor_id, old self)
   claim if fails { self == old self }
   claim never panics
 
   @check_is_free(day)
-  @pitches.push(Pitch { editor_id, sent_on: day, outlet })
+  @pitches.push(Pitch { editor_id, sent_on: day, outlet, own_limit: @own_limits.get(editor_id) })
   @remove(editor_id)
 }
 
@@ -153,6 +179,7 @@ pub fn Ladder.sell_late(edit self, sale: LateYes) {
       and @waiting == (old self).waiting_except(sale.editor_id)
   }
 
+  claim @keeps_limits_except(sale.editor_id, old self)
   claim if fails { self == old self } else { not @holder_is_waiting() }
   claim never panics
 
@@ -183,7 +210,7 @@ pub fn Ladder.end_pitch(edit self, ending: Ending) {
     @pitches == old @pitches[..@pitches.size - 1] + [Pitch { ..pitch, ending }]
   }
 
-  claim @waiting == old @waiting and @late_yes == old @late_yes
+  claim @waiting == old @waiting and @late_yes == old @late_yes and @keeps_limits(old self)
   claim if fails { self == old self }
   claim never panics
 
@@ -192,20 +219,23 @@ pub fn Ladder.end_pitch(edit self, ending: Ending) {
   @pitches[@pitches.size - 1] = Pitch { ..open, ending }
 }
 
-// Takes back the last thing that was logged. An unsent pitch's editor is next again, and one who
-// gets the story back stops waiting for it.
+// Takes back the last thing that was logged. An unsent pitch's editor is next again, with the limit
+// that they had, and one who gets the story back stops waiting for it.
 pub fn Ladder.undo(edit self) {
   claim fails == old @pitches.is_empty()
   claim if old @late_yes is not none {
-    @pitches == old @pitches and @waiting == old @waiting
+    @pitches == old @pitches and @waiting == old @waiting and @keeps_limits(old self)
   } else if old @pitches.last() is some(undone) {
     earlier = old @pitches[..@pitches.size - 1]
     if undone.ending is none {
       @pitches == earlier
         and @waiting == [undone.editor_id] + (old self).waiting_except(undone.editor_id)
+        and @own_limits.get(undone.editor_id) == undone.own_limit
+        and @keeps_limits_except(undone.editor_id, old self)
     } else {
       @pitches == earlier + [Pitch { ..undone, ending: none }]
         and @waiting == (old self).waiting_except(undone.editor_id)
+        and @keeps_limits_except(undone.editor_id, old self)
     }
   }
 
@@ -222,7 +252,7 @@ pub fn Ladder.undo(edit self) {
   @remove(last.editor_id)
   if last.ending is none {
     _ = @pitches.pop()
-    @waiting.insert(0, last.editor_id)
+    @put_back(0, last.editor_id, last.own_limit)
   } else {
     @pitches[@pitches.size - 1] = Pitch { ..last, ending: none }
   }
@@ -258,7 +288,7 @@ pub fn Ladder.add(edit self, editor_id: Text) {
   spec has_room = old (@pitches.size + @waiting.size < 50)
   claim succeeds == (has_room and not is_listed and not old @is_sold())
   claim if succeeds { @waiting == old @waiting + [editor_id] } else { @waiting == old @waiting }
-  claim @pitches == old @pitches and @late_yes == old @late_yes
+  claim @pitches == old @pitches and @late_yes == old @late_yes and @keeps_limits(old self)
   claim never panics
 
   if @is_sold() { fail Obstacle.already_sold }
@@ -271,15 +301,17 @@ pub fn Ladder.remove(edit self, editor_id: Text) {
   claim not @waiting.has(editor_id) and identical(@pitches, old @pitches)
   claim @late_yes == old @late_yes
   claim @waiting == (old self).waiting_except(editor_id)
+  claim not @own_limits.has(editor_id) and @keeps_limits_except(editor_id, old self)
   claim never panics
 
+  _ = @own_limits.swap_remove(editor_id)
   if @waiting.find(editor_id) is some(position) { _ = @waiting.remove(position) }
 }
 
 // Puts an editor just above another, or last if that one isn't waiting.
 pub fn Ladder.move(edit self, editor_id: Text, above: Text?) {
   claim @pitches == old @pitches and @waiting.size == old @waiting.size
-  claim @late_yes == old @late_yes
+  claim @late_yes == old @late_yes and @keeps_limits(old self)
   claim @waiting_except(editor_id) == (old self).waiting_except(editor_id)
   claim @holder_is_waiting() == old @holder_is_waiting()
   claim if not old @waiting.has(editor_id) or above == editor_id {
@@ -293,7 +325,28 @@ pub fn Ladder.move(edit self, editor_id: Text, above: Text?) {
   claim never panics
 
   if not @waiting.has(editor_id) or above == editor_id { return }
+  own_limit = @own_limits.get(editor_id)
   @remove(editor_id)
   position = @waiting.find_where(id => id == above) else @waiting.size
+  @put_back(position, editor_id, own_limit)
+}
+
+// Ranks an editor who has just been removed.
+fn Ladder.put_back(edit self, position: Int, editor_id: Text, own_limit: Limit?) {
   @waiting.insert(position, editor_id)
+  if own_limit is some(days) { @own_limits[editor_id] = days }
+}
+
+pub fn Ladder.set_own_limit(edit self, editor_id: Text, limit: Limit?) {
+  claim succeeds == old @waiting.has(editor_id)
+  claim if succeeds { @own_limits.get(editor_id) == limit } else { self == old self }
+  claim @keeps_limits_except(editor_id, old self)
+  claim @pitches == old @pitches and @waiting == old @waiting and @late_yes == old @late_yes
+  claim never panics
+
+  if not @waiting.has(editor_id) { fail Obstacle.not_waiting }
+  match limit {
+    some(days) => @own_limits[editor_id] = days
+    none => _ = @own_limits.swap_remove(editor_id)
+  }
 }

@@ -94,3 +94,38 @@ test "a late yes fits a full ladder and takes its editor's place, and undo takes
   ladder.undo()
   expect ladder == without_mara
 }
+
+test "an own limit follows a move, and goes when its editor is taken off" {
+  var ladder = with_mara()
+  expect ladder.set_own_limit(each("mara", "quinn"), 5) fails Obstacle.not_waiting
+  ladder.set_own_limit("otto", 5)
+  ladder.move("otto", above: "noor")
+  expect ladder.waiting[0] == "otto" and ladder.own_limits.get("otto") == 5
+  ladder.remove("otto")
+  ladder.add("otto")
+  expect ladder.own_limits.is_empty()
+}
+
+test "undoing a pitch brings back the limit that its editor had then, and not a later one" {
+  var ladder = Ladder { waiting: ["otto", "pia"] }
+  ladder.set_own_limit("otto", each<Limit?>(5, none))
+  unsent = copy ladder
+  ladder.send("otto", "Longhand", march(1))
+  ladder.end_pitch(ended(:withdrawn, 2))
+  ladder.add("otto")
+  expect ladder.own_limits.is_empty()
+  ladder.set_own_limit("otto", 9)
+  for _ in 0..2 { ladder.undo() }
+  expect ladder == unsent
+}
+
+test "a late yes takes its editor's own limit with their place" {
+  var ladder = with_mara()
+  ladder.end_pitch(ended(:withdrawn, 4))
+  ladder.add("mara")
+  ladder.set_own_limit("mara", 5)
+  ladder.sell_late(yes_from("mara", 9))
+  ladder.undo()
+  ladder.add("mara")
+  expect ladder.own_limits.is_empty()
+}

@@ -1,10 +1,13 @@
 // One offer of a story to one editor, and the rule that a story's pitches follow.
 import time
-import ./editor { Name }
+import ./editor { Name, WaitDays }
 
 // The range catches a mistyped year.
 pub type Day = time.Date where 2000 <= it.year <= 2099, "Choose a date between 2000 and 2099."
 pub type Remark = Text where it.char_count() <= 500, "Keep the note to 500 characters."
+
+// The days that a writer gives an editor to answer.
+pub type Limit = WaitDays
 
 pub type Outcome = refused | withdrawn | sold
 pub data Ending { outcome: Outcome, day: Day, note: Remark = "" }
@@ -17,6 +20,9 @@ pub data Pitch {
 
   // The publication that the book gave when this was logged. Early releases didn't save it.
   outlet: Name? = none,
+
+  // The limit that the editor had while they were waiting. It's kept only for an undo to put back.
+  own_limit: Limit? = none,
 } where (ending?.day else sent_on) >= sent_on
 
 // A story's pitches, oldest first. No code can make or save a history that breaks this rule.

@@ -8,12 +8,16 @@ import ./pitch { Ending }
 pub data Turn { starts: Int, ends: Int }
 
 // An editor who isn't taking pitches is skipped, which takes no time.
-fn days_with(book: Book, editor_id: Str) -> Int {
+fn days_with(ladder: Ladder, book: Book, editor_id: Str) -> Int {
   claim if book.get(editor_id) is some(entry) {
-    result == (if entry.takes_pitches { entry.wait_days } else { 0 })
+    at_most_usual = min(entry.wait_days, ladder.story_limit else entry.wait_days)
+    given = ladder.own_limits.get(editor_id) else at_most_usual
+    result == (if entry.takes_pitches { given } else { 0 })
   }
 
-  if book.get(editor_id) is some(editor) and editor.takes_pitches { editor.wait_days } else { 0 }
+  editor = book.get(editor_id) else return 0
+  if not editor.takes_pitches { return 0 }
+  ladder.limit_for(editor_id, editor.wait_days) else editor.wait_days
 }
 
 // The first day on which the story should be free for another editor.
@@ -40,11 +44,11 @@ pub fn turns(ladder: Ladder, book: Book, today: DayNumber) -> List<Turn> {
   claim if result.size > 0 { result[0].starts == free_from(ladder, book, today) }
   claim every i in 1..result.size { result[i].starts == result[i - 1].ends }
   claim every i, turn in result {
-    turn.ends == turn.starts + days_with(book, ladder.waiting[i])
+    turn.ends == turn.starts + days_with(ladder, book, ladder.waiting[i])
   }
 
   claim every i, turn in result {
-    turn.starts == result[0].starts + ladder.waiting[..i].sum(id => days_with(book, id))
+    turn.starts == result[0].starts + ladder.waiting[..i].sum(id => days_with(ladder, book, id))
   }
 
   // A writer is never told to pitch in the past, or to two editors at once.
@@ -55,7 +59,7 @@ pub fn turns(ladder: Ladder, book: Book, today: DayNumber) -> List<Turn> {
 
   var projected = List<Turn>(), starts = free_from(ladder, book, today)
   for editor_id in ladder.waiting {
-    ends = starts + days_with(book, editor_id)
+    ends = starts + days_with(ladder, book, editor_id)
     projected.push(Turn { starts, ends })
     starts = ends
   }

@@ -53,3 +53,18 @@ test "a turn that starts on the last useful date is in time" {
   expect cutoff(with_mara(), sample_book(), march(2).day_number(), march(last_useful).day_number())
     == in_time
 }
+
+test "a story's limit only shortens a turn, and an editor's own can also lengthen it" {
+  var ladder = Ladder { waiting: ["mara", "noor", "otto", "pia"], story_limit: 4 }
+  expect start_days(ladder, today: 1) == [1, 5, 8, 12]
+  ladder.set_own_limit("mara", 10)
+  ladder.set_own_limit("noor", 1)
+  expect start_days(ladder, today: 1) == [1, 11, 12, 16]
+}
+
+test "a limit gives a skipped editor no time, and doesn't shorten an open pitch" {
+  var book = sample_book(), ladder = Ladder { ..with_mara(), story_limit: 1 }
+  if edit book.get("otto") is some(otto) { otto.takes_pitches = false }
+  ladder.set_own_limit("otto", 5)
+  expect start_days(ladder, today: 2, book: book) == [9, 10, 10]
+}

@@ -107,7 +107,12 @@ export mutation log_pitch(
     db.editors.row(editor_id) is some(listed)
       and old saved_ladder(db, user, id) is some(was)
       and saved_ladder(db, user, id) is some(now)
-      and now.pitches == was.pitches + [Pitch { editor_id, sent_on: day, outlet: listed.outlet }]
+      and now.pitches == was.pitches + [Pitch {
+        editor_id,
+        sent_on: day,
+        outlet: listed.outlet,
+        own_limit: was.own_limits.get(editor_id),
+      }]
       and now.late_yes is none
       and now.waiting == was.waiting_except(editor_id)
   }
@@ -307,6 +312,7 @@ fn explain(obstacle: Obstacle) -> CallError {
     :before_last_ending(day) => bad_day("The last editor had this story until {spoken(day)}.")
     :before_pitch(day) => bad_day("You didn't pitch it until {spoken(day)}.")
     :already_on_ladder => calls.invalid("That editor is already on this ladder.")
+    :not_waiting => calls.invalid("That editor is no longer waiting for this story.")
     :ladder_is_full => calls.invalid("A ladder has room for {max_rungs} editors.")
     :nothing_to_undo => calls.invalid("Nothing has been logged for this story.")
   }
