@@ -7,7 +7,7 @@ import ../share/pitch { Ending, LateYes, Outcome, ended, march, sent, yes_from }
 import ../share/story { Idea, Position }
 import ./account { joined, signed_in }
 import ./editors { EditorIds, fill_book, mara, noor }
-import ./ladders { TestStory }
+import ./ladders { TestStory, limit_change }
 import ./main { play }
 import ./people { invited }
 import ./stories { bees }
@@ -114,6 +114,16 @@ fn try_guess(outsider: TestClient, ids: EditorIds, guess: OwnStory) {
   seen = Seen.of(Position(guess.id, guess.ladder))
   _ = outsider.post_call(Server.stories.update(guess.id, Edit.of(guess.idea, guess.idea)))
   _ = outsider.post_call(Server.stories.delete(Seen.of(guess)))
+  _ = outsider.post_call(
+    Server.ladders.set_story_limit(guess.id, limit_change(guess.ladder.story_limit, 9))
+  )
+  _ = outsider.post_call(
+    Server.ladders.set_own_limit(
+      guess.id,
+      ids.otto,
+      limit_change(guess.ladder.own_limits.get(ids.otto), 9),
+    )
+  )
   _ = outsider.post_call(Server.ladders.log_pitch(seen, ids.otto, march(1)))
   _ = outsider.post_call(Server.ladders.log_ending(seen, ended(:sold, 1)))
   _ = outsider.post_call(Server.ladders.log_late_yes(seen, yes_from(ids.mara, 1)))
@@ -174,6 +184,8 @@ fn use_a_ladder(writer: TestClient, admin: TestClient, name: Str) {
   number = admin.send(Server.editors.list()).size
   editor_id = admin.send(Server.editors.add(Editor { ..mara, name: "Editor {number}" }))
   theirs = TestStory(writer, [editor_id], Idea { ..bees(), subject: "The bees of {name}" })
+  theirs.limit_story(4)
+  theirs.limit_editor(editor_id, 5)
   theirs.pitch(march(1))
   for outcome in Outcome.all {
     theirs.end(ended(outcome, 1))

@@ -1,11 +1,11 @@
-// Ranking the editors for a story, and logging what happens to it.
-import calls { CallError, Seen }
+// Ranking the editors for a story, setting their limits, and logging what happens to it.
+import calls { CallError, Edit, Seen }
 import zone
 import server/backend { Tx, User }
 import server/private_rows { Private }
 import ../share/editor { Editor }
 import ../share/ladder { Ladder, Obstacle, max_rungs }
-import ../share/pitch { Day, Ending, LateYes, Pitch }
+import ../share/pitch { Day, Ending, LateYes, Limit, Pitch }
 import ../share/story { Position }
 import ./access
 import ./access { saved_story }
@@ -41,6 +41,7 @@ export mutation remove(user: User, edit db: State, id: Text, editor_id: Text) {
       and now.pitches == was.pitches
       and now.late_yes == was.late_yes
       and now.waiting == was.waiting_except(editor_id)
+      and now.keeps_limits_except(editor_id, was)
   }
 
   claim only_ladder_differs(old db, db, user, id)
@@ -56,6 +57,7 @@ export mutation move(user: User, edit db: State, id: Text, editor_id: Text, abov
       and now.late_yes == was.late_yes
       and now.waiting.size == was.waiting.size
       and now.waiting_except(editor_id) == was.waiting_except(editor_id)
+      and now.keeps_limits(was)
   }
 
   claim if old saved_ladder(db, user, id) is some(was) and saved_ladder(db, user, id) is some(now) {
@@ -79,6 +81,65 @@ export mutation move(user: User, edit db: State, id: Text, editor_id: Text, abov
   claim only_ladder_differs(old db, db, user, id)
 
   change_ladder(edit db, user, id, ladder => ladder.move(editor_id, above))
+}
+
+// ## Limits
+
+// What a limit's form edits. With no days, there's no limit.
+pub data LimitSetting { days: Limit? }
+
+export mutation set_story_limit(
+  user: User,
+  edit db: State,
+  id: Text,
+  change: Edit<LimitSetting>,
+) -> LimitSetting {
+  claim if old saved_ladder(db, user, id) is some(was) {
+    if typed_over(was.story_limit, change) is some(typed) {
+      succeeds and saved_ladder(db, user, id) == Ladder { ..was, story_limit: typed.days }
+    } else {
+      fails
+    }
+  }
+
+  claim only_ladder_differs(old db, db, user, id)
+
+  setting = change.over(LimitSetting { days: access.own_story(db, user, id).ladder.story_limit })
+  change_ladder(edit db, user, id, ladder => { ladder.story_limit = setting.days })
+  setting
+}
+
+export mutation set_own_limit(
+  user: User,
+  edit db: State,
+  id: Text,
+  editor_id: Text,
+  change: Edit<LimitSetting>,
+) -> LimitSetting {
+  claim if old saved_ladder(db, user, id) is some(was) {
+    if was.waiting.has(editor_id)
+        and typed_over(was.own_limits.get(editor_id), change) is some(typed) {
+      succeeds
+        and saved_ladder(db, user, id) is some(now)
+        and now.own_limits.get(editor_id) == typed.days
+        and now.keeps_limits_except(editor_id, was)
+        and now.pitches == was.pitches
+        and now.late_yes == was.late_yes
+        and now.waiting == was.waiting
+    } else {
+      fails
+    }
+  }
+
+  claim only_ladder_differs(old db, db, user, id)
+
+  saved = access.own_story(db, user, id)
+  setting = change.over(LimitSetting { days: saved.ladder.own_limits.get(editor_id) })
+  change_ladder(edit db, user, id, ladder => {
+    ladder.set_own_limit(editor_id, setting.days) catch obstacle { fail explain(obstacle) }
+  })
+
+  setting
 }
 
 // ## Logging
@@ -107,14 +168,18 @@ export mutation log_pitch(
     db.editors.row(editor_id) is some(listed)
       and old saved_ladder(db, user, id) is some(was)
       and saved_ladder(db, user, id) is some(now)
-      and now.pitches == was.pitches + [Pitch {
-        editor_id,
-        sent_on: day,
-        outlet: listed.outlet,
-        own_limit: was.own_limits.get(editor_id),
-      }]
+      and now.pitches
+        == was.pitches + [
+          Pitch {
+            editor_id,
+            sent_on: day,
+            outlet: listed.outlet,
+            own_limit: was.own_limits.get(editor_id),
+          },
+        ]
       and now.late_yes is none
       and now.waiting == was.waiting_except(editor_id)
+      and now.keeps_limits_except(editor_id, was)
   }
 
   claim only_ladder_differs(old db, db, user, id)
@@ -158,6 +223,7 @@ export mutation log_ending(
       and now.pitches == was.pitches[..seen.value.pitch_count - 1] + [Pitch { ..shown, ending }]
       and now.late_yes is none
       and now.waiting == was.waiting
+      and now.keeps_limits(was)
   }
 
   claim only_ladder_differs(old db, db, user, id)
@@ -193,6 +259,7 @@ export mutation log_late_yes(
       and now.late_yes == sale
       and now.pitches == was.pitches
       and now.waiting == was.waiting_except(sale.editor_id)
+      and now.keeps_limits_except(sale.editor_id, was)
   }
 
   claim only_ladder_differs(old db, db, user, id)
@@ -218,13 +285,16 @@ export mutation undo(user: User, edit db: State, seen: Seen<Position>) {
     saved_ladder(db, user, id) is some(now)
       and now.late_yes is none
       and (if seen.value.late_yes is not none {
-        now.pitches == was.pitches and now.waiting == was.waiting
+        now.pitches == was.pitches and now.waiting == was.waiting and now.keeps_limits(was)
       } else if shown.ending is none {
         now.pitches == earlier
           and now.waiting == [shown.editor_id] + was.waiting_except(shown.editor_id)
+          and now.own_limits.get(shown.editor_id) == shown.own_limit
+          and now.keeps_limits_except(shown.editor_id, was)
       } else {
         now.pitches == earlier + [Pitch { ..shown, ending: none }]
           and now.waiting == was.waiting_except(shown.editor_id)
+          and now.keeps_limits_except(shown.editor_id, was)
       })
   }
 
@@ -245,6 +315,11 @@ spec fn saved_ladder(db: State, user: User, id: Str) -> Ladder? {
 spec fn only_ladder_differs(before: State, after: State, user: User, id: Str) -> Bool {
   after.stories.differs_only_at(before.stories, id)
     and saved_story(after, user, id)?.idea == saved_story(before, user, id)?.idea
+}
+
+// What the writer typed, unless their form began from some other limit than this.
+spec fn typed_over(saved: Limit?, change: Edit<LimitSetting>) -> LimitSetting? {
+  some(change.over(LimitSetting { days: saved }) catch _ { return none })
 }
 
 // Whether a screen shows the ladder's last entry.

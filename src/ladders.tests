@@ -38,6 +38,19 @@ pub fn TestStory.sell_late(self, sale: LateYes) {
   @writer.send(Server.ladders.log_late_yes(@seen(), sale))
 }
 
+pub fn limit_change(was: Limit?, now: Limit?) -> Edit<LimitSetting> {
+  Edit.of(LimitSetting { days: was }, LimitSetting { days: now })
+}
+
+pub fn TestStory.limit_story(self, days: Limit?) {
+  _ = @writer.send(Server.ladders.set_story_limit(@id, limit_change(@ladder().story_limit, days)))
+}
+
+pub fn TestStory.limit_editor(self, editor_id: Text, days: Limit?) {
+  change = limit_change(@ladder().own_limits.get(editor_id), days)
+  _ = @writer.send(Server.ladders.set_own_limit(@id, editor_id, change))
+}
+
 test "each step that's out of order is refused, with its reason" {
   play(() => {
     (ids, ann) = (fill_book(), joined("ann"))
@@ -135,6 +148,29 @@ test "a ladder takes only editors who are in the book and taking pitches, once e
   })
 }
 
+test "a limit is set, changed and cleared, but not over a change that its form hasn't seen" {
+  play(() => {
+    (ids, ann) = (fill_book(), joined("ann"))
+    mine = TestStory(ann, [ids.mara, ids.noor])
+    for days in [1, 365] {
+      mine.limit_story(days)
+      mine.limit_editor(ids.noor, days)
+      expect mine.ladder().story_limit == days and mine.ladder().own_limits.get(ids.noor) == days
+    }
+
+    outdated = limit_change(1, 4)
+    expect ann.send(Server.ladders.set_story_limit(mine.id, outdated)) fails e
+      and e.code == "changed_elsewhere"
+    expect ann.send(Server.ladders.set_own_limit(mine.id, ids.noor, outdated)) fails e
+      and e.code == "changed_elsewhere"
+    expect mine.limit_editor(ids.otto, 4) fails e and e.message.contains("no longer waiting")
+
+    mine.limit_story(none)
+    mine.limit_editor(ids.noor, none)
+    expect mine.ladder() == Ladder { waiting: [ids.mara, ids.noor] }
+  })
+}
+
 test "nobody else can touch a ladder" {
   play(() => {
     ids = fill_book()
@@ -150,8 +186,14 @@ test "nobody else can touch a ladder" {
       Server.ladders.undo(mine.seen()),
     ]
 
+    limiting: List<ExportCall<LimitSetting>> = [
+      Server.ladders.set_story_limit(mine.id, limit_change(none, 4)),
+      Server.ladders.set_own_limit(mine.id, ids.noor, limit_change(none, 4)),
+    ]
+
     for other in [joined("bo"), signed_in("admin")] {
       for attempt in attempts { expect other.send(attempt) fails e and e.kind is :not_found }
+      for attempt in limiting { expect other.send(attempt) fails e and e.kind is :not_found }
     }
   })
 }

@@ -6,7 +6,7 @@ import server/backend { Tx, User }
 import server/private_rows { Private }
 import ../share/pitch { Day, Ending, LateYes }
 import ../share/story { Idea, OwnStory, Position }
-import ./ladders
+import ./ladders { LimitSetting }
 import ./state { State, Story }
 import ./stories
 
@@ -115,6 +115,31 @@ pub fn move_editor(
   claim result
 
   is_kept(secret, user, db, world => ladders.move(user, edit world, id, editor_id, above))
+}
+
+pub fn set_story_limit(
+  secret: Secret,
+  user: User,
+  db: State,
+  id: Text,
+  change: Edit<LimitSetting>,
+) -> ProofOnly<Bool> {
+  claim result
+
+  is_kept(secret, user, db, world => ladders.set_story_limit(user, edit world, id, change))
+}
+
+pub fn set_own_limit(
+  secret: Secret,
+  user: User,
+  db: State,
+  id: Text,
+  editor_id: Text,
+  change: Edit<LimitSetting>,
+) -> ProofOnly<Bool> {
+  claim result
+
+  is_kept(secret, user, db, world => ladders.set_own_limit(user, edit world, id, editor_id, change))
 }
 
 pub fn log_pitch(
