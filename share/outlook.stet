@@ -4,7 +4,7 @@
 import time { DayNumber }
 import ./editor { Book, Editor }
 import ./ladder { Ladder }
-import ./pitch { Outcome, Pitch }
+import ./pitch { Limit, Outcome, Pitch }
 import ./projection { Turn }
 
 pub type Standing =
@@ -13,7 +13,7 @@ pub type Standing =
   | out
   | overdue
   | in_time
-  | tight  // They can be pitched in time, but would usually answer too late.
+  | tight  // They can be pitched in time, but their turn would end too late.
   | too_late
   | skipped
 
@@ -25,6 +25,8 @@ pub data Rung {
   ends: Int,
   standing: Standing,
   note: Text = "",
+  limit: Limit? = none,  // The one that applies to a waiting editor.
+  has_own_limit: Bool = false,
 }
 
 pub fn Rung.can_be_tried(self) -> Bool { @standing is :in_time | :tight }
@@ -80,6 +82,15 @@ pub fn Outlook.new(
     }
   }
 
+  // A rung has a limit just if one applies, and its turn then lasts that long.
+  claim every rung in result.waiting {
+    own = ladder.own_limits.get(rung.editor_id)
+    is_cut_short = ladder.story_limit is some(days) and days < rung.editor.wait_days
+    rung.has_own_limit == (own is not none)
+      and (if own is none and is_cut_short { rung.limit == ladder.story_limit } else { rung.limit == own })
+      and (rung.standing is :skipped or rung.ends - rung.starts == (rung.limit else rung.editor.wait_days))
+  }
+
   claim result.tried.size == ladder.pitches.size
   claim every i, pitch in ladder.pitches { result.tried[i].shows(pitch, book, today) }
 
@@ -100,7 +111,7 @@ pub fn Outlook.new(
     late_yes: late_yes_rung(ladder, book),
     waiting: List.filled_by(
       turns.size,
-      i => waiting_rung(ladder.waiting[i], turns[i], book, last_useful),
+      i => waiting_rung(ladder, ladder.waiting[i], turns[i], book, last_useful),
     ),
     cutoff: projection.cutoff(ladder, book, today, last_useful),
   }
@@ -158,10 +169,10 @@ fn late_yes_rung(ladder: Ladder, book: Book) -> Rung? {
   }
 }
 
-fn waiting_rung(editor_id: Str, turn: Turn, book: Book, last_useful: DayNumber) -> Rung {
+fn waiting_rung(ladder: Ladder, editor_id: Str, turn: Turn, book: Book, last_useful: DayNumber) -> Rung {
   editor = entry(book, editor_id)
   standing = prospect(editor.takes_pitches, turn.starts <= last_useful, turn.ends <= last_useful)
-  Rung { editor_id, editor, starts: turn.starts, ends: turn.ends, standing }
+  Rung { editor_id, editor, starts: turn.starts, ends: turn.ends, standing, limit: ladder.limit_for(editor_id, editor.wait_days), has_own_limit: ladder.own_limits.has(editor_id) }
 }
 
 table prospect(takes_pitches: Bool, starts_in_time: Bool, ends_in_time: Bool) -> Standing {

@@ -1,5 +1,5 @@
 // A story's outlook in words.
-import ../../share/outlook { Outlook, Status }
+import ../../share/outlook { Outlook, Rung, Status }
 import ./days
 
 pub view StatusBadge(status: Status) {
@@ -53,7 +53,7 @@ fn deadline(ahead: Outlook, step: Str) -> Text {
     else return "To try {next.editor.name}, you'd have to withdraw it {by_day(ahead.last_useful, ahead)}."
 
   if ahead.tight() is some(tight) {
-    return "{step} {by_day(last_day, ahead)}. {tight.editor.name} would usually answer too late."
+    return "{step} {by_day(last_day, ahead)}. {tight_warning(tight)}"
   }
 
   kept = match ahead.tries_left() {
@@ -63,6 +63,11 @@ fn deadline(ahead: Outlook, step: Str) -> Text {
   }
 
   "{step} {by_day(last_day, ahead)} to leave time for {kept}."
+}
+
+fn tight_warning(rung: Rung) -> Text {
+  if rung.limit is none { return "{rung.editor.name} would usually answer too late." }
+  "{rung.editor.name}'s limit runs past the last useful date."
 }
 
 fn by_day(day: Int, ahead: Outlook) -> Text {

@@ -1,5 +1,5 @@
 .ladder {
-  --ladder-columns: 3rem 16rem 12rem 1fr 2rem;
+  --ladder-columns: 3rem 16rem 12rem 1fr 5rem;
   --rail: light-dark(#c9bfa9, #5a5344);
 }
 

@@ -7,7 +7,7 @@ import ./days
 import ./rung_row { RungRow }
 import ./timeline { Axis, Scale }
 
-pub view LadderView(story_id: Str, ahead: Outlook) {
+pub view LadderView(story_id: Str, ahead: Outlook, on.limit: Rung) {
   live scale = Scale.around(ahead.rungs(), [ahead.today, ahead.last_useful])
 
   if ahead.rungs().is_empty() { return }
@@ -22,12 +22,12 @@ pub view LadderView(story_id: Str, ahead: Outlook) {
       }
     </ol>
     if ahead.status() != :sold and not ahead.waiting.is_empty() {
-      <WaitingRungs story_id={story_id} ahead={ahead} scale={@scale}/>
+      <WaitingRungs story_id={story_id} ahead={ahead} scale={@scale} on.limit={on.limit(value)}/>
     }
   </div>
 }
 
-view WaitingRungs(story_id: Str, ahead: Outlook, scale: Scale) {
+view WaitingRungs(story_id: Str, ahead: Outlook, scale: Scale, on.limit: Rung) {
   live board = sortable.board(
     [ahead.waiting],
     rung => rung.editor_id,
@@ -38,18 +38,26 @@ view WaitingRungs(story_id: Str, ahead: Outlook, scale: Scale) {
   <sortable.Column class="waiting" board={@board} index={0} label="Editors who are waiting">
     view row(rung) {
       <div class.is-dragging={@board.holding is not none}>
-        <WaitingRung story_id={story_id} rung={rung} ahead={ahead} scale={scale}/>
+        <WaitingRung story_id={story_id} rung={rung} ahead={ahead} scale={scale} on.limit={on.limit(rung)}/>
       </div>
     }
   </sortable.Column>
   if ahead.cutoff == ahead.waiting.size { <Cutoff last_useful={ahead.last_useful}/> }
 }
 
-view WaitingRung(story_id: Str, rung: Rung, ahead: Outlook, scale: Scale) {
+view WaitingRung(story_id: Str, rung: Rung, ahead: Outlook, scale: Scale, on.limit) {
   live place = ahead.waiting.find_where(other => other.editor_id == rung.editor_id) else 0
 
   if @place == ahead.cutoff { <Cutoff last_useful={ahead.last_useful}/> }
   <RungRow rung={rung} number={ahead.tried.size + @place + 1} ahead={ahead} scale={scale}>
+    <button
+      class="ghost icon small"
+      aria-label="Set a limit for {rung.editor.name}"
+      data-tip="Set a limit"
+      on.click={on.limit()}
+    >
+      <Icon name={icons.timer}/>
+    </button>
     <button
       class="ghost icon small"
       aria-label="Take {rung.editor.name} off the ladder"

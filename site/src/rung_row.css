@@ -9,10 +9,11 @@
 
 .who { grid-area: who; padding-block: .6rem; overflow-wrap: anywhere }
 .who q { margin-top: .2rem; font-size: .85rem; white-space: pre-wrap }
+.who b { color: var(--foreground); font-weight: 600; white-space: nowrap }
 .when { grid-area: when; font-variant-numeric: tabular-nums }
 .when small { color: var(--tone); font-weight: 600 }
 .calendar { grid-area: track; align-self: stretch }
-.tools { grid-area: tools }
+.tools { grid-area: tools; display: flex; justify-content: end; gap: .75rem }
 .tone-past, .tone-too-late { color: var(--muted-foreground) }
 .tone-out, .tone-overdue, .tone-sold { background: color-mix(in srgb, var(--tone) 7%, transparent) }
 
@@ -45,7 +46,7 @@
 
 @media (max-width: 56rem) {
   .rung {
-    grid-template: "rails who tools" "rails when when" "rails track track" / 2.6rem 1fr 2rem;
+    grid-template: "rails who tools" "rails when when" "rails track track" / 2.6rem 1fr auto;
     column-gap: .75rem;
   }
 

@@ -26,6 +26,10 @@ pub view RungRow(rung: Rung, number: Int?, ahead: Outlook, scale: Scale, childre
       <strong>{rung.editor.name}</strong>
       <small>
         <cite>{rung.editor.outlet}</cite>" · usually {days.count(rung.editor.wait_days)}"
+        if rung.limit is some(limit) {
+          ", "
+          <b>"{if rung.has_own_limit { "own limit" } else { "limit" }} {days.count(limit)}"</b>
+        }
       </small>
       if not rung.note.is_blank() { <q>{rung.note}</q> }
     </div>

@@ -7,6 +7,6 @@
 .notes { max-width: 46rem; white-space: pre-wrap; overflow-wrap: anywhere; color: var(--muted-foreground) }
 
 .ladder-card { padding: 0 0 1.25rem }
-.ladder-card hgroup { padding: 1.25rem 1.5rem .75rem }
+.ladder-head { display: flex; flex-wrap: wrap; align-items: center; justify-content: space-between; gap: .5rem 1rem; padding: 1.25rem 1.5rem .75rem }
 .ladder-foot { display: flex; flex-wrap: wrap; align-items: center; justify-content: space-between; gap: 1rem; padding: 1rem 1.5rem 0 }
 .picker { display: grid; flex: 0 1 30rem }

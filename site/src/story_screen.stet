@@ -14,6 +14,7 @@ import ./editor_picker { EditorPicker }
 import ./idea_dialog { EditIdeaDialog }
 import ./ladder_view { LadderView }
 import ./layout { Shell }
+import ./limit_dialog { LimitDialog, Limited }
 import ./next_step { NextStep }
 import ./timeline { Legend }
 
@@ -43,15 +44,28 @@ view StoryScreen(id: Text) at "/stories/{id}" in Shell {
 
 view LadderCard(own: OwnStory, listings: List<Listing>, ahead: Outlook) {
   live is_sold = own.ladder.is_sold()
+  var limiting: Limited? = none
 
   <div class="card ladder-card">
-    <hgroup>
-      <h2>"The ladder"</h2>
+    <div class="ladder-head">
+      <hgroup>
+        <h2>"The ladder"</h2>
+        if not @is_sold {
+          <p>"Put your first choice at the top. Drag an editor up or down, and the dates follow."</p>
+        }
+      </hgroup>
       if not @is_sold {
-        <p>"Put your first choice at the top. Drag an editor up or down, and the dates follow."</p>
+        <button class="small" on.click={@limiting = :story}>
+          <Icon name={icons.timer}/>
+          if own.ladder.story_limit is some(limit) {
+            "Story limit: {days.count(limit)}"
+          } else {
+            "Set a story limit"
+          }
+        </button>
       }
-    </hgroup>
-    <LadderView story_id={own.id} ahead={ahead}/>
+    </div>
+    <LadderView story_id={own.id} ahead={ahead} on.limit={@limiting = :editor(value)}/>
     if not @is_sold {
       <div class="ladder-foot">
         <div class="picker"><EditorPicker own={own} listings={listings}/></div>
@@ -59,6 +73,9 @@ view LadderCard(own: OwnStory, listings: List<Listing>, ahead: Outlook) {
       </div>
     }
   </div>
+  if @limiting is some(limited) {
+    <LimitDialog own={own} limited={limited} on.close={@limiting = none}/>
+  }
 }
 
 view StoryHeader(own: OwnStory) {

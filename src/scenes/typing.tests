@@ -82,6 +82,30 @@ test "a dialog closes at once by Cancel, or by Escape if nothing was typed" {
   })
 }
 
+// These forms have no field for words.
+test "a stray Escape doesn't throw away a number or a date" {
+  (opener, field, typed) = each(
+    ("Set a story limit", "Limit in days", "4"),
+    ("Set a limit for Noor", "Limit in days", "4"),
+  )
+  play(() => {
+    (ids, ann) = (fill_book(), joined("ann"))
+    mine = TestStory(ann, [ids.mara, ids.noor])
+    mine.pitch(march(1))
+    tab = ann.open_tab("/stories/{mine.id}")
+    tab.click(opener)
+    tab.type(field, typed)
+    tab.press("escape")
+    tab.click("Keep editing")
+    expect tab.value(field) == typed
+
+    for step in ["Cancel", opener] { tab.click(step) }
+    expect tab.value(field) == ""
+    tab.press("escape")
+    expect not tab.is_visible("Cancel") and not tab.is_visible("Keep editing")
+  })
+}
+
 test "what was typed for one editor doesn't come back in the next one's form" {
   play(() => {
     (ids, ann) = (fill_book(), joined("ann"))

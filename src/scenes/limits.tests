@@ -1,0 +1,103 @@
+// Scenes start on March 1. Mara takes 7 days, Noor 3, Otto 14 and Pia 2, and the story's last
+// useful date is March 20.
+import test_tabs { BrowserTab, css }
+import server/scenarios { wait }
+import /src/account { joined }
+import /src/editors { EditorIds, fill_book }
+import /src/ladders { TestStory }
+import /src/main { play }
+import ./logging { summary }
+import ./ranking { mark, names_and_mark, open_story, turn_dates }
+
+with scenarios, test_tabs
+
+pub fn all_four(ids: EditorIds) -> TestStory {
+  TestStory(joined("ann"), [ids.mara, ids.noor, ids.otto, ids.pia])
+}
+
+pub fn type_limit(tab: BrowserTab, opener: Str, days: Str) {
+  tab.click(opener)
+  tab.type("Limit in days", days)
+  tab.click("Save")
+}
+
+test "limits set the turns, the count, the advice and the story list" {
+  play(() => {
+    tab = open_story(all_four(fill_book()))
+    expect summary(tab)[0] == "3 of 4"
+
+    type_limit(tab, "Set a story limit", "4")
+    expect turn_dates(tab)
+      == ["Mar 1 – Mar 5", "Mar 5 – Mar 8", "Mar 8 – Mar 12", "Mar 12 – Mar 14"]
+    expect names_and_mark(tab) == ["Mara", "Noor", "Otto", "Pia", mark]
+    expect summary(tab)
+      == ["4 of 4", "Pitch Mara at The Ledger", "Send it by Mar 7 to leave time for all 4 tries."]
+
+    type_limit(tab, "Set a limit for Mara", "10")
+    expect turn_dates(tab)
+      == ["Mar 1 – Mar 11", "Mar 11 – Mar 14", "Mar 14 – Mar 18", "Mar 18 – Mar 20"]
+    expect summary(tab)[2] == "Send it today to leave time for all 4 tries."
+    expect tab.texts(css(".who small")) == [
+      "The Ledger · usually 7 days, own limit 10 days",
+      "Fieldnotes · usually 3 days",
+      "Longhand · usually 14 days, limit 4 days",
+      "The Daily · usually 2 days",
+    ]
+
+    tab.click("Stories")
+    expect tab.texts(css(".story small")) == ["Last useful in 19 days · time to try 4 of 4 waiting"]
+  })
+}
+
+test "a limit's form shows it, refuses 0 and 366, and clears it if it's left blank" {
+  opener = each("Story limit: 4 days", "Set a limit for Mara")
+  play(() => {
+    ids = fill_book()
+    mine = all_four(ids)
+    mine.limit_story(4)
+    mine.limit_editor(ids.mara, 4)
+    (limited, tab) = (mine.ladder(), open_story(mine))
+    tab.click(opener)
+    expect tab.value("Limit in days") == "4"
+    for days in ["0", "366"] {
+      tab.type("Limit in days", days)
+      tab.click("Save")
+      expect tab.is_visible("Enter a number of days from 1 to 365.") and mine.ladder() == limited
+    }
+
+    tab.type("Limit in days", "")
+    tab.click("Save")
+    is_for_mara = opener.ends_with("Mara")
+    expect mine.ladder().own_limits.is_empty() == is_for_mara
+    expect (mine.ladder().story_limit is none) != is_for_mara
+  })
+}
+
+test "the advice says that a tight editor's limit runs past the last useful date, if one applies" {
+  (story_limit, own_limit, warning) = each<(Int, Int?, Str)>(
+    (13, none, "Otto's limit runs past the last useful date."),
+    (14, none, "Otto would usually answer too late."),
+    (14, 14, "Otto's limit runs past the last useful date."),
+  )
+  play(() => {
+    ids = fill_book()
+    mine = all_four(ids)
+    mine.limit_story(story_limit)
+    mine.limit_editor(ids.otto, own_limit)
+    expect summary(open_story(mine))[2] == "Send it by Mar 10. {warning}"
+  })
+}
+
+test "a limit's form that's open for an editor who has left the ranking is refused" {
+  play(() => {
+    ids = fill_book()
+    mine = all_four(ids)
+    tab = open_story(mine)
+    tab.click("Set a limit for Mara")
+    tab.type("Limit in days", "5")
+    mine.writer.send(Server.ladders.remove(mine.id, ids.mara))
+    wait(15s)
+    tab.click("Save")
+    expect tab.has_text(css("dialog"), "no longer waiting") and mine.ladder().own_limits.is_empty()
+  })
+}
