@@ -35,6 +35,7 @@ pub type Obstacle =
   | never_pitched
   | before_last_ending(Day)
   | before_pitch(Day)
+  | deadline_before_pitch(Day)
   | already_on_ladder
   | not_waiting
   | ladder_is_full
@@ -147,12 +148,12 @@ pub proof fn a_story_has_one_buyer_at_most(ladder: Ladder, day: Day) {
 
 // ## Logging what happened
 
-pub fn Ladder.send(edit self, editor_id: Text, outlet: Name, day: Day) {
+pub fn Ladder.send(edit self, editor_id: Text, outlet: Name, day: Day, deadline: Day? = none) {
   claim succeeds
-    == (old @late_yes is none and every pitch in old @pitches { pitch.is_back_by(day) })
+    == ((deadline else day) >= day and old @late_yes is none and every pitch in old @pitches { pitch.is_back_by(day) })
   claim if succeeds {
     own_limit = (old @own_limits).get(editor_id)
-    @pitches == old @pitches + [Pitch { editor_id, sent_on: day, outlet, own_limit }]
+    @pitches == old @pitches + [Pitch { editor_id, sent_on: day, outlet, own_limit, sent_deadline: deadline }]
       and @late_yes is none
   }
 
@@ -165,7 +166,9 @@ pub fn Ladder.send(edit self, editor_id: Text, outlet: Name, day: Day) {
   claim never panics
 
   @check_is_free(day)
-  @pitches.push(Pitch { editor_id, sent_on: day, outlet, own_limit: @own_limits.get(editor_id) })
+  if (deadline else day) < day { fail Obstacle.deadline_before_pitch(day) }
+  own_limit = @own_limits.get(editor_id)
+  @pitches.push(Pitch { editor_id, sent_on: day, outlet, own_limit, sent_deadline: deadline })
   @remove(editor_id)
 }
 
@@ -270,12 +273,12 @@ pub fn undoing_an_ending_restores(ladder: Ladder, ending: Ending) -> Bool fails 
   changed == ladder
 }
 
-pub fn undoing_a_pitch_restores(ladder: Ladder, outlet: Name, day: Day) -> Bool fails nothing {
+pub fn undoing_a_pitch_restores(ladder: Ladder, outlet: Name, day: Day, deadline: Day?) -> Bool fails nothing {
   claim result
 
   first_choice = ladder.waiting.first() else return true
   var changed = copy ladder
-  changed.send(first_choice, outlet, day) catch _ { return true }
+  changed.send(first_choice, outlet, day, deadline: deadline) catch _ { return true }
   changed.undo() catch _ { return false }
   changed == ladder
 }

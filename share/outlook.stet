@@ -11,7 +11,7 @@ pub type Standing =
   | ended(Outcome)
   | late_yes
   | out
-  | overdue
+  | overdue  // Their deadline has passed, or their usual wait if they have none.
   | in_time
   | tight  // They can be pitched in time, but their turn would end too late.
   | too_late
@@ -27,11 +27,12 @@ pub data Rung {
   note: Text = "",
   limit: Limit? = none,  // The one that applies to a waiting editor.
   has_own_limit: Bool = false,
+  deadline: Int? = none,
 }
 
 pub fn Rung.can_be_tried(self) -> Bool { @standing is :in_time | :tight }
 
-pub type Status = overdue | stale_but_out | ready | needs_editors | out | sold | stale
+pub type Status = overdue | times_up | stale_but_out | ready | needs_editors | out | sold | stale
 
 pub data Outlook {
   today: DayNumber,
@@ -87,8 +88,13 @@ pub fn Outlook.new(
     own = ladder.own_limits.get(rung.editor_id)
     is_cut_short = ladder.story_limit is some(days) and days < rung.editor.wait_days
     rung.has_own_limit == (own is not none)
-      and (if own is none and is_cut_short { rung.limit == ladder.story_limit } else { rung.limit == own })
-      and (rung.standing is :skipped or rung.ends - rung.starts == (rung.limit else rung.editor.wait_days))
+      and (if own is none and is_cut_short {
+        rung.limit == ladder.story_limit
+      } else {
+        rung.limit == own
+      })
+      and (rung.standing is :skipped
+        or rung.ends - rung.starts == (rung.limit else rung.editor.wait_days))
   }
 
   claim result.tried.size == ladder.pitches.size
@@ -117,9 +123,11 @@ pub fn Outlook.new(
   }
 }
 
-// An answer is due after the editor's usual wait, and is overdue from the day after that.
+// An answer is due on the deadline, or else after the editor's usual wait, and is overdue from the
+// next day.
 spec fn Rung.shows(self, pitch: Pitch, book: Book, today: DayNumber) -> Bool {
   if @editor_id != pitch.editor_id or @starts != pitch.sent_on.day_number() { return false }
+  if @deadline != pitch.deadline()?.day_number() { return false }
   if book.get(@editor_id) is some(listed) {
     if @editor != Editor { ..listed, outlet: pitch.outlet else listed.original_outlet() } {
       return false
@@ -132,27 +140,30 @@ spec fn Rung.shows(self, pitch: Pitch, book: Book, today: DayNumber) -> Bool {
       and @note == ending.note
   }
 
-  @ends == @starts + @editor.wait_days
+  @ends == (@deadline else (@starts + @editor.wait_days))
     and (if today <= @ends { @standing is :out } else { @standing is :overdue })
 }
 
 fn tried_rung(pitch: Pitch, book: Book, today: DayNumber) -> Rung {
   (editor_id, editor, starts) =
     (pitch.editor_id, entry_as_pitched(book, pitch), pitch.sent_on.day_number())
-  if pitch.ending is some(ending) {
-    ends = ending.day.day_number()
-    return Rung {
-      editor_id,
-      editor,
-      starts,
-      ends,
-      standing: :ended(ending.outcome),
-      note: ending.note,
-    }
+  due = pitch.due(editor.wait_days)
+  open = Rung {
+    editor_id,
+    editor,
+    starts,
+    ends: due,
+    standing: if today > due { :overdue } else { :out },
+    deadline: pitch.deadline()?.day_number(),
   }
 
-  due = starts + editor.wait_days
-  Rung { editor_id, editor, starts, ends: due, standing: if today > due { :overdue } else { :out } }
+  ending = pitch.ending else return open
+  Rung {
+    ..open,
+    ends: ending.day.day_number(),
+    standing: :ended(ending.outcome),
+    note: ending.note,
+  }
 }
 
 fn late_yes_rung(ladder: Ladder, book: Book) -> Rung? {
@@ -169,10 +180,24 @@ fn late_yes_rung(ladder: Ladder, book: Book) -> Rung? {
   }
 }
 
-fn waiting_rung(ladder: Ladder, editor_id: Str, turn: Turn, book: Book, last_useful: DayNumber) -> Rung {
+fn waiting_rung(
+  ladder: Ladder,
+  editor_id: Str,
+  turn: Turn,
+  book: Book,
+  last_useful: DayNumber,
+) -> Rung {
   editor = entry(book, editor_id)
   standing = prospect(editor.takes_pitches, turn.starts <= last_useful, turn.ends <= last_useful)
-  Rung { editor_id, editor, starts: turn.starts, ends: turn.ends, standing, limit: ladder.limit_for(editor_id, editor.wait_days), has_own_limit: ladder.own_limits.has(editor_id) }
+  Rung {
+    editor_id,
+    editor,
+    starts: turn.starts,
+    ends: turn.ends,
+    standing,
+    limit: ladder.limit_for(editor_id, editor.wait_days),
+    has_own_limit: ladder.own_limits.has(editor_id),
+  }
 }
 
 table prospect(takes_pitches: Bool, starts_in_time: Bool, ends_in_time: Bool) -> Standing {
@@ -207,7 +232,7 @@ pub fn Outlook.status(self) -> Status {
     some(:ended(:sold)) => :sold
     some(:out | :overdue) if is_stale => :stale_but_out
     some(:out) => :out
-    some(:overdue) => :overdue
+    some(:overdue) => if @tried.last()?.deadline is none { :overdue } else { :times_up }
     else => if is_stale { :stale } else if @next() is none { :needs_editors } else { :ready }
   }
 }
@@ -381,7 +406,8 @@ pub proof fn status_follows_the_ladder(
     })
 
   claim (status is :sold) == ladder.is_sold()
-  claim (status is :out | :overdue | :stale_but_out) == (ladder.open_pitch() is not none)
+  claim (status is :out | :overdue | :times_up | :stale_but_out)
+    == (ladder.open_pitch() is not none)
   claim (status is :stale | :stale_but_out) == (is_stale and not ladder.is_sold())
   claim if status is :ready | :needs_editors {
     (status is :ready) == (ladder.next_editor(book) is not none)
@@ -390,7 +416,13 @@ pub proof fn status_follows_the_ladder(
   claim if not is_stale
       and ladder.open_pitch() is some(open)
       and book.get(open.editor_id) is some(holder) {
-    (status is :overdue) == (today > open.sent_on.day_number() + holder.wait_days)
+    if open.deadline() is some(deadline) {
+      if today > deadline.day_number() { status is :times_up } else { status is :out }
+    } else if today > open.sent_on.day_number() + holder.wait_days {
+      status is :overdue
+    } else {
+      status is :out
+    }
   }
 
   // Nobody is told to send a pitch when there's no time left for one.

@@ -24,6 +24,7 @@ test "an editor who isn't taking pitches is neither next nor counted" {
 
 test "a story's status follows its last pitch and the date" {
   out = Ladder { pitches: [sent("mara", 1)] }
+  until_the_12th = Ladder { pitches: [Pitch { ..sent("mara", 1), sent_deadline: march(12) }] }
   (ladder, today, status) = each(
     (Ladder {}, 1, Status.needs_editors),
     (Ladder { waiting: ["mara"] }, 20, Status.ready),
@@ -31,6 +32,9 @@ test "a story's status follows its last pitch and the date" {
     (out, 8, Status.out),
     (out, 9, Status.overdue),
     (out, 21, Status.stale_but_out),
+    (until_the_12th, 12, Status.out),
+    (until_the_12th, 13, Status.times_up),
+    (until_the_12th, 21, Status.stale_but_out),
     (Ladder { pitches: [sent("mara", 1, ended(:refused, 2))] }, 2, Status.needs_editors),
     (Ladder { pitches: [sent("mara", 1, ended(:sold, 2))] }, 21, Status.sold),
   )

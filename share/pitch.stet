@@ -23,7 +23,16 @@ pub data Pitch {
 
   // The limit that the editor had while they were waiting. It's kept only for an undo to put back.
   own_limit: Limit? = none,
-} where (ending?.day else sent_on) >= sent_on
+
+  sent_deadline: Day? = none,  // The one that it was sent with.
+} where (ending?.day else sent_on) >= sent_on and (sent_deadline else sent_on) >= sent_on
+
+pub fn Pitch.deadline(self) -> Day? { @sent_deadline }
+
+// The number of the day on which its answer is due, from an editor with this usual wait.
+pub fn Pitch.due(self, usual: Int) -> Int {
+  @deadline()?.day_number() else (@sent_on.day_number() + usual)
+}
 
 // A story's pitches, oldest first. No code can make or save a history that breaks this rule.
 pub type History = List<Pitch> where is_one_at_a_time(it)

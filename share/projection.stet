@@ -24,7 +24,8 @@ fn days_with(ladder: Ladder, book: Book, editor_id: Str) -> Int {
 pub fn free_from(ladder: Ladder, book: Book, today: DayNumber) -> Int {
   claim if ladder.pitches.is_empty() { result == today }
   claim if ladder.open_pitch() is some(open) and book.get(open.editor_id) is some(holder) {
-    result == max(today, open.sent_on.day_number() + holder.wait_days)
+    usually = open.sent_on.day_number() + holder.wait_days
+    result == max(today, open.deadline()?.day_number() else usually)
   }
 
   claim if ladder.pitches.last()?.ending is some(answer) {
@@ -34,7 +35,7 @@ pub fn free_from(ladder: Ladder, book: Book, today: DayNumber) -> Int {
   last = ladder.pitches.last() else return today
   match last.ending {
     some(ending) => max(today, ending.day.day_number())
-    none => max(today, last.sent_on.day_number() + (book.get(last.editor_id)?.wait_days else 0))
+    none => max(today, last.due(book.get(last.editor_id)?.wait_days else 0))
   }
 }
 
@@ -88,7 +89,7 @@ pub fn early_refusal_moves_every_turn(
 
   open = ladder.open_pitch() else return true
   editor = book.get(open.editor_id) else return true
-  days_saved = open.sent_on.day_number() + editor.wait_days - today
+  days_saved = open.due(editor.wait_days) - today
   if days_saved < 0 or refusal.day.day_number() > today { return true }
 
   var refused = copy ladder

@@ -124,7 +124,7 @@ fn try_guess(outsider: TestClient, ids: EditorIds, guess: OwnStory) {
       limit_change(guess.ladder.own_limits.get(ids.otto), 9),
     )
   )
-  _ = outsider.post_call(Server.ladders.log_pitch(seen, ids.otto, march(1)))
+  _ = outsider.post_call(Server.ladders.log_pitch(seen, ids.otto, march(1), none))
   _ = outsider.post_call(Server.ladders.log_ending(seen, ended(:sold, 1)))
   _ = outsider.post_call(Server.ladders.log_late_yes(seen, yes_from(ids.mara, 1)))
   _ = outsider.post_call(Server.ladders.undo(seen))

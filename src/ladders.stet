@@ -151,6 +151,7 @@ export mutation log_pitch(
   seen: Seen<Position>,
   editor_id: Text,
   day: Day,
+  deadline: Day?,
 ) {
   spec id = seen.value.story_id
   claim if old saved_story(db, user, id) is some(was) {
@@ -158,6 +159,7 @@ export mutation log_pitch(
       == (is_current(seen.value, was.ladder)
         and passes_nobody_over(editor_id, was.ladder, db)
         and day <= was.idea.last_useful
+        and (deadline else day) >= day
         and day <= calendar.latest_today(tx.now)
         and was.ladder.late_yes is none
         and every pitch in was.ladder.pitches { pitch.is_back_by(day) })
@@ -175,6 +177,7 @@ export mutation log_pitch(
             sent_on: day,
             outlet: listed.outlet,
             own_limit: was.own_limits.get(editor_id),
+            sent_deadline: deadline,
           },
         ]
       and now.late_yes is none
@@ -195,7 +198,9 @@ export mutation log_pitch(
   }
 
   change_ladder(edit db, user, position.story_id, ladder => {
-    ladder.send(editor_id, entry.outlet, day) catch obstacle { fail explain(obstacle) }
+    ladder.send(editor_id, entry.outlet, day, deadline: deadline) catch obstacle {
+      fail explain(obstacle)
+    }
   })
 }
 
@@ -386,6 +391,8 @@ fn explain(obstacle: Obstacle) -> CallError {
     :never_pitched => calls.invalid("You haven't pitched this story to that editor.")
     :before_last_ending(day) => bad_day("The last editor had this story until {spoken(day)}.")
     :before_pitch(day) => bad_day("You didn't pitch it until {spoken(day)}.")
+    :deadline_before_pitch(day) =>
+      bad_deadline("A deadline can't be before the day sent, {spoken(day)}.")
     :already_on_ladder => calls.invalid("That editor is already on this ladder.")
     :not_waiting => calls.invalid("That editor is no longer waiting for this story.")
     :ladder_is_full => calls.invalid("A ladder has room for {max_rungs} editors.")
@@ -394,4 +401,5 @@ fn explain(obstacle: Obstacle) -> CallError {
 }
 
 fn bad_day(message: Str) -> CallError { calls.invalid(message, field: "day") }
+fn bad_deadline(message: Str) -> CallError { calls.invalid(message, field: "deadline") }
 fn spoken(day: Day) -> Text { zone.format("%B %-d, %Y", day.start_of_day()) }

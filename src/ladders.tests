@@ -25,9 +25,10 @@ pub fn TestStory.ladder(self) -> Ladder { copy @writer.send(Server.stories.one(@
 
 pub fn TestStory.seen(self) -> Seen<Position> { Seen.of(Position(@id, @ladder())) }
 
-pub fn TestStory.pitch(self, day: Day) {
+pub fn TestStory.pitch(self, day: Day, deadline: Day? = none) {
   book = Map.of(@writer.send(Server.editors.list()), it => (it.id, it.editor))
-  @writer.send(Server.ladders.log_pitch(@seen(), @ladder().next_editor(book) else "nobody", day))
+  editor_id = @ladder().next_editor(book) else "nobody"
+  @writer.send(Server.ladders.log_pitch(@seen(), editor_id, day, deadline))
 }
 
 pub fn TestStory.end(self, ending: Ending) {
@@ -87,6 +88,19 @@ test "a stale story can get an answer, but not a new pitch" {
     mine.pitch(march(2))
     mine.end(ended(:refused, 3))
     expect mine.pitch(march(3)) fails e and e.message.contains("last useful date is March 2")
+  })
+}
+
+test "a deadline may be any day from the one sent, even after the last useful date" {
+  deadline = each(march(2), march(25))
+  play(() => {
+    ids = fill_book()
+    mine = TestStory(joined("ann"), [ids.mara])
+    wait(96h)
+    expect mine.pitch(march(2), deadline: march(1)) fails e
+      and e.message == "A deadline can't be before the day sent, March 2, 2027."
+    mine.pitch(march(2), deadline: deadline)
+    expect mine.ladder().open_pitch()?.deadline() == deadline
   })
 }
 
@@ -180,7 +194,7 @@ test "nobody else can touch a ladder" {
       Server.ladders.add(mine.id, ids.pia),
       Server.ladders.remove(mine.id, ids.noor),
       Server.ladders.move(mine.id, ids.noor, none),
-      Server.ladders.log_pitch(mine.seen(), ids.noor, march(1)),
+      Server.ladders.log_pitch(mine.seen(), ids.noor, march(1), none),
       Server.ladders.log_ending(mine.seen(), ended(:sold, 1)),
       Server.ladders.log_late_yes(mine.seen(), yes_from(ids.mara, 1)),
       Server.ladders.undo(mine.seen()),
@@ -205,7 +219,7 @@ test "when several devices log at once, only one of them does" (note: Remark) {
     (ids, ann) = (fill_book(), joined("ann"))
     mine = TestStory(ann, [ids.mara, ids.noor, ids.otto])
     simulate(only: [], () => {
-      pitching = Server.ladders.log_pitch(mine.seen(), ids.mara, march(1))
+      pitching = Server.ladders.log_pitch(mine.seen(), ids.mara, march(1), none)
       pitches = tasks.map_index(3, _ => ann.post_call(pitching))
       expect pitches.count(reply => reply.status() == 200) == 1
 
@@ -244,7 +258,7 @@ test "a pitch is saved once, even if the server crashes or its disk fails" {
     (ids, ann) = (fill_book(), joined("ann"))
     mine = TestStory(ann, [ids.mara, ids.noor])
     same_call = ann.with_header("idempotency-key", "first-pitch")
-    pitching = Server.ladders.log_pitch(mine.seen(), ids.mara, march(1))
+    pitching = Server.ladders.log_pitch(mine.seen(), ids.mara, march(1), none)
     _ = simulate(() => same_call.post_call(pitching))
     same_call.send(pitching)
     expect mine.ladder() == Ladder { pitches: [sent(ids.mara, 1)], waiting: [ids.noor] }

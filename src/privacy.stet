@@ -150,6 +150,7 @@ pub fn log_pitch(
   seen: Seen<Position>,
   editor_id: Text,
   day: Day,
+  deadline: Day?,
 ) -> ProofOnly<Bool> {
   claim result
 
@@ -157,7 +158,7 @@ pub fn log_pitch(
     secret,
     user,
     db,
-    world => ladders.log_pitch(user, edit world, edit tx, seen, editor_id, day),
+    world => ladders.log_pitch(user, edit world, edit tx, seen, editor_id, day, deadline),
   )
 }
 

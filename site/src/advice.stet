@@ -10,6 +10,7 @@ pub view StatusBadge(status: Status) {
 
 table badge(status: Status) -> (Literal, Literal) {
   :overdue       => ("Answer overdue", "warning")
+  :times_up => ("Time's up", "warning")
   :stale_but_out => ("Stale, still out", "danger")
   :ready         => ("Ready to pitch", "primary")
   :needs_editors => ("Needs editors", "warning")
@@ -33,12 +34,13 @@ pub fn detail(ahead: Outlook) -> Text {
   due = ahead.holder()?.ends else ahead.today
   match ahead.status() {
     :needs_editors => "Add editors from the book to the ladder below."
-    :ready => deadline(ahead, "Send it")
+    :ready => timing(ahead, "Send it")
     :out => {
       warning = if due > ahead.last_useful { ", after the last useful date" } else { "" }
-      "An answer is due {days.from_now(due - ahead.today)}{warning}. {deadline(ahead, "If none comes, move on")}"
+      "An answer is due {days.from_now(due - ahead.today)}{warning}. {timing(ahead, "If none comes, move on")}"
     }
-    :overdue => "An answer was due {days.from_now(due - ahead.today)}. {deadline(ahead, "Nudge them, or move on")}"
+    :overdue => "An answer was due {days.from_now(due - ahead.today)}. {timing(ahead, "Nudge them, or move on")}"
+    :times_up => "Their deadline was {days.from_now(due - ahead.today)}. Withdraw it, or give them more time. {timing(ahead, "Move on")}"
     :stale_but_out => "Its last useful date has passed. Withdraw it, or log their answer."
     :stale =>
       "If the story finds a new peg, edit its last useful date and carry on down the ladder."
@@ -47,7 +49,7 @@ pub fn detail(ahead: Outlook) -> Text {
 }
 
 // Says how long the writer can put off `step` at no cost.
-fn deadline(ahead: Outlook, step: Str) -> Text {
+fn timing(ahead: Outlook, step: Str) -> Text {
   next = ahead.next() else return "Nobody else is waiting for it."
   last_day = ahead.move_on_by()
     else return "To try {next.editor.name}, you'd have to withdraw it {by_day(ahead.last_useful, ahead)}."

@@ -21,7 +21,7 @@ pub view LogDialog(entry: Entry, latest_day: Int, on.close) {
     // allow(unchecked-edit): an Entry is a copy, which no refresh can change.
     seen = calls.Seen.of(entry.position)
     match entry.kind {
-      :pitch => await Server.ladders.log_pitch(seen, entry.editor_id, day)
+      :pitch => await Server.ladders.log_pitch(seen, entry.editor_id, day, none)
       :ending(outcome) =>
         await Server.ladders.log_ending(seen, Ending { outcome, day, note: note else "" })
       :late_yes => {

@@ -18,7 +18,7 @@ type Step = pitch | end(Outcome) | late_yes | undo | move_otto_up | remove_noor
 
 fn call_for(step: Step, seen: Seen<Position>, ids: EditorIds) -> ExportCall<()> {
   match step {
-    :pitch => Server.ladders.log_pitch(seen, ids.noor, march(1))
+    :pitch => Server.ladders.log_pitch(seen, ids.noor, march(1), none)
     :end(outcome) => Server.ladders.log_ending(seen, ended(outcome, 1))
     :late_yes => Server.ladders.log_late_yes(seen, yes_from(ids.mara, 1))
     :undo => Server.ladders.undo(seen)

@@ -52,7 +52,7 @@ test "a pitch is offered and accepted down to the first editor who is taking the
     tab.click("I pitched a skipped editor")
     expect tab.texts(css("[role=menuitem]")) == ["Pia at The Daily", "Noor at Fieldnotes"]
 
-    reply = ann.post_call(Server.ladders.log_pitch(mine.seen(), ranked[place], march(1)))
+    reply = ann.post_call(Server.ladders.log_pitch(mine.seen(), ranked[place], march(1), none))
     expect reply.status() == (if is_accepted { 200 } else { 400 })
   })
 }
@@ -62,7 +62,7 @@ test "a skipped editor below the next one can't be pitched, and the next one's f
     (ids, ann) = (fill_book(), joined("ann"))
     mine = TestStory(ann, [ids.noor, ids.mara])
     turn_off(ids.mara, mara)
-    expect ann.send(Server.ladders.log_pitch(mine.seen(), ids.mara, march(1))) fails e
+    expect ann.send(Server.ladders.log_pitch(mine.seen(), ids.mara, march(1), none)) fails e
       and e.message.contains("has moved on")
 
     tab = open_story(mine)
