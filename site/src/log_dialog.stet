@@ -1,7 +1,9 @@
 // The forms for logging a pitch, how it ended, and a late yes.
 import calls
+import form_state
+import time { Date }
 import ../../share/editor { Editor }
-import ../../share/pitch { Day, Ending, LateYes, Outcome, Remark }
+import ../../share/pitch { Day, Ending, LateYes, Limit, Outcome, Remark }
 import ../../share/story { Position }
 import ../../src/ladders
 import ./days
@@ -12,16 +14,18 @@ pub type EntryKind = pitch | ending(Outcome) | late_yes
 
 // What a form is about is fixed when it opens. If the story moves on meanwhile, as on another
 // device, the server refuses the form, and doesn't apply it to the next editor.
-pub data Entry { position: Position, editor_id: Text, editor: Editor, kind: EntryKind }
+pub data Entry { position: Position, editor_id: Text, editor: Editor, limit: Limit?, kind: EntryKind }
 
 pub view LogDialog(entry: Entry, latest_day: Int, on.close) {
   live words = wording(entry.kind)
+  var typed_day: Text? = none
+  live sent_on = Date.parse(@typed_day else "{days.date(latest_day)}")
 
-  fn save(day: Day, note: Remark?) {
+  fn save(day: Day, note: Remark?, deadline: Day?) {
     // allow(unchecked-edit): an Entry is a copy, which no refresh can change.
     seen = calls.Seen.of(entry.position)
     match entry.kind {
-      :pitch => await Server.ladders.log_pitch(seen, entry.editor_id, day, none)
+      :pitch => await Server.ladders.log_pitch(seen, entry.editor_id, day, deadline)
       :ending(outcome) =>
         await Server.ladders.log_ending(seen, Ending { outcome, day, note: note else "" })
       :late_yes => {
@@ -58,7 +62,9 @@ pub view LogDialog(entry: Entry, latest_day: Int, on.close) {
         max="{days.date(latest_day)}"
         required
         data-never-store=""
+        on.input={@typed_day = value}
       />
+      if entry.kind is :pitch { <DeadlineField sent_on={@sent_on} limit={entry.limit}/> }
       <fieldset name="note" class="unboxed">
         if entry.kind is not :pitch {
           <Field label="Note" hint={@words.note_hint} name="note" autocomplete="off"/>
@@ -67,6 +73,39 @@ pub view LogDialog(entry: Entry, latest_day: Int, on.close) {
       <FormButtons accept="Log the {@words.noun}" on.cancel={on.close()}/>
     </form>
   </FormDialog>
+}
+
+view DeadlineField(sent_on: Date?, limit: Limit?) {
+  // A field that has been emptied would take up a new suggestion, so once the writer has changed
+  // the deadline, the suggestion is held as it was.
+  var held: Text? = none
+  live suggested = @held else suggestion(sent_on, limit)
+
+  fn clear() {
+    @held = @suggested
+    await form_state.enter("log-form", "deadline", "")
+  }
+
+  <div>
+    <Field
+      label="Deadline"
+      hint="Optional. The last day that it's theirs."
+      name="deadline"
+      type="date"
+      value={@suggested}
+      data-never-store=""
+      on.input={@held = @suggested}
+    />
+    // Some phones' date pickers can only go back to the suggestion.
+    if limit is not none {
+      <button type="button" class="link" on.click={await clear()}>"Clear the deadline"</button>
+    }
+  </div>
+}
+
+fn suggestion(sent_on: Date?, limit: Limit?) -> Text {
+  deadline = sent_on?.plus_days(limit else return "") else return ""
+  "{deadline}"
 }
 
 data Wording { noun: Text, date_label: Text, note_hint: Text = "" }

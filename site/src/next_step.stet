@@ -15,7 +15,7 @@ pub view NextStep(position: Position, ahead: Outlook) {
   var logging: Entry? = none
 
   fn begin(rung: Rung, kind: EntryKind) {
-    @logging = Entry { position, editor_id: rung.editor_id, editor: rung.editor, kind }
+    @logging = Entry { position, editor_id: rung.editor_id, editor: rung.editor, limit: rung.limit, kind }
   }
 
   <div class="card next-step">

@@ -31,6 +31,9 @@ pub view RungRow(rung: Rung, number: Int?, ahead: Outlook, scale: Scale, childre
           <b>"{if rung.has_own_limit { "own limit" } else { "limit" }} {days.count(limit)}"</b>
         }
       </small>
+      if rung.deadline is some(day) {
+        <small class="deadline"><b>"Deadline {days.short(day)}"</b></small>
+      }
       if not rung.note.is_blank() { <q>{rung.note}</q> }
     </div>
     <div class="when two-lines">
