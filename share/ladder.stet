@@ -1,6 +1,6 @@
 // A story's ladder: the editors who have had it, and then those who are waiting, in rank order.
 import ./editor { Book, Name, WaitDays }
-import ./pitch { Day, Ending, History, LateYes, Limit, Pitch }
+import ./pitch { Day, Ending, History, LateYes, Limit, Pitch, max_new_deadlines }
 
 pub const max_rungs = 50
 
@@ -36,6 +36,8 @@ pub type Obstacle =
   | before_last_ending(Day)
   | before_pitch(Day)
   | deadline_before_pitch(Day)
+  | same_deadline
+  | too_many_deadlines
   | already_on_ladder
   | not_waiting
   | ladder_is_full
@@ -135,6 +137,18 @@ pub fn Ladder.limit_for(self, editor_id: Str, usual: WaitDays) -> Limit? {
   if @story_limit is some(days) and days < usual { days } else { none }
 }
 
+// Whether this is `before`, with that new deadline on its open pitch and no other change.
+pub spec fn Ladder.adds_deadline(self, day: Day, before: Ladder) -> Bool {
+  before.open_pitch() is some(was)
+    and @open_pitch() is some(now)
+    and now.new_deadlines == was.new_deadlines + [day]
+    and Pitch { ..now, new_deadlines: [] } == Pitch { ..was, new_deadlines: [] }
+    and @pitches == before.pitches[..before.pitches.size - 1] + [now]
+    and @waiting == before.waiting
+    and @late_yes == before.late_yes
+    and @keeps_limits(before)
+}
+
 pub fn Ladder.rung_count(self) -> Int { @pitches.size + @waiting.size }
 
 // A late buyer has the story from the day of the sale, and nobody else has it then or afterward.
@@ -150,10 +164,14 @@ pub proof fn a_story_has_one_buyer_at_most(ladder: Ladder, day: Day) {
 
 pub fn Ladder.send(edit self, editor_id: Text, outlet: Name, day: Day, deadline: Day? = none) {
   claim succeeds
-    == ((deadline else day) >= day and old @late_yes is none and every pitch in old @pitches { pitch.is_back_by(day) })
+    == ((deadline else day) >= day
+      and old @late_yes is none
+      and every pitch in old @pitches { pitch.is_back_by(day) })
   claim if succeeds {
     own_limit = (old @own_limits).get(editor_id)
-    @pitches == old @pitches + [Pitch { editor_id, sent_on: day, outlet, own_limit, sent_deadline: deadline }]
+    @pitches
+        == old @pitches
+          + [Pitch { editor_id, sent_on: day, outlet, own_limit, sent_deadline: deadline }]
       and @late_yes is none
   }
 
@@ -222,6 +240,27 @@ pub fn Ladder.end_pitch(edit self, ending: Ending) {
   @pitches[@pitches.size - 1] = Pitch { ..open, ending }
 }
 
+pub fn Ladder.give_until(edit self, deadline: Day) {
+  claim succeeds
+    == (old @open_pitch() is some(pitch)
+      and pitch.sent_on <= deadline
+      and pitch.deadline() != deadline
+      and pitch.new_deadlines.size < 10)
+  claim if succeeds {
+    @adds_deadline(deadline, old self) and @open_pitch()?.deadline() == deadline
+  }
+
+  claim if fails { self == old self }
+  claim never panics
+
+  var open = @open_pitch() else fail Obstacle.not_out
+  if open.new_deadlines.size >= max_new_deadlines { fail Obstacle.too_many_deadlines }
+  if deadline < open.sent_on { fail Obstacle.deadline_before_pitch(open.sent_on) }
+  if deadline == open.deadline() { fail Obstacle.same_deadline }
+  open.new_deadlines.push(deadline)
+  @pitches[@pitches.size - 1] = open
+}
+
 // Takes back the last thing that was logged. An unsent pitch's editor is next again, with the limit
 // that they had, and one who gets the story back stops waiting for it.
 pub fn Ladder.undo(edit self) {
@@ -230,7 +269,9 @@ pub fn Ladder.undo(edit self) {
     @pitches == old @pitches and @waiting == old @waiting and @keeps_limits(old self)
   } else if old @pitches.last() is some(undone) {
     earlier = old @pitches[..@pitches.size - 1]
-    if undone.ending is none {
+    if undone.ending is none and undone.new_deadlines.last() is some(deadline) {
+      (old self).adds_deadline(deadline, self)
+    } else if undone.ending is none {
       @pitches == earlier
         and @waiting == [undone.editor_id] + (old self).waiting_except(undone.editor_id)
         and @own_limits.get(undone.editor_id) == undone.own_limit
@@ -242,7 +283,8 @@ pub fn Ladder.undo(edit self) {
     }
   }
 
-  claim @late_yes is none and not @holder_is_waiting()
+  claim @late_yes is none
+  claim if old @open_pitch()?.new_deadlines.is_empty() != false { not @holder_is_waiting() }
   claim if fails { self == old self }
   claim never panics
 
@@ -251,7 +293,13 @@ pub fn Ladder.undo(edit self) {
     return
   }
 
-  last = copy (@pitches.last() else fail Obstacle.nothing_to_undo)
+  var last = copy (@pitches.last() else fail Obstacle.nothing_to_undo)
+  if last.last_entry_is_deadline() {
+    _ = last.new_deadlines.pop()
+    @pitches[@pitches.size - 1] = last
+    return
+  }
+
   @remove(last.editor_id)
   if last.ending is none {
     _ = @pitches.pop()
@@ -261,8 +309,17 @@ pub fn Ladder.undo(edit self) {
   }
 }
 
-// Nothing calls these two. They prove that a mistaken ending, or a mistaken pitch to the editor at
-// the top, leaves no trace once it's undone.
+// Nothing calls these three. They prove that a mistaken deadline or ending, or a mistaken pitch to
+// the editor at the top, leaves no trace once it's undone.
+pub fn undoing_a_deadline_restores(ladder: Ladder, deadline: Day) -> Bool fails nothing {
+  claim result
+
+  var changed = copy ladder
+  changed.give_until(deadline) catch _ { return true }
+  changed.undo() catch _ { return false }
+  changed == ladder
+}
+
 pub fn undoing_an_ending_restores(ladder: Ladder, ending: Ending) -> Bool fails nothing {
   claim result
 
@@ -273,7 +330,8 @@ pub fn undoing_an_ending_restores(ladder: Ladder, ending: Ending) -> Bool fails 
   changed == ladder
 }
 
-pub fn undoing_a_pitch_restores(ladder: Ladder, outlet: Name, day: Day, deadline: Day?) -> Bool fails nothing {
+pub fn undoing_a_pitch_restores(ladder: Ladder, outlet: Name, day: Day, deadline: Day?) -> Bool
+    fails nothing {
   claim result
 
   first_choice = ladder.waiting.first() else return true

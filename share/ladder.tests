@@ -129,3 +129,26 @@ test "a late yes takes its editor's own limit with their place" {
   ladder.add("mara")
   expect ladder.own_limits.is_empty()
 }
+
+test "a new deadline needs an open pitch, and a different day that isn't before the one sent" {
+  var ladder = Ladder { waiting: ["mara"] }
+  expect ladder.give_until(march(5)) fails Obstacle.not_out
+  ladder.send("mara", "The Ledger", march(2), deadline: march(5))
+  expect ladder.give_until(march(1)) fails Obstacle.deadline_before_pitch(_)
+  expect ladder.give_until(march(5)) fails Obstacle.same_deadline
+  for day in [2, 5] { ladder.give_until(march(day)) }
+  ladder.end_pitch(ended(:refused, 3))
+  expect ladder.give_until(march(9)) fails Obstacle.not_out
+}
+
+test "a pitch takes ten new deadlines besides its own, and undo takes them back one at a time" {
+  var ladder = Ladder { waiting: ["mara", "noor"] }
+  ladder.send("mara", "The Ledger", march(1), deadline: march(10))
+  for day in 11..=20 { ladder.give_until(march(day)) }
+  expect ladder.give_until(march(21)) fails Obstacle.too_many_deadlines
+  ladder.end_pitch(ended(:withdrawn, 4))
+  for day in reverse 10..=20 {
+    ladder.undo()
+    expect ladder.open_pitch()?.deadline() == march(day) and ladder.waiting == ["noor"]
+  }
+}

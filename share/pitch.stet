@@ -12,6 +12,9 @@ pub type Limit = WaitDays
 pub type Outcome = refused | withdrawn | sold
 pub data Ending { outcome: Outcome, day: Day, note: Remark = "" }
 
+pub const max_new_deadlines = 10
+pub type NewDeadlines = List<Day> where it.size <= max_new_deadlines
+
 // The editor has the story until the pitch has an ending.
 pub data Pitch {
   editor_id: Text,
@@ -25,9 +28,20 @@ pub data Pitch {
   own_limit: Limit? = none,
 
   sent_deadline: Day? = none,  // The one that it was sent with.
-} where (ending?.day else sent_on) >= sent_on and (sent_deadline else sent_on) >= sent_on
+  new_deadlines: NewDeadlines = [],  // Those that were logged since, oldest first.
+} where (ending?.day else sent_on) >= sent_on and (sent_deadline else sent_on) >= sent_on and new_deadlines.all(day => day >= sent_on)
 
-pub fn Pitch.deadline(self) -> Day? { @sent_deadline }
+pub fn Pitch.deadline(self) -> Day? {
+  if @new_deadlines.is_empty() { @sent_deadline } else { @new_deadlines.last() }
+}
+
+pub fn Pitch.first_deadline(self) -> Day? {
+  if @sent_deadline is none { @new_deadlines.first() } else { @sent_deadline }
+}
+
+// Whether the last thing that was logged for it is a new deadline.
+pub fn Pitch.last_entry_is_deadline(self) -> Bool { @ending is none and not @new_deadlines.is_empty() }
+
 
 // The number of the day on which its answer is due, from an editor with this usual wait.
 pub fn Pitch.due(self, usual: Int) -> Int {

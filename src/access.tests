@@ -125,6 +125,7 @@ fn try_guess(outsider: TestClient, ids: EditorIds, guess: OwnStory) {
     )
   )
   _ = outsider.post_call(Server.ladders.log_pitch(seen, ids.otto, march(1), none))
+  _ = outsider.post_call(Server.ladders.log_deadline(seen, march(9)))
   _ = outsider.post_call(Server.ladders.log_ending(seen, ended(:sold, 1)))
   _ = outsider.post_call(Server.ladders.log_late_yes(seen, yes_from(ids.mara, 1)))
   _ = outsider.post_call(Server.ladders.undo(seen))
@@ -187,6 +188,8 @@ fn use_a_ladder(writer: TestClient, admin: TestClient, name: Str) {
   theirs.limit_story(4)
   theirs.limit_editor(editor_id, 5)
   theirs.pitch(march(1))
+  theirs.give_until(march(9))
+  writer.send(Server.ladders.undo(theirs.seen()))
   for outcome in Outcome.all {
     theirs.end(ended(outcome, 1))
     writer.send(Server.ladders.undo(theirs.seen()))

@@ -5,7 +5,7 @@ import server/backend { Tx, User }
 import server/private_rows { Private }
 import ../share/editor { Editor }
 import ../share/ladder { Ladder, Obstacle, max_rungs }
-import ../share/pitch { Day, Ending, LateYes, Limit, Pitch }
+import ../share/pitch { Day, Ending, LateYes, Limit, Pitch, max_new_deadlines }
 import ../share/story { Position }
 import ./access
 import ./access { saved_story }
@@ -204,6 +204,32 @@ export mutation log_pitch(
   })
 }
 
+// This has no date of its own, so today's and the last useful date make no difference.
+export mutation log_deadline(user: User, edit db: State, seen: Seen<Position>, deadline: Day) {
+  spec id = seen.value.story_id
+  claim if old saved_ladder(db, user, id) is some(was) {
+    succeeds
+      == (is_current(seen.value, was)
+        and was.open_pitch() is some(open)
+        and open.sent_on <= deadline
+        and open.deadline() != deadline
+        and open.new_deadlines.size < 10)
+  }
+
+  claim if succeeds {
+    old saved_ladder(db, user, id) is some(was)
+      and saved_ladder(db, user, id) is some(now)
+      and now.adds_deadline(deadline, was)
+  }
+
+  claim only_ladder_differs(old db, db, user, id)
+
+  position = current_position(db, user, seen)
+  change_ladder(edit db, user, position.story_id, ladder => {
+    ladder.give_until(deadline) catch obstacle { fail explain(obstacle) }
+  })
+}
+
 // Logs a refusal, a withdrawal or a sale. Any of them may come after the story has gone stale.
 export mutation log_ending(
   user: User,
@@ -291,6 +317,8 @@ export mutation undo(user: User, edit db: State, seen: Seen<Position>) {
       and now.late_yes is none
       and (if seen.value.late_yes is not none {
         now.pitches == was.pitches and now.waiting == was.waiting and now.keeps_limits(was)
+      } else if shown.ending is none and shown.new_deadlines.last() is some(deadline) {
+        was.adds_deadline(deadline, now)
       } else if shown.ending is none {
         now.pitches == earlier
           and now.waiting == [shown.editor_id] + was.waiting_except(shown.editor_id)
@@ -393,6 +421,8 @@ fn explain(obstacle: Obstacle) -> CallError {
     :before_pitch(day) => bad_day("You didn't pitch it until {spoken(day)}.")
     :deadline_before_pitch(day) =>
       bad_deadline("A deadline can't be before the day sent, {spoken(day)}.")
+    :same_deadline => bad_deadline("That's already the deadline.")
+    :too_many_deadlines => calls.invalid("A pitch has room for {max_new_deadlines} new deadlines.")
     :already_on_ladder => calls.invalid("That editor is already on this ladder.")
     :not_waiting => calls.invalid("That editor is no longer waiting for this story.")
     :ladder_is_full => calls.invalid("A ladder has room for {max_rungs} editors.")

@@ -31,6 +31,10 @@ pub fn TestStory.pitch(self, day: Day, deadline: Day? = none) {
   @writer.send(Server.ladders.log_pitch(@seen(), editor_id, day, deadline))
 }
 
+pub fn TestStory.give_until(self, deadline: Day) {
+  @writer.send(Server.ladders.log_deadline(@seen(), deadline))
+}
+
 pub fn TestStory.end(self, ending: Ending) {
   @writer.send(Server.ladders.log_ending(@seen(), ending))
 }
@@ -195,6 +199,7 @@ test "nobody else can touch a ladder" {
       Server.ladders.remove(mine.id, ids.noor),
       Server.ladders.move(mine.id, ids.noor, none),
       Server.ladders.log_pitch(mine.seen(), ids.noor, march(1), none),
+      Server.ladders.log_deadline(mine.seen(), march(5)),
       Server.ladders.log_ending(mine.seen(), ended(:sold, 1)),
       Server.ladders.log_late_yes(mine.seen(), yes_from(ids.mara, 1)),
       Server.ladders.undo(mine.seen()),
@@ -250,6 +255,21 @@ test "an old screen can't log a sale against the next editor, or undo what it ha
     expect ann.send(Server.ladders.log_ending(with_mara, ended(:sold, 1))) fails e
       and e.message.contains("has moved on")
     expect ann.send(Server.ladders.undo(with_mara)) fails e and e.message.contains("has moved on")
+  })
+}
+
+test "a screen that hasn't seen a new deadline can't log another, or undo anything" {
+  play(() => {
+    (ids, ann) = (fill_book(), joined("ann"))
+    mine = TestStory(ann, [ids.mara])
+    mine.pitch(march(1))
+    for day in [5, 12, 5] {
+      before = mine.seen()
+      mine.give_until(march(day))
+      expect ann.send(Server.ladders.log_deadline(before, march(9))) fails e
+        and e.message.contains("has moved on")
+      expect ann.send(Server.ladders.undo(before)) fails e and e.message.contains("has moved on")
+    }
   })
 }
 

@@ -162,6 +162,18 @@ pub fn log_pitch(
   )
 }
 
+pub fn log_deadline(
+  secret: Secret,
+  user: User,
+  db: State,
+  seen: Seen<Position>,
+  deadline: Day,
+) -> ProofOnly<Bool> {
+  claim result
+
+  is_kept(secret, user, db, world => ladders.log_deadline(user, edit world, seen, deadline))
+}
+
 pub fn log_ending(
   secret: Secret,
   user: User,

@@ -1,30 +1,50 @@
 // Three of a writer's devices show the same screen, and all call at once. Each generated input is
 // run with the tasks in another order.
-import calls { ExportCall, Seen }
+import calls { Seen }
 import tasks
-import server/scenarios
+import server/scenarios { TestClient }
 import ../../share/editor { Book }
 import ../../share/ladder { Ladder }
-import ../../share/pitch { Outcome, ended, march, yes_from }
+import ../../share/pitch { Day, Outcome, ended, march, yes_from }
 import ../../share/story { Position }
 import ../account { signed_in }
 import ../editors { EditorIds, fill_book, noor }
-import ../ladders { TestStory }
+import ../ladders { TestStory, limit_change }
 import ../main { play }
 
 with scenarios
 
-type Step = pitch | end(Outcome) | late_yes | undo | move_otto_up | remove_noor
+type Step =
+  | pitch
+  | end(Outcome)
+  | late_yes
+  | deadline(is_later: Bool)
+  | undo
+  | move_otto_up
+  | remove_noor
+  | limit_noor
+  | limit_story
 
-fn call_for(step: Step, seen: Seen<Position>, ids: EditorIds) -> ExportCall<()> {
-  match step {
-    :pitch => Server.ladders.log_pitch(seen, ids.noor, march(1), none)
-    :end(outcome) => Server.ladders.log_ending(seen, ended(outcome, 1))
-    :late_yes => Server.ladders.log_late_yes(seen, yes_from(ids.mara, 1))
-    :undo => Server.ladders.undo(seen)
-    :move_otto_up => Server.ladders.move(seen.value.story_id, ids.otto, ids.noor)
-    :remove_noor => Server.ladders.remove(seen.value.story_id, ids.noor)
+fn deadline(is_later: Bool) -> Day {
+  march(if is_later { 12 } else { 5 })
+}
+
+// Returns the reply's status.
+fn post(writer: TestClient, step: Step, seen: Seen<Position>, ids: EditorIds) -> Int {
+  (id, to_four) = (seen.value.story_id, limit_change(none, 4))
+  reply = match step {
+    :pitch => writer.post_call(Server.ladders.log_pitch(seen, ids.noor, march(1), none))
+    :end(outcome) => writer.post_call(Server.ladders.log_ending(seen, ended(outcome, 1)))
+    :late_yes => writer.post_call(Server.ladders.log_late_yes(seen, yes_from(ids.mara, 1)))
+    :deadline(is_later) => writer.post_call(Server.ladders.log_deadline(seen, deadline(is_later)))
+    :undo => writer.post_call(Server.ladders.undo(seen))
+    :move_otto_up => writer.post_call(Server.ladders.move(id, ids.otto, ids.noor))
+    :remove_noor => writer.post_call(Server.ladders.remove(id, ids.noor))
+    :limit_noor => writer.post_call(Server.ladders.set_own_limit(id, ids.noor, to_four))
+    :limit_story => writer.post_call(Server.ladders.set_story_limit(id, to_four))
   }
+
+  reply.status()
 }
 
 // What a step does when it has the ladder to itself. Returns whether it's accepted.
@@ -32,11 +52,16 @@ fn take_alone(edit ladder: Ladder, step: Step, shown: Ladder, ids: EditorIds) ->
   match step {
     :move_otto_up => ladder.move(ids.otto, ids.noor)
     :remove_noor => ladder.remove(ids.noor)
+    :limit_noor if ladder.own_limits.has(ids.noor) => return false
+    :limit_noor => ladder.set_own_limit(ids.noor, 4) catch _ { return false }
+    :limit_story if ladder.story_limit is not none => return false
+    :limit_story => ladder.story_limit = 4
     _ if ladder.pitches != shown.pitches or ladder.late_yes != shown.late_yes => return false
     :pitch if ladder.waiting.first() != shown.waiting.first() => return false
     :pitch => ladder.send(shown.waiting[0], noor.outlet, march(1)) catch _ { return false }
     :end(outcome) => ladder.end_pitch(ended(outcome, 1)) catch _ { return false }
     :late_yes => ladder.sell_late(yes_from(ids.mara, 1)) catch _ { return false }
+    :deadline(is_later) => ladder.give_until(deadline(is_later)) catch _ { return false }
     :undo => ladder.undo() catch _ { return false }
   }
 
@@ -53,7 +78,7 @@ test "calls at the same time take effect one after another" (is_out: Bool, steps
     if not is_out { mine.end(ended(:refused, 1)) }
     (shown, seen) = (mine.ladder(), mine.seen())
 
-    statuses = tasks.map(steps, step => mine.writer.post_call(call_for(step, seen, ids)).status())
+    statuses = tasks.map(steps, step => post(mine.writer, step, seen, ids))
 
     // Some order has to explain every reply, and what's saved at the end.
     saved = mine.ladder()
