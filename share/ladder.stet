@@ -255,7 +255,7 @@ pub fn Ladder.give_until(edit self, deadline: Day) {
 
   var open = @open_pitch() else fail Obstacle.not_out
   if open.new_deadlines.size >= max_new_deadlines { fail Obstacle.too_many_deadlines }
-  if deadline < open.sent_on { fail Obstacle.deadline_before_pitch(open.sent_on) }
+  if deadline < open.sent_on { fail Obstacle.before_pitch(open.sent_on) }
   if deadline == open.deadline() { fail Obstacle.same_deadline }
   open.new_deadlines.push(deadline)
   @pitches[@pitches.size - 1] = open

@@ -134,7 +134,7 @@ test "a new deadline needs an open pitch, and a different day that isn't before 
   var ladder = Ladder { waiting: ["mara"] }
   expect ladder.give_until(march(5)) fails Obstacle.not_out
   ladder.send("mara", "The Ledger", march(2), deadline: march(5))
-  expect ladder.give_until(march(1)) fails Obstacle.deadline_before_pitch(_)
+  expect ladder.give_until(march(1)) fails Obstacle.before_pitch(_)
   expect ladder.give_until(march(5)) fails Obstacle.same_deadline
   for day in [2, 5] { ladder.give_until(march(day)) }
   ladder.end_pitch(ended(:refused, 3))

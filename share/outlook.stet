@@ -28,6 +28,7 @@ pub data Rung {
   limit: Limit? = none,  // The one that applies to a waiting editor.
   has_own_limit: Bool = false,
   deadline: Int? = none,
+  first_deadline: Int? = none,
 }
 
 pub fn Rung.can_be_tried(self) -> Bool { @standing is :in_time | :tight }
@@ -127,7 +128,9 @@ pub fn Outlook.new(
 // next day.
 spec fn Rung.shows(self, pitch: Pitch, book: Book, today: DayNumber) -> Bool {
   if @editor_id != pitch.editor_id or @starts != pitch.sent_on.day_number() { return false }
-  if @deadline != pitch.deadline()?.day_number() { return false }
+  given = (if pitch.sent_deadline is some(day) { [day] } else { [] }) + pitch.new_deadlines
+  if @first_deadline != given.first()?.day_number() { return false }
+  if @deadline != given.last()?.day_number() { return false }
   if book.get(@editor_id) is some(listed) {
     if @editor != Editor { ..listed, outlet: pitch.outlet else listed.original_outlet() } {
       return false
@@ -155,6 +158,7 @@ fn tried_rung(pitch: Pitch, book: Book, today: DayNumber) -> Rung {
     ends: due,
     standing: if today > due { :overdue } else { :out },
     deadline: pitch.deadline()?.day_number(),
+    first_deadline: pitch.first_deadline()?.day_number(),
   }
 
   ending = pitch.ending else return open

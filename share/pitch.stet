@@ -27,9 +27,12 @@ pub data Pitch {
   // The limit that the editor had while they were waiting. It's kept only for an undo to put back.
   own_limit: Limit? = none,
 
-  sent_deadline: Day? = none,  // The one that it was sent with.
+  sent_deadline: Day? = none,        // The one that it was sent with.
   new_deadlines: NewDeadlines = [],  // Those that were logged since, oldest first.
-} where (ending?.day else sent_on) >= sent_on and (sent_deadline else sent_on) >= sent_on and new_deadlines.all(day => day >= sent_on)
+}
+  where (ending?.day else sent_on) >= sent_on
+    and (sent_deadline else sent_on) >= sent_on
+    and new_deadlines.all(day => day >= sent_on)
 
 pub fn Pitch.deadline(self) -> Day? {
   if @new_deadlines.is_empty() { @sent_deadline } else { @new_deadlines.last() }
@@ -40,8 +43,9 @@ pub fn Pitch.first_deadline(self) -> Day? {
 }
 
 // Whether the last thing that was logged for it is a new deadline.
-pub fn Pitch.last_entry_is_deadline(self) -> Bool { @ending is none and not @new_deadlines.is_empty() }
-
+pub fn Pitch.last_entry_is_deadline(self) -> Bool {
+  @ending is none and not @new_deadlines.is_empty()
+}
 
 // The number of the day on which its answer is due, from an editor with this usual wait.
 pub fn Pitch.due(self, usual: Int) -> Int {

@@ -205,28 +205,28 @@ export mutation log_pitch(
 }
 
 // This has no date of its own, so today's and the last useful date make no difference.
-export mutation log_deadline(user: User, edit db: State, seen: Seen<Position>, deadline: Day) {
+export mutation log_deadline(user: User, edit db: State, seen: Seen<Position>, day: Day) {
   spec id = seen.value.story_id
   claim if old saved_ladder(db, user, id) is some(was) {
     succeeds
       == (is_current(seen.value, was)
         and was.open_pitch() is some(open)
-        and open.sent_on <= deadline
-        and open.deadline() != deadline
+        and open.sent_on <= day
+        and open.deadline() != day
         and open.new_deadlines.size < 10)
   }
 
   claim if succeeds {
     old saved_ladder(db, user, id) is some(was)
       and saved_ladder(db, user, id) is some(now)
-      and now.adds_deadline(deadline, was)
+      and now.adds_deadline(day, was)
   }
 
   claim only_ladder_differs(old db, db, user, id)
 
   position = current_position(db, user, seen)
   change_ladder(edit db, user, position.story_id, ladder => {
-    ladder.give_until(deadline) catch obstacle { fail explain(obstacle) }
+    ladder.give_until(day) catch obstacle { fail explain(obstacle) }
   })
 }
 
@@ -420,8 +420,8 @@ fn explain(obstacle: Obstacle) -> CallError {
     :before_last_ending(day) => bad_day("The last editor had this story until {spoken(day)}.")
     :before_pitch(day) => bad_day("You didn't pitch it until {spoken(day)}.")
     :deadline_before_pitch(day) =>
-      bad_deadline("A deadline can't be before the day sent, {spoken(day)}.")
-    :same_deadline => bad_deadline("That's already the deadline.")
+      calls.invalid("A deadline can't be before the day sent, {spoken(day)}.", field: "deadline")
+    :same_deadline => bad_day("That's already the deadline.")
     :too_many_deadlines => calls.invalid("A pitch has room for {max_new_deadlines} new deadlines.")
     :already_on_ladder => calls.invalid("That editor is already on this ladder.")
     :not_waiting => calls.invalid("That editor is no longer waiting for this story.")
@@ -431,5 +431,4 @@ fn explain(obstacle: Obstacle) -> CallError {
 }
 
 fn bad_day(message: Str) -> CallError { calls.invalid(message, field: "day") }
-fn bad_deadline(message: Str) -> CallError { calls.invalid(message, field: "deadline") }
 fn spoken(day: Day) -> Text { zone.format("%B %-d, %Y", day.start_of_day()) }

@@ -10,7 +10,7 @@ pub view StatusBadge(status: Status) {
 
 table badge(status: Status) -> (Literal, Literal) {
   :overdue       => ("Answer overdue", "warning")
-  :times_up => ("Time's up", "warning")
+  :times_up      => ("Time's up", "warning")
   :stale_but_out => ("Stale, still out", "danger")
   :ready         => ("Ready to pitch", "primary")
   :needs_editors => ("Needs editors", "warning")

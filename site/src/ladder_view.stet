@@ -38,7 +38,13 @@ view WaitingRungs(story_id: Str, ahead: Outlook, scale: Scale, on.limit: Rung) {
   <sortable.Column class="waiting" board={@board} index={0} label="Editors who are waiting">
     view row(rung) {
       <div class.is-dragging={@board.holding is not none}>
-        <WaitingRung story_id={story_id} rung={rung} ahead={ahead} scale={scale} on.limit={on.limit(rung)}/>
+        <WaitingRung
+          story_id={story_id}
+          rung={rung}
+          ahead={ahead}
+          scale={scale}
+          on.limit={on.limit(rung)}
+        />
       </div>
     }
   </sortable.Column>

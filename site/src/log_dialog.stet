@@ -1,4 +1,4 @@
-// The forms for logging a pitch, how it ended, and a late yes.
+// The forms for logging a pitch, a new deadline, how it ended, and a late yes.
 import calls
 import form_state
 import time { Date }
@@ -10,22 +10,32 @@ import ./days
 import ./form_dialog { FormDialog }
 import ./layout { Field, FormButtons }
 
-pub type EntryKind = pitch | ending(Outcome) | late_yes
+pub type EntryKind = pitch | deadline | ending(Outcome) | late_yes
 
 // What a form is about is fixed when it opens. If the story moves on meanwhile, as on another
 // device, the server refuses the form, and doesn't apply it to the next editor.
-pub data Entry { position: Position, editor_id: Text, editor: Editor, limit: Limit?, kind: EntryKind }
+pub data Entry {
+  position: Position,
+  editor_id: Text,
+  editor: Editor,
+  limit: Limit?,
+  kind: EntryKind,
+}
 
 pub view LogDialog(entry: Entry, latest_day: Int, on.close) {
   live words = wording(entry.kind)
+
+  // A deadline is the one date that may be in the future.
+  live latest: Text? = if entry.kind is :deadline { none } else { "{days.date(latest_day)}" }
   var typed_day: Text? = none
-  live sent_on = Date.parse(@typed_day else "{days.date(latest_day)}")
+  live sent_on = Date.parse(@typed_day else @latest else "")
 
   fn save(day: Day, note: Remark?, deadline: Day?) {
     // allow(unchecked-edit): an Entry is a copy, which no refresh can change.
     seen = calls.Seen.of(entry.position)
     match entry.kind {
       :pitch => await Server.ladders.log_pitch(seen, entry.editor_id, day, deadline)
+      :deadline => await Server.ladders.log_deadline(seen, day)
       :ending(outcome) =>
         await Server.ladders.log_ending(seen, Ending { outcome, day, note: note else "" })
       :late_yes => {
@@ -48,6 +58,9 @@ pub view LogDialog(entry: Entry, latest_day: Int, on.close) {
         <h2>"Log a {@words.noun}"</h2>
         <p>"{entry.editor.name} at {entry.editor.outlet}"</p>
       </hgroup>
+      if entry.kind is :deadline and entry.position.last_pitch?.deadline() is some(current) {
+        <p>"The deadline is now {days.long(current.day_number())}."</p>
+      }
       if entry.kind is :pitch and not entry.editor.takes_pitches {
         <p class="alert warning">
           "{entry.editor.name} isn't taking pitches. Log this only if you've already sent it."
@@ -58,15 +71,15 @@ pub view LogDialog(entry: Entry, latest_day: Int, on.close) {
         label={@words.date_label}
         name="day"
         type="date"
-        value="{days.date(latest_day)}"
-        max="{days.date(latest_day)}"
+        value={@latest else ""}
+        max={@latest}
         required
         data-never-store=""
         on.input={@typed_day = value}
       />
       if entry.kind is :pitch { <DeadlineField sent_on={@sent_on} limit={entry.limit}/> }
       <fieldset name="note" class="unboxed">
-        if entry.kind is not :pitch {
+        if entry.kind is :ending(_) | :late_yes {
           <Field label="Note" hint={@words.note_hint} name="note" autocomplete="off"/>
         }
       </fieldset>
@@ -113,6 +126,7 @@ data Wording { noun: Text, date_label: Text, note_hint: Text = "" }
 fn wording(kind: EntryKind) -> Wording {
   match kind {
     :pitch => Wording { noun: "pitch", date_label: "Sent on" }
+    :deadline => Wording { noun: "new deadline", date_label: "Theirs until" }
     :ending(:refused) => Wording {
       noun: "refusal",
       date_label: "Refused on",
@@ -137,6 +151,7 @@ pub fn last_noun(position: Position) -> Text {
   kind: EntryKind = match (position.late_yes, position.last_pitch?.ending) {
     (some(_), _) => :late_yes
     (none, some(ending)) => :ending(ending.outcome)
+    (none, none) if position.last_pitch?.last_entry_is_deadline() == true => :deadline
     (none, none) => :pitch
   }
 

@@ -15,7 +15,13 @@ pub view NextStep(position: Position, ahead: Outlook) {
   var logging: Entry? = none
 
   fn begin(rung: Rung, kind: EntryKind) {
-    @logging = Entry { position, editor_id: rung.editor_id, editor: rung.editor, limit: rung.limit, kind }
+    @logging = Entry {
+      position,
+      editor_id: rung.editor_id,
+      editor: rung.editor,
+      limit: rung.limit,
+      kind,
+    }
   }
 
   <div class="card next-step">
@@ -37,6 +43,9 @@ pub view NextStep(position: Position, ahead: Outlook) {
           </button>
           <button on.click={begin(holder, :ending(:withdrawn))}>
             <Icon name={icons.corner_up_left}/>"Withdrawn"
+          </button>
+          <button on.click={begin(holder, :deadline)}>
+            <Icon name={icons.timer}/>"New deadline"
           </button>
           <MailLink rung={holder}/>
         } else if ahead.can_log_pitch() and ahead.next() is some(next) {

@@ -32,7 +32,12 @@ pub view RungRow(rung: Rung, number: Int?, ahead: Outlook, scale: Scale, childre
         }
       </small>
       if rung.deadline is some(day) {
-        <small class="deadline"><b>"Deadline {days.short(day)}"</b></small>
+        <small class="deadline">
+          <b>"Deadline {days.short(day)}"</b>
+          if rung.first_deadline is some(first) and first != day {
+            ", at first {days.short(first)}"
+          }
+        </small>
       }
       if not rung.note.is_blank() { <q>{rung.note}</q> }
     </div>

@@ -51,7 +51,9 @@ view LadderCard(own: OwnStory, listings: List<Listing>, ahead: Outlook) {
       <hgroup>
         <h2>"The ladder"</h2>
         if not @is_sold {
-          <p>"Put your first choice at the top. Drag an editor up or down, and the dates follow."</p>
+          <p>
+            "Put your first choice at the top. Drag an editor up or down, and the dates follow."
+          </p>
         }
       </hgroup>
       if not @is_sold {

@@ -87,6 +87,7 @@ test "a stray Escape doesn't throw away a number or a date" {
   (opener, field, typed) = each(
     ("Set a story limit", "Limit in days", "4"),
     ("Set a limit for Noor", "Limit in days", "4"),
+    ("New deadline", "Theirs until", "2027-03-12"),
   )
   play(() => {
     (ids, ann) = (fill_book(), joined("ann"))
