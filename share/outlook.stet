@@ -296,6 +296,14 @@ pub fn Outlook.move_on_by(self) -> Int? {
   @waiting[0].starts + @last_useful - has_to_fit
 }
 
+// What to advise if the open pitch leaves no try. This is the last day on which the next editor
+// could be pitched with time for their whole turn, or none if that has passed.
+pub fn Outlook.withdraw_by(self) -> Int? {
+  next = try @next()
+  last_day = @last_useful - (next.ends - next.starts)
+  if last_day < @latest_day() { none } else { last_day }
+}
+
 // ## What the page tells a writer, in terms of their ladder and the book
 
 // The page advises `next`, and also offers `passed_over`. The server goes by `may_pitch`.
@@ -511,6 +519,28 @@ pub proof fn time_is_promised_only_if_every_answer_fits(
   prove if 0 < ahead.cutoff < ahead.waiting.size {
     ahead.waiting[ahead.cutoff - 1].standing is :tight
   }
+}
+
+// If the story is withdrawn on some day, the next editor's turn ends in time just if that's no
+// later than the advised one. With no advised day, it's too late for that already.
+pub proof fn withdrawing_as_advised_leaves_time_for_the_next(
+  ladder: Ladder,
+  withdrawn: Ladder,
+  book: Book,
+  today: DayNumber,
+  last_useful: DayNumber,
+  later: DayNumber,
+) {
+  require withdrawn.waiting == ladder.waiting and withdrawn.keeps_limits(ladder)
+  require withdrawn.pitches.last()?.ending?.day.day_number() == later
+
+  spec ahead = Outlook(ladder, book, today, last_useful)
+  claim if later >= ahead.latest_day()
+      and Outlook(withdrawn, book, later, last_useful).next() is some(next) {
+    (next.standing is :in_time) == (ahead.withdraw_by() is some(last_day) and later <= last_day)
+  }
+
+  claim if ahead.withdraw_by() is some(last_day) { ahead.latest_day() <= last_day < last_useful }
 }
 
 pub proof fn no_edit_to_the_book_moves_a_pitch(

@@ -72,3 +72,9 @@ test "a late yes sells a story at the publication of its editor's last pitch" {
   expect outlook.rungs().map(rung => rung.standing)
     == [:ended(:refused), :ended(:withdrawn), :ended(:refused), :late_yes]
 }
+
+// The writer has flown west since they logged the pitch.
+test "nobody is advised to withdraw a pitch before the day that it was sent" {
+  ladder = Ladder { pitches: [sent("otto", 19)], waiting: ["pia"] }
+  expect in_march(ladder, today: 18, last_useful: 20).withdraw_by() is none
+}

@@ -51,9 +51,7 @@ pub fn detail(ahead: Outlook) -> Text {
 // Says how long the writer can put off `step` at no cost.
 fn timing(ahead: Outlook, step: Str) -> Text {
   next = ahead.next() else return "Nobody else is waiting for it."
-  last_day = ahead.move_on_by()
-    else return "To try {next.editor.name}, you'd have to withdraw it {by_day(ahead.last_useful, ahead)}."
-
+  last_day = ahead.move_on_by() else return withdrawal(ahead, next)
   if ahead.tight() is some(tight) {
     return "{step} {by_day(last_day, ahead)}. {tight_warning(tight)}"
   }
@@ -65,6 +63,15 @@ fn timing(ahead: Outlook, step: Str) -> Text {
   }
 
   "{step} {by_day(last_day, ahead)} to leave time for {kept}."
+}
+
+// For an open pitch that leaves no try.
+fn withdrawal(ahead: Outlook, next: Rung) -> Text {
+  last_day = ahead.withdraw_by() else ahead.last_useful
+  is_early = ahead.holder()?.deadline is some(deadline) and last_day < deadline
+  early = if is_early { ", which is before the deadline that you gave" } else { "" }
+  warning = if ahead.withdraw_by() is none { " {tight_warning(next)}" } else { "" }
+  "To try {next.editor.name}, you'd have to withdraw it {by_day(last_day, ahead)}{early}.{warning}"
 }
 
 fn tight_warning(rung: Rung) -> Text {

@@ -9,6 +9,7 @@ import /src/editors { fill_book }
 import /src/ladders { TestStory }
 import /src/main { play }
 import /src/stories { bees }
+import ./deadlines { status }
 import ./logging { summary }
 import ./ranking { open_story }
 
@@ -72,5 +73,38 @@ test "the advice says if an answer is due after the last useful date, until the 
     mine.pitch(march(1))
     wait(24h * (today - 1))
     expect summary(open_story(mine)) == ["With Otto at Longhand", advised]
+  })
+}
+
+test "if the open pitch leaves no try, the writer is told when they'd have to withdraw it" {
+  early = "which is before the deadline that you gave."
+  (today, limit, advised) = each<(Int, Int?, Text)>(
+    (1, none, "by Mar 18, {early}"),
+    (18, none, "today, {early}"),
+    (19, none, "by Mar 20, {early} Pia would usually answer too late."),
+    (1, 6, "by Mar 14, {early}"),
+    (15, 6, "by Mar 20, {early} Pia's limit runs past the last useful date."),
+  )
+  play(() => {
+    ids = fill_book()
+    mine = TestStory(joined("ann"), [ids.otto, ids.pia])
+    mine.limit_editor(ids.pia, limit)
+    mine.pitch(march(1), deadline: march(25))
+    wait(24h * (today - 1))
+    expect summary(open_story(mine)) == [
+      "0 of 1",
+      "With Otto at Longhand",
+      "An answer is due in {25 - today} days, after the last useful date. To try Pia, you'd have to withdraw it {advised}",
+    ]
+  })
+}
+
+test "a stale story's status says so before it says that time's up" {
+  play(() => {
+    ids = fill_book()
+    mine = TestStory(joined("ann"), [ids.otto, ids.pia])
+    mine.pitch(march(1), deadline: march(25))
+    wait(24h * 25)
+    expect status(open_story(mine)) == "Stale, still out"
   })
 }

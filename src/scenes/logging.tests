@@ -114,7 +114,7 @@ test "a writer is told when waiting would use up all the time that's left" {
     expect summary(open_story(mine)) == [
       "0 of 1",
       "With Otto at Longhand",
-      "An answer is due in 14 days, after the last useful date. To try Pia, you'd have to withdraw it by Mar 9.",
+      "An answer is due in 14 days, after the last useful date. To try Pia, you'd have to withdraw it by Mar 7.",
     ]
   })
 }
