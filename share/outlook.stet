@@ -474,7 +474,7 @@ pub proof fn the_day_to_move_on_by_is_the_last_safe_one(
 }
 
 // Whether every waiting editor who is taking pitches would answer by the last useful date.
-spec fn all_answer_in_time(
+pub spec fn all_answer_in_time(
   ladder: Ladder,
   book: Book,
   today: DayNumber,

@@ -4,6 +4,7 @@ import icons { Icon }
 import router
 import widgets/dialog
 import ../../share/editor { Listing }
+import ../../share/fit { Offer }
 import ../../share/outlook { Outlook }
 import ../../share/story { OwnStory, Position }
 import ../../src/editors
@@ -11,6 +12,7 @@ import ../../src/ladders
 import ../../src/stories
 import ./days
 import ./editor_picker { EditorPicker }
+import ./fit_offer { FitOffer }
 import ./idea_dialog { EditIdeaDialog }
 import ./ladder_view { LadderView }
 import ./layout { Shell }
@@ -34,15 +36,16 @@ view StoryScreen(id: Text) at "/stories/{id}" in Shell {
   }
 
   live ahead = Outlook(@shown_ladder, @book, days.today, @own.idea.last_useful.day_number())
+  live offer = fit.offer(@shown_ladder, @book, days.today, @ahead.last_useful)
 
   // The subject is kept out of the title, which a browser saves in its history.
   <title>"Your story"</title>
   <StoryHeader own={@own}/>
   <NextStep position={Position(id, @own.ladder)} ahead={@ahead}/>
-  <LadderCard own={@own} listings={@listings} ahead={@ahead}/>
+  <LadderCard own={@own} listings={@listings} ahead={@ahead} offer={@offer}/>
 }
 
-view LadderCard(own: OwnStory, listings: List<Listing>, ahead: Outlook) {
+view LadderCard(own: OwnStory, listings: List<Listing>, ahead: Outlook, offer: Offer?) {
   live is_sold = own.ladder.is_sold()
   var limiting: Limited? = none
 
@@ -67,6 +70,7 @@ view LadderCard(own: OwnStory, listings: List<Listing>, ahead: Outlook) {
         </button>
       }
     </div>
+    if offer is some(offered) { <FitOffer own={own} offer={offered}/> }
     <LadderView story_id={own.id} ahead={ahead} on.limit={@limiting = :editor(value)}/>
     if not @is_sold {
       <div class="ladder-foot">

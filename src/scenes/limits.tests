@@ -3,11 +3,12 @@
 import test_tabs { BrowserTab, css }
 import server/scenarios { wait }
 import /src/account { joined }
-import /src/editors { EditorIds, fill_book }
+import /src/editors { EditorIds, fill_book, otto }
 import /src/ladders { TestStory }
 import /src/main { play }
 import ./logging { summary }
 import ./ranking { mark, names_and_mark, open_story, turn_dates }
+import ./skipped { turn_off }
 
 with scenarios, test_tabs
 
@@ -99,5 +100,33 @@ test "a limit's form that's open for an editor who has left the ranking is refus
     wait(15s)
     tab.click("Save")
     expect tab.has_text(css("dialog"), "no longer waiting") and mine.ladder().own_limits.is_empty()
+  })
+}
+
+pub fn offer(tab: BrowserTab) -> List<Text> { tab.texts(css(".fit-offer > *")) }
+
+test "one click sets the longest story limit that fits everyone in" {
+  play(() => {
+    tab = open_story(all_four(fill_book()))
+    expect offer(tab)
+      == ["A story limit of 7 days would leave time for every answer.", "Fit everyone in"]
+    tab.click("Fit everyone in")
+    expect turn_dates(tab)[3] == "Mar 18 – Mar 20" and tab.is_visible("Story limit: 7 days")
+    expect offer(tab).is_empty()
+
+    type_limit(tab, "Set a limit for Otto", "12")
+    tab.click("Fit everyone in")
+    expect tab.is_visible("Story limit: 2 days") and turn_dates(tab)[2] == "Mar 5 – Mar 17"
+    type_limit(tab, "Set a limit for Otto", "17")
+    expect offer(tab) == ["No story limit fits everyone in, not even one day."]
+  })
+}
+
+test "there's no offer if everyone who is taking pitches fits" {
+  play(() => {
+    ids = fill_book()
+    mine = all_four(ids)
+    turn_off(ids.otto, otto)
+    expect offer(open_story(mine)).is_empty()
   })
 }

@@ -7,7 +7,7 @@ import /src/editors { fill_book }
 import /src/ladders { TestStory }
 import /src/main { play }
 import ./deadlines { status }
-import ./limits { all_four }
+import ./limits { all_four, offer }
 import ./ranking { open_story, turn_dates, verdicts }
 
 with scenarios, test_tabs
@@ -33,6 +33,7 @@ test "a writer gives an editor more time, and takes that back" {
     expect turn_dates(tab)
       == ["Mar 1 – Mar 12", "Mar 12 – Mar 15", "Mar 15 – Mar 19", "Mar 19 – Mar 21"]
     expect verdicts(tab)[3] == "Tight: may answer too late"
+    expect offer(tab)[0] == "A story limit of 3 days would leave time for every answer."
 
     for (day, refusal) in [
       ("2027-02-28", "You didn't pitch it until March 1, 2027."),
