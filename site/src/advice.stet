@@ -40,7 +40,11 @@ pub fn detail(ahead: Outlook) -> Text {
       "An answer is due {days.from_now(due - ahead.today)}{warning}. {timing(ahead, "If none comes, move on")}"
     }
     :overdue => "An answer was due {days.from_now(due - ahead.today)}. {timing(ahead, "Nudge them, or move on")}"
-    :times_up => "Their deadline was {days.from_now(due - ahead.today)}. Withdraw it, or give them more time. {timing(ahead, "Move on")}"
+    :times_up => {
+      choice = "Give them more time, or withdraw it"
+      rest = if ahead.next() is none { "{choice}." } else { timing(ahead, choice) }
+      "Their deadline was {days.from_now(due - ahead.today)}. {rest}"
+    }
     :stale_but_out => "Its last useful date has passed. Withdraw it, or log their answer."
     :stale =>
       "If the story finds a new peg, edit its last useful date and carry on down the ladder."

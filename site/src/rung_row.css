@@ -46,10 +46,11 @@
 
 @media (max-width: 56rem) {
   .rung {
-    grid-template: "rails who tools" "rails when when" "rails track track" / 2.6rem 1fr auto;
+    grid-template: "rails who tools" "rails when tools" "rails track track" / 2.6rem 1fr auto;
     column-gap: .75rem;
   }
 
   .who { padding-bottom: .2rem }
+  .tools { flex-direction: column-reverse; gap: .25rem }
   .when { display: flex; flex-wrap: wrap; align-items: baseline; gap: 0 .6rem }
 }

@@ -17,8 +17,7 @@ with scenarios, test_tabs
 pub fn status(tab: BrowserTab) -> Text { tab.texts(css(".badge")).join(", ") }
 
 test "when time's up it's the writer's move, even if nobody else is waiting" {
-  (waiting, timing) =
-    each((1, "Move on by Mar 17 to leave time for Noor."), (0, "Nobody else is waiting for it."))
+  (waiting, timing) = each((1, " by Mar 17 to leave time for Noor."), (0, "."))
   play(() => {
     ids = fill_book()
     mine = TestStory(joined("ann"), [ids.mara, ids.noor][..1 + waiting])
@@ -27,7 +26,7 @@ test "when time's up it's the writer's move, even if nobody else is waiting" {
     tab = open_story(mine)
     expect status(tab) == "Time's up"
     expect summary(tab).last()
-      == "Their deadline was yesterday. Withdraw it, or give them more time. {timing}"
+      == "Their deadline was yesterday. Give them more time, or withdraw it{timing}"
     tab.click("Stories")
     expect tab.texts(css("[aria-label='Your move'] .badge")) == ["Time's up"]
   })

@@ -117,7 +117,9 @@ test "a ladder with the longest names and waits fits a phone, and links to the n
       name: letter.repeat(80),
     })))
 
-    tab = open_story(TestStory(joined("ann"), ids))
+    mine = TestStory(joined("ann"), ids)
+    mine.limit_editor(ids[0], 365)
+    tab = open_story(mine)
     tab.resize(360, 740)
     expect verdicts(tab) == ["Tight: may answer too late", "346 days too late", "711 days too late"]
     expect not tab.overflows_horizontally(css("html"))
