@@ -3,7 +3,7 @@ import server/access_test { Customer }
 import server/scenarios { TestClient, anonymous, checkpoint, wait }
 import server/two_worlds
 import ../share/editor { Editor }
-import ../share/pitch { Ending, LateYes, Outcome, ended, march, sent, yes_from }
+import ../share/pitch { Ending, LateYes, Outcome, Pitch, ended, march, sent, yes_from }
 import ../share/story { Idea, Position }
 import ./account { joined, signed_in }
 import ./editors { EditorIds, fill_book, mara, noor }
@@ -44,7 +44,7 @@ test "only staff can tell what a member's email address is" with scenarios {
 // The two worlds share only what the book's figures are made of: who has a story, and when each
 // editor answered.
 test "nothing that others read or do tells them what's in a story" with scenarios {
-  set_time_limit(5m)
+  set_time_limit(20m)
   two_worlds.run(play, worlds => {
     (ids, ann) = (fill_book(), joined("ann"))
     outsiders = [joined("bo"), invited("cora", :coordinator).0, signed_in("admin"), anonymous()]
@@ -73,8 +73,12 @@ test "nothing that others read or do tells them what's in a story" with scenario
       () => {
         returned.sell_late(yes_from(ids.mara, 1))
         sold.end(Ending { ..ended(:sold, 1), note: "For 900 dollars" })
+        out.give_until(march(1))
         out.end(Ending { ..ended(:refused, 1), note: "Too local" })
-        out.pitch(march(1))
+        out.limit_story(4)
+        for editor_id in [ids.noor, ids.otto] { out.limit_editor(editor_id, 5) }
+        out.pitch(march(1), deadline: march(6))
+        out.give_until(march(25))
         ann.send(Server.ladders.remove(out.id, ids.pia))
         ann.post_call(Server.stories.update(out.id, Edit.of(bees(), yacht)))
       },
@@ -89,7 +93,20 @@ test "nothing that others read or do tells them what's in a story" with scenario
 
     // This guess is right in the first world.
     refused = sent(ids.mara, 1, Ending { ..ended(:refused, 1), note: "Too local" })
-    ladder = Ladder { pitches: [refused, sent(ids.noor, 1, at: noor.outlet)], waiting: [ids.otto] }
+    open = Pitch {
+      ..sent(ids.noor, 1, at: noor.outlet),
+      own_limit: 5,
+      sent_deadline: march(6),
+      new_deadlines: [march(25)],
+    }
+
+    var ladder = Ladder {
+      pitches: [Pitch { ..refused, new_deadlines: [march(1)] }, open],
+      waiting: [ids.otto],
+      story_limit: 4,
+    }
+
+    ladder.set_own_limit(ids.otto, 5)
     for outsider in outsiders {
       try_guess(outsider, ids, OwnStory { id: out.id, idea: yacht, ladder })
     }

@@ -9,6 +9,7 @@ import { setTimeout as sleep } from "node:timers/promises";
 const { PROGRAM, URL } = process.env;
 const admin = { email: "admin@example.com", password: "a-long-test-password" };
 const longest = (characters) => "🐝".repeat(characters);
+const longestLimit = { was: {}, now: { days: 365 } };
 let server;
 let cookie = "";
 
@@ -50,10 +51,16 @@ try {
   await call("account/sign_in", admin);
   const idea = { subject: longest(160), notes: longest(5000), last_useful: "2099-12-31" };
   const id = await call("stories/add", { idea });
+  await call("ladders/set_story_limit", { id, change: longestLimit });
   const ending = { outcome: "refused", day: "2000-01-01", note: longest(500) };
   for (let number = 1; number <= 50; number++) {
     const editor_id = await addRung(id, number);
-    await call("ladders/log_pitch", { seen: await position(id), editor_id, day: ending.day });
+    await call("ladders/set_own_limit", { id, editor_id, change: longestLimit });
+    const pitch = { editor_id, day: ending.day, deadline: "2099-12-31" };
+    await call("ladders/log_pitch", { seen: await position(id), ...pitch });
+    for (let date = 11; date <= 20; date++) {
+      await call("ladders/log_deadline", { seen: await position(id), day: `2099-12-${date}` });
+    }
     await call("ladders/log_ending", { seen: await position(id), ending });
   }
   await assert.rejects(addRung(id, 51), /room for 50 editors/);
@@ -63,6 +70,7 @@ try {
 
   const saved = await call("stories/one", { id });
   assert.equal(saved.ladder.pitches.length, 50);
+  assert.ok(saved.ladder.pitches.every((pitch) => pitch.new_deadlines.length === 10));
   assert.deepEqual(saved.ladder.late_yes, sale);
   server.kill("SIGKILL");
   await once(server, "exit");

@@ -9,6 +9,7 @@ import /src/ladders { TestStory }
 import /src/main { play }
 import /src/reset
 import ./logging { summary }
+import ./new_deadlines { type_deadline }
 import ./ranking { open_story }
 
 with scenarios, test_tabs
@@ -109,5 +110,19 @@ test "a late yes to a pitch that was saved with no publication has the one that 
     }
 
     expect summary(tab) == ["Sold to Mara Lee at The Ledger", "It took 1 pitch."]
+  })
+}
+
+test "a story that was saved before there were limits and deadlines has none, and can be given one" {
+  play(files: old_disk, () => {
+    tab = recovered_admin().open_tab("/")
+    for step in ["Taken back", "Undo the withdrawal", "Take it back"] { tab.click(step) }
+    expect tab.is_visible("Set a story limit") and tab.is_visible("Answer overdue")
+    expect tab.texts(css(".who small")) == ["The Ledger · usually 7 days"]
+    type_deadline(tab, "2027-03-05")
+    kill()
+    start([])
+    tab.reload()
+    expect tab.texts(css(".deadline")) == ["Deadline Mar 5"]
   })
 }
