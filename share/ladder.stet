@@ -122,6 +122,8 @@ pub spec fn Ladder.waiting_except(self, editor_id: Text) -> [Text] {
 
 // Whether the story's limit, and everyone else's own, are as they were.
 pub spec fn Ladder.keeps_limits_except(self, editor_id: Text, before: Ladder) -> Bool {
+  opaque
+
   @story_limit == before.story_limit and every id: Text {
     id == editor_id or @own_limits.get(id) == before.own_limits.get(id)
   }
@@ -141,12 +143,13 @@ pub fn Ladder.limit_for(self, editor_id: Str, usual: WaitDays) -> Limit? {
 pub spec fn Ladder.adds_deadline(self, day: Day, before: Ladder) -> Bool {
   before.open_pitch() is some(was)
     and @open_pitch() is some(now)
-    and now.new_deadlines == was.new_deadlines + [day]
-    and Pitch { ..now, new_deadlines: [] } == Pitch { ..was, new_deadlines: [] }
-    and @pitches == before.pitches[..before.pitches.size - 1] + [now]
-    and @waiting == before.waiting
-    and @late_yes == before.late_yes
-    and @keeps_limits(before)
+    and identical(now.new_deadlines, was.new_deadlines + [day])
+    and identical(Pitch { ..now, new_deadlines: [] }, Pitch { ..was, new_deadlines: [] })
+    and identical(@pitches, before.pitches[..before.pitches.size - 1] + [now])
+    and identical(@waiting, before.waiting)
+    and identical(@late_yes, before.late_yes)
+    and @story_limit == before.story_limit
+    and identical(@own_limits, before.own_limits)
 }
 
 pub fn Ladder.rung_count(self) -> Int { @pitches.size + @waiting.size }
@@ -180,7 +183,7 @@ pub fn Ladder.send(edit self, editor_id: Text, outlet: Name, day: Day, deadline:
   }
 
   claim @keeps_limits_except(editor_id, old self)
-  claim if fails { self == old self }
+  claim if fails { identical(self, old self) }
   claim never panics
 
   @check_is_free(day)
@@ -196,12 +199,12 @@ pub fn Ladder.sell_late(edit self, sale: LateYes) {
   claim succeeds == (was_pitched and is_back and old @late_yes is none)
   claim if succeeds {
     @late_yes == sale
-      and @pitches == old @pitches
+      and identical(@pitches, old @pitches)
       and @waiting == (old self).waiting_except(sale.editor_id)
   }
 
   claim @keeps_limits_except(sale.editor_id, old self)
-  claim if fails { self == old self } else { not @holder_is_waiting() }
+  claim if fails { identical(self, old self) } else { not @holder_is_waiting() }
   claim never panics
 
   @check_is_free(sale.day)
@@ -232,7 +235,8 @@ pub fn Ladder.end_pitch(edit self, ending: Ending) {
   }
 
   claim @waiting == old @waiting and @late_yes == old @late_yes and @keeps_limits(old self)
-  claim if fails { self == old self }
+  claim if succeeds { not @holder_is_waiting() and @last_logged() == ending.day }
+  claim if fails { identical(self, old self) }
   claim never panics
 
   open = @open_pitch() else fail Obstacle.not_out
@@ -250,7 +254,9 @@ pub fn Ladder.give_until(edit self, deadline: Day) {
     @adds_deadline(deadline, old self) and @open_pitch()?.deadline() == deadline
   }
 
-  claim if fails { self == old self }
+  claim @holder_is_waiting() == old @holder_is_waiting() and @last_logged() == old @last_logged()
+
+  claim if fails { identical(self, old self) }
   claim never panics
 
   var open = @open_pitch() else fail Obstacle.not_out
@@ -266,7 +272,7 @@ pub fn Ladder.give_until(edit self, deadline: Day) {
 pub fn Ladder.undo(edit self) {
   claim fails == old @pitches.is_empty()
   claim if old @late_yes is not none {
-    @pitches == old @pitches and @waiting == old @waiting and @keeps_limits(old self)
+    identical(@pitches, old @pitches) and @waiting == old @waiting and @keeps_limits(old self)
   } else if old @pitches.last() is some(undone) {
     earlier = old @pitches[..@pitches.size - 1]
     if undone.ending is none and undone.new_deadlines.last() is some(deadline) {
@@ -284,8 +290,14 @@ pub fn Ladder.undo(edit self) {
   }
 
   claim @late_yes is none
-  claim if old @open_pitch()?.new_deadlines.is_empty() != false { not @holder_is_waiting() }
-  claim if fails { self == old self }
+  claim if old @open_pitch()?.last_entry_is_deadline() == true {
+    @holder_is_waiting() == old @holder_is_waiting()
+  } else {
+    not @holder_is_waiting()
+  }
+
+  claim if @last_logged() is some(day) { old @last_logged() is some(before) and day <= before }
+  claim if fails { identical(self, old self) }
   claim never panics
 
   if @late_yes is not none {
@@ -349,7 +361,7 @@ pub fn Ladder.add(edit self, editor_id: Text) {
   spec has_room = old (@pitches.size + @waiting.size < 50)
   claim succeeds == (has_room and not is_listed and not old @is_sold())
   claim if succeeds { @waiting == old @waiting + [editor_id] } else { @waiting == old @waiting }
-  claim @pitches == old @pitches and @late_yes == old @late_yes and @keeps_limits(old self)
+  claim identical(@pitches, old @pitches) and @late_yes == old @late_yes and @keeps_limits(old self)
   claim never panics
 
   if @is_sold() { fail Obstacle.already_sold }
@@ -371,7 +383,7 @@ pub fn Ladder.remove(edit self, editor_id: Text) {
 
 // Puts an editor just above another, or last if that one isn't waiting.
 pub fn Ladder.move(edit self, editor_id: Text, above: Text?) {
-  claim @pitches == old @pitches and @waiting.size == old @waiting.size
+  claim identical(@pitches, old @pitches) and @waiting.size == old @waiting.size
   claim @late_yes == old @late_yes and @keeps_limits(old self)
   claim @waiting_except(editor_id) == (old self).waiting_except(editor_id)
   claim @holder_is_waiting() == old @holder_is_waiting()
@@ -400,9 +412,11 @@ fn Ladder.put_back(edit self, position: Int, editor_id: Text, own_limit: Limit?)
 
 pub fn Ladder.set_own_limit(edit self, editor_id: Text, limit: Limit?) {
   claim succeeds == old @waiting.has(editor_id)
-  claim if succeeds { @own_limits.get(editor_id) == limit } else { self == old self }
+  claim if succeeds { @own_limits.get(editor_id) == limit } else { identical(self, old self) }
   claim @keeps_limits_except(editor_id, old self)
-  claim @pitches == old @pitches and @waiting == old @waiting and @late_yes == old @late_yes
+  claim identical(@pitches, old @pitches)
+    and @waiting == old @waiting
+    and @late_yes == old @late_yes
   claim never panics
 
   if not @waiting.has(editor_id) { fail Obstacle.not_waiting }

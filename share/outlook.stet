@@ -463,7 +463,8 @@ pub proof fn the_day_to_move_on_by_is_the_last_safe_one(
       rung.can_be_tried() == then.waiting[i].can_be_tried()
     }
 
-    if later <= last_day { loses_no_try } else if ahead.tight() is not none { not loses_no_try }
+    then.waiting.size == ahead.waiting.size
+      and (if later <= last_day { loses_no_try } else { ahead.tight() is none or not loses_no_try })
   }
 
   // Waiting puts every turn off by the same number of days.
@@ -521,6 +522,35 @@ pub proof fn time_is_promised_only_if_every_answer_fits(
   }
 }
 
+proof fn the_next_turn_starts_when_the_story_is_free(
+  ladder: Ladder,
+  book: Book,
+  today: DayNumber,
+  last_useful: DayNumber,
+) {
+  spec ahead = Outlook(ladder, book, today, last_useful)
+  claim ahead.next()?.editor_id == ladder.next_editor(book)
+  claim if ahead.next() is some(next) { next.starts == projection.free_from(ladder, book, today) }
+  claim if ahead.next() is some(next) {
+    book.get(next.editor_id) is some(listed)
+      and next.ends - next.starts
+        == (ladder.limit_for(next.editor_id, listed.wait_days) else listed.wait_days)
+      and (next.standing is :in_time) == (next.ends <= last_useful)
+  }
+
+  // Skipped editors take no time.
+  spec place = ahead.waiting.find_where(rung => rung.standing != :skipped)
+  prove if place is some(i) {
+    every higher in 0..i {
+      projection.days_with(ladder, book, ladder.waiting[higher]) == 0
+    }
+  }
+
+  prove if place is some(i) {
+    ladder.waiting[..i].sum(id => projection.days_with(ladder, book, id)) == 0
+  }
+}
+
 // If the story is withdrawn on some day, the next editor's turn ends in time just if that's no
 // later than the advised one. With no advised day, it's too late for that already.
 pub proof fn withdrawing_as_advised_leaves_time_for_the_next(
@@ -531,16 +561,21 @@ pub proof fn withdrawing_as_advised_leaves_time_for_the_next(
   last_useful: DayNumber,
   later: DayNumber,
 ) {
-  require withdrawn.waiting == ladder.waiting and withdrawn.keeps_limits(ladder)
+  require identical(withdrawn.waiting, ladder.waiting) and withdrawn.keeps_limits(ladder)
   require withdrawn.pitches.last()?.ending?.day.day_number() == later
 
   spec ahead = Outlook(ladder, book, today, last_useful)
-  claim if later >= ahead.latest_day()
-      and Outlook(withdrawn, book, later, last_useful).next() is some(next) {
+  spec then = Outlook(withdrawn, book, later, last_useful)
+  claim if then.next() is some(next) and later >= ahead.latest_day() {
     (next.standing is :in_time) == (ahead.withdraw_by() is some(last_day) and later <= last_day)
   }
 
   claim if ahead.withdraw_by() is some(last_day) { ahead.latest_day() <= last_day < last_useful }
+
+  proof the_next_turn_starts_when_the_story_is_free(ladder, book, today, last_useful)
+  proof the_next_turn_starts_when_the_story_is_free(withdrawn, book, later, last_useful)
+  prove withdrawn.next_editor(book) == ladder.next_editor(book)
+  prove projection.free_from(withdrawn, book, later) == later
 }
 
 pub proof fn no_edit_to_the_book_moves_a_pitch(
@@ -563,5 +598,26 @@ pub proof fn no_edit_to_the_book_moves_a_pitch(
 
   claim if before.holder() is some(holder) and book.has(holder.editor_id) {
     after.holder()?.editor.outlet == holder.editor.outlet
+  }
+}
+
+// Only the pitches decide a deadline, and the day that an answer is due by one. The book, the
+// limits, the ranking and the dates may all be different.
+pub proof fn no_edit_moves_a_deadline(
+  ladder: Ladder,
+  edited: Ladder,
+  books: (Book, Book),
+  todays: (DayNumber, DayNumber),
+  last_usefuls: (DayNumber, DayNumber),
+) {
+  // Every mutation that isn't an entry, an undo or a deletion claims this.
+  require edited.pitches == ladder.pitches
+
+  spec before = Outlook(ladder, books.0, todays.0, last_usefuls.0)
+  spec after = Outlook(edited, books.1, todays.1, last_usefuls.1)
+  claim every i, rung in before.tried {
+    after.tried[i].deadline == rung.deadline
+      and after.tried[i].first_deadline == rung.first_deadline
+      and (rung.deadline is none or after.tried[i].ends == rung.ends)
   }
 }

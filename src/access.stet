@@ -20,7 +20,7 @@ pub spec fn saved_story(db: State, user: User, id: Str) -> Story? {
 // Someone else's story gets the same answer as one that doesn't exist.
 pub fn own_story(db: State, user: User, id: Str) -> Story {
   claim succeeds == (db.stories.row(id)?.owner == user.id)
-  claim if succeeds { result == saved_story(db, user, id) }
+  claim if succeeds { identical(some(result), saved_story(db, user, id)) }
 
   if db.stories.get(id) is some(stored) and unlock(user, stored) is some(found) { return found }
   fail calls.not_found("You have no such story. It may have been deleted.")

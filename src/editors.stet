@@ -29,6 +29,8 @@ export query activity(_user: User, db: State) -> List<Activity> {
 
 // allow(mass-assignment): a coordinator may set all but first_moved_from, which is replaced here.
 export mutation add(_staff: Staff, edit db: State, edit tx: Tx, entry: Editor) -> Text {
+  claim identical(db.stories, old db.stories)
+
   id = tx.new_id()
   check_not_listed(db, id, entry)
   db.editors.insert(id, Editor { ..entry, first_moved_from: none })
@@ -37,6 +39,8 @@ export mutation add(_staff: Staff, edit db: State, edit tx: Tx, entry: Editor) -
 
 // allow(mass-assignment): a coordinator may set all but first_moved_from, which is replaced here.
 export mutation update(_staff: Staff, edit db: State, id: Text, change: Edit<Editor>) -> Editor {
+  claim identical(db.stories, old db.stories)
+
   saved = db.editors.get(id) else fail calls.not_found("That editor isn't in the book.")
   var entry = Editor { ..change.over(saved), first_moved_from: saved.first_moved_from }
   if entry.outlet != saved.outlet { entry.first_moved_from = saved.original_outlet() }

@@ -10,7 +10,7 @@ import ../share/story { Position }
 import ./access
 import ./access { saved_story }
 import ./calendar
-import ./state { State }
+import ./state { State, Story }
 
 // ## Ranking
 
@@ -26,19 +26,18 @@ export mutation add(user: User, edit db: State, id: Text, editor_id: Text) {
 
   claim only_ladder_differs(old db, db, user, id)
 
-  editor = db.editors.get(editor_id)
-  change_ladder(edit db, user, id, ladder => {
-    entry = editor else fail calls.not_found("That editor isn't in the book.")
-    if not entry.takes_pitches { fail calls.invalid("{entry.name} isn't taking pitches.") }
-    ladder.add(editor_id) catch obstacle { fail explain(obstacle) }
-  })
+  var ladder = access.own_story(db, user, id).ladder
+  entry = db.editors.get(editor_id) else fail calls.not_found("That editor isn't in the book.")
+  if not entry.takes_pitches { fail calls.invalid("{entry.name} isn't taking pitches.") }
+  ladder.add(editor_id) catch obstacle { fail explain(obstacle) }
+  save_ladder(edit db, user, id, ladder)
 }
 
 export mutation remove(user: User, edit db: State, id: Text, editor_id: Text) {
   claim if old saved_ladder(db, user, id) is some(was) {
     succeeds
       and saved_ladder(db, user, id) is some(now)
-      and now.pitches == was.pitches
+      and identical(now.pitches, was.pitches)
       and now.late_yes == was.late_yes
       and now.waiting == was.waiting_except(editor_id)
       and now.keeps_limits_except(editor_id, was)
@@ -46,14 +45,16 @@ export mutation remove(user: User, edit db: State, id: Text, editor_id: Text) {
 
   claim only_ladder_differs(old db, db, user, id)
 
-  change_ladder(edit db, user, id, ladder => ladder.remove(editor_id))
+  var ladder = access.own_story(db, user, id).ladder
+  ladder.remove(editor_id)
+  save_ladder(edit db, user, id, ladder)
 }
 
 export mutation move(user: User, edit db: State, id: Text, editor_id: Text, above: Text?) {
   claim if old saved_ladder(db, user, id) is some(was) {
     succeeds
       and saved_ladder(db, user, id) is some(now)
-      and now.pitches == was.pitches
+      and identical(now.pitches, was.pitches)
       and now.late_yes == was.late_yes
       and now.waiting.size == was.waiting.size
       and now.waiting_except(editor_id) == was.waiting_except(editor_id)
@@ -80,7 +81,9 @@ export mutation move(user: User, edit db: State, id: Text, editor_id: Text, abov
 
   claim only_ladder_differs(old db, db, user, id)
 
-  change_ladder(edit db, user, id, ladder => ladder.move(editor_id, above))
+  var ladder = access.own_story(db, user, id).ladder
+  ladder.move(editor_id, above)
+  save_ladder(edit db, user, id, ladder)
 }
 
 // ## Limits
@@ -104,8 +107,10 @@ export mutation set_story_limit(
 
   claim only_ladder_differs(old db, db, user, id)
 
-  setting = change.over(LimitSetting { days: access.own_story(db, user, id).ladder.story_limit })
-  change_ladder(edit db, user, id, ladder => { ladder.story_limit = setting.days })
+  var ladder = access.own_story(db, user, id).ladder
+  setting = change.over(LimitSetting { days: ladder.story_limit })
+  ladder.story_limit = setting.days
+  save_ladder(edit db, user, id, ladder)
   setting
 }
 
@@ -123,7 +128,7 @@ export mutation set_own_limit(
         and saved_ladder(db, user, id) is some(now)
         and now.own_limits.get(editor_id) == typed.days
         and now.keeps_limits_except(editor_id, was)
-        and now.pitches == was.pitches
+        and identical(now.pitches, was.pitches)
         and now.late_yes == was.late_yes
         and now.waiting == was.waiting
     } else {
@@ -133,12 +138,10 @@ export mutation set_own_limit(
 
   claim only_ladder_differs(old db, db, user, id)
 
-  saved = access.own_story(db, user, id)
-  setting = change.over(LimitSetting { days: saved.ladder.own_limits.get(editor_id) })
-  change_ladder(edit db, user, id, ladder => {
-    ladder.set_own_limit(editor_id, setting.days) catch obstacle { fail explain(obstacle) }
-  })
-
+  var ladder = access.own_story(db, user, id).ladder
+  setting = change.over(LimitSetting { days: ladder.own_limits.get(editor_id) })
+  ladder.set_own_limit(editor_id, setting.days) catch obstacle { fail explain(obstacle) }
+  save_ladder(edit db, user, id, ladder)
   setting
 }
 
@@ -187,8 +190,8 @@ export mutation log_pitch(
 
   claim only_ladder_differs(old db, db, user, id)
 
-  position = current_position(db, user, seen)
-  saved = access.own_story(db, user, position.story_id)
+  saved = access.own_story(db, user, seen.value.story_id)
+  check_is_current(seen, saved.ladder)
   entry = entry_to_pitch(editor_id, saved.ladder, db)
   check_has_come(day, tx.now)
   if day > saved.idea.last_useful {
@@ -197,11 +200,12 @@ export mutation log_pitch(
     )
   }
 
-  change_ladder(edit db, user, position.story_id, ladder => {
-    ladder.send(editor_id, entry.outlet, day, deadline: deadline) catch obstacle {
-      fail explain(obstacle)
-    }
-  })
+  var ladder = saved.ladder
+  ladder.send(editor_id, entry.outlet, day, deadline: deadline) catch obstacle {
+    fail explain(obstacle)
+  }
+
+  save_ladder(edit db, user, seen.value.story_id, ladder)
 }
 
 // This has no date of its own, so today's and the last useful date make no difference.
@@ -220,14 +224,16 @@ export mutation log_deadline(user: User, edit db: State, seen: Seen<Position>, d
     old saved_ladder(db, user, id) is some(was)
       and saved_ladder(db, user, id) is some(now)
       and now.adds_deadline(day, was)
+      and now.holder_is_waiting() == was.holder_is_waiting()
+      and now.last_logged() == was.last_logged()
   }
 
   claim only_ladder_differs(old db, db, user, id)
 
-  position = current_position(db, user, seen)
-  change_ladder(edit db, user, position.story_id, ladder => {
-    ladder.give_until(day) catch obstacle { fail explain(obstacle) }
-  })
+  var ladder = access.own_story(db, user, seen.value.story_id).ladder
+  check_is_current(seen, ladder)
+  ladder.give_until(day) catch obstacle { fail explain(obstacle) }
+  save_ladder(edit db, user, seen.value.story_id, ladder)
 }
 
 // Logs a refusal, a withdrawal or a sale. Any of them may come after the story has gone stale.
@@ -259,11 +265,11 @@ export mutation log_ending(
 
   claim only_ladder_differs(old db, db, user, id)
 
-  position = current_position(db, user, seen)
+  var ladder = access.own_story(db, user, seen.value.story_id).ladder
+  check_is_current(seen, ladder)
   check_has_come(ending.day, tx.now)
-  change_ladder(edit db, user, position.story_id, ladder => {
-    ladder.end_pitch(ending) catch obstacle { fail explain(obstacle) }
-  })
+  ladder.end_pitch(ending) catch obstacle { fail explain(obstacle) }
+  save_ladder(edit db, user, seen.value.story_id, ladder)
 }
 
 // This isn't a pitch, so the last useful date, the book and the ladder's size make no difference.
@@ -288,18 +294,19 @@ export mutation log_late_yes(
     old saved_ladder(db, user, id) is some(was)
       and saved_ladder(db, user, id) is some(now)
       and now.late_yes == sale
-      and now.pitches == was.pitches
+      and identical(now.pitches, was.pitches)
       and now.waiting == was.waiting_except(sale.editor_id)
       and now.keeps_limits_except(sale.editor_id, was)
+      and not now.holder_is_waiting()
   }
 
   claim only_ladder_differs(old db, db, user, id)
 
-  position = current_position(db, user, seen)
+  var ladder = access.own_story(db, user, seen.value.story_id).ladder
+  check_is_current(seen, ladder)
   check_has_come(sale.day, tx.now)
-  change_ladder(edit db, user, position.story_id, ladder => {
-    ladder.sell_late(sale) catch obstacle { fail explain(obstacle) }
-  })
+  ladder.sell_late(sale) catch obstacle { fail explain(obstacle) }
+  save_ladder(edit db, user, seen.value.story_id, ladder)
 }
 
 export mutation undo(user: User, edit db: State, seen: Seen<Position>) {
@@ -316,7 +323,7 @@ export mutation undo(user: User, edit db: State, seen: Seen<Position>) {
     saved_ladder(db, user, id) is some(now)
       and now.late_yes is none
       and (if seen.value.late_yes is not none {
-        now.pitches == was.pitches and now.waiting == was.waiting and now.keeps_limits(was)
+        identical(now.pitches, was.pitches) and now.waiting == was.waiting and now.keeps_limits(was)
       } else if shown.ending is none and shown.new_deadlines.last() is some(deadline) {
         was.adds_deadline(deadline, now)
       } else if shown.ending is none {
@@ -331,12 +338,24 @@ export mutation undo(user: User, edit db: State, seen: Seen<Position>) {
       })
   }
 
+  // State.rules goes by these two.
+  claim if succeeds {
+    old saved_ladder(db, user, id) is some(was)
+      and saved_ladder(db, user, id) is some(now)
+      and (was.holder_is_waiting() or not now.holder_is_waiting())
+      and (if now.last_logged() is some(day) {
+        was.last_logged() is some(before) and day <= before
+      } else {
+        true
+      })
+  }
+
   claim only_ladder_differs(old db, db, user, id)
 
-  position = current_position(db, user, seen)
-  change_ladder(edit db, user, position.story_id, ladder => {
-    ladder.undo() catch obstacle { fail explain(obstacle) }
-  })
+  var ladder = access.own_story(db, user, seen.value.story_id).ladder
+  check_is_current(seen, ladder)
+  ladder.undo() catch obstacle { fail explain(obstacle) }
+  save_ladder(edit db, user, seen.value.story_id, ladder)
 }
 
 // ## For claims
@@ -373,27 +392,25 @@ spec fn passes_nobody_over(editor_id: Str, ladder: Ladder, db: State) -> Bool {
 
 // ## Helpers
 
-fn change_ladder(edit db: State, user: User, id: Str, change: fn(edit Ladder) fails CallError) {
+fn save_ladder(edit db: State, user: User, id: Str, take ladder: Ladder) {
+  claim succeeds == (old saved_story(db, user, id) is not none)
+  claim if succeeds { identical(saved_ladder(db, user, id), some(ladder)) }
+  claim if old saved_story(db, user, id) is some(was) {
+    identical(db.stories.row(id), some(Private(user.id, Story { ..was, ladder })))
+  }
+
   claim only_ladder_differs(old db, db, user, id)
 
-  var saved = access.own_story(db, user, id)
-  change(edit saved.ladder)
-  db.stories.put(id, Private(user.id, saved))
+  db.stories.put(id, Private(user.id, Story { ..access.own_story(db, user, id), ladder }))
 }
 
 const has_moved_on = "This story has moved on since you saw it. Take another look."
 
 // Refuses a screen that's out of date, which could log an answer against the wrong editor.
-fn current_position(db: State, user: User, seen: Seen<Position>) -> Position {
-  claim succeeds
-    == (saved_ladder(db, user, seen.value.story_id) is some(saved)
-      and is_current(seen.value, saved))
-  claim if succeeds { result == seen.value }
+fn check_is_current(seen: Seen<Position>, ladder: Ladder) {
+  claim succeeds == is_current(seen.value, ladder)
 
-  id = seen.value.story_id
-  position = Position(id, access.own_story(db, user, id).ladder)
-  seen.check_unchanged(position, message: has_moved_on)
-  position
+  seen.check_unchanged(Position(seen.value.story_id, ladder), message: has_moved_on)
 }
 
 // The editor's entry, unless it isn't their turn.
