@@ -51,6 +51,10 @@ try {
   await call("account/sign_in", admin);
   const idea = { subject: longest(160), notes: longest(5000), last_useful: "2099-12-31" };
   const id = await call("stories/add", { idea });
+  for (const days of [0, 366]) {
+    const change = { was: {}, now: { days } };
+    await assert.rejects(call("ladders/set_story_limit", { id, change }), /from 1 to 365/);
+  }
   await call("ladders/set_story_limit", { id, change: longestLimit });
   const ending = { outcome: "refused", day: "2000-01-01", note: longest(500) };
   for (let number = 1; number <= 50; number++) {

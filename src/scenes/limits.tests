@@ -2,10 +2,14 @@
 // useful date is March 20.
 import test_tabs { BrowserTab, css }
 import server/scenarios { wait }
-import /src/account { joined }
+import /share/editor { Editor }
+import /share/pitch { march }
+import /share/story { Idea }
+import /src/account { joined, signed_in }
 import /src/editors { EditorIds, fill_book, otto }
 import /src/ladders { TestStory }
 import /src/main { play }
+import /src/stories { bees }
 import ./logging { summary }
 import ./ranking { mark, names_and_mark, open_story, turn_dates }
 import ./skipped { turn_off }
@@ -128,5 +132,23 @@ test "there's no offer if everyone who is taking pitches fits" {
     mine = all_four(ids)
     turn_off(ids.otto, otto)
     expect offer(open_story(mine)).is_empty()
+  })
+}
+
+test "a full ladder gets its offer, on a phone" {
+  play(() => {
+    admin = signed_in("admin")
+    ids = List.filled_by(50, i => admin.send(Server.editors.add(Editor {
+      ..otto,
+      name: "Editor {i}",
+      wait_days: 365,
+    })))
+
+    in_100_days = Idea { ..bees(), last_useful: march(1).plus_days(100) else never }
+    tab = open_story(TestStory(admin, ids, in_100_days))
+    tab.resize(360, 740)
+    expect summary(tab)[0] == "1 of 50" and not tab.overflows_horizontally(css("html"))
+    tab.click("Fit everyone in")
+    expect summary(tab)[0] == "50 of 50" and tab.is_visible("Story limit: 2 days")
   })
 }
