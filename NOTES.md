@@ -60,10 +60,11 @@ The editor book:
 - A stale story stays in play while an editor still has it, so that its writer remembers to withdraw it.
 - An editor's recent wait is the median of their last ten refusals and sales (the longer of the middle two), once there are three. Of answers on one day, the slower count as the later. It's pointed out when it's three days or more from the book's, but changes no ladder by itself. Deleting a story takes its pitches out of these figures.
 - "Out now" changes as soon as a pitch is logged, and includes a disabled writer's pitches. Someone who watches the book may guess who pitched whom, though never what about.
-- Escape or a click outside a dialog asks before it discards what was typed. Cancel doesn't ask. Unsaved typing is kept on the device for up to a day, or until a sign-out, and is quoted after a reload.
+- Escape or a click outside a dialog asks before it discards what was typed. Cancel doesn't ask. Unsaved typing is kept on the device for up to a day, or until a sign-out, and is quoted after a reload. A limit, a deadline or an entry's date isn't kept.
 
 Limits and deadlines:
 - A story may have a limit, and so may each waiting editor. An editor's own limit applies, whether it's longer or shorter than their usual wait. Otherwise the story's applies if it's shorter than that wait. A skipped editor still takes no time.
+- A limit isn't an entry, so undo doesn't take one back. If it has been changed on another device, a screen that hasn't seen that can't overwrite it.
 - An own limit follows a drag, and goes when its editor leaves the ranking, for whatever reason. Undoing their pitch brings back the one that they had when it was logged.
 - A pitch may have a deadline, even one after the last useful date. If a limit applies, the form suggests the day sent plus that limit, and follows the day sent until the writer changes or clears the deadline.
 - An answer is due on the deadline. With none, it's due after the usual wait, whatever the limits are.
