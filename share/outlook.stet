@@ -610,7 +610,7 @@ pub proof fn no_edit_moves_a_deadline(
   todays: (DayNumber, DayNumber),
   last_usefuls: (DayNumber, DayNumber),
 ) {
-  // Every mutation that isn't an entry, an undo or a deletion claims this.
+  // The mutations that edit the book, a limit, the ranking or the idea all claim this.
   require edited.pitches == ladder.pitches
 
   spec before = Outlook(ladder, books.0, todays.0, last_usefuls.0)
