@@ -18,8 +18,9 @@ Stories:
 - A story has one buyer at most, late or not.
 - A story that has been sold is never pitched again, unless its writer undoes the sale.
 - No pitch ends before it was sent, and nothing is logged for a day that hasn't come. A deadline may be in the future, but is never before the day sent.
-- A deadline changes only when its writer logs a new one or undoes one. No edit to the book, a limit or the story moves it.
+- A deadline changes only when its writer logs a new one or undoes one. No correction, and no edit to the book, a limit or the story, moves it.
 - No editor is waiting twice on one ladder, or is left waiting for a story that they have.
+- A correction changes nothing in the story but what its writer corrected, on the rung that they opened.
 
 The projection:
 - Each projected turn starts when the previous wait ends, and lasts for the limit that applies, or else as long as that editor usually takes.
@@ -73,3 +74,12 @@ Limits and deadlines:
 - A new deadline is an entry with no date of its own. Undo takes it back alone, and an out-of-date screen can't log it or undo it.
 - A pitch's rung shows its current deadline, and its first if that differs, also after it ends. If it was sent with none, its first is the first that was logged.
 - If a story is neither sold nor stale, and a waiting editor who is taking pitches has a turn that ends after the last useful date, the page offers the longest story limit with which none would, or says that there is none. Taking the offer leaves own limits and the open pitch alone.
+
+Corrections:
+- A writer can correct any pitch's day sent and, if it has ended, the day that it ended and its note. A late yes's day and note can be corrected too. That's so even if the story is sold or stale, or the editor isn't taking pitches. The editor, the publication and how a pitch ended can't be corrected.
+- A form's changes are saved together or not at all. Everything that's worked out from them follows at once, including the editor's recent wait, and what they replaced isn't kept.
+- A corrected day has to stay in order with the rungs on either side, which never move to make room. A pitch can't end after the next one was sent, or after a late yes.
+- A day sent can't be moved past any deadline that its pitch has had, even one that a new deadline has replaced.
+- A day can't be changed to one that hasn't come, nor a day sent to one after the last useful date. A day that's left alone isn't held to either.
+- A correction isn't an entry, so undo doesn't take it back.
+- A form is refused if its rung has been corrected, ended, given a deadline or undone since it opened, even if the rung was then put back as it was. A change to another rung doesn't stop it.
