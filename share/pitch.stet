@@ -42,6 +42,10 @@ pub fn Pitch.first_deadline(self) -> Day? {
   if @sent_deadline is none { @new_deadlines.first() } else { @sent_deadline }
 }
 
+pub fn Pitch.earliest_deadline(self) -> Day? {
+  if @sent_deadline is some(day) { min(day, @new_deadlines.min() else day) } else { @new_deadlines.min() }
+}
+
 // Whether the last thing that was logged for it is a new deadline.
 pub fn Pitch.last_entry_is_deadline(self) -> Bool {
   @ending is none and not @new_deadlines.is_empty()
