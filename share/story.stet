@@ -1,5 +1,6 @@
 // A story as its writer sees it.
 import unicode
+import ./correction { Logged }
 import ./ladder { Ladder }
 import ./pitch { Day, LateYes, Pitch }
 
@@ -23,4 +24,11 @@ pub fn Position.new(story_id: Str, ladder: Ladder) -> Position {
     last_pitch: ladder.pitches.last(),
     late_yes: ladder.late_yes,
   }
+}
+
+// A rung as its form found it, which the page sends back with a correction.
+pub data OpenedRung { story_id: Text, place: Int, logged: Logged? }
+
+pub fn OwnStory.rung_at(self, place: Int) -> OpenedRung {
+  OpenedRung { story_id: @id, place, logged: correction.logged_at(@ladder, place) }
 }

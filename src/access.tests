@@ -2,6 +2,7 @@ import calls { Edit, Seen }
 import server/access_test { Customer }
 import server/scenarios { TestClient, anonymous, checkpoint, wait }
 import server/two_worlds
+import ../share/correction { Details, from_to }
 import ../share/editor { Editor }
 import ../share/pitch { Ending, LateYes, Outcome, Pitch, ended, march, sent, yes_from }
 import ../share/story { Idea, Position }
@@ -74,7 +75,8 @@ test "nothing that others read or do tells them what's in a story" with scenario
         returned.sell_late(yes_from(ids.mara, 1))
         sold.end(Ending { ..ended(:sold, 1), note: "For 900 dollars" })
         out.give_until(march(1))
-        out.end(Ending { ..ended(:refused, 1), note: "Too local" })
+        out.end(Ending { ..ended(:refused, 1), note: "Too long" })
+        out.correct(0, from_to(1, 1, "Too local"))
         out.limit_story(4)
         for editor_id in [ids.noor, ids.otto] { out.limit_editor(editor_id, 5) }
         out.pitch(march(1), deadline: march(6))
@@ -146,6 +148,9 @@ fn try_guess(outsider: TestClient, ids: EditorIds, guess: OwnStory) {
   _ = outsider.post_call(Server.ladders.log_ending(seen, ended(:sold, 1)))
   _ = outsider.post_call(Server.ladders.log_late_yes(seen, yes_from(ids.mara, 1)))
   _ = outsider.post_call(Server.ladders.undo(seen))
+  _ = outsider.post_call(
+    Server.ladders.correct(Seen.of(guess.rung_at(0)), from_to(1, 1, "A guess"))
+  )
   _ = outsider.post_call(Server.editors.update(ids.mara, Edit.of(mara, mara)))
 }
 
@@ -160,6 +165,9 @@ test "a story's words reach no log and no mail, even when a call is refused" wit
     mine.end(refusal)
     sale = LateYes { ..yes_from(ids.mara, 1), note: "For 900 dollars" }
     mine.sell_late(sale)
+    corrected = from_to(1, 1, "Ran one last week")
+    expect mine.correct(0, Details { ..corrected, day: march(9) }) fails
+    mine.correct(0, corrected)
     expect mine.writer.send(Server.stories.update(mine.id, Edit.of(bees(), Idea {
       ..idea,
       notes: "Ask Jo",
@@ -168,7 +176,7 @@ test "a story's words reach no log and no mail, even when a call is refused" wit
     wait(10s)
 
     expect since.places_reached(mine.id) == [:log]
-    for words in [idea.subject, idea.notes, refusal.note, sale.note] {
+    for words in [idea.subject, idea.notes, refusal.note, sale.note, corrected.note] {
       expect since.places_reached(words).is_empty()
     }
   })
@@ -214,5 +222,7 @@ fn use_a_ladder(writer: TestClient, admin: TestClient, name: Str) {
 
   theirs.end(ended(:withdrawn, 1))
   theirs.sell_late(yes_from(editor_id, 1))
+  theirs.correct(0, from_to(1, 1, "A note by {name}"))
+  theirs.correct(1, Details { day: march(1), note: "A fee for {name}" })
   for _ in 0..2 { writer.send(Server.ladders.undo(theirs.seen())) }
 }

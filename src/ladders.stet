@@ -1,16 +1,18 @@
-// Ranking the editors for a story, setting their limits, and logging what happens to it.
+// Ranking the editors for a story, setting their limits, and logging and correcting what happens.
 import calls { CallError, Edit, Seen }
 import zone
 import server/backend { Tx, User }
 import server/private_rows { Private }
+import ../share/correction { Clash, Details }
 import ../share/editor { Editor }
 import ../share/ladder { Ladder, Obstacle, max_rungs }
 import ../share/pitch { Day, Ending, LateYes, Limit, Pitch, max_new_deadlines }
-import ../share/story { Position }
+import ../share/story { OpenedRung, Position }
 import ./access
 import ./access { saved_story }
 import ./calendar
 import ./state { State, Story }
+import ./stories
 
 // ## Ranking
 
@@ -194,11 +196,7 @@ export mutation log_pitch(
   check_is_current(seen, saved.ladder)
   entry = entry_to_pitch(editor_id, saved.ladder, db)
   check_has_come(day, tx.now)
-  if day > saved.idea.last_useful {
-    fail bad_day(
-      "The story's last useful date is {spoken(saved.idea.last_useful)}. Move that first."
-    )
-  }
+  check_is_useful(day, saved.idea.last_useful)
 
   var ladder = saved.ladder
   ladder.send(editor_id, entry.outlet, day, deadline: deadline) catch obstacle {
@@ -358,6 +356,35 @@ export mutation undo(user: User, edit db: State, seen: Seen<Position>) {
   save_ladder(edit db, user, seen.value.story_id, ladder)
 }
 
+// ## Correcting
+
+export mutation correct(
+  user: User,
+  edit db: State,
+  edit tx: Tx,
+  seen: Seen<OpenedRung>,
+  details: Details,
+) {
+  own = stories.one(user, db, seen.value.story_id)
+  seen.check_unchanged(own.rung_at(seen.value.place), message: rung_has_changed)
+
+  // A day that's left alone stands, even if the last useful date or the clock has gone back since.
+  saved = seen.value.logged?.details()
+  if details.sent_on is some(sent_on) and sent_on != saved?.sent_on {
+    check_has_come(sent_on, tx.now, field: "sent_on")
+    check_is_useful(sent_on, own.idea.last_useful, field: "sent_on")
+  }
+
+  if details.day is some(day) and day != saved?.day { check_has_come(day, tx.now) }
+
+  var ladder = own.ladder
+  correction.correct(edit ladder, seen.value.place, details) catch clash {
+    fail explain_clash(clash)
+  }
+
+  save_ladder(edit db, user, seen.value.story_id, ladder)
+}
+
 // ## For claims
 
 spec fn saved_ladder(db: State, user: User, id: Str) -> Ladder? {
@@ -405,6 +432,7 @@ fn save_ladder(edit db: State, user: User, id: Str, take ladder: Ladder) {
 }
 
 const has_moved_on = "This story has moved on since you saw it. Take another look."
+const rung_has_changed = "This rung has changed since you opened it. Cancel, and take another look."
 
 // Refuses a screen that's out of date, which could log an answer against the wrong editor.
 fn check_is_current(seen: Seen<Position>, ladder: Ladder) {
@@ -424,8 +452,17 @@ fn entry_to_pitch(editor_id: Str, ladder: Ladder, db: State) -> Editor {
   fail calls.invalid(has_moved_on)
 }
 
-fn check_has_come(day: Day, now: Moment) {
-  if day > calendar.latest_today(now) { fail bad_day("That day hasn't come yet.") }
+fn check_has_come(day: Day, now: Moment, field: Str = "day") {
+  if day > calendar.latest_today(now) { fail bad_day("That day hasn't come yet.", field: field) }
+}
+
+fn check_is_useful(day: Day, last_useful: Day, field: Str = "day") {
+  if day > last_useful {
+    fail bad_day(
+      "The story's last useful date is {spoken(last_useful)}. Move that first.",
+      field: field,
+    )
+  }
 }
 
 fn explain(obstacle: Obstacle) -> CallError {
@@ -447,5 +484,19 @@ fn explain(obstacle: Obstacle) -> CallError {
   }
 }
 
-fn bad_day(message: Str) -> CallError { calls.invalid(message, field: "day") }
+fn explain_clash(clash: Clash) -> CallError {
+  match clash {
+    :not_on_rung => calls.invalid("That rung has no such day or note.")
+    :sent_before_last_ending(day) =>
+      bad_day("The editor before had this story until {spoken(day)}.", field: "sent_on")
+    :sent_after_deadline(day) =>
+      bad_day("It can't be sent after a deadline that you gave, {spoken(day)}.", field: "sent_on")
+    :ends_before_sent(day) => bad_day("It can't end before the day sent, {spoken(day)}.")
+    :ends_after_next_pitch(day) => bad_day("You sent the next pitch on {spoken(day)}.")
+    :ends_after_late_yes(day) => bad_day("You sold it on a late yes on {spoken(day)}.")
+    :sold_before_last_ending(day) => explain(:before_last_ending(day))
+  }
+}
+
+fn bad_day(message: Str, field: Str = "day") -> CallError { calls.invalid(message, field: field) }
 fn spoken(day: Day) -> Text { zone.format("%B %-d, %Y", day.start_of_day()) }

@@ -2,6 +2,7 @@
 import calls { ExportCall }
 import tasks
 import server/scenarios { TestClient, wait }
+import ../share/correction { from_to }
 import ../share/editor { Editor }
 import ../share/pitch { Outcome, Remark, ended, march, sent, yes_from }
 import ../share/story { Idea }
@@ -41,6 +42,14 @@ pub fn TestStory.end(self, ending: Ending) {
 
 pub fn TestStory.sell_late(self, sale: LateYes) {
   @writer.send(Server.ladders.log_late_yes(@seen(), sale))
+}
+
+pub fn TestStory.opened(self, place: Int) -> Seen<OpenedRung> {
+  Seen.of(@writer.send(Server.stories.one(@id)).rung_at(place))
+}
+
+pub fn TestStory.correct(self, place: Int, details: Details) {
+  @writer.send(Server.ladders.correct(@opened(place), details))
 }
 
 pub fn limit_change(was: Limit?, now: Limit?) -> Edit<LimitSetting> {
@@ -148,6 +157,56 @@ test "entries that a fast clock let in can be undone once it's put right" {
   })
 }
 
+test "a day can't be corrected to one that hasn't come, but one that a fast clock let in can stay" {
+  play(() => {
+    ids = fill_book()
+    mine = TestStory(joined("ann"), [ids.mara])
+    scenarios.move_clock(96h)
+    mine.pitch(march(3))
+    mine.end(ended(:refused, 4))
+    mine.sell_late(yes_from(ids.mara, 5))
+    scenarios.move_clock(-96h)
+    for (place, details) in [
+      (0, from_to(2, 4)),
+      (0, from_to(3, 3)),
+      (1, Details { day: march(4) }),
+    ] {
+      expect mine.correct(place, details) fails e and e.message == "That day hasn't come yet."
+    }
+
+    mine.correct(0, from_to(3, 4, "Too local"))
+    mine.correct(1, Details { day: march(5), note: "$400" })
+    mine.correct(0, from_to(1, 1))
+    expect mine.ladder() == Ladder {
+      pitches: [sent(ids.mara, 1, ended(:refused, 1))],
+      late_yes: LateYes { ..yes_from(ids.mara, 5), note: "$400" },
+    }
+  })
+}
+
+test "a correction is refused if its own rung has changed, and not if another has" {
+  play(() => {
+    (ids, ann) = (fill_book(), joined("ann"))
+    mine = TestStory(ann, [ids.mara, ids.noor])
+    wait(96h)
+    mine.pitch(march(1))
+    mine.end(ended(:refused, 2))
+    mine.pitch(march(4))
+    (maras, noors) = (mine.opened(0), mine.opened(1))
+    match each("corrected", "ended", "given a deadline", "undone") {
+      "corrected" => mine.correct(1, Details { sent_on: march(5) })
+      "ended" => mine.end(ended(:sold, 5))
+      "given a deadline" => mine.give_until(march(9))
+      else => ann.send(Server.ladders.undo(mine.seen()))
+    }
+
+    expect ann.send(Server.ladders.correct(noors, Details { sent_on: march(3) })) fails e
+      and e.message == rung_has_changed
+    ann.send(Server.ladders.correct(maras, from_to(1, 3)))
+    expect mine.ladder().pitches[0] == sent(ids.mara, 1, ended(:refused, 3))
+  })
+}
+
 test "a ladder takes only editors who are in the book and taking pitches, once each" {
   play(() => {
     (ids, ann) = (fill_book(), joined("ann"))
@@ -203,6 +262,7 @@ test "nobody else can touch a ladder" {
       Server.ladders.log_ending(mine.seen(), ended(:sold, 1)),
       Server.ladders.log_late_yes(mine.seen(), yes_from(ids.mara, 1)),
       Server.ladders.undo(mine.seen()),
+      Server.ladders.correct(mine.opened(0), Details { sent_on: march(1) }),
     ]
 
     limiting: List<ExportCall<LimitSetting>> = [
