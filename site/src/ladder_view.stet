@@ -7,7 +7,8 @@ import ./days
 import ./rung_row { RungRow }
 import ./timeline { Axis, Scale }
 
-pub view LadderView(story_id: Str, ahead: Outlook, on.limit: Rung) {
+// `on.correct` is given a place among the rungs.
+pub view LadderView(story_id: Str, ahead: Outlook, on.limit: Rung, on.correct: Int) {
   live scale = Scale.around(ahead.rungs(), [ahead.today, ahead.last_useful])
 
   if ahead.rungs().is_empty() { return }
@@ -15,16 +16,28 @@ pub view LadderView(story_id: Str, ahead: Outlook, on.limit: Rung) {
     <div class="ladder-axis"><div><Axis scale={@scale}/></div></div>
     <ol class="tried" aria-label="Editors who have had it">
       for i, rung in ahead.tried key i {
-        <li><RungRow rung={rung} number={i + 1} ahead={ahead} scale={@scale}/></li>
+        <li>
+          <RungRow rung={rung} number={i + 1} ahead={ahead} scale={@scale}>
+            <CorrectButton what="pitch {i + 1} to {rung.editor.name}" on.click={on.correct(i)}/>
+          </RungRow>
+        </li>
       }
       if ahead.late_yes is some(sale) {
-        <li><RungRow rung={sale} number={none} ahead={ahead} scale={@scale}/></li>
+        <li>
+          <RungRow rung={sale} number={none} ahead={ahead} scale={@scale}>
+            <CorrectButton what="{sale.editor.name}'s late yes" on.click={on.correct(ahead.tried.size)}/>
+          </RungRow>
+        </li>
       }
     </ol>
     if ahead.status() != :sold and not ahead.waiting.is_empty() {
       <WaitingRungs story_id={story_id} ahead={ahead} scale={@scale} on.limit={on.limit(value)}/>
     }
   </div>
+}
+
+view CorrectButton(what: Str, ...button) {
+  <button class="small correct" aria-label="Correct {what}" ...>"Correct"</button>
 }
 
 view WaitingRungs(story_id: Str, ahead: Outlook, scale: Scale, on.limit: Rung) {

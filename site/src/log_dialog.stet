@@ -121,9 +121,9 @@ fn suggestion(sent_on: Date?, limit: Limit?) -> Text {
   "{deadline}"
 }
 
-data Wording { noun: Text, date_label: Text, note_hint: Text = "" }
+pub data Wording { noun: Text, date_label: Text, note_hint: Text = "" }
 
-fn wording(kind: EntryKind) -> Wording {
+pub fn wording(kind: EntryKind) -> Wording {
   match kind {
     :pitch => Wording { noun: "pitch", date_label: "Sent on" }
     :deadline => Wording { noun: "new deadline", date_label: "Theirs until" }

@@ -3,13 +3,14 @@ import calls
 import icons { Icon }
 import router
 import widgets/dialog
-import ../../share/editor { Listing }
+import ../../share/editor { Editor, Listing }
 import ../../share/fit { Offer }
 import ../../share/outlook { Outlook }
-import ../../share/story { OwnStory, Position }
+import ../../share/story { OpenedRung, OwnStory, Position }
 import ../../src/editors
 import ../../src/ladders
 import ../../src/stories
+import ./correct_dialog { CorrectDialog }
 import ./days
 import ./editor_picker { EditorPicker }
 import ./fit_offer { FitOffer }
@@ -48,6 +49,7 @@ view StoryScreen(id: Text) at "/stories/{id}" in Shell {
 view LadderCard(own: OwnStory, listings: List<Listing>, ahead: Outlook, offer: Offer?) {
   live is_sold = own.ladder.is_sold()
   var limiting: Limited? = none
+  var correcting: (OpenedRung, Editor)? = none
 
   <div class="card ladder-card">
     <div class="ladder-head">
@@ -71,7 +73,7 @@ view LadderCard(own: OwnStory, listings: List<Listing>, ahead: Outlook, offer: O
       }
     </div>
     if offer is some(offered) { <FitOffer own={own} offer={offered}/> }
-    <LadderView story_id={own.id} ahead={ahead} on.limit={@limiting = :editor(value)}/>
+    <LadderView story_id={own.id} ahead={ahead} on.limit={@limiting = :editor(value)} on.correct={@correcting = (own.rung_at(value), ahead.rungs()[value].editor)}/>
     if not @is_sold {
       <div class="ladder-foot">
         <div class="picker"><EditorPicker own={own} listings={listings}/></div>
@@ -81,6 +83,9 @@ view LadderCard(own: OwnStory, listings: List<Listing>, ahead: Outlook, offer: O
   </div>
   if @limiting is some(limited) {
     <LimitDialog own={own} limited={limited} on.close={@limiting = none}/>
+  }
+  if @correcting is some((opened, editor)) {
+    <CorrectDialog opened={opened} editor={editor} latest_day={ahead.latest_day()} on.close={@correcting = none}/>
   }
 }
 

@@ -26,13 +26,14 @@ test "a stray Escape doesn't throw away a new story's notes" {
   })
 }
 
-table Form   | screen: Str   | menu: Str?       | opener: Str          | field: Str {
-  new_story  | "Stories"     | none             | "New story"          | "Subject"
-  story      | "City bees"   | none             | "Edit"               | "Notes"
-  sale       | "City bees"   | none             | "Sold"               | "Note"
-  late_yes   | "Turned down" | "Log a late yes" | "Mara at The Ledger" | "Note"
-  new_editor | "Editor book" | none             | "Add an editor"      | "What they want"
-  editor     | "Editor book" | none             | "Edit Mara"          | "What they want"
+table Form   | screen: Str   | menu: Str?       | opener: Str               | field: Str {
+  new_story  | "Stories"     | none             | "New story"               | "Subject"
+  story      | "City bees"   | none             | "Edit"                    | "Notes"
+  sale       | "City bees"   | none             | "Sold"                    | "Note"
+  late_yes   | "Turned down" | "Log a late yes" | "Mara at The Ledger"      | "Note"
+  correction | "Turned down" | none             | "Correct pitch 1 to Mara" | "Note"
+  new_editor | "Editor book" | none             | "Add an editor"           | "What they want"
+  editor     | "Editor book" | none             | "Edit Mara"               | "What they want"
 }
 
 fn open(form: Form) -> BrowserTab {
@@ -125,5 +126,34 @@ test "what was typed for one editor doesn't come back in the next one's form" {
     expect tab.screen().contains("Too local")
     tab.click("Refused")
     expect tab.value("Refused on") == "2027-03-03" and tab.value("Note") == ""
+  })
+}
+
+test "what was typed for one rung doesn't come back in another's form" {
+  play(() => {
+    (ids, ann) = (fill_book(), joined("ann"))
+    mine = TestStory(ann, [ids.mara, ids.noor])
+    wait(48h)
+    mine.pitch(march(1))
+    mine.end(ended(:refused, 2))
+    tab = ann.open_tab("/stories/{mine.id}")
+    tab.click("Correct pitch 1 to Mara")
+    tab.type("Refused on", "2027-03-01")
+    tab.type("Note", "Too local")
+    wait(2s)
+
+    // Noor comes after Mara, or takes her place.
+    is_replaced = each(false, true)
+    if is_replaced {
+      for _ in 0..2 { ann.send(Server.ladders.undo(mine.seen())) }
+      ann.send(Server.ladders.remove(mine.id, ids.mara))
+    }
+
+    mine.pitch(march(2))
+    mine.end(ended(:refused, 2))
+    tab.reload()
+    expect tab.screen().contains("Too local")
+    tab.click("Correct pitch {if is_replaced { 1 } else { 2 }} to Noor")
+    expect tab.value("Refused on") == "2027-03-02" and tab.value("Note") == ""
   })
 }
