@@ -29,6 +29,10 @@
 .ladder-axis { display: grid; grid-template-columns: var(--ladder-columns); column-gap: 1rem; padding-inline: 2rem .5rem; border-bottom: 1px solid var(--border) }
 .ladder-axis > div { grid-column: 4 }
 
+@media (max-width: 56rem), (pointer: coarse) {
+  .correct { min-height: 2.75rem; margin-block: .25rem }
+}
+
 @media (max-width: 56rem) {
   .ladder-axis { display: none }
   .waiting > :global(li > button) { bottom: 2.25rem }

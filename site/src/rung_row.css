@@ -50,6 +50,9 @@
     column-gap: .75rem;
   }
 
+  /* Its one button goes beside the dates, which leaves the whole width for a note. */
+  :global(.tried) .rung { grid-template-areas: "rails who who" "rails when tools" "rails track track" }
+
   .who { padding-bottom: .2rem }
   .tools { flex-direction: column-reverse; gap: .25rem }
   .when { display: flex; flex-wrap: wrap; align-items: baseline; gap: 0 .6rem }

@@ -256,3 +256,16 @@ test "a correction is saved and its form closes, whatever the network does" {
     expect notes(tab) == ["Too long"] and not tab.is_visible("Save")
   })
 }
+
+test "on a phone, each button is big enough for a thumb, and covers no words" {
+  play(() => {
+    tab = open_story(with_noor(fill_book()))
+    tab.resize(320, 700)
+    words = tab.bounding_boxes(css(".who, .when"))
+    for opener in [for_mara, for_noor] {
+      button = tab.bounding_box(opener)
+      expect button.width >= 44.0 and button.height >= 44.0 and button.x + button.width <= 320.0
+      expect not words.any(box => box.overlaps(button))
+    }
+  })
+}
