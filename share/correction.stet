@@ -10,6 +10,21 @@ pub fn logged_at(ladder: Ladder, place: Int) -> Logged? {
   :pitch(try ladder.pitches.get(place))
 }
 
+// How often each place has changed. This tells a rung that was undone and logged again, or
+// corrected and put back, from one that was left alone.
+pub data Revisions { counts: List<Int> = [] }
+
+pub fn Revisions.at(self, place: Int) -> Int { @counts.get(place) else 0 }
+
+pub fn Revisions.after(self, was: Ladder, now: Ladder) -> Revisions {
+  places = max(@counts.size, max(was.pitches.size, now.pitches.size) + 1)
+  counts = List.filled_by(places, place => {
+    if logged_at(was, place) == logged_at(now, place) { @at(place) } else { @at(place) + 1 }
+  })
+
+  Revisions { counts }
+}
+
 // All that can be corrected. A late yes has no day sent, and an open pitch has nothing else.
 pub data Details {
   sent_on: Day? = none,

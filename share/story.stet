@@ -1,6 +1,6 @@
 // A story as its writer sees it.
 import unicode
-import ./correction { Logged }
+import ./correction { Logged, Revisions }
 import ./ladder { Ladder }
 import ./pitch { Day, LateYes, Pitch }
 
@@ -11,7 +11,7 @@ pub type Subject = Text
 pub type Notes = Text where it.char_count() <= 5_000, "Keep the notes to 5,000 characters."
 
 pub data Idea { subject: Subject, last_useful: Day, notes: Notes = "" }
-pub data OwnStory { key id: Text, idea: Idea, ladder: Ladder }
+pub data OwnStory { key id: Text, idea: Idea, ladder: Ladder, revisions: Revisions = Revisions {} }
 
 // How far a story's log has got. To add or undo an entry, the page sends back the one that it
 // showed.
@@ -27,8 +27,8 @@ pub fn Position.new(story_id: Str, ladder: Ladder) -> Position {
 }
 
 // A rung as its form found it, which the page sends back with a correction.
-pub data OpenedRung { story_id: Text, place: Int, logged: Logged? }
+pub data OpenedRung { story_id: Text, place: Int, logged: Logged?, revision: Int }
 
 pub fn OwnStory.rung_at(self, place: Int) -> OpenedRung {
-  OpenedRung { story_id: @id, place, logged: correction.logged_at(@ladder, place) }
+  OpenedRung { story_id: @id, place, logged: correction.logged_at(@ladder, place), revision: @revisions.at(place) }
 }

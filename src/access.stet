@@ -28,7 +28,7 @@ pub fn own_story(db: State, user: User, id: Str) -> Story {
 
 pub fn own_stories(db: State, user: User) -> List<OwnStory> {
   db.stories.all_with_key(it => it.writer, user.id).to_list().filter_map(((id, stored)) => {
-    Story { idea, ladder } = try unlock(user, stored)
-    some(OwnStory { id, idea, ladder })
+    Story { idea, ladder, revisions } = try unlock(user, stored)
+    some(OwnStory { id, idea, ladder, revisions })
   })
 }

@@ -2,7 +2,7 @@ import calls { Edit, Seen }
 import server/access_test { Customer }
 import server/scenarios { TestClient, anonymous, checkpoint, wait }
 import server/two_worlds
-import ../share/correction { Details, from_to }
+import ../share/correction { Details, Revisions, from_to }
 import ../share/editor { Editor }
 import ../share/pitch { Ending, LateYes, Outcome, Pitch, ended, march, sent, yes_from }
 import ../share/story { Idea, Position }
@@ -109,8 +109,9 @@ test "nothing that others read or do tells them what's in a story" with scenario
     }
 
     ladder.set_own_limit(ids.otto, 5)
+    revisions = Revisions { counts: [4, 2, 0] }
     for outsider in outsiders {
-      try_guess(outsider, ids, OwnStory { id: out.id, idea: yacht, ladder })
+      try_guess(outsider, ids, OwnStory { id: out.id, idea: yacht, ladder, revisions })
     }
   })
 }

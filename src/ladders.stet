@@ -423,12 +423,15 @@ fn save_ladder(edit db: State, user: User, id: Str, take ladder: Ladder) {
   claim succeeds == (old saved_story(db, user, id) is not none)
   claim if succeeds { identical(saved_ladder(db, user, id), some(ladder)) }
   claim if old saved_story(db, user, id) is some(was) {
-    identical(db.stories.row(id), some(Private(user.id, Story { ..was, ladder })))
+    revisions = was.revisions.after(was.ladder, ladder)
+    identical(db.stories.row(id), some(Private(user.id, Story { ..was, ladder, revisions })))
   }
 
   claim only_ladder_differs(old db, db, user, id)
 
-  db.stories.put(id, Private(user.id, Story { ..access.own_story(db, user, id), ladder }))
+  saved = access.own_story(db, user, id)
+  revisions = saved.revisions.after(saved.ladder, ladder)
+  db.stories.put(id, Private(user.id, Story { ..saved, ladder, revisions }))
 }
 
 const has_moved_on = "This story has moved on since you saw it. Take another look."

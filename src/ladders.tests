@@ -207,6 +207,33 @@ test "a correction is refused if its own rung has changed, and not if another ha
   })
 }
 
+test "a rung that was changed and put back still refuses an old form, though not a deletion" {
+  play(() => {
+    (ids, ann) = (fill_book(), joined("ann"))
+    mine = TestStory(ann, [ids.mara])
+    wait(96h)
+    mine.pitch(march(1))
+    mine.end(ended(:refused, 2))
+    mine.sell_late(yes_from(ids.mara, 4))
+    (place, details) = each((0, from_to(1, 3)), (1, Details { day: march(5) }))
+    (shown, opened) = (ann.send(Server.stories.one(mine.id)), mine.opened(place))
+    if each("corrected", "undone") == "corrected" {
+      mine.correct(place, details)
+      mine.correct(place, opened.value.logged?.details() else never)
+    } else {
+      for _ in 0..3 { ann.send(Server.ladders.undo(mine.seen())) }
+      mine.pitch(march(1))
+      mine.end(ended(:refused, 2))
+      mine.sell_late(yes_from(ids.mara, 4))
+    }
+
+    expect mine.ladder() == shown.ladder
+    expect ann.send(Server.ladders.correct(opened, details)) fails e
+      and e.message == rung_has_changed
+    ann.send(Server.stories.delete(Seen.of(shown)))
+  })
+}
+
 test "a ladder takes only editors who are in the book and taking pitches, once each" {
   play(() => {
     (ids, ann) = (fill_book(), joined("ann"))

@@ -5,6 +5,7 @@ import server/members
 import server/private_rows { Private }
 import server/saved_state
 import server/store
+import ../share/correction { Revisions }
 import ../share/editor { Editor }
 import ../share/ladder { Ladder, max_rungs }
 import ../share/story { Idea }
@@ -18,7 +19,7 @@ pub type UserName = Text
 // How many one writer may keep, which bounds what an account can take of the server's memory.
 pub const max_stories = 2_000
 
-pub data Story { idea: Idea, ladder: Ladder = Ladder {} }
+pub data Story { idea: Idea, ladder: Ladder = Ladder {}, revisions: Revisions = Revisions {} }
 
 // An index isn't private, so these hold only what the collective may know of a story.
 pub data StoryIndexes {

@@ -11,7 +11,7 @@ export query mine(user: User, db: State) -> List<OwnStory> {
   claim succeeds and every listed in result {
     db.stories.row(listed.id)?.owner == user.id
       and access.saved_story(db, user, listed.id)
-        == Story { idea: listed.idea, ladder: listed.ladder }
+        == Story { idea: listed.idea, ladder: listed.ladder, revisions: listed.revisions }
   }
 
   claim succeeds and every id: Text {
@@ -27,11 +27,12 @@ export query one(user: User, db: State, id: Text) -> OwnStory {
   claim succeeds == (db.stories.row(id)?.owner == user.id)
   claim if succeeds {
     result.id == id
-      and access.saved_story(db, user, id) == Story { idea: result.idea, ladder: result.ladder }
+      and access.saved_story(db, user, id)
+        == Story { idea: result.idea, ladder: result.ladder, revisions: result.revisions }
   }
 
-  Story { idea, ladder } = access.own_story(db, user, id)
-  OwnStory { id, idea, ladder }
+  Story { idea, ladder, revisions } = access.own_story(db, user, id)
+  OwnStory { id, idea, ladder, revisions }
 }
 
 export mutation add(user: User, edit db: State, edit tx: Tx, idea: Idea) -> Text {
@@ -65,7 +66,7 @@ export mutation update(user: User, edit db: State, id: Text, change: Edit<Idea>)
 
   claim if succeeds {
     old access.saved_story(db, user, id) is some(was)
-      and access.saved_story(db, user, id) == Story { idea: result, ladder: was.ladder }
+      and access.saved_story(db, user, id) == Story { ..was, idea: result }
   }
 
   claim db.stories.differs_only_at(old db.stories, id)
@@ -82,11 +83,14 @@ spec fn typed_over(saved: Idea, change: Edit<Idea>) -> Idea? {
 }
 
 export mutation delete(user: User, edit db: State, seen: Seen<OwnStory>) {
-  spec shown = Story { idea: seen.value.idea, ladder: seen.value.ladder }
-  claim succeeds == (old access.saved_story(db, user, seen.value.id) == shown)
+  claim succeeds
+    == (old access.saved_story(db, user, seen.value.id) is some(was)
+      and was.idea == seen.value.idea
+      and was.ladder == seen.value.ladder)
   claim if succeeds { db.stories.row(seen.value.id) is none }
   claim db.stories.differs_only_at(old db.stories, seen.value.id)
 
-  seen.check_unchanged(one(user, db, seen.value.id))
+  // A change that has been put back doesn't alter what the writer is deleting.
+  seen.check_unchanged(OwnStory { ..one(user, db, seen.value.id), revisions: seen.value.revisions })
   db.stories.remove(seen.value.id)
 }

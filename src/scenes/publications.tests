@@ -126,3 +126,16 @@ test "a story that was saved before there were limits and deadlines has none, an
     expect tab.texts(css(".deadline")) == ["Deadline Mar 5"]
   })
 }
+
+test "a sale that an early release saved can be corrected, and keeps its publication" {
+  play(files: old_disk, () => {
+    admin = recovered_admin()
+    move_again("The Courier")
+    tab = admin.open_tab("/?shelf=sold")
+    for step in ["Bought", "Correct pitch 1 to Mara Lee"] { tab.click(step) }
+    tab.type("Sold on", "2027-01-07")
+    for step in ["Save", "Stories", "Sold (1)"] { tab.click(step) }
+    expect tab.is_visible("Sold to Mara Lee at The Ledger")
+    expect tab.is_visible("Sold on Thu, Jan 7, 2027")
+  })
+}
