@@ -1,6 +1,6 @@
 #!/usr/bin/env node
-// Gives the built server the largest story that it allows, kills it, and reads the story back.
-// Then it gives one writer as many stories as they may keep.
+// Gives the built server the largest story that it allows, corrects every rung, kills the server,
+// and reads the story back. Then it gives one writer as many stories as they may keep.
 import assert from "node:assert/strict";
 import { spawn } from "node:child_process";
 import { once } from "node:events";
@@ -46,6 +46,14 @@ async function position(id) {
   return { story_id: id, pitch_count: pitches.length, last_pitch, late_yes };
 }
 
+async function correct(id, place, details) {
+  const { ladder, revisions } = await call("stories/one", { id });
+  const pitch = ladder.pitches[place];
+  const logged = pitch ? { pitch } : { late_yes: ladder.late_yes };
+  const seen = { story_id: id, place, logged, revision: revisions.counts[place] };
+  await call("ladders/correct", { seen, details });
+}
+
 try {
   await start();
   await call("account/sign_in", admin);
@@ -72,10 +80,19 @@ try {
   const sale = { editor_id: seen.last_pitch.editor_id, day: ending.day, note: longest(500) };
   await call("ladders/log_late_yes", { seen, sale });
 
+  const corrected = { day: "2000-01-02", note: "🍯".repeat(500) };
+  await correct(id, 50, corrected);
+  for (let place = 49; place >= 0; place--) {
+    await correct(id, place, { sent_on: corrected.day, ...corrected });
+  }
+
   const saved = await call("stories/one", { id });
   assert.equal(saved.ladder.pitches.length, 50);
   assert.ok(saved.ladder.pitches.every((pitch) => pitch.new_deadlines.length === 10));
-  assert.deepEqual(saved.ladder.late_yes, sale);
+  for (const pitch of saved.ladder.pitches) {
+    assert.deepEqual([pitch.sent_on, pitch.ending], [corrected.day, { ...ending, ...corrected }]);
+  }
+  assert.deepEqual(saved.ladder.late_yes, { ...sale, ...corrected });
   server.kill("SIGKILL");
   await once(server, "exit");
   await start();

@@ -3,14 +3,16 @@
 import calls { Seen }
 import tasks
 import server/scenarios { TestClient }
+import ../../share/correction { Details }
 import ../../share/editor { Book }
 import ../../share/ladder { Ladder }
 import ../../share/pitch { Day, Outcome, ended, march, yes_from }
-import ../../share/story { Position }
+import ../../share/story { OwnStory, Position }
 import ../account { signed_in }
 import ../editors { EditorIds, fill_book, noor }
 import ../ladders { TestStory, limit_change }
 import ../main { play }
+import ../stories
 
 with scenarios
 
@@ -20,6 +22,7 @@ type Step =
   | late_yes
   | deadline(is_later: Bool)
   | undo
+  | correct_mara(is_earlier: Bool)
   | move_otto_up
   | remove_noor
   | limit_noor
@@ -29,15 +32,27 @@ fn deadline(is_later: Bool) -> Day {
   march(if is_later { 12 } else { 5 })
 }
 
+fn in_february(is_earlier: Bool) -> Day {
+  march(1).plus_days(if is_earlier { -2 } else { -1 }) else never
+}
+
 // Returns the reply's status.
-fn post(writer: TestClient, step: Step, seen: Seen<Position>, ids: EditorIds) -> Int {
-  (id, to_four) = (seen.value.story_id, limit_change(none, 4))
+fn post(writer: TestClient, step: Step, shown: OwnStory, ids: EditorIds) -> Int {
+  (id, seen, to_four) = (shown.id, Seen.of(Position(shown.id, shown.ladder)), limit_change(none, 4))
   reply = match step {
     :pitch => writer.post_call(Server.ladders.log_pitch(seen, ids.noor, march(1), none))
     :end(outcome) => writer.post_call(Server.ladders.log_ending(seen, ended(outcome, 1)))
     :late_yes => writer.post_call(Server.ladders.log_late_yes(seen, yes_from(ids.mara, 1)))
     :deadline(is_later) => writer.post_call(Server.ladders.log_deadline(seen, deadline(is_later)))
     :undo => writer.post_call(Server.ladders.undo(seen))
+    :correct_mara(is_earlier) => {
+      details = Details {
+        sent_on: in_february(is_earlier),
+        day: shown.ladder.pitches[0].ending?.day,
+      }
+
+      writer.post_call(Server.ladders.correct(Seen.of(shown.rung_at(0)), details))
+    }
     :move_otto_up => writer.post_call(Server.ladders.move(id, ids.otto, ids.noor))
     :remove_noor => writer.post_call(Server.ladders.remove(id, ids.noor))
     :limit_noor => writer.post_call(Server.ladders.set_own_limit(id, ids.noor, to_four))
@@ -56,6 +71,8 @@ fn take_alone(edit ladder: Ladder, step: Step, shown: Ladder, ids: EditorIds) ->
     :limit_noor => ladder.set_own_limit(ids.noor, 4) catch _ { return false }
     :limit_story if ladder.story_limit is not none => return false
     :limit_story => ladder.story_limit = 4
+    :correct_mara(_) if ladder.pitches.first() != shown.pitches.first() => return false
+    :correct_mara(is_earlier) => ladder.pitches[0].sent_on = in_february(is_earlier)
     _ if ladder.pitches != shown.pitches or ladder.late_yes != shown.late_yes => return false
     :pitch if ladder.waiting.first() != shown.waiting.first() => return false
     :pitch => ladder.send(shown.waiting[0], noor.outlet, march(1)) catch _ { return false }
@@ -76,16 +93,16 @@ test "calls at the same time take effect one after another" (is_out: Bool, steps
     mine = TestStory(signed_in("admin"), [ids.mara, ids.noor, ids.otto])
     mine.pitch(march(1))
     if not is_out { mine.end(ended(:refused, 1)) }
-    (shown, seen) = (mine.ladder(), mine.seen())
+    shown = mine.writer.send(Server.stories.one(mine.id))
 
-    statuses = tasks.map(steps, step => post(mine.writer, step, seen, ids))
+    statuses = tasks.map(steps, step => post(mine.writer, step, shown, ids))
 
     // Some order has to explain every reply, and what's saved at the end.
     saved = mine.ladder()
     expect orders.any(order => {
-      var alone = copy shown
+      var alone = copy shown.ladder
       for i in order {
-        is_accepted = take_alone(edit alone, steps[i], shown, ids)
+        is_accepted = take_alone(edit alone, steps[i], shown.ladder, ids)
         if statuses[i] != (if is_accepted { 200 } else { 400 }) { return false }
       }
 
