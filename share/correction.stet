@@ -6,6 +6,13 @@ pub type Logged = pitch(Pitch) | late_yes(LateYes)
 
 // Places count from 0, and a late yes has the one after the last pitch.
 pub fn logged_at(ladder: Ladder, place: Int) -> Logged? {
+  claim match result {
+    some(:pitch(pitch)) => ladder.pitches.get(place) == pitch
+    some(:late_yes(sale)) => place == ladder.pitches.size and ladder.late_yes == sale
+    none => ladder.pitches.get(place) is none
+      and (place != ladder.pitches.size or ladder.late_yes is none)
+  }
+
   if place == ladder.pitches.size { return :late_yes(try ladder.late_yes) }
   :pitch(try ladder.pitches.get(place))
 }
@@ -17,12 +24,24 @@ pub data Revisions { counts: List<Int> = [] }
 pub fn Revisions.at(self, place: Int) -> Int { @counts.get(place) else 0 }
 
 pub fn Revisions.after(self, was: Ladder, now: Ladder) -> Revisions {
+  claim result.counts_changes(self, was, now)
+
   places = max(@counts.size, max(was.pitches.size, now.pitches.size) + 1)
   counts = List.filled_by(places, place => {
     if logged_at(was, place) == logged_at(now, place) { @at(place) } else { @at(place) + 1 }
   })
 
   Revisions { counts }
+}
+
+// Whether each place has gone up by one if it changed, and is otherwise as it was.
+pub spec fn Revisions.counts_changes(self, before: Revisions, was: Ladder, now: Ladder) -> Bool {
+  opaque
+
+  every place: Int {
+    @at(place) - before.at(place)
+      == (if logged_at(was, place) == logged_at(now, place) { 0 } else { 1 })
+  }
 }
 
 // All that can be corrected. A late yes has no day sent, and an open pitch has nothing else.
@@ -53,8 +72,74 @@ pub type Clash =
   | ends_after_late_yes(Day)
   | sold_before_last_ending(Day)
 
+// Whether these are details for that kind of rung, with days that keep the whole story in order.
+pub spec fn fits(ladder: Ladder, place: Int, details: Details) -> Bool {
+  if place == ladder.pitches.size {
+    return ladder.late_yes is not none
+      and details.sent_on is none
+      and details.day is some(day)
+      and every pitch in ladder.pitches { pitch.is_back_by(day) }
+  }
+
+  saved = ladder.pitches.get(place) else return false
+  sent_on = details.sent_on else return false
+  (every earlier in 0..place { ladder.pitches[earlier].is_back_by(sent_on) })
+    and sent_on <= (saved.sent_deadline else sent_on)
+    and (every deadline in saved.new_deadlines { sent_on <= deadline })
+    and (if details.day is some(day) {
+      saved.ending is not none
+        and sent_on <= day <= (ladder.late_yes?.day else day)
+        and every later in place + 1..ladder.pitches.size { day <= ladder.pitches[later].sent_on }
+    } else {
+      saved.ending is none and details.note == ""
+    })
+}
+
+// Whether `now` is `was`, with those details on that rung and no other change.
+pub spec fn is_corrected(now: Ladder, was: Ladder, place: Int, details: Details) -> Bool {
+  opaque
+
+  rest_is_kept = identical(now.waiting, was.waiting)
+    and now.story_limit == was.story_limit
+    and identical(now.own_limits, was.own_limits)
+    and now.pitches.size == was.pitches.size
+    and every i, other in was.pitches { i == place or identical(now.pitches[i], other) }
+  if not rest_is_kept { return false }
+
+  if was.pitches.get(place) is some(before) {
+    after = now.pitches[place]
+    (after.sent_on == details.sent_on and after.ending?.day == details.day)
+      and (after.ending?.note else "") == details.note
+      and after.ending?.outcome == before.ending?.outcome
+      and (after.editor_id == before.editor_id and after.outlet == before.outlet)
+      and (after.own_limit == before.own_limit and after.sent_deadline == before.sent_deadline)
+      and after.new_deadlines == before.new_deadlines
+      and now.late_yes == was.late_yes
+  } else {
+    now.late_yes is some(sale)
+      and (sale.day == details.day and sale.note == details.note)
+      and sale.editor_id == was.late_yes?.editor_id
+  }
+}
+
 // The other rungs never move to make room, and nor does a deadline.
 pub fn correct(edit ladder: Ladder, place: Int, details: Details) {
+  claim succeeds == fits(old ladder, place, details)
+  claim if succeeds {
+    is_corrected(ladder, old ladder, place, details)
+  } else {
+    identical(ladder, old ladder)
+  }
+
+  // No story is sold, unsold or handed to another editor by a correction.
+  claim ladder.is_sold() == old ladder.is_sold()
+  claim ladder.open_pitch()?.editor_id == old ladder.open_pitch()?.editor_id
+  claim ladder.holder_is_waiting() == old ladder.holder_is_waiting()
+
+  // The log ends on the day that it did, or on one that was just given.
+  claim [old ladder.last_logged(), details.sent_on, details.day].has(ladder.last_logged())
+  claim never panics
+
   match logged_at(ladder, place) else fail Clash.not_on_rung {
     :pitch(saved) => {
       corrected = with_details(saved, details)
@@ -102,4 +187,17 @@ fn check_is_in_order(ladder: Ladder, place: Int, corrected: Pitch) {
   if ladder.late_yes is some(sale) and sale.day < ending.day {
     fail Clash.ends_after_late_yes(sale.day)
   }
+}
+
+// Nothing calls this. It proves that a correction leaves no trace once it's been reversed.
+pub fn correcting_again_restores(ladder: Ladder, place: Int, details: Details) -> Bool
+    fails nothing {
+  claim result
+
+  saved = logged_at(ladder, place)?.details() else return true
+  var changed = copy ladder
+  correct(edit changed, place, details) catch _ { return true }
+  prove fits(changed, place, saved)
+  correct(edit changed, place, saved) catch _ { return false }
+  changed == ladder
 }

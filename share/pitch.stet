@@ -43,7 +43,11 @@ pub fn Pitch.first_deadline(self) -> Day? {
 }
 
 pub fn Pitch.earliest_deadline(self) -> Day? {
-  if @sent_deadline is some(day) { min(day, @new_deadlines.min() else day) } else { @new_deadlines.min() }
+  if @sent_deadline is some(day) {
+    min(day, @new_deadlines.min() else day)
+  } else {
+    @new_deadlines.min()
+  }
 }
 
 // Whether the last thing that was logged for it is a new deadline.

@@ -29,6 +29,16 @@ pub fn Position.new(story_id: Str, ladder: Ladder) -> Position {
 // A rung as its form found it, which the page sends back with a correction.
 pub data OpenedRung { story_id: Text, place: Int, logged: Logged?, revision: Int }
 
+pub fn OpenedRung.new(
+  story_id: Str,
+  place: Int,
+  ladder: Ladder,
+  revisions: Revisions,
+) -> OpenedRung {
+  logged = correction.logged_at(ladder, place)
+  OpenedRung { story_id, place, logged, revision: revisions.at(place) }
+}
+
 pub fn OwnStory.rung_at(self, place: Int) -> OpenedRung {
-  OpenedRung { story_id: @id, place, logged: correction.logged_at(@ladder, place), revision: @revisions.at(place) }
+  OpenedRung(@id, place, @ladder, @revisions)
 }

@@ -4,8 +4,9 @@ import calls { Edit, Seen }
 import error
 import server/backend { Tx, User }
 import server/private_rows { Private }
+import ../share/correction { Details }
 import ../share/pitch { Day, Ending, LateYes }
-import ../share/story { Idea, OwnStory, Position }
+import ../share/story { Idea, OpenedRung, OwnStory, Position }
 import ./ladders { LimitSetting }
 import ./state { State, Story }
 import ./stories
@@ -204,4 +205,17 @@ pub fn undo(secret: Secret, user: User, db: State, seen: Seen<Position>) -> Proo
   claim result
 
   is_kept(secret, user, db, world => ladders.undo(user, edit world, seen))
+}
+
+pub fn correct(
+  secret: Secret,
+  user: User,
+  db: State,
+  edit tx: Tx,
+  seen: Seen<OpenedRung>,
+  details: Details,
+) -> ProofOnly<Bool> {
+  claim result
+
+  is_kept(secret, user, db, world => ladders.correct(user, edit world, edit tx, seen, details))
 }

@@ -16,6 +16,8 @@ pub view CorrectDialog(opened: OpenedRung, editor: Editor, latest_day: Int, on.c
   live kind = last_kind(opened.logged)
   live title = if @kind is :late_yes { "Correct the late yes" } else { "Correct the pitch" }
   live latest: Text = "{days.date(latest_day)}"
+
+  // allow(unchecked-edit): the server checks the whole rung, by its Seen.
   var draft = Draft.of(opened.logged?.details() else Details {})
 
   <FormDialog label={@title} form_id="correct-form" on.close={on.close()}>
@@ -24,6 +26,7 @@ pub view CorrectDialog(opened: OpenedRung, editor: Editor, latest_day: Int, on.c
       edits={edit @draft}
       key={opened.place}
       on.submit={
+        // allow(unchecked-edit): no refresh can change `opened`.
         await Server.ladders.correct(calls.Seen.of(opened), form)
         on.close()
       }
@@ -50,7 +53,12 @@ pub view CorrectDialog(opened: OpenedRung, editor: Editor, latest_day: Int, on.c
           required
           data-never-store=""
         />
-        <Field label="Note" hint="Leave it blank for none." value={edit @draft.note} autocomplete="off"/>
+        <Field
+          label="Note"
+          hint="Leave it blank for none."
+          value={edit @draft.note}
+          autocomplete="off"
+        />
       }
       <FormButtons accept="Save" on.cancel={on.close()}/>
     </form>

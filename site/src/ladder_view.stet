@@ -25,7 +25,10 @@ pub view LadderView(story_id: Str, ahead: Outlook, on.limit: Rung, on.correct: I
       if ahead.late_yes is some(sale) {
         <li>
           <RungRow rung={sale} number={none} ahead={ahead} scale={@scale}>
-            <CorrectButton what="{sale.editor.name}'s late yes" on.click={on.correct(ahead.tried.size)}/>
+            <CorrectButton
+              what="{sale.editor.name}'s late yes"
+              on.click={on.correct(ahead.tried.size)}
+            />
           </RungRow>
         </li>
       }

@@ -73,7 +73,12 @@ view LadderCard(own: OwnStory, listings: List<Listing>, ahead: Outlook, offer: O
       }
     </div>
     if offer is some(offered) { <FitOffer own={own} offer={offered}/> }
-    <LadderView story_id={own.id} ahead={ahead} on.limit={@limiting = :editor(value)} on.correct={@correcting = (own.rung_at(value), ahead.rungs()[value].editor)}/>
+    <LadderView
+      story_id={own.id}
+      ahead={ahead}
+      on.limit={@limiting = :editor(value)}
+      on.correct={@correcting = (own.rung_at(value), ahead.rungs()[value].editor)}
+    />
     if not @is_sold {
       <div class="ladder-foot">
         <div class="picker"><EditorPicker own={own} listings={listings}/></div>
@@ -85,7 +90,12 @@ view LadderCard(own: OwnStory, listings: List<Listing>, ahead: Outlook, offer: O
     <LimitDialog own={own} limited={limited} on.close={@limiting = none}/>
   }
   if @correcting is some((opened, editor)) {
-    <CorrectDialog opened={opened} editor={editor} latest_day={ahead.latest_day()} on.close={@correcting = none}/>
+    <CorrectDialog
+      opened={opened}
+      editor={editor}
+      latest_day={ahead.latest_day()}
+      on.close={@correcting = none}
+    />
   }
 }
 
