@@ -3,6 +3,7 @@
 import calls { Seen }
 import test_tabs { css }
 import server/scenarios { TestClient, wait }
+import /share/correction { Details, from_to }
 import /share/pitch { Ending, Outcome, ended, march, yes_from }
 import /src/account { joined }
 import /src/editors { fill_book }
@@ -128,5 +129,22 @@ test "only its editor's last pitch decides whether a late yes counts, and from w
 
     mine.sell_late(yes_from(ids.mara, 10))
     expect figures(ann, ids.mara) == (0, wait_days)
+  })
+}
+
+test "a late yes's answer follows a correction to its own day, or to its pitch's day sent" {
+  play(() => {
+    (ids, ann) = (fill_book(), joined("ann"))
+    wait(24h * 12)
+    for day in [1, 13] { log_round(ann, ids.mara, 1, ended(:refused, day)) }
+    mine = TestStory(ann, [ids.mara])
+    mine.pitch(march(3))
+    mine.end(ended(:withdrawn, 5))
+    mine.sell_late(yes_from(ids.mara, 10))
+    expect figures(ann, ids.mara) == (0, 7)
+    mine.correct(1, Details { day: march(8) })
+    expect figures(ann, ids.mara) == (0, 5)
+    mine.correct(0, from_to(4, 7))
+    expect figures(ann, ids.mara) == (0, 4)
   })
 }

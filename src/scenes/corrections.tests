@@ -229,6 +229,21 @@ test "a day that doesn't fit is refused at its own field, with the reason" {
   })
 }
 
+test "a day can't be cleared, and a note that's left alone is saved exactly as it was" {
+  play(() => {
+    mine = with_noor(fill_book())
+    odd = " Too  local,\nshe said "
+    mine.correct(0, from_to(1, 4, odd))
+    (before, tab) = (mine.ladder(), open_story(mine))
+    tab.click(for_mara)
+    field = each("Sent on", "Refused on")
+    save(tab, [(field, "")])
+    expect tab.attribute(field, "aria-invalid") == "true" and mine.ladder() == before
+    save(tab, [(field, "2027-03-02")])
+    expect not tab.is_visible("Save") and mine.ladder().pitches[0].ending?.note == odd
+  })
+}
+
 test "a story that was stale only by a day that's been corrected is in play again" {
   play(() => {
     ids = fill_book()
