@@ -77,7 +77,7 @@ Limits and deadlines:
 
 Corrections:
 - A writer can correct any pitch's day sent and, if it has ended, the day that it ended and its note. A late yes's day and note can be corrected too. That's so even if the story is sold or stale, or the editor isn't taking pitches. The editor, the publication and how a pitch ended can't be corrected.
-- A form's changes are saved together or not at all. Everything that's worked out from them follows at once, including the editor's recent wait, and what they replaced isn't kept.
+- A form's changes are saved together or not at all. Everything that's worked out from them follows at once, including the editor's recent wait, and what they replaced isn't shown anywhere.
 - A corrected day has to stay in order with the rungs on either side, which never move to make room. A pitch can't end after the next one was sent, or after a late yes.
 - A day sent can't be moved past any deadline that its pitch has had, even one that a new deadline has replaced.
 - A day can't be changed to one that hasn't come, nor a day sent to one after the last useful date. A day that's left alone isn't held to either.

@@ -1,6 +1,6 @@
 # The Pitch Ladder
 
-A pitch tracker for a freelance collective. A writer lists a timely story and ranks the editors to try. The app projects when each one's turn would come, marks where time runs out, and says how long the writer can wait before losing another. Writers log pitches, refusals, withdrawals and sales, including a late yes from an editor who had it earlier. A writer can limit how long each editor gets, give a pitch a deadline, and take the page's offer of a limit that fits everyone in. Coordinators keep the shared editor book, which also shows how quickly each editor has really been answering. NOTES.md has the rules.
+A pitch tracker for a freelance collective. A writer lists a timely story and ranks the editors to try. The app projects when each one's turn would come, marks where time runs out, and says how long the writer can wait before losing another. Writers log pitches, refusals, withdrawals and sales, including a late yes from an editor who had it earlier, and can correct any rung's days or note afterward. A writer can limit how long each editor gets, give a pitch a deadline, and take the page's offer of a limit that fits everyone in. Coordinators keep the shared editor book, which also shows how quickly each editor has really been answering. NOTES.md has the rules.
 
 A pitch keeps the publication that it was logged with, so when an editor moves, a coordinator can just edit their entry. Respelling a publication doesn't reach old pitches either. Names, waits and waiting rungs follow the book.
 
@@ -19,9 +19,11 @@ The server's proofs take the store's word for how it keeps rows.
 - **A story is with one editor at a time.** No two editors ever hold it at the end of the same day. It has one buyer at most, late or not, who holds it for good unless the writer undoes the sale. No change to a ladder can break that, make an editor wait twice or for a story that they have, take it past 50 rungs, or move its log on to a day that hasn't come.
 - **A change to a ladder does one thing.** Pitching, adding, removing or moving an editor keeps the others in their order. An answer or a withdrawal leaves the editor, the day sent, the earlier pitches and the ranking alone. A late yes leaves every pitch as it ended, and takes just its editor out of the ranking. A new deadline changes only the open pitch's deadline. An undo takes back just the last entry, even if that's a new deadline. It puts an unsent pitch's editor at the top, and takes one who gets the story back out of the ranking. None of these touches the idea or another story, and an up-to-date edit to an idea is saved as typed and leaves its ladder alone. The server puts a moved editor where it's asked to. That a drag asks for the right place is only tested.
 - **An entry is accepted exactly when it should be.** The writer's screen has to show the last entry, and the day in order and not in the future. A deadline may be in the future, but not before the day sent. A new one needs an open pitch that has had fewer than ten, and has to differ from its current one. A pitch also needs a waiting editor who has nobody taking pitches above them, a story that's free, and a day no later than the last useful date. A pitch is offered exactly when there's an editor and some day could fit. A late yes needs a story that's free and an editor who has had it, and just those editors are offered. Which days have come somewhere on Earth, drawing the buttons and forms, and the wording of a refusal are only tested.
+- **A correction changes only what was corrected.** It saves the days and the note as they're given, on one rung. That rung's editor, publication, outcome and deadlines stay as they were, and so do the other rungs, the ranking, the limits, the idea and every other story. A refused one saves nothing.
+- **A correction is accepted exactly when it should be.** Its rung has to be as the form found it, with no change since, even one that was put back. Its days have to be in order with each other, with the other rungs and with every deadline that the pitch has had. A changed day can't be in the future, nor a changed day sent after the last useful date. That the form opens with its own rung and sends what was typed, and that the recent wait follows, are only tested.
 - **The page names the editor whom the server logs.** It advises the highest waiting editor who is taking pitches, and offers just those skipped editors whom the server would accept. An answer is logged against the one who has the story. That a form's call is for the editor whom it names is only tested.
 - **A pitch stays where it went.** It's saved with the publication that the book gives then, and no edit to the book changes the publication on its rung. That holds for pitches that were saved with none too. A late yes has the publication of its editor's last pitch. That an older release's data opens, and that the page prints its rung's publication, are only tested.
-- **A deadline moves only by a new one or an undo.** A pitch is saved with the deadline that it was given. An ending, a late yes, or a change to the book, a limit, the ranking or the idea leaves its deadlines as they were. Its rung has the current one and the first, and an open pitch is due on the current one, whatever the book and the limits say. The form's suggestion, and printing the dates, are only tested.
+- **A deadline moves only by a new one or an undo.** A pitch is saved with the deadline that it was given. An ending, a late yes, a correction, or a change to the book, a limit, the ranking or the idea leaves its deadlines as they were. Its rung has the current one and the first, and an open pitch is due on the current one, whatever the book and the limits say. The form's suggestion, and printing the dates, are only tested.
 - **A limit stays with its editor.** Setting one changes nothing else. Only a waiting editor has their own, which follows a move, and comes back if their pitch is undone. No other change to the ladder alters anyone else's, or the story's.
 - **The projection.** The first turn starts when the open pitch's answer is due, and never in the past. Each later one starts when the one before ends. It lasts for that editor's own limit, or else the shorter of the story's and their usual wait, or no time if they're skipped. An early refusal moves every turn forward by the days that were left to wait. Exactly the turns that start by the last useful date are above the mark. Reading today's date and drawing the result are only tested.
 - **How many editors can be tried.** It's the number who are taking pitches, and whose turn starts by the last useful date. One of those is tight exactly when their turn ends after it. Hiding these figures once a story is sold is only tested.
@@ -33,14 +35,14 @@ The server's proofs take the store's word for how it keeps rows.
 
 ## What's only tested
 Everything else, including accounts, the book's figures, lost replies and crashes, and these two:
-- **Leaks through any route.** src/access.tests plays a scene twice, changing a story's subject, notes, last useful date, ranking, limits and deadlines, the notes on a refusal and a sale, and whether a late yes follows a refusal. It compares all that's sent to a writer, a coordinator, an admin and a visitor. It also looks for a story's words in the log and in mail.
+- **Leaks through any route.** src/access.tests plays a scene twice, changing a story's subject, notes, last useful date, ranking, limits and deadlines, the notes on a refusal and a sale, whether a note was corrected, and whether a late yes follows a refusal. It compares all that's sent to a writer, a coordinator, an admin and a visitor. It also looks for a story's words in the log and in mail.
 - **Simultaneous calls.** src/scenes/races.tests has three devices make generated calls at once, 200 times under `--thorough`. The replies and the saved ladder have to match some order of those calls. src/ladders.tests races three pitches, and then three endings, about as often.
 
 Whoever runs the server can read its data folder, which isn't encrypted.
 
 ## The code
-- share/ has the rules, which the server and the page both use. Read pitch, ladder, projection, outlook and fit.stet in that order.
-- src/ is the server. state.stet has the saved data and its rules, and access.stet is the only way to a story. A new export that takes a story's id needs a proof in privacy.stet. src/scenes/ tests the page against it.
+- share/ has the rules, which the server and the page both use. Read pitch, ladder, correction, projection, outlook and fit.stet in that order.
+- src/ is the server. state.stet has the saved data and its rules, and access.stet is the only way to a story. A new export that takes a story's id needs a proof in privacy.stet. One that changes a ladder saves it with `save_ladder`, which counts each rung's changes. src/scenes/ tests the page against it.
 - site/ is the page, which starts in site/src/app.stet.
 
 The page uses Stet's look, data table, sortable list, combobox, dialogs, tabs, menus, toasts and tooltips. A ladder isn't a data table, since its rows are dragged, and nor is the list of stories, whose rows are drawings on one calendar in a fixed order. The editor picker isn't a MultiSelect, whose chips would repeat the ladder. There are too few commands to need shortcuts.
