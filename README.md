@@ -14,24 +14,38 @@ Sign in at http://127.0.0.1:8080, fill the editor book, and invite writers and c
 To work on it, use `stet run --watch`, `stet test --scripts` and `stet prove`, with Node 22.15 or later and Chromium. Run `stet accept` after changing a saved type.
 
 ## What's proved
-The server's proofs take the store's word for how it keeps rows.
+The proofs are about what the server saves, and about the dates and advice that are worked out from it. They all share these gaps:
+- The page around those rules is only tested. That's fetching the book and the story for them, showing their answers in words and drawings, and having each button, drag and form send the right thing for the right editor or rung.
+- Reading today's date is only tested, both on the writer's device and on the server, where a day has come once it has begun anywhere on Earth.
+- The proofs take the store's word for how it keeps rows, and assume that a request has enough memory.
 
+The rules:
 - **A story is with one editor at a time.** No two editors ever hold it at the end of the same day. It has one buyer at most, late or not, who holds it for good unless the writer undoes the sale. No change to a ladder can break that, make an editor wait twice or for a story that they have, take it past 50 rungs, or move its log on to a day that hasn't come.
-- **A change to a ladder does one thing.** Pitching, adding, removing or moving an editor keeps the others in their order. An answer or a withdrawal leaves the editor, the day sent, the earlier pitches and the ranking alone. A late yes leaves every pitch as it ended, and takes just its editor out of the ranking. A new deadline changes only the open pitch's deadline. An undo takes back just the last entry, even if that's a new deadline. It puts an unsent pitch's editor at the top, and takes one who gets the story back out of the ranking. None of these touches the idea or another story, and an up-to-date edit to an idea is saved as typed and leaves its ladder alone. The server puts a moved editor where it's asked to. That a drag asks for the right place is only tested.
-- **An entry is accepted exactly when it should be.** The writer's screen has to show the last entry, and the day in order and not in the future. A deadline may be in the future, but not before the day sent. A new one needs an open pitch that has had fewer than ten, and has to differ from its current one. A pitch also needs a waiting editor who has nobody taking pitches above them, a story that's free, and a day no later than the last useful date. A pitch is offered exactly when there's an editor and some day could fit. A late yes needs a story that's free and an editor who has had it, and just those editors are offered. Which days have come somewhere on Earth, drawing the buttons and forms, and the wording of a refusal are only tested.
-- **A correction changes only what was corrected.** It saves the days and the note as they're given, on one rung. That rung's editor, publication, outcome and deadlines stay as they were, and so do the other rungs, the ranking, the limits, the idea and every other story. A refused one saves nothing.
-- **A correction is accepted exactly when it should be.** Its rung has to be as the form found it, with no change since, even one that was put back. Its days have to be in order with each other, with the other rungs and with every deadline that the pitch has had. A changed day can't be in the future, nor a changed day sent after the last useful date. That the form opens with its own rung and sends what was typed, and that the recent wait follows, are only tested.
-- **The page names the editor whom the server logs.** It advises the highest waiting editor who is taking pitches, and offers just those skipped editors whom the server would accept. An answer is logged against the one who has the story. That a form's call is for the editor whom it names is only tested.
-- **A pitch stays where it went.** It's saved with the publication that the book gives then, and no edit to the book changes the publication on its rung. That holds for pitches that were saved with none too. A late yes has the publication of its editor's last pitch. That an older release's data opens, and that the page prints its rung's publication, are only tested.
-- **A deadline moves only by a new one or an undo.** A pitch is saved with the deadline that it was given. An ending, a late yes, a correction, or a change to the book, a limit, the ranking or the idea leaves its deadlines as they were. Its rung has the current one and the first, and an open pitch is due on the current one, whatever the book and the limits say. The form's suggestion, and printing the dates, are only tested.
+- **A change to a ladder does one thing.** None of these touches the idea or another story.
+  - Pitching, adding, removing or moving an editor keeps the others in their order. A moved editor goes where the server is asked to put them.
+  - An answer or a withdrawal leaves the editor, the day sent, the earlier pitches and the ranking alone.
+  - A late yes leaves every pitch as it ended, and takes just its editor out of the ranking. Undoing it doesn't put them back.
+  - A new deadline changes only the open pitch's deadline.
+  - An undo takes back just the last entry. If that's a pitch, its editor goes to the top of the ranking. If it gives an editor the story back, they leave the ranking.
+- **An edit to an idea is saved as typed,** if its form is up to date, and leaves the ladder alone.
+- **An entry is accepted exactly when it should be.** The writer's screen has to be showing the last entry. A pitch, an answer or a withdrawal can't be dated before the last day logged, or in the future.
+  - A pitch needs a story that's unsold and with no editor, a day no later than the last useful date, and a waiting editor who has nobody taking pitches above them. It's offered exactly when someone is waiting and some day could fit.
+  - A late yes needs a story that's unsold and with no editor, and an editor who has had it. Just those editors are offered.
+  - A deadline may be in the future, but not before the day sent. A new one needs an open pitch that has had fewer than ten new ones, and has to differ from the current one.
+- **A correction changes only what was corrected.** It saves the days and the note as they're given, on one rung. That rung's editor, publication, outcome and deadlines stay as they were, and so do the other rungs, the ranking, the limits, the idea and every other story. A refused one saves nothing. That the editor's recent wait follows is only tested.
+- **A correction is accepted exactly when it should be.** Its days have to be in order with each other and with the other rungs. The day sent can't be after any of the pitch's deadlines, even one that was replaced. No day can be changed to one in the future, nor a day sent to one after the last useful date. The server refuses it if the rung has changed since the version that the form names, even if it was then put back. That the form names the version it opened with is only tested.
+- **The page names the editor whom the server logs.** It advises the highest waiting editor who is taking pitches, and offers just those skipped editors whom the server would accept. An answer is logged against the one who has the story.
+- **A pitch stays where it went.** It's saved with the publication that the book gives then, and no edit to the book changes the publication on its rung. That holds for an older release's pitches too, which were saved with none. A late yes has the publication of its editor's last pitch. That an older release's data opens is only tested.
+- **A deadline moves only by a new one or an undo.** A pitch is saved with the deadline that it was given. An ending, a late yes, a correction, or a change to the book, a limit, the ranking or the idea leaves its deadlines as they were. Its rung has the current one and the first, and an open pitch is due on the current one, whatever the book and the limits say. The deadline that the form suggests is only tested.
 - **A limit stays with its editor.** Setting one changes nothing else. Only a waiting editor has their own, which follows a move, and comes back if their pitch is undone. No other change to the ladder alters anyone else's, or the story's.
-- **The projection.** The first turn starts when the open pitch's answer is due, and never in the past. Each later one starts when the one before ends. It lasts for that editor's own limit, or else the shorter of the story's and their usual wait, or no time if they're skipped. An early refusal moves every turn forward by the days that were left to wait. Exactly the turns that start by the last useful date are above the mark. Reading today's date and drawing the result are only tested.
+- **The projection.** The first turn starts when the open pitch's answer is due, and never in the past. Each later one starts when the one before ends. It lasts for that editor's own limit, or else the shorter of the story's and their usual wait, or no time if they're skipped. An early refusal moves every turn forward by the days that were left to wait. Exactly the turns that start by the last useful date are above the mark.
 - **How many editors can be tried.** It's the number who are taking pitches, and whose turn starts by the last useful date. One of those is tight exactly when their turn ends after it. Hiding these figures once a story is sold is only tested.
-- **The day to send or move on by.** Waiting until then loses no try. If every waiting editor who is taking pitches would answer in time, it's the last day on which they all still would. Otherwise just one is tight, and it's the last day that loses no try. The day to withdraw by is the last that lets the next editor's turn end in time, and there's none once that has passed. The advice's words, that it gives that day when no try is left, and its warnings about the last useful date and the deadline are only tested.
-- **The limit that fits everyone in.** With the offered limit, every waiting editor who is taking pitches has a turn that ends by the last useful date. With one day more, or any longer limit, someone doesn't. There's an offer exactly when someone doesn't fit, the story is neither sold nor stale, and some limit would do. That the button sets the limit that it names is only tested.
-- **A story's status.** Whether it's sold, out, overdue, past its deadline, stale, ready or short of editors follows from its ladder, the book and the dates. An answer is due on the deadline, or else after the editor's usual wait. From the next day time's up, or with no deadline it's overdue. A story that's ready to pitch always has a try left. The words for each status, and the order of the list, are only tested.
-- **A story opens only for its writer.** It always opens for them, and their list has all of theirs and nobody else's. Each call that names a story gives any other user the same reply or refusal, whatever is in the story and whether or not it exists, and copies none of it (src/privacy.stet). That's proved of the queries and mutations themselves, which have only one way to look inside a story. It says nothing of timing. That sign-in finds the right user, and that the book's figures tell no more than NOTES.md allows, are only tested.
-- **Who changes what.** No mutation lets anyone but its writer add, change or delete a story, lets a writer change the book or someone else's name, removes an editor from the book, or takes a writer past 2,000 stories. Who gets which role is only tested.
+- **The day to send or move on by.** There's one whenever an editor can still be tried, and waiting until then loses no try. If every waiting editor who is taking pitches would answer in time, it's the last day on which they all still would. Otherwise one is tight, and it's the last day that loses no try, so their answer may still come too late.
+- **The day to withdraw by** is the last that lets the next editor's turn end in time, and there's none once that has passed. Which of these two days the advice gives, and its warnings, are only tested.
+- **The limit that fits everyone in.** With the offered limit, every waiting editor who is taking pitches has a turn that ends by the last useful date. With any longer limit, someone doesn't. There's an offer exactly when someone doesn't fit, the story is neither sold nor stale, and some limit would do.
+- **A story's status.** Whether it's sold, out, overdue, past its deadline, stale, ready or short of editors follows from its ladder, the book and the dates. An answer is due on the deadline, or else after the editor's usual wait. From the next day time's up, or with no deadline it's overdue. A story that's ready to pitch always has a try left. Where a story goes in the list is only tested.
+- **A story opens only for its writer.** It opens for them, and their list has all of theirs and nobody else's. Anyone else who names it in a call gets the same reply or refusal, whatever is in it and whether or not it exists, and the call copies none of it (src/privacy.stet). That says nothing of how long a reply takes, or of what stays in a writer's browser. That sign-in finds the right user, and that the book's figures tell no more than NOTES.md allows, are only tested.
+- **Who changes what.** Nobody but its writer can add, change or delete a story. A writer can't change the book or someone else's name, or go past 2,000 stories. No editor is ever removed from the book. Who gets which role is only tested.
 
 ## What's only tested
 Everything else, including accounts, the book's figures, lost replies and crashes, and these two:
@@ -50,7 +64,7 @@ The page uses Stet's look, data table, sortable list, combobox, dialogs, tabs, m
 ## Putting it online
 Stet's pages are experimental, and `stet doc KNOWN.pages` lists their known bugs.
 
-The data is held in memory. One writer who filled every field of 2,000 stories would take roughly 400 MB, so give the server 1 GB or more.
+The data is held in memory. One writer who filled every field of 2,000 stories would take roughly 400 MB, so give the server 1 GB or more. Their list would stop opening at about 1,000 such stories, since it would need more memory than one request may use.
 
 Take a backup before an upgrade, since an older release won't start on data that has fields it doesn't know. Tabs that were open need a reload.
 
