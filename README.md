@@ -58,6 +58,7 @@ Whoever runs the server can read its data folder, which isn't encrypted.
 - share/ has the rules, which the server and the page both use. Read pitch, ladder, correction, projection, outlook and fit.stet in that order.
 - src/ is the server. state.stet has the saved data and its rules, and access.stet is the only way to a story. A new export that takes a story's id needs a proof in privacy.stet. One that changes a ladder saves it with `save_ladder`, which counts each rung's changes. src/scenes/ tests the page against it.
 - site/ is the page, which starts in site/src/app.stet.
+- test/ tries the built program. Its play.sh starts Chromium through dev/chromium.sh, which says why.
 
 The page uses Stet's look, data table, sortable list, combobox, dialogs, tabs, menus, toasts and tooltips. A ladder isn't a data table, since its rows are dragged, and nor is the list of stories, whose rows are drawings on one calendar in a fixed order. The editor picker isn't a MultiSelect, whose chips would repeat the ladder. There are too few commands to need shortcuts.
 
