@@ -17,6 +17,7 @@ Stories:
 - A story is with only one editor at a time. A pitch can't be dated before the last one ended.
 - A story has one buyer at most, late or not.
 - A story that has been sold is never pitched again, unless its writer undoes the sale.
+- A form never opens with a suggested day that's before the date on the writer's device.
 - No pitch ends before it was sent, and nothing is logged for a day that hasn't come. A deadline may be in the future, but is never before the day sent.
 - A deadline changes only when its writer logs a new one or undoes one. No correction, and no edit to the book, a limit or the story, moves it.
 - No editor is waiting twice on one ladder, or is left waiting for a story that they have.
@@ -54,6 +55,7 @@ The editor book:
 - A change to an editor's usual wait applies at once to every ladder, and to pitches that are already out with no deadline.
 - An editor who isn't taking pitches keeps their place on a ladder but is skipped. A pitch that they already hold stays open.
 - "Today" is the date on the writer's device. The server accepts any date that's today somewhere on Earth.
+- A form suggests and allows the device's date from the moment that it opens. When that date changes, as on waking, the screen and any open form catch up within two seconds. A date that has been typed stays.
 - A new story's last useful date can't have passed, but an existing story's can be moved into the past. All dates are from 2000 to 2099.
 - The page advises the highest waiting editor who is taking pitches. A pitch can be logged to them or, under a warning, to a skipped editor who has nobody taking pitches above them. To pitch another, move them up.
 - Entries can be backdated. A pitch can't be dated after the last useful date, but a refusal, a withdrawal or a sale can.

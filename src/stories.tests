@@ -105,7 +105,8 @@ test "today is the writer's own, and moves on at their midnight" with test_tabs 
     tab.visit("/stories/{id}")
     sign_in_by_form(tab, "ann", "a-password")
     expect tab.is_visible("Last useful tomorrow: Mon, Mar 1, 2027")
-    scenarios.wait(61m)
+    scenarios.move_clock(59m)
+    scenarios.wait(2m)
     expect tab.is_visible("Last useful today: Mon, Mar 1, 2027")
   })
 }

@@ -1,16 +1,21 @@
 // Today's date on this device, and days in words. Days are numbers, from `Date.day_number`.
 import locale
+import tab
 import time { Date, DayNumber }
 
 pub var today: DayNumber = read_clock()
 
-// A tab may be left open for weeks, and its dates have to move on at midnight.
+// The date changes at midnight, and also with no warning, as when the device wakes from sleep.
 task follow_the_clock {
+  restart on tab.visible  // A browser slows a hidden tab's timers.
+
   loop {
-    await sleep(1m)
-    @today = read_clock()
+    catch_up()
+    await sleep(1s)
   }
 }
+
+pub fn catch_up() { @today = read_clock() }
 
 fn read_clock() -> DayNumber {
   now = Clock.now()

@@ -53,7 +53,8 @@ test "a suggested deadline stays put through edits to the book and the limit, an
     wait(24h * 4)
     later = open_story(mine)
     expect status(later) == "Awaiting answer"
-    wait(24h)
+    scenarios.move_clock(24h)
+    wait(2s)
     expect status(later) == "Time's up" and turn_dates(later)[1] == "Mar 6 – Mar 9"
     expect not later.is_visible("I've pitched it")
     expect mine.pitch(march(6)) fails e and e.message.contains("Another editor has this story")
