@@ -1,5 +1,6 @@
 // What becomes of someone's invitations when they're disabled or demoted.
-import test_tabs { css }
+import tasks
+import test_tabs
 import server/scenarios { TestClient, anonymous, checkpoint, kill, start }
 import /src/account { mailed_code, signed_in }
 import /src/main { play }
@@ -60,5 +61,119 @@ test "a demotion cancels the invitations that they were the last to send, and a 
     for step in ["Change dee@example.com", "Make coordinator"] { tab.click(step) }
     expect [eve, hal, ida].map(joins) == [false, true, true]
     expect tab.is_visible("Canceled dee's invitation to eve (eve@example.com).")
+  })
+}
+
+// ## Any order of events
+
+type Sender = dee | cora
+type Guest = eve | hal
+type Change = disabled | made(Role)
+
+type Event =
+  | invites(Sender, Guest, Role)
+  | admin_invites(Guest)
+  | promotes(Guest)
+  | suspends(Guest)
+  | accepts(Guest)
+  | changes(Sender, Change)
+  | restores(Sender)
+  | restart
+
+data Link { guest: Guest, code: Text, sender: Sender?, is_void: Bool = false }
+
+// Dee starts as an admin and Cora as a coordinator, and each has invited one guest.
+test "a link works just if it's the latest, and its sender hasn't been disabled or demoted since" (
+  earlier: [Event; 5],
+  changed: (Sender, Change),
+  later: [Event; 3],
+) {
+  set_time_limit(2m)
+  play(() => {
+    (_, _, admin) = (invited("dee", :admin), invited("cora", :coordinator), signed_in("admin"))
+    var links = List<Link>(), members = Set<Guest>()
+    opening: List<Event> = [:invites(:dee, :eve, :admin), :invites(:cora, :hal, :writer)]
+    for event in opening + earlier + [Event.changes(changed.0, changed.1)] + later {
+      everyone = Map.of(admin.send(Server.people.list()), it => (it.name, it))
+      match event {
+        :invites(sender, guest, role) if not everyone[sender.name].is_disabled =>
+          try_inviting(edit links, sender, guest, role)
+        :admin_invites(guest) => try_inviting(edit links, none, guest, :writer)
+        :promotes(guest) if everyone.get(guest.name) is some(person) =>
+          expect admin.post_call(Server.people.set_role(person.id, :admin)).status() == 200
+        :suspends(guest) if everyone.get(guest.name) is some(person) and person.is_invited =>
+          expect admin.post_call(Server.people.set_disabled(person.id, true)).status() == 200
+        :accepts(guest) if links.last_where(it => it.guest == guest) is some(link) => {
+          can_join = not link.is_void and not everyone[guest.name].is_disabled
+          expect joins(link.code) == can_join
+          if can_join {
+            members.add(guest)
+            links.retain(it => it.guest != guest)
+          }
+        }
+        :changes(sender, change) => {
+          person = everyone[sender.name]
+          reply = match change {
+            :disabled => admin.post_call(Server.people.set_disabled(person.id, true))
+            :made(role) => admin.post_call(Server.people.set_role(person.id, role))
+          }
+
+          expect reply.status() == 200
+          if change is :made(role) and role.rank() >= person.role.rank() { continue }
+          for edit link in links {
+            if link.sender == sender { link.is_void = true }
+          }
+        }
+        :restores(sender) => {
+          id = everyone[sender.name].id
+          expect admin.post_call(Server.people.set_disabled(id, false)).status() == 200
+          expect admin.post_call(Server.people.set_role(id, :admin)).status() == 200
+        }
+        :restart => {
+          kill()
+          start([])
+        }
+        else => {}
+      }
+    }
+
+    everyone = Map.of(admin.send(Server.people.list()), it => (it.name, it))
+    for guest in Guest.all {
+      is_awaited = links.any(it => it.guest == guest and not it.is_void)
+      expect everyone.has(guest.name) == (is_awaited or members.has(guest))
+    }
+
+    for link in links {
+      expect joins(link.code) == (not link.is_void and not everyone[link.guest.name].is_disabled)
+    }
+  })
+}
+
+// With no sender, the first admin invites them. Who may invite whom is tested in people.tests.
+fn try_inviting(edit links: List<Link>, sender: Sender?, guest: Guest, role: Role) {
+  code = invite(signed_in(sender?.name else "admin"), guest.name, role) catch _ { return }
+  for edit link in links {
+    if link.guest == guest { link.is_void = true }
+  }
+
+  links.push(Link { guest, code, sender })
+}
+
+test "an invitation that's sent as its sender is removed doesn't outlast them" {
+  demotes = each(false, true)
+  play(() => {
+    ((dee, dee_id), admin) = (invited("dee", :admin), signed_in("admin"))
+    simulate(only: [], () => {
+      _ = tasks.all(
+        () => dee.post_call(Server.people.invite("eve", "eve@example.com", :writer)),
+        () => if demotes {
+          admin.post_call(Server.people.set_role(dee_id, :writer))
+        } else {
+          admin.post_call(Server.people.set_disabled(dee_id, true))
+        },
+      )
+    })
+
+    expect admin.send(Server.people.list()).map(it => it.name).sorted() == ["Admin", "dee"]
   })
 }
