@@ -9,6 +9,7 @@ Who may do what:
 - A writer reads the editor book, and keeps their own stories.
 - A coordinator is a writer who also keeps the editor book, and invites and disables writers.
 - An admin is a coordinator who also gives out roles.
+- Nobody joins on an invitation whose last sender has since been disabled or demoted. An invitation that an early release saved has no known sender, and is exempt until it's sent again.
 
 Stories:
 - Nobody but its writer sees any part of a story, not even a coordinator or an admin. The book shares only two figures for each editor, which name nobody: how many pitches they hold, and their recent wait.
@@ -37,6 +38,7 @@ The editor book:
 - No edit to it changes where a story was pitched or sold.
 
 ## Other rules
+- Disabling someone, or lowering their role at all, cancels every unaccepted invitation that they were the last to send, and says whose they were. Those people leave the list, and restoring the sender brings none back. Anyone who has joined stays.
 - Waits and limits are in calendar days, from 1 to 365.
 - A writer may keep 2,000 stories, counting sold and stale ones. After that they have to delete one to add one.
 - An editor whose turn starts by the last useful date counts as a try. If their turn ends after it, they're tight, and still count.

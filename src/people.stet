@@ -65,6 +65,7 @@ Invitation is backend.Change {
     member = password_reset.invite(edit tx, @email, members.as_staff(staff), database)
     members.set_role(edit tx, member.id, @role.rank(), members.as_staff(staff), database)
     db.names.put(member.id, @name)
+    db.inviters.put(member.id, staff.id)
   }
 }
 
@@ -72,24 +73,56 @@ Invitation is backend.Change {
 export mutation withdraw(staff: Staff, edit db: State, edit tx: Tx, id: Text) {
   members.withdraw_invitation(edit tx, id, members.as_staff(staff), database)
   db.names.remove(id)
+  db.inviters.remove(id)
 }
 
-export mutation set_role(staff: Staff, edit _db: State, edit tx: Tx, id: Text, role: Role) {
+// Someone whose invitation was canceled along with its sender's role or account.
+pub data Uninvited { name: Text, email: Text }
+
+export mutation set_role(
+  staff: Staff,
+  edit db: State,
+  edit tx: Tx,
+  id: Text,
+  role: Role,
+) -> List<Uninvited> {
   roles.check_at_least(staff.role, :admin)
+  is_demotion = tx.members.get(id) is some(member) and role.rank() < member.role
   members.set_role(edit tx, id, role.rank(), members.as_staff(staff), database)
+  if is_demotion { cancel_invitations_from(staff, edit db, edit tx, id) } else { [] }
 }
 
 // For someone who has left. They're signed out and can't sign in, and their rows stay.
 export mutation set_disabled(
   staff: Staff,
-  edit _db: State,
+  edit db: State,
   edit tx: Tx,
   id: Text,
   is_disabled: Bool,
-) {
+) -> List<Uninvited> {
   if is_disabled {
     members.disable(edit tx, id, members.as_staff(staff), database)
+    cancel_invitations_from(staff, edit db, edit tx, id)
   } else {
     members.enable(edit tx, id, members.as_staff(staff), database)
+    []
   }
+}
+
+// Otherwise someone could get back what they've lost, through another address that they'd invited.
+fn cancel_invitations_from(
+  staff: Staff,
+  edit db: State,
+  edit tx: Tx,
+  sender_id: Str,
+) -> List<Uninvited> {
+  var canceled = List<Uninvited>()
+  for (id, inviter_id) in db.inviters.all().to_list() {
+    if inviter_id == sender_id and tx.members.get(id) is some(member) and member.invited {
+      canceled.push(Uninvited { name: account.name_of(db, id), email: member.name })
+      withdraw(staff, edit db, edit tx, id)
+    }
+  }
+
+  canceled
 }

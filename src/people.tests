@@ -57,7 +57,7 @@ test "a coordinator can't give a role, or change their equals or an admin" with 
 test "an admin can disable another, even the first, but not themselves" with scenarios {
   play(() => {
     ((ann, ann_id), first) = (invited("ann", :admin), signed_in("admin"))
-    ann.send(Server.people.set_disabled(id_of(ann, "admin"), true))
+    _ = ann.send(Server.people.set_disabled(id_of(ann, "admin"), true))
     expect first.send(Server.people.list()) fails e and e.kind is :signed_out
     expect ann.send(Server.people.set_disabled(ann_id, true)) fails e and e.kind is :forbidden
   })
@@ -91,7 +91,7 @@ test "a coordinator invites a writer, and disables one" with scenarios {
     cora.send(Server.people.invite("ann", "ann@example.com", :writer))
     anonymous().send(Server.reset.set_password(mailed_code("ann", since), "a-password"))
     ann = signed_in("ann")
-    cora.send(Server.people.set_disabled(id_of(cora, "ann"), true))
+    _ = cora.send(Server.people.set_disabled(id_of(cora, "ann"), true))
     expect ann.send(Server.stories.mine()) fails e and e.kind is :signed_out
   })
 }

@@ -52,6 +52,7 @@ fn is_kept<T>(
       and with_it.stories.differs_only_at(without_it.stories, secret.id)
       and identical(with_it.editors, without_it.editors)
       and identical(with_it.names, without_it.names)
+      and identical(with_it.inviters, without_it.inviters)
   )
 }
 

@@ -60,6 +60,9 @@ pub type State {
   pub names: store.Table<Text, UserName> = store.Table(),
   pub editors: store.Table<Text, Editor> = store.Table(),  // by id
   pub stories: store.Table<Text, Private<Story>, store.InMemory, StoryIndexes> = store.Table(),
+
+  // The id of whoever last invited each member, by the member's id. Early releases didn't save it.
+  pub inviters: store.Table<Text, Text> = store.Table(),
 }
 
 pub State is store.Tables
@@ -85,7 +88,7 @@ pub State is saved_state.Stored {
   // This runs after every change. If a rule is broken, nothing is saved. Each `proved require` has
   // `stet prove` show that no mutation can break that rule.
   fn rules(before: State, after: State, edit tx: saved_state.Tx) {
-    State { names, editors, stories } = after
+    State { names, editors, stories, inviters: _ } = after
     is_coordinator = tx.role >= Role.coordinator.rank()
 
     only_own_name = names.all_changes(before.names, (member_id, _, _) => member_id == tx.user_id)

@@ -5,7 +5,7 @@ import icons { Icon }
 import widgets/menus { Menu, MenuItem }
 import widgets/toasts
 import ../../src/account
-import ../../src/people { Person }
+import ../../src/people { Person, Uninvited }
 import ../../src/roles { Role }
 import ./layout { Field, Shell }
 
@@ -73,16 +73,30 @@ view PersonRow(person: Person, is_admin: Bool) {
 }
 
 view PersonMenu(person: Person, is_admin: Bool) {
+  fn set_role(role: Role) { report(person.name, await Server.people.set_role(person.id, role)) }
+
+  fn set_disabled(is_disabled: Bool) {
+    report(person.name, await Server.people.set_disabled(person.id, is_disabled))
+  }
+
   <Menu class="ghost icon" aria-label="Change {person.email}">
     view label() { <Icon name={icons.ellipsis}/> }
     for role in Role.all.filter(it => is_admin and it != person.role) key role {
-      <MenuItem on.click={Server.people.set_role(person.id, role)}>"Make {role.name}"</MenuItem>
+      <MenuItem on.click={await set_role(role)}>"Make {role.name}"</MenuItem>
     }
-    <MenuItem on.click={Server.people.set_disabled(person.id, not person.is_disabled)}>
+    <MenuItem on.click={await set_disabled(not person.is_disabled)}>
       if person.is_disabled { "Enable" } else { "Disable" }
     </MenuItem>
     if person.is_invited {
       <MenuItem on.click={Server.people.withdraw(person.id)}>"Cancel the invitation"</MenuItem>
     }
   </Menu>
+}
+
+// The toast stays until it's dismissed, since nothing else says whom to invite again.
+fn report(sender: Str, canceled: [Uninvited]) {
+  if canceled.is_empty() { return }
+  noun = if canceled.size == 1 { "invitation" } else { "invitations" }
+  people = canceled.map(it => "{it.name} ({it.email})").join(", ")
+  toasts.show("Canceled {sender}'s {noun} to {people}.", duration: 0s)
 }

@@ -7,6 +7,8 @@ import /src/main { play }
 import /src/people { id_of, invited }
 import /src/reset
 import /src/roles { Role }
+import ./publications { recovered_admin }
+import ./waking { january, jump_to }
 
 with scenarios, test_tabs
 
@@ -19,7 +21,7 @@ fn invite(sender: TestClient, name: Str, role: Role = :writer) -> Text {
 
 fn joins(code: Str) -> Bool {
   anonymous().send(Server.reset.set_password(code, "a-password")) catch e {
-    expect e.message == "That link has expired or has been used. Ask for a new one."
+    expect e.code == "bad-link"
     return false
   }
 
@@ -61,6 +63,32 @@ test "a demotion cancels the invitations that they were the last to send, and a 
     for step in ["Change dee@example.com", "Make coordinator"] { tab.click(step) }
     expect [eve, hal, ida].map(joins) == [false, true, true]
     expect tab.is_visible("Canceled dee's invitation to eve (eve@example.com).")
+  })
+}
+
+test "an admin is told of every invitation that was canceled, until they dismiss it" {
+  play(() => {
+    (cora, _) = invited("cora", :coordinator)
+    for name in ["eve", "hal"] { _ = invite(cora, name) }
+    tab = signed_in("admin").open_tab("/people")
+    for step in ["Change cora@example.com", "Make writer"] { tab.click(step) }
+    scenarios.wait(20s)
+    told = "Canceled cora's invitations to eve (eve@example.com), hal (hal@example.com)."
+    expect tab.is_visible(told)
+  })
+}
+
+// The last build that didn't save who sent an invitation wrote this, on January 8. Dee, an admin,
+// had just sent Eve this code.
+pub const january_disk = embed "january_disk/"
+const code_for_eve = "f8ad039f7231a9ae95096fde8797950n"
+
+test "an invitation that was saved with no sender stays" {
+  play(files: january_disk, () => {
+    jump_to(january(9))
+    admin = recovered_admin()
+    expect admin.send(Server.people.set_disabled(id_of(admin, "dee"), true)).is_empty()
+    expect joins(code_for_eve)
   })
 }
 

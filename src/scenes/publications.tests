@@ -79,7 +79,7 @@ test "a coordinator's form can still be saved after another has moved its editor
 const old_disk = embed "old_disk/"
 
 // In a test, no password matches a hash that a real build made.
-fn recovered_admin() -> TestClient {
+pub fn recovered_admin() -> TestClient {
   since = checkpoint()
   anonymous().send(Server.reset.send_link("admin@example.com"))
   anonymous().send(Server.reset.set_password(mailed_code("admin", since), "a-password"))

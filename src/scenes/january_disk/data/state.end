@@ -1,0 +1,2 @@
+
+1763018940 9709 20 2 4910
