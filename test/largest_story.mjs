@@ -2,36 +2,9 @@
 // Gives the built server the largest story that it allows, corrects every rung, kills the server,
 // and reads the story back. Then it gives one writer as many stories as they may keep.
 import assert from "node:assert/strict";
-import { spawn } from "node:child_process";
-import { once } from "node:events";
-import { setTimeout as sleep } from "node:timers/promises";
+import { call, longest, signIn, start, stop } from "./support/server.mjs";
 
-const { PROGRAM, URL } = process.env;
-const admin = { email: "admin@example.com", password: "a-long-test-password" };
-const longest = (characters) => "🐝".repeat(characters);
 const longestLimit = { was: {}, now: { days: 365 } };
-let server;
-let cookie = "";
-
-async function start() {
-  const env = { ...process.env, ADMIN_EMAIL: admin.email, ADMIN_PASSWORD: admin.password };
-  server = spawn(PROGRAM, { env, stdio: "ignore", timeout: 120_000 });
-  for (let tries = 0; tries < 300; tries++) {
-    if (await fetch(`${URL}/healthz`).then((reply) => reply.ok, () => false)) return;
-    await sleep(100);
-  }
-  assert.fail("the server didn't start");
-}
-
-async function call(name, args) {
-  const headers = { "content-type": "application/json", origin: URL, cookie };
-  const body = JSON.stringify(args);
-  const reply = await fetch(`${URL}/_calls/${name}`, { method: "POST", headers, body });
-  cookie = reply.headers.getSetCookie().map((line) => line.split(";")[0]).join("; ") || cookie;
-  const text = await reply.text();
-  assert.ok(reply.ok, `${name}: ${reply.status} ${text}`);
-  return text && JSON.parse(text);
-}
 
 async function addRung(id, number) {
   const entry = { name: `Editor ${number}`, outlet: longest(80), wait_days: 365 };
@@ -56,7 +29,7 @@ async function correct(id, place, details) {
 
 try {
   await start();
-  await call("account/sign_in", admin);
+  await signIn();
   const idea = { subject: longest(160), notes: longest(5000), last_useful: "2099-12-31" };
   const id = await call("stories/add", { idea });
   for (const days of [0, 366]) {
@@ -93,8 +66,7 @@ try {
     assert.deepEqual([pitch.sent_on, pitch.ending], [corrected.day, { ...ending, ...corrected }]);
   }
   assert.deepEqual(saved.ladder.late_yes, { ...sale, ...corrected });
-  server.kill("SIGKILL");
-  await once(server, "exit");
+  await stop();
   await start();
   assert.deepEqual(await call("stories/mine", {}), [saved]);
 
@@ -114,5 +86,5 @@ try {
   await call("stories/delete", { seen: all[0] });
   await call("stories/add", { idea });
 } finally {
-  server?.kill("SIGKILL");
+  await stop();
 }
