@@ -1,11 +1,12 @@
-// Gives the admin in the DATA folder a full desk, for test/full_desk.mjs. Through the server, that
-// would take far too many calls. The book has to have an editor, and the server has to be stopped.
+// Gives the admin in the DATA folder all that the limits allow, for test/full_desk.mjs. Through the
+// server, that would take over a million calls. Add an editor and stop the server first.
 import time
 import server/private_rows { Private }
 import server/rules
 import server/saved_state
+import ../share/correction { Revisions }
 import ../share/ladder { Ladder, max_rungs }
-import ../share/pitch { Day, Ending }
+import ../share/pitch { Day, Ending, max_new_deadlines }
 import ../share/story { Idea }
 import ../src/state { Story, database, max_stories }
 
@@ -15,8 +16,8 @@ fn main() {
   with saved_state.Store = edit store {
     admin_id = copy database.members().list().items[0].id
     editor_id = copy database.state().editors.all().keys()[0]
-    for _ in 0..max_stories {
-      story = full_story(editor_id, time.date(Clock.now()))
+    for number in 0..max_stories {
+      story = full_story(number, editor_id, time.date(Clock.now()))
       database.change(rules.no_caller(), (db, tx) => {
         tx.act_for(operator, admin_id)
         db.stories.insert(tx.new_id(), Private(admin_id, story))
@@ -28,14 +29,19 @@ fn main() {
 }
 
 // It's still in play, and every pitch was today, so the list has to draw them all.
-fn full_story(editor_id: Text, today: Day) -> Story {
-  var ladder = Ladder {}
-  for _ in 0..max_rungs {
-    ladder.send(editor_id, "The Ledger", today)
+fn full_story(number: Int, editor_id: Text, today: Day) -> Story {
+  var ladder = Ladder { story_limit: 365 }
+  for rung in 0..max_rungs {
+    // No two pitches share a publication, and a control character takes the most room in JSON.
+    outlet = "{number} {rung}".pad_end(80, '\u{1}')
+    ladder.add(editor_id)
+    ladder.set_own_limit(editor_id, 365)
+    ladder.send(editor_id, outlet, today, deadline: today)
+    for later in 1..=max_new_deadlines { ladder.give_until(today.plus_days(later) else never) }
     ladder.end_pitch(Ending { outcome: :refused, day: today, note: "🐝".repeat(500) })
   }
 
   last_useful = today.plus_days(30) else never
   idea = Idea { subject: "🐝".repeat(160), last_useful, notes: "🐝".repeat(5_000) }
-  Story { idea, ladder }
+  Story { idea, ladder, revisions: Revisions {}.after(Ladder {}, ladder) }
 }

@@ -36,3 +36,9 @@ export async function call(name, args) {
 }
 
 export const signIn = () => call("account/sign_in", admin);
+
+export async function visit(path) {
+  const reply = await fetch(`${URL}${path}`, { headers: { accept: "text/html", cookie } });
+  await reply.text();
+  assert.equal(reply.status, 200, path);
+}
