@@ -15,6 +15,7 @@ Stories:
 - Nobody but its writer sees any part of a story, not even a coordinator or an admin. The book shares only two figures for each editor, which name nobody: how many pitches they hold, and their recent wait.
 - Limits and deadlines are part of a story, and change neither of the book's figures.
 - Nobody but its writer changes or deletes a story.
+- A writer's list always opens, with all of their stories and nobody else's, however full the limits let them be.
 - A story is with only one editor at a time. A pitch can't be dated before the last one ended.
 - A story has one buyer at most, late or not.
 - A story that has been sold is never pitched again, unless its writer undoes the sale.

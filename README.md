@@ -45,6 +45,7 @@ The rules:
 - **The limit that fits everyone in.** With the offered limit, every waiting editor who is taking pitches has a turn that ends by the last useful date. With any longer limit, someone doesn't. There's an offer exactly when someone doesn't fit, the story is neither sold nor stale, and some limit would do.
 - **A story's status.** Whether it's sold, out, overdue, past its deadline, stale, ready or short of editors follows from its ladder, the book and the dates. An answer is due on the deadline, or else after the editor's usual wait. From the next day time's up, or with no deadline it's overdue. A story that's ready to pitch always has a try left. Where a story goes in the list is only tested.
 - **A story opens only for its writer.** It opens for them, and their list has all of theirs and nobody else's. Anyone else who names it in a call gets the same reply or refusal, whatever is in it and whether or not it exists, and the call copies none of it (src/privacy.stet). That says nothing of how long a reply takes, or of what stays in a writer's browser. That sign-in finds the right user, and that the book's figures tell no more than NOTES.md allows, are only tested.
+- **The list agrees with each story.** It has the same subject, last useful date, turns and last entry. Of earlier pitches, it lacks just the notes and deadlines, which it doesn't show. That it opens with all that the limits allow is only tested.
 - **Who changes what.** Nobody but its writer can add, change or delete a story. A writer can't change the book or someone else's name, or go past 2,000 stories. No editor is ever removed from the book. Who gets which role is only tested.
 
 ## What's only tested
@@ -58,14 +59,14 @@ Whoever runs the server can read its data folder, which isn't encrypted.
 - share/ has the rules, which the server and the page both use. Read pitch, ladder, correction, projection, outlook and fit.stet in that order.
 - src/ is the server. state.stet has the saved data and its rules, and access.stet is the only way to a story. A new export that takes a story's id needs a proof in privacy.stet. One that changes a ladder saves it with `save_ladder`, which counts each rung's changes. src/scenes/ tests the page against it.
 - site/ is the page, which starts in site/src/app.stet.
-- test/ tries the built program. Its play.sh starts Chromium through dev/chromium.sh, which says why.
+- test/ tries the built program. full_desk.mjs fills its data with dev/fill_desk.stet, so a new field or limit belongs there too. play.sh starts Chromium through dev/chromium.sh, which says why.
 
 The page uses Stet's look, data table, sortable list, combobox, dialogs, tabs, menus, toasts and tooltips. A ladder isn't a data table, since its rows are dragged, and nor is the list of stories, whose rows are drawings on one calendar in a fixed order. The editor picker isn't a MultiSelect, whose chips would repeat the ladder. There are too few commands to need shortcuts.
 
 ## Putting it online
 Stet's pages are experimental, and `stet doc KNOWN.pages` lists their known bugs.
 
-The data is held in memory. One writer who filled every field of 2,000 stories would take roughly 400 MB, so give the server 1 GB or more. Their list would stop opening at about 1,000 such stories, since it would need more memory than one request may use.
+The data is held in memory. One writer who filled every field of 2,000 stories would take roughly 400 MB, so give the server 1 GB or more. Their list is up to 70 MB before compression, and takes the server about 3 seconds and a browser about 15.
 
 Take a backup before an upgrade, since an older release won't start on data that has fields it doesn't know. Tabs that were open need a reload.
 

@@ -38,6 +38,8 @@ fn full_story(number: Int, editor_id: Text, today: Day) -> Story {
     ladder.set_own_limit(editor_id, 365)
     ladder.send(editor_id, outlet, today, deadline: today)
     for later in 1..=max_new_deadlines { ladder.give_until(today.plus_days(later) else never) }
+
+    // allow(slow-guard): this only runs for a test.
     ladder.end_pitch(Ending { outcome: :refused, day: today, note: "🐝".repeat(500) })
   }
 

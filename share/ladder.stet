@@ -154,6 +154,17 @@ pub spec fn Ladder.adds_deadline(self, day: Day, before: Ladder) -> Bool {
 
 pub fn Ladder.rung_count(self) -> Int { @pitches.size + @waiting.size }
 
+// What a list of stories needs of a ladder. Only its last pitch keeps its note and its deadlines.
+pub fn Ladder.abridged(self) -> Ladder {
+  claim never panics
+
+  pitches = List.filled_by(@pitches.size, i => {
+    if i == @pitches.size - 1 { @pitches[i] } else { @pitches[i].abridged() }
+  })
+
+  Ladder { ..self, pitches }
+}
+
 // A late buyer has the story from the day of the sale, and nobody else has it then or afterward.
 pub proof fn a_story_has_one_buyer_at_most(ladder: Ladder, day: Day) {
   spec sales = ladder.pitches.count(pitch => pitch.ending?.outcome == :sold)

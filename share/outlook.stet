@@ -621,3 +621,37 @@ pub proof fn no_edit_moves_a_deadline(
       and (rung.deadline is none or after.tried[i].ends == rung.ends)
   }
 }
+
+// The list of stories is drawn from abridged ladders. All that it lacks is the notes and the
+// deadlines on the pitches before the last, which it doesn't show.
+pub proof fn the_list_agrees_with_the_story(
+  ladder: Ladder,
+  short: Ladder,
+  book: Book,
+  today: DayNumber,
+  last_useful: DayNumber,
+) {
+  require identical(short, ladder.abridged())
+
+  spec whole = Outlook(ladder, book, today, last_useful)
+  spec listed = Outlook(short, book, today, last_useful)
+  claim listed.tried.size == whole.tried.size and listed.tried.last() == whole.tried.last()
+  claim every i, rung in whole.tried {
+    i == whole.tried.size - 1
+      or listed.tried[i] == Rung { ..rung, note: "", deadline: none, first_deadline: none }
+  }
+
+  claim listed.waiting == whole.waiting and listed.cutoff == whole.cutoff
+  claim listed.late_yes == whole.late_yes and listed.last_logged == whole.last_logged
+
+  prove short.pitches.last() == ladder.pitches.last()
+  prove short.answered_late() == ladder.answered_late()
+  prove projection.free_from(short, book, today) == projection.free_from(ladder, book, today)
+  prove every id: Text {
+    projection.days_with(short, book, id) == projection.days_with(ladder, book, id)
+  }
+
+  prove every i, turn in projection.turns(ladder, book, today) {
+    projection.turns(short, book, today)[i] == turn
+  }
+}

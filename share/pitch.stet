@@ -60,6 +60,12 @@ pub fn Pitch.due(self, usual: Int) -> Int {
   @deadline()?.day_number() else (@sent_on.day_number() + usual)
 }
 
+// Who had the story, where and when, and how that ended.
+pub fn Pitch.abridged(self) -> Pitch {
+  ending = @ending.map(it => Ending { outcome: it.outcome, day: it.day })
+  Pitch { editor_id: @editor_id, sent_on: @sent_on, ending, outlet: @outlet }
+}
+
 // A story's pitches, oldest first. No code can make or save a history that breaks this rule.
 pub type History = List<Pitch> where is_one_at_a_time(it)
 

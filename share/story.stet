@@ -13,6 +13,10 @@ pub type Notes = Text where it.char_count() <= 5_000, "Keep the notes to 5,000 c
 pub data Idea { subject: Subject, last_useful: Day, notes: Notes = "" }
 pub data OwnStory { key id: Text, idea: Idea, ladder: Ladder, revisions: Revisions = Revisions {} }
 
+// A story in its writer's list. Its ladder is abridged, since 2,000 whole stories are too much to
+// send.
+pub data ListedStory { key id: Text, subject: Subject, last_useful: Day, ladder: Ladder }
+
 // How far a story's log has got. To add or undo an entry, the page sends back the one that it
 // showed.
 pub data Position { story_id: Text, pitch_count: Int, last_pitch: Pitch?, late_yes: LateYes? }

@@ -2,7 +2,7 @@
 import calls
 import server/backend { User }
 import server/private_rows { Private }
-import ../share/story { OwnStory }
+import ../share/story { ListedStory }
 import ./state { State, Story }
 
 // main.stet claims that no query or mutation can look inside a story except through this.
@@ -26,9 +26,15 @@ pub fn own_story(db: State, user: User, id: Str) -> Story {
   fail calls.not_found("You have no such story. It may have been deleted.")
 }
 
-pub fn own_stories(db: State, user: User) -> List<OwnStory> {
-  db.stories.all_with_key(it => it.writer, user.id).to_list().filter_map(((id, stored)) => {
-    Story { idea, ladder, revisions } = try unlock(user, stored)
-    some(OwnStory { id, idea, ladder, revisions })
+// This copies one whole story at a time, since a request has no room for them all.
+pub fn own_stories(db: State, user: User) -> List<ListedStory> {
+  db.stories.all_with_key(it => it.writer, user.id).keys().filter_map(id => {
+    Story { idea, ladder, .. } = try unlock(user, try db.stories.get(id))
+    some(ListedStory {
+      id,
+      subject: idea.subject,
+      last_useful: idea.last_useful,
+      ladder: ladder.abridged(),
+    })
   })
 }

@@ -5,7 +5,7 @@ import server/two_worlds
 import ../share/correction { Details, Revisions, from_to }
 import ../share/editor { Editor }
 import ../share/pitch { Ending, LateYes, Outcome, Pitch, ended, march, sent, yes_from }
-import ../share/story { Idea, Position }
+import ../share/story { Idea, OwnStory, Position }
 import ./account { joined, signed_in }
 import ./editors { EditorIds, fill_book, mara, noor }
 import ./ladders { TestStory, limit_change }

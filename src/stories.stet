@@ -2,16 +2,17 @@
 import calls { Edit, Seen }
 import server/backend { Tx, User }
 import server/private_rows { Private }
-import ../share/story { Idea, OwnStory }
+import ../share/story { Idea, ListedStory, OwnStory }
 import ./access
 import ./calendar
 import ./state { State, Story, max_stories }
 
-export query mine(user: User, db: State) -> List<OwnStory> {
+export query mine(user: User, db: State) -> List<ListedStory> {
   claim succeeds and every listed in result {
     db.stories.row(listed.id)?.owner == user.id
-      and access.saved_story(db, user, listed.id)
-        == Story { idea: listed.idea, ladder: listed.ladder, revisions: listed.revisions }
+      and access.saved_story(db, user, listed.id) is some(saved)
+      and (listed.subject, listed.last_useful) == (saved.idea.subject, saved.idea.last_useful)
+      and listed.ladder == saved.ladder.abridged()
   }
 
   claim succeeds and every id: Text {

@@ -18,7 +18,8 @@ test "a story is added once, even if it's sent again after the server is killed"
     kill()
     start([])
     expect same_call.send(Server.stories.add(bees())) == id
-    expect ann.send(Server.stories.mine()).map(it => it.idea) == [bees()]
+    expect ann.send(Server.stories.mine()).map(it => it.id) == [id]
+    expect ann.send(Server.stories.one(id)).idea == bees()
   })
 }
 

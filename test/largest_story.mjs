@@ -68,7 +68,8 @@ try {
   assert.deepEqual(saved.ladder.late_yes, { ...sale, ...corrected });
   await stop();
   await start();
-  assert.deepEqual(await call("stories/mine", {}), [saved]);
+  assert.deepEqual(await call("stories/one", { id }), saved);
+  assert.deepEqual((await call("stories/mine", {})).map((story) => story.id), [id]);
 
   // Deleting sends the whole story back, so it's the largest request of all.
   await call("stories/delete", { seen: saved });
@@ -83,7 +84,7 @@ try {
 
   // A full desk can still be worked on, and deleting a story makes room for another.
   await addRung(all[1].id, 52);
-  await call("stories/delete", { seen: all[0] });
+  await call("stories/delete", { seen: await call("stories/one", { id: all[0].id }) });
   await call("stories/add", { idea });
 } finally {
   await stop();

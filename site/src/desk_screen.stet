@@ -28,8 +28,8 @@ view DeskScreen(edit shelf: Shelf = :active) at "/" in Shell {
   live book = Map.of(@listings, it => (it.id, it.editor))
   live summaries = @mine.map(own => Summary {
     id: own.id,
-    subject: own.idea.subject,
-    ahead: Outlook(own.ladder, @book, days.today, own.idea.last_useful.day_number()),
+    subject: own.subject,
+    ahead: Outlook(own.ladder, @book, days.today, own.last_useful.day_number()),
   })
 
   var is_adding = false

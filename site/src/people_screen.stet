@@ -73,7 +73,9 @@ view PersonRow(person: Person, is_admin: Bool) {
 }
 
 view PersonMenu(person: Person, is_admin: Bool) {
-  fn set_role(role: Role) { report(person.name, await Server.people.set_role(person.id, role)) }
+  fn set_role(role: Role) {
+    report(person.name, await Server.people.set_role(person.id, role))
+  }
 
   fn set_disabled(is_disabled: Bool) {
     report(person.name, await Server.people.set_disabled(person.id, is_disabled))

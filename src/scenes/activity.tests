@@ -70,7 +70,10 @@ test "the figures take the longer of the middle two, and follow an undo or a del
     ann.send(Server.ladders.undo(slowest.seen()))
     expect figures(ann, ids.mara) == (1, 2)
 
-    for story in ann.send(Server.stories.mine()) { ann.send(Server.stories.delete(Seen.of(story))) }
+    for story in ann.send(Server.stories.mine()) {
+      ann.send(Server.stories.delete(Seen.of(ann.send(Server.stories.one(story.id)))))
+    }
+
     expect figures(ann, ids.mara) == (0, none)
   })
 }

@@ -1,12 +1,14 @@
 // Scenes start on March 1. Mara takes 7 days, Noor 3, Otto 14 and Pia 2.
+import calls { Edit }
 import test_tabs { css }
 import server/scenarios { TestClient, wait }
-import /share/pitch { Ending, ended, march }
+import /share/pitch { Ending, LateYes, ended, march }
 import /share/story { Idea }
 import /src/account { joined }
 import /src/editors { fill_book }
 import /src/ladders { TestStory }
 import /src/main { play }
+import /src/stories { bees }
 import ./ranking { style_of }
 
 with scenarios, test_tabs
@@ -57,6 +59,33 @@ test "stories are grouped by whose move it is, with the soonest to go stale firs
     tab.click("Stale (2)")
     tab.reload()
     expect tab.texts(css(".story a")) == ["Missed", "Long gone"]
+  })
+}
+
+test "the list has every pitch's bar, the open one's deadline, and the last entry's note" {
+  play(() => {
+    (ids, ann) = (fill_book(), joined("ann"))
+    mine = TestStory(ann, [ids.mara, ids.noor])
+    wait(24h * 5)
+    mine.pitch(march(1), deadline: march(9))
+    mine.end(Ending { ..ended(:refused, 3), note: "Too local" })
+    mine.pitch(march(4), deadline: march(12))
+    mine.give_until(march(5))
+    tab = ann.open_tab("/")
+    expect tab.texts(css(".story .badge")) == ["Time's up"]
+    expect ["past", "overdue"].map(
+      tone => tab.attribute(css(".track .tone-{tone}"), "data-tip") else ""
+    ) == ["Mara, The Ledger: Mar 1 – Mar 3", "Noor, Fieldnotes: Mar 4 – Mar 5"]
+
+    mine.end(Ending { ..ended(:withdrawn, 6), note: "No word" })
+    _ = ann.send(Server.stories.update(mine.id, Edit.of(bees(), about("Scooped", 5))))
+    tab.visit("/?shelf=stale")
+    expect tab.texts(css(".story a, .last-note")) == ["Scooped", "No word"]
+
+    mine.sell_late(LateYes { editor_id: ids.mara, day: march(6), note: "$400" })
+    tab.visit("/?shelf=sold")
+    expect tab.texts(css(".step span, .last-note"))
+      == ["Sold", "Sold to Mara at The Ledger", "$400"]
   })
 }
 
