@@ -8,6 +8,7 @@ import /share/story { Idea }
 import /src/account { signed_in }
 import /src/editors { change_entry }
 import /src/main { play }
+import /src/people
 import /src/stories { bees }
 import ./invitations { january_disk }
 import ./publications { recovered_admin }
@@ -88,5 +89,102 @@ test "what was saved as a duplicate or a blank still opens, and can be edited" {
     tab.type("Last useful date", "2027-03-21")
     tab.click("Save")
     expect tab.is_visible("Last useful in 20 days: Sun, Mar 21, 2027")
+  })
+}
+
+// ## Any spelling
+
+// Each row is one letter, and no two rows are the same letter.
+table Letter  | spellings: List<Text> {
+  i           | ["i", "I", "İ", "ı", "I\u{307}"]
+  i_acute     | ["í", "Í", "ı\u{301}", "İ\u{301}", "i\u{34f}\u{301}"]
+  i_dot_below | ["ị", "Ị", "ı\u{323}", "İ\u{323}", "I\u{323}\u{307}"]
+  s           | ["s", "S"]
+  s_cedilla   | ["ş", "Ş", "s\u{327}", "S\u{200d}\u{327}"]
+  z           | ["z", "Z"]
+  z_dot       | ["ż", "Ż", "z\u{307}"]
+  gap         | ["x y", "X  Y", "x\u{a0}y", "x \u{200b} y"]
+  no_gap      | ["xy", "X\u{200b}Y", "x\u{feff}y"]
+}
+
+table Ignorable      | text: Str {
+  nothing            | ""
+  zero_width_space   | "\u{200b}"
+  soft_hyphen        | "\u{ad}"
+  direction_mark     | "\u{200f}"
+  isolate            | "\u{2066}"
+  word_joiner        | "\u{2060}"
+  hangul_filler      | "\u{3164}"
+  variation_selector | "\u{fe0f}"
+  tag                | "\u{e0041}"
+}
+
+type Spelling = [(u8, Ignorable); 3]
+
+fn spelled(letters: [Letter], spelling: Spelling) -> Name {
+  var name = ""
+  for place, letter in letters {
+    (choice, after) = spelling[place]
+    name += "{letter.spellings[Int(choice) % letter.spellings.size]}{after.text}"
+  }
+
+  Name.of(name) else never
+}
+
+test "two entries clash just if they have the same letters, and each is saved as typed" (
+  letters: [Letter; 3],
+  other_last: Letter?,
+  spellings: [Spelling; 2],
+  is_outlet: Bool,
+  is_rename: Bool,
+) {
+  other_letters = [letters[0], letters[1], other_last else letters[2]]
+  typed = [spelled(letters, spellings[0]), spelled(other_letters, spellings[1])]
+  entries = typed.map(it => if is_outlet { at(it, "Mara") } else { at("Bianet", it) })
+  play(() => {
+    admin = signed_in("admin")
+    _ = admin.send(Server.editors.add(entries[0]))
+    third = at("Bianet", "Mara")
+    id = admin.send(Server.editors.add(third))
+    reply = if is_rename {
+      admin.post_call(Server.editors.update(id, Edit.of(third, entries[1])))
+    } else {
+      admin.post_call(Server.editors.add(entries[1]))
+    }
+
+    is_same = letters == other_letters
+    expect reply.contains("is already in the book.") == is_same
+    saved = admin.send(Server.editors.list()).map(it => at(it.editor.outlet, it.editor.name))
+    expect saved[0] == entries[0] and saved.last() == (if is_same { third } else { entries[1] })
+  })
+}
+
+test "wherever a name is typed, it's accepted just if some of it shows" (
+  parts: [(Ignorable, Bool); 3],
+  shows: Bool,
+) {
+  padding =
+    parts.map(((part, has_space)) => "{part.text}{if has_space { " " } else { "" }}").join("")
+  typed = "{unseen}{padding}{if shows { "🐝" } else { "" }}"
+  play(() => {
+    (admin, mara) = (signed_in("admin"), at("Bianet", "Mara"))
+    (editor_id, story_id) =
+      (admin.send(Server.editors.add(mara)), admin.send(Server.stories.add(bees())))
+    idea = Idea { ..bees(), subject: typed }
+    replies = [
+      admin.post_call(Server.editors.add(at("The Ledger", typed))),
+      admin.post_call(Server.editors.add(at(typed, "Noor"))),
+      admin.post_call(
+        Server.editors.update(
+          editor_id,
+          Edit.of(mara, each(at("Bianet", typed), at(typed, "Mara"))),
+        )
+      ),
+      admin.post_call(Server.stories.add(idea)),
+      admin.post_call(Server.stories.update(story_id, Edit.of(bees(), idea))),
+      admin.post_call(Server.people.invite(typed, "ann@example.com", :writer)),
+    ]
+
+    expect replies.map(it => it.status()) == List.filled(6, if shows { 200 } else { 400 })
   })
 }
