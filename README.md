@@ -27,7 +27,7 @@ The rules:
   - A late yes leaves every pitch as it ended, and takes just its editor out of the ranking. Undoing it doesn't put them back.
   - A new deadline changes only the open pitch's deadline.
   - An undo takes back just the last entry. If that's a pitch, its editor goes to the top of the ranking. If it gives an editor the story back, they leave the ranking.
-- **An edit to an idea is saved as typed,** if its form is up to date, and leaves the ladder alone.
+- **An edit to an idea is saved as typed,** if its form is up to date and it doesn't make the subject blank, and leaves the ladder alone. Which subjects count as blank is only tested.
 - **An entry is accepted exactly when it should be.** The writer's screen has to be showing the last entry. A pitch, an answer or a withdrawal can't be dated before the last day logged, or in the future.
   - A pitch needs a story that's unsold and with no editor, a day no later than the last useful date, and a waiting editor who has nobody taking pitches above them. It's offered exactly when someone is waiting and some day could fit.
   - A late yes needs a story that's unsold and with no editor, and an editor who has had it. Just those editors are offered.

@@ -1,8 +1,8 @@
 // The editor book, which everyone reads and the coordinators keep.
 import calls { Edit }
-import unicode
 import server/backend { Staff, Tx, User }
 import ../share/editor { Editor, Listing }
+import ./names
 import ./state { State }
 
 export query list(_user: User, db: State) -> List<Listing> {
@@ -32,6 +32,8 @@ export mutation add(_staff: Staff, edit db: State, edit tx: Tx, entry: Editor) -
   claim identical(db.stories, old db.stories)
 
   id = tx.new_id()
+  check_not_blank(entry.name, "name")
+  check_not_blank(entry.outlet, "outlet")
   check_not_listed(db, id, entry)
   db.editors.insert(id, Editor { ..entry, first_moved_from: none })
   id
@@ -44,22 +46,33 @@ export mutation update(_staff: Staff, edit db: State, id: Text, change: Edit<Edi
   saved = db.editors.get(id) else fail calls.not_found("That editor isn't in the book.")
   var entry = Editor { ..change.over(saved), first_moved_from: saved.first_moved_from }
   if entry.outlet != saved.outlet { entry.first_moved_from = saved.original_outlet() }
-  check_not_listed(db, id, entry)
+
+  // An older release may have saved a blank or a duplicate, which needn't be renamed to be edited.
+  if entry.name != saved.name { check_not_blank(entry.name, "name") }
+  if entry.outlet != saved.outlet { check_not_blank(entry.outlet, "outlet") }
+  if entry.name != saved.name or identity(entry) != identity(saved) {
+    check_not_listed(db, id, entry)
+  }
+
   db.editors.put(id, entry)
   entry
 }
 
+fn check_not_blank(name: Str, field: Str) {
+  if names.is_blank(name) {
+    fail calls.invalid("Enter a name of up to 80 characters.", field: field)
+  }
+}
+
 // With two entries, one editor could be waiting twice on a ladder.
 fn check_not_listed(db: State, id: Str, entry: Editor) {
+  wanted = identity(entry)
   for row in db.editors.all() {
     other = row.value()
-    if row.key() != id and identity(other) == identity(entry) {
+    if row.key() != id and identity(other) == wanted {
       fail calls.invalid("{other.name} at {other.outlet} is already in the book.", field: "name")
     }
   }
 }
 
-fn identity(entry: Editor) -> (Text, Text) { (as_compared(entry.name), as_compared(entry.outlet)) }
-
-// A page shows any run of spaces as one.
-fn as_compared(name: Str) -> Text { unicode.name_key(unicode.words(name).join(" ")) }
+fn identity(entry: Editor) -> (Text, Text) { (names.key(entry.name), names.key(entry.outlet)) }

@@ -5,6 +5,7 @@ import server/private_rows { Private }
 import ../share/story { Idea, ListedStory, OwnStory }
 import ./access
 import ./calendar
+import ./names
 import ./state { State, Story, max_stories }
 
 export query mine(user: User, db: State) -> List<ListedStory> {
@@ -38,12 +39,14 @@ export query one(user: User, db: State, id: Text) -> OwnStory {
 
 export mutation add(user: User, edit db: State, edit tx: Tx, idea: Idea) -> Text {
   spec has_room = old db.stories.rows_with(it => it.writer, user.id).size() < 2_000
-  claim succeeds == (has_room and idea.last_useful >= calendar.earliest_today(old tx.now))
+  spec is_timely = idea.last_useful >= calendar.earliest_today(old tx.now)
+  claim succeeds == (has_room and is_timely and not names.is_blank(idea.subject))
   claim if succeeds {
     access.saved_story(db, user, result) == Story { idea }
       and db.stories.differs_only_at(old db.stories, result)
   }
 
+  check_not_blank(idea.subject)
   if idea.last_useful < calendar.earliest_today(tx.now) {
     fail calls.invalid("That date has already passed.", field: "last_useful")
   }
@@ -62,7 +65,12 @@ export mutation add(user: User, edit db: State, edit tx: Tx, idea: Idea) -> Text
 // The date may be moved into the past, as when someone else has broken the story.
 export mutation update(user: User, edit db: State, id: Text, change: Edit<Idea>) -> Idea {
   claim if old access.saved_story(db, user, id) is some(was) {
-    if typed_over(was.idea, change) is some(typed) { succeeds and result == typed } else { fails }
+    if typed_over(was.idea, change) is some(typed)
+        and (typed.subject == was.idea.subject or not names.is_blank(typed.subject)) {
+      succeeds and result == typed
+    } else {
+      fails
+    }
   }
 
   claim if succeeds {
@@ -74,8 +82,17 @@ export mutation update(user: User, edit db: State, id: Text, change: Edit<Idea>)
 
   saved = access.own_story(db, user, id)
   idea = change.over(saved.idea)
+
+  // An older release may have saved a blank subject, which can stay.
+  if idea.subject != saved.idea.subject { check_not_blank(idea.subject) }
   db.stories.put(id, Private(user.id, Story { ..saved, idea }))
   idea
+}
+
+fn check_not_blank(subject: Str) {
+  if names.is_blank(subject) {
+    fail calls.invalid("Say what it's about, in up to 160 characters.", field: "subject")
+  }
 }
 
 // What the writer typed, unless their form began from some other idea than this.

@@ -1,5 +1,6 @@
 // Which names the book takes as the same, and which as blank.
 import calls { Edit }
+import json
 import test_tabs { css }
 import server/scenarios
 import /share/editor { Editor, Name }
@@ -8,7 +9,6 @@ import /share/story { Idea }
 import /src/account { signed_in }
 import /src/editors { change_entry }
 import /src/main { play }
-import /src/people
 import /src/stories { bees }
 import ./invitations { january_disk }
 import ./publications { recovered_admin }
@@ -89,6 +89,15 @@ test "what was saved as a duplicate or a blank still opens, and can be edited" {
     tab.type("Last useful date", "2027-03-21")
     tab.click("Save")
     expect tab.is_visible("Last useful in 20 days: Sun, Mar 21, 2027")
+  })
+}
+
+test "a saved duplicate can have its publication respelled, but can't be renamed to another" {
+  play(files: january_disk, () => {
+    listed = copy recovered_admin().send(Server.editors.list())[1]
+    expect change_entry(listed.id, listed.editor, at("Bianet", "İpek Işık")) fails e
+      and e.message == "İpek Işık at Bianet is already in the book."
+    change_entry(listed.id, listed.editor, at("BİANET", "İPEK IŞIK"))
   })
 }
 
@@ -182,7 +191,11 @@ test "wherever a name is typed, it's accepted just if some of it shows" (
       ),
       admin.post_call(Server.stories.add(idea)),
       admin.post_call(Server.stories.update(story_id, Edit.of(bees(), idea))),
-      admin.post_call(Server.people.invite(typed, "ann@example.com", :writer)),
+      // Some blanks don't fit a UserName, so this call is written out.
+      admin.post(
+        "/_calls/people/invite",
+        json.fill(`{"name": ?, "email": "ann@example.com", "role": "writer"}`, typed),
+      ),
     ]
 
     expect replies.map(it => it.status()) == List.filled(6, if shows { 200 } else { 400 })
