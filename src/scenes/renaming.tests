@@ -1,7 +1,7 @@
 // Names follow the book, so a coordinator is asked before changing one.
-import test_tabs { BrowserTab, css }
+import test_tabs { BrowserTab }
 import server/scenarios
-import /share/editor { Editor }
+import /share/editor { Editor, Name }
 import /share/pitch { ended, march }
 import /src/account { joined, signed_in }
 import /src/editors { change_entry, fill_book, noor }
@@ -49,5 +49,71 @@ test "a coordinator declines one rename, agrees to another, and isn't asked abou
     tab.type("Usual wait in days", "6")
     tab.click("Save")
     expect saved(ids.noor)?.wait_days == 6 and not tab.is_visible("Save")
+  })
+}
+
+type Answer = agree | decline | escape
+
+test "whatever else is edited, a name changes just if that's agreed to" (
+  moves: Bool,
+  leaves: Bool,
+  was_pitched: Bool,
+  answer: Answer,
+) {
+  name: Name = each("Noor", "NOOR", "Noor ", "Quinn")
+  play(() => {
+    (ids, admin) = (fill_book(), signed_in("admin"))
+    if was_pitched { TestStory(admin, [ids.noor]).pitch(march(1)) }
+    tab = admin.open_tab("/editors")
+    tab.click("Edit Noor")
+    tab.type("Name", name)
+    if moves { tab.type("Publication", "The Courier") }
+    if leaves { tab.click("Taking pitches") }
+    tab.click("Save")
+
+    expect is_asking(tab) == (name != "Noor")
+    if name != "Noor" {
+      match answer {
+        :agree => tab.click("Change the name")
+        :decline => tab.click("Keep editing")
+        :escape => tab.press("escape")
+      }
+    }
+
+    now = saved(ids.noor) else never
+    if name == "Noor" or answer is :agree {
+      expect (now.name, now.outlet != noor.outlet, not now.takes_pitches) == (name, moves, leaves)
+    } else {
+      expect now == noor
+        and tab.value("Name") == name
+        and tab.is_checked("Taking pitches") != leaves
+    }
+  })
+}
+
+test "another coordinator's rename isn't asked about" {
+  play(() => {
+    (ids, tab) = (fill_book(), signed_in("admin").open_tab("/editors"))
+    tab.click("Edit Noor")
+    tab.type("Usual wait in days", "5")
+    change_entry(ids.noor, noor, Editor { ..noor, name: "Noor Aziz" })
+    tab.click("Save")
+    expect tab.is_visible("This changed to “Noor Aziz” while you were editing.")
+    tab.click("Save")
+    expect saved(ids.noor) == Editor { ..noor, name: "Noor Aziz", wait_days: 5 }
+  })
+}
+
+test "a yes doesn't overwrite a change that was made while the question showed" {
+  play(() => {
+    (ids, tab) = (fill_book(), signed_in("admin").open_tab("/editors"))
+    tab.click("Edit Noor")
+    tab.type("Name", "Quinn")
+    tab.click("Save")
+    expect is_asking(tab)
+    change_entry(ids.noor, noor, Editor { ..noor, name: "Noor Aziz" })
+    scenarios.wait(2s)
+    tab.click("Change the name")
+    expect saved(ids.noor)?.name == "Noor Aziz" and tab.value("Name") == "Quinn"
   })
 }
