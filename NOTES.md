@@ -50,6 +50,7 @@ The editor book:
 - The book takes each name only once for a publication, however it's capitalized or spaced. I, i, İ and ı are one letter, and other accents count. Unicode's default ignorable characters, such as the zero-width space, don't count. What's accepted is saved as typed.
 - An editor's name, a publication, a story's subject or an invited person's name is refused as blank if it has only spaces and those characters.
 - A duplicate or a blank that an early release saved still opens, and can be edited with that part left as it is. Any change to an editor's name is checked as a new one would be.
+- Saving any change to an editor's name asks first, in the same words whether or not anyone has pitched them. Declining saves nothing, and keeps what was typed.
 - An editor who has had a story can be put on its ladder again. A ladder has at most 50 rungs, counting those already tried.
 - A late yes is a sale, with a date and a note, to an editor whose pitch of the story was refused or withdrawn. The story has to be unsold and with no editor, and the date no earlier than the last entry. It isn't a pitch, so it's allowed on a stale story, on a full ladder, and for an editor who isn't taking pitches.
 - A late yes has the publication of that editor's last pitch of the story. They lose any waiting place, which undoing the late yes doesn't give back, and every pitch stays as it ended.

@@ -2,7 +2,7 @@
 
 A pitch tracker for a freelance collective. A writer lists a timely story and ranks the editors to try. The app projects when each one's turn would come, marks where time runs out, and says how long the writer can wait before losing another. Writers log pitches, refusals, withdrawals and sales, including a late yes from an editor who had it earlier, and can correct any rung's days or note afterward. A writer can limit how long each editor gets, give a pitch a deadline, and take the page's offer of a limit that fits everyone in. Coordinators keep the shared editor book, which also shows how quickly each editor has really been answering. NOTES.md has the rules.
 
-A pitch keeps the publication that it was logged with, so when an editor moves, a coordinator can just edit their entry. Respelling a publication doesn't reach old pitches either. Names, waits and waiting rungs follow the book.
+A pitch keeps the publication that it was logged with, so when an editor moves, a coordinator can just edit their entry. Respelling a publication doesn't reach old pitches either. Names, waits and waiting rungs follow the book. Nothing can tell a successor from a respelling, so a changed name shows on every writer's past pitches and sales. The form asks first, and a successor should be added as a new editor.
 
 ## Starting it
 

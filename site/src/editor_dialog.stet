@@ -1,5 +1,7 @@
 // The coordinator's forms for adding an editor to the book, and for changing an entry.
+import calls { Edit }
 import editing { Draft }
+import widgets/dialog
 import ../../share/editor { Editor, Listing }
 import ../../src/editors
 import ./form_dialog { FormDialog }
@@ -28,16 +30,15 @@ pub view NewEditorDialog(on.close) {
 pub view EditEditorDialog(listing: Listing, on.close) {
   var draft = Draft.of(listing.editor)
 
+  fn save(change: Edit<Editor>) {
+    is_renamed = @draft.name.value() != listing.editor.name
+    if is_renamed and not await confirm_rename(listing.editor.name) { return }
+    _ = await Server.editors.update(listing.id, change)
+    on.close()
+  }
+
   <FormDialog label="Edit an editor" form_id="editor-form" on.close={on.close()}>
-    <form
-      id="editor-form"
-      edits={edit @draft}
-      key={listing.id}
-      on.submit={
-        await Server.editors.update(listing.id, form)
-        on.close()
-      }
-    >
+    <form id="editor-form" edits={edit @draft} key={listing.id} on.submit={await save(form)}>
       <h2>{listing.editor.name}</h2>
       <EditorFields entry={edit @draft}/>
       <div>
@@ -52,6 +53,16 @@ pub view EditEditorDialog(listing: Listing, on.close) {
       <FormButtons accept="Save" on.cancel={on.close()}/>
     </form>
   </FormDialog>
+}
+
+// This is asked even if nobody has pitched them, or it would tell a coordinator who has been.
+fn confirm_rename(name: Str) -> Bool {
+  await dialog.confirm(
+    "Change {name}'s name?",
+    detail: "Every writer's past pitches and sales will show the new name. If someone has taken over from them, add their successor as a new editor instead.",
+    accept: "Change the name",
+    decline: "Keep editing",
+  )
 }
 
 view EditorFields(edit entry: Draft<Editor>) {
