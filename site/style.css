@@ -31,6 +31,9 @@ h2 { font-family: var(--font-heading); font-size: 1.45rem }
 .two-lines { display: grid; min-width: 0; line-height: 1.35 }
 .two-lines small { color: var(--muted-foreground); font-weight: normal }
 
+/* A toast may list any number of canceled invitations. */
+.toast > span { max-height: 50dvh; overflow-y: auto }
+
 .lobby { padding-top: 10vh }
 .sign-in { width: 100%; max-width: 25rem; margin-inline: auto }
 .sign-in .logo { width: 3rem; height: 3rem }
