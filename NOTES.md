@@ -84,7 +84,7 @@ Limits and deadlines:
 - If a story is neither sold nor stale, and a waiting editor who is taking pitches has a turn that ends after the last useful date, the page offers the longest story limit with which none would, or says that there is none. Taking the offer leaves own limits and the open pitch alone.
 
 Corrections:
-- A writer can correct any pitch's day sent and, if it has ended, the day that it ended and its note. A late yes's day and note can be corrected too. That's so even if the story is sold or stale, or the editor isn't taking pitches. The editor, the publication and how a pitch ended can't be corrected.
+- A writer can correct any pitch's day sent and, if it has ended, the day that it ended and its note. A late yes's day and note can be corrected too. That's so even if the story is sold or stale, or the editor isn't taking pitches. The editor, the publication, the deadlines and how a pitch ended can't be corrected.
 - A form's changes are saved together or not at all. Everything that's worked out from them follows at once, including the editor's recent wait, and what they replaced isn't shown anywhere.
 - A corrected day has to stay in order with the rungs on either side, which never move to make room. A pitch can't end after the next one was sent, or after a late yes.
 - A day sent can't be moved past any deadline that its pitch has had, even one that a new deadline has replaced.

@@ -4,12 +4,14 @@ A pitch tracker for a freelance collective. A writer lists a timely story and ra
 
 A pitch keeps the publication that it was logged with, so when an editor moves, a coordinator can just edit their entry. Respelling a publication doesn't reach old pitches either. Names, waits and waiting rungs follow the book. Nothing can tell a successor from a respelling, so a changed name shows on every writer's past pitches and sales. The form asks first, and a successor should be added as a new editor.
 
+An editor's recent wait counts answers, not writers. So someone who logs made-up answers can sway it, or use it to reveal how long a colleague's answer took.
+
 ## Starting it
 
     stet build
     SMTP=log ADMIN_EMAIL=you@example.com ADMIN_PASSWORD=… tmp/main
 
-Sign in at http://127.0.0.1:8080, fill the editor book, and invite writers and coordinators under People. `SMTP=log` prints each invitation's link in place of mailing it. Admins give out roles, and can demote or disable each other.
+Sign in at http://127.0.0.1:8080, fill the editor book, and invite writers and coordinators under People. `SMTP=log` prints each invitation's link in place of mailing it. Admins give out roles, and can demote or disable each other. That also cancels the person's unaccepted invitations, apart from any that were sent before the app saved who sent them, so look through those under People.
 
 To work on it, use `stet run --watch`, `stet test --scripts` and `stet prove`, with Node 22.15 or later and Chromium. Run `stet accept` after changing a saved type.
 
@@ -49,9 +51,11 @@ The rules:
 - **Who changes what.** Nobody but its writer can add, change or delete a story. A writer can't change the book or someone else's name, or go past 2,000 stories. No editor is ever removed from the book. Who gets which role is only tested.
 
 ## What's only tested
-Everything else, including accounts, the book's figures, lost replies and crashes, and these two:
+Everything else, including accounts, the book's figures, which names count as the same, the question before a rename, lost replies and crashes, and these:
 - **Leaks through any route.** src/access.tests plays a scene twice, changing a story's subject, notes, last useful date, ranking, limits and deadlines, the notes on a refusal and a sale, whether a note was corrected, and whether a late yes follows a refusal. It compares all that's sent to a writer, a coordinator, an admin and a visitor. It also looks for a story's words in the log and in mail.
 - **Simultaneous calls.** src/scenes/races.tests has three devices make generated calls at once, 200 times under `--thorough`. The replies and the saved ladder have to match some order of those calls. src/ladders.tests races three pitches, and then three endings, about as often.
+- **Canceled invitations.** src/scenes/invitations.tests draws invitations, role changes, disablings and restarts, and compares the links that work with a model.
+- **Waking from sleep.** src/scenes/waking.tests moves the clock under each dated form and screen. No real device was put to sleep.
 
 Whoever runs the server can read its data folder, which isn't encrypted.
 

@@ -1,5 +1,7 @@
 # Reviews
 
+Nothing below is still open, except the overlapping dates. NOTES.md has the rules that the owner chose.
+
 ## January 8, 2027, a second review
 **Two bugs found,** of which the second is slight. Three more things are for the owner to decide, and the four in the review below are still open.
 
