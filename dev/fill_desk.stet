@@ -8,6 +8,7 @@ import ../share/correction { Revisions }
 import ../share/ladder { Ladder, max_rungs }
 import ../share/pitch { Day, Ending, max_new_deadlines }
 import ../share/story { Idea }
+import ../src/calendar
 import ../src/state { Story, database, max_stories }
 
 fn main() {
@@ -20,12 +21,24 @@ fn main() {
       story = full_story(number, editor_id, time.date(Clock.now()))
       database.change(rules.no_caller(), (db, tx) => {
         tx.act_for(operator, admin_id)
+        if not is_allowed(story.ladder, tx.now)
+            or db.stories.count_by(it => it.writer, admin_id) >= max_stories {
+          panic("State.rules wouldn't allow this story")
+        }
+
         db.stories.insert(tx.new_id(), Private(admin_id, story))
       })
     }
 
     database.close()
   }
+}
+
+fn is_allowed(ladder: Ladder, now: Moment) -> Bool {
+  latest = calendar.latest_today(now)
+  ladder.rung_count() <= max_rungs
+    and not ladder.holder_is_waiting()
+    and (ladder.last_logged() else latest) <= latest
 }
 
 // It's still in play, and every pitch was today, so the list has to draw them all.
