@@ -9,7 +9,7 @@ li.line { position: relative; border-top: 1px solid var(--border) }
 li.line:hover { background: color-mix(in srgb, var(--primary) 4%, transparent) }
 
 /* A full list has 100,000 bars, so only those in sight are laid out. */
-li.line :global(.track) { content-visibility: auto }
+.is-long :global(.track) { content-visibility: auto }
 
 .story { position: relative; display: grid; gap: .3rem; padding-block: .9rem; overflow-wrap: anywhere }
 .story a { color: var(--primary-text); font: 700 1.15rem / 1.25 var(--font-heading); text-decoration: none }

@@ -24,7 +24,7 @@ pub view StoryList(heading: Str, summaries: List<Summary>, has_calendar: Bool = 
       <h2>{heading}</h2>
       if has_calendar { <div class="dates"><Axis scale={@scale}/></div> }
     </div>
-    <ul>
+    <ul class.is-long={summaries.size > 100}>
       for summary in summaries {
         ahead = summary.ahead
         <li class="line">

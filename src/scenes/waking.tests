@@ -125,6 +125,9 @@ test "an open form catches up, but keeps a typed date" (form: Form, sleep: Sleep
   })
 }
 
+// All that has a date in it. A bar's label has none, and reading one would take Chromium.
+const dated = "hgroup, [role=tab], .story, .axis, .next-step, .who, .when, .cutoff"
+
 type Screen = Int where 0 <= it <= 2
 
 test "two seconds after waking, a screen is as a reload would show it" (
@@ -136,8 +139,8 @@ test "two seconds after waking, a screen is as a reload would show it" (
     tab.click(["Stories", "Out", "Returned"][screen])
     _ = sleep.happen(tab)
     wait(2s)
-    woken = tab.texts(css("main"))
+    woken = tab.texts(css(dated))
     tab.reload()
-    expect woken == tab.texts(css("main"))
+    expect woken == tab.texts(css(dated))
   })
 }
