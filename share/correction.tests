@@ -1,9 +1,4 @@
-import ./pitch { ended, march, sent, yes_from }
-
-// The details of a pitch that has ended.
-pub fn from_to(sent_on: Int, day: Int, note: Remark = "") -> Details {
-  Details { sent_on: march(sent_on), day: march(day), note }
-}
+import ./samples { ended, from_to, march, sent, yes_from }
 
 fn sold_late() -> Ladder {
   Ladder {

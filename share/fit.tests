@@ -1,8 +1,7 @@
 import ./ladder { Ranking }
-import ./pitch { Pitch, ended, march, sent }
-import ./projection { sample_book }
+import ./pitch { Pitch }
+import ./samples { ended, march, sample_book, sent }
 
-// Mara takes 7 days, Noor 3, Otto 14 and Pia 2, and the last useful date is March 20.
 fn offered(ladder: Ladder, today: Int = 1, book: Book = sample_book()) -> Offer? {
   offer(ladder, book, march(today).day_number(), march(20).day_number())
 }

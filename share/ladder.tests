@@ -1,8 +1,5 @@
-import ./pitch { Outcome, ended, march, sent, yes_from }
-
-fn with_mara() -> Ladder {
-  Ladder { pitches: [sent("mara", 2)], waiting: ["noor", "otto", "pia"] }
-}
+import ./pitch { Outcome }
+import ./samples { ended, march, with_mara, yes_from }
 
 test "a story goes down its ladder until it's sold" {
   var ladder = Ladder { waiting: ["mara", "noor", "otto"] }

@@ -1,7 +1,5 @@
-import ./pitch { ended, march, sent, yes_from }
-import ./projection { sample_book }
+import ./samples { ended, march, sample_book, sent, yes_from }
 
-// Mara takes 7 days, Noor 3, Otto 14 and Pia 2.
 fn in_march(ladder: Ladder, today: Int, last_useful: Int, book: Book = sample_book()) -> Outlook {
   Outlook(ladder, book, march(today).day_number(), march(last_useful).day_number())
 }

@@ -1,22 +1,9 @@
-import ./editor { Editor }
-import ./pitch { ended, march, sent }
-
-pub fn sample_book() -> Book {
-  waits = [("mara", 7), ("noor", 3), ("otto", 14), ("pia", 2)]
-  Map.of(
-    waits,
-    ((name, wait_days)) => (Text(name), Editor { name, outlet: "The Ledger", wait_days }),
-  )
-}
+import ./samples { ended, march, sample_book, with_mara }
 
 // The days of March on which the turns start.
 fn start_days(ladder: Ladder, today: Int, book: Book = sample_book()) -> List<Int> {
   turns(ladder, book, march(today).day_number())
     .map(turn => turn.starts - march(1).day_number() + 1)
-}
-
-fn with_mara() -> Ladder {
-  Ladder { pitches: [sent("mara", 2)], waiting: ["noor", "otto", "pia"] }
 }
 
 test "a story that hasn't been pitched starts today" {

@@ -2,17 +2,18 @@ import calls { Edit, Seen }
 import server/access_test { Customer }
 import server/scenarios { TestClient, anonymous, checkpoint, wait }
 import server/two_worlds
-import ../share/correction { Details, Revisions, from_to }
+import ../share/correction { Details, Revisions }
 import ../share/editor { Editor }
-import ../share/pitch { Ending, LateYes, Outcome, Pitch, ended, march, sent, yes_from }
+import ../share/ladder { Ladder }
+import ../share/pitch { Ending, LateYes, Outcome, Pitch }
+import ../share/samples { bees, ended, from_to, mara, march, noor, sent, yes_from }
 import ../share/story { Idea, OwnStory, Position }
 import ./account { joined, signed_in }
-import ./editors { EditorIds, fill_book, mara, noor }
+import ./editors { EditorIds, fill_book }
 import ./ladders { TestStory, limit_change }
 import ./main { play }
 import ./people { invited }
-import ./stories { bees }
-import ../share/ladder { Ladder }
+import ./stories
 
 // This fails if a user can see or change what's another's, or use what's only for staff. It finds
 // each export by itself. What the app means to share is listed here.

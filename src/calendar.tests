@@ -1,4 +1,4 @@
-import ../share/pitch { march }
+import ../share/samples { march }
 
 test "a date is today from when it starts at UTC+14 until it ends at UTC-12" {
   (starts, ends) = (march(2).start_of_day() - 14h, march(3).start_of_day() + 12h)

@@ -1,15 +1,11 @@
 import test_tabs { css }
 import server/scenarios { TestClient, anonymous }
+import ../share/samples { mara, noor, otto, pia }
 import ./account { joined, signed_in }
 import ./main { play }
 import ./people { invited }
 
 with scenarios
-
-pub const mara = Editor { name: "Mara", outlet: "The Ledger", wait_days: 7 }
-pub const noor = Editor { name: "Noor", outlet: "Fieldnotes", wait_days: 3 }
-pub const otto = Editor { name: "Otto", outlet: "Longhand", wait_days: 14 }
-pub const pia = Editor { name: "Pia", outlet: "The Daily", wait_days: 2 }
 
 pub data EditorIds { mara: Text, noor: Text, otto: Text, pia: Text }
 

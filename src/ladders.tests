@@ -2,14 +2,14 @@
 import calls { ExportCall }
 import tasks
 import server/scenarios { TestClient, wait }
-import ../share/correction { from_to }
 import ../share/editor { Editor }
-import ../share/pitch { Outcome, Remark, ended, march, sent, yes_from }
+import ../share/pitch { Outcome, Remark }
+import ../share/samples { bees, ended, from_to, mara, march, noor, sent, yes_from }
 import ../share/story { Idea }
 import ./account { joined, signed_in }
-import ./editors { change_entry, fill_book, mara, noor }
+import ./editors { change_entry, fill_book }
 import ./main { play }
-import ./stories { bees }
+import ./stories
 
 with scenarios
 

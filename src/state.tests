@@ -1,10 +1,7 @@
 // These tests break each rule in `State.rules` on purpose. The mutations never do, so nothing else
 // would notice if a rule were weakened or removed.
 
-import ../share/pitch { ended, march, sent }
-import ./stories { bees }
-
-const mara = Editor { name: "Mara", outlet: "The Ledger", wait_days: 7 }
+import ../share/samples { bees, ended, mara, march, sent }
 
 fn story_by(writer: Str) -> Private<Story> { Private(writer, Story { idea: bees() }) }
 

@@ -1,14 +1,11 @@
 import test_tabs { css, open_blank_tab }
 import server/scenarios { anonymous, kill, start }
-import ../share/pitch { march }
+import ../share/samples { bees, march }
 import ./account { joined, sign_in_by_form, signed_in }
 import ./main { play }
 import ./people { invited }
 
 with scenarios
-
-// A scene starts on Monday, March 1.
-pub fn bees() -> Idea { Idea { subject: "City bees", last_useful: march(20) } }
 
 test "a story is added once, even if it's sent again after the server is killed" {
   play(() => {

@@ -1,10 +1,10 @@
-// What the book shows of everyone's pitches. It lists Mara (7 days), Noor (3), Otto (14) and Pia
-// (2).
+// What the book shows of everyone's pitches.
 import calls { Seen }
 import test_tabs { css }
 import server/scenarios { TestClient, wait }
-import /share/correction { Details, from_to }
-import /share/pitch { Ending, Outcome, ended, march, yes_from }
+import /share/correction { Details }
+import /share/pitch { Ending, Outcome }
+import /share/samples { ended, from_to, march, yes_from }
 import /src/account { joined }
 import /src/editors { fill_book }
 import /src/ladders { TestStory }

@@ -1,14 +1,12 @@
-// Scenes start on March 1. Mara takes 7 days, Noor 3, Otto 14 and Pia 2, and the story's last
-// useful date is March 20.
+// The day that a writer is advised to act by, and the warnings that come with it.
 import test_tabs
 import server/scenarios { wait }
-import /share/pitch { march }
+import /share/samples { bees, march }
 import /share/story { Idea }
 import /src/account { joined }
 import /src/editors { fill_book }
 import /src/ladders { TestStory }
 import /src/main { play }
-import /src/stories { bees }
 import ./deadlines { status }
 import ./logging { summary }
 import ./ranking { open_story }

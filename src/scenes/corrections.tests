@@ -1,16 +1,16 @@
-// Mara takes 7 days, Noor 3, Otto 14 and Pia 2, and the story's last useful date is March 20.
+// Putting right a rung's days and its note.
 import calls { Edit }
 import test_tabs { BrowserTab, css }
 import server/scenarios { kill, start, wait }
-import /share/correction { from_to }
 import /share/editor { Editor }
-import /share/pitch { Ending, LateYes, ended, march, sent, yes_from }
+import /share/pitch { Ending, LateYes }
+import /share/samples { bees, ended, from_to, mara, march, noor, sent, yes_from }
 import /share/story { Idea }
 import /src/account { joined }
-import /src/editors { EditorIds, change_entry, fill_book, mara, noor }
+import /src/editors { EditorIds, change_entry, fill_book }
 import /src/ladders { TestStory }
 import /src/main { play }
-import /src/stories { bees }
+import /src/stories
 import ./deadlines { status }
 import ./limits { all_four }
 import ./logging { summary }

@@ -1,15 +1,14 @@
-// Scenes start on March 1, 2027.
+// How a ladder's dates read, however far off they are.
 import test_tabs { css }
 import time
 import server/scenarios
 import /share/editor { Editor, WaitDays }
-import /share/pitch { march }
+import /share/samples { bees, mara, march, pia }
 import /share/story { Idea }
 import /src/account { signed_in }
-import /src/editors { mara, pia }
+import /src/editors
 import /src/ladders { TestStory }
 import /src/main { play }
-import /src/stories { bees }
 
 with scenarios, test_tabs
 

@@ -1,11 +1,10 @@
-// Scenes start on March 1. Mara takes 7 days, Noor 3, Otto 14 and Pia 2, and the story's last
-// useful date is March 20.
+// The deadline that a pitch is sent with.
 import test_tabs { BrowserTab, css }
 import server/scenarios { kill, start, wait }
 import /share/editor { Editor }
-import /share/pitch { march }
+import /share/samples { mara, march }
 import /src/account { joined }
-import /src/editors { change_entry, fill_book, mara }
+import /src/editors { change_entry, fill_book }
 import /src/ladders { TestStory }
 import /src/main { play }
 import ./limits { all_four, type_limit }

@@ -1,14 +1,15 @@
-// Scenes start on March 1. Mara takes 7 days, Noor 3, Otto 14 and Pia 2.
+// A writer's list of stories.
 import calls { Edit }
 import test_tabs { css }
 import server/scenarios { TestClient, wait }
-import /share/pitch { Ending, LateYes, ended, march }
+import /share/pitch { Ending, LateYes }
+import /share/samples { bees, ended, march }
 import /share/story { Idea }
 import /src/account { joined }
 import /src/editors { fill_book }
 import /src/ladders { TestStory }
 import /src/main { play }
-import /src/stories { bees }
+import /src/stories
 import ./ranking { style_of }
 
 with scenarios, test_tabs

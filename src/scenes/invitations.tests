@@ -2,13 +2,14 @@
 import tasks
 import test_tabs
 import server/scenarios { TestClient, anonymous, checkpoint, kill, start }
+import /share/samples { january }
 import /src/account { mailed_code, signed_in }
 import /src/main { play }
 import /src/people { id_of, invited }
 import /src/reset
 import /src/roles { Role }
 import ./publications { recovered_admin }
-import ./waking { january, jump_to }
+import ./waking { jump_to }
 
 with scenarios, test_tabs
 

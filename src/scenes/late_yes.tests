@@ -1,10 +1,10 @@
-// Scenes start on March 1, and the story's last useful date is March 20.
+// Selling a story to an editor who had it earlier.
 import test_tabs { css }
 import server/scenarios { kill, start, wait }
 import /share/editor { Editor }
-import /share/pitch { ended, march, yes_from }
+import /share/samples { ended, mara, march, yes_from }
 import /src/account { joined }
-import /src/editors { EditorIds, change_entry, fill_book, mara }
+import /src/editors { EditorIds, change_entry, fill_book }
 import /src/ladders { TestStory }
 import /src/main { play }
 import ./logging { summary }

@@ -1,15 +1,13 @@
-// Scenes start on March 1. Mara takes 7 days, Noor 3, Otto 14 and Pia 2, and the story's last
-// useful date is March 20.
+// A story's limit, an editor's own, and the offer to fit everyone in.
 import test_tabs { BrowserTab, css }
 import server/scenarios { wait }
 import /share/editor { Editor }
-import /share/pitch { march }
+import /share/samples { bees, march, otto }
 import /share/story { Idea }
 import /src/account { joined, signed_in }
-import /src/editors { EditorIds, fill_book, otto }
+import /src/editors { EditorIds, fill_book }
 import /src/ladders { TestStory }
 import /src/main { play }
-import /src/stories { bees }
 import ./logging { summary }
 import ./ranking { mark, names_and_mark, open_story, turn_dates }
 import ./skipped { turn_off }

@@ -1,16 +1,14 @@
-// Scenes start on March 1. Mara takes 7 days, Noor 3, Otto 14 and Pia 2, and the story's last
-// useful date is March 20.
+// Logging a pitch and how it ended, and undoing those.
 import test_tabs { BrowserTab, css }
 import time { Date }
 import server/scenarios { kill, start, wait }
 import /share/editor { Editor }
-import /share/pitch { ended, march, sent }
+import /share/samples { bees, ended, march, noor, sent }
 import /share/story { Idea }
 import /src/account { joined }
-import /src/editors { change_entry, fill_book, noor }
+import /src/editors { change_entry, fill_book }
 import /src/ladders { TestStory }
 import /src/main { play }
-import /src/stories { bees }
 import ./ranking { mark, names_and_mark, open_story, turn_dates, verdicts }
 
 with scenarios, test_tabs

@@ -4,12 +4,12 @@ import json
 import test_tabs { css }
 import server/scenarios
 import /share/editor { Editor, Name }
-import /share/pitch { march }
+import /share/samples { bees }
 import /share/story { Idea }
 import /src/account { signed_in }
 import /src/editors { change_entry }
 import /src/main { play }
-import /src/stories { bees }
+import /src/stories
 import ./invitations { january_disk }
 import ./publications { recovered_admin }
 

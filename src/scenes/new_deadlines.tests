@@ -1,8 +1,7 @@
-// Scenes start on March 1. Mara takes 7 days, Noor 3, Otto 14 and Pia 2, and the story's last
-// useful date is March 20.
+// Giving an open pitch a new deadline.
 import test_tabs { BrowserTab, css }
 import server/scenarios { wait }
-import /share/pitch { ended, march }
+import /share/samples { ended, march }
 import /src/editors { fill_book }
 import /src/ladders { TestStory }
 import /src/main { play }

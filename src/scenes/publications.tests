@@ -2,9 +2,9 @@
 import test_tabs { css }
 import server/scenarios { TestClient, anonymous, checkpoint, kill, start }
 import /share/editor { Editor }
-import /share/pitch { ended, march }
+import /share/samples { ended, mara, march }
 import /src/account { joined, mailed_code, signed_in }
-import /src/editors { change_entry, fill_book, mara }
+import /src/editors { change_entry, fill_book }
 import /src/ladders { TestStory }
 import /src/main { play }
 import /src/reset

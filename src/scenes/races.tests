@@ -6,13 +6,14 @@ import server/scenarios { TestClient }
 import ../../share/correction { Details }
 import ../../share/editor { Book }
 import ../../share/ladder { Ladder }
-import ../../share/pitch { Day, Outcome, ended, march, yes_from }
+import ../../share/pitch { Day, Outcome }
 import ../../share/story { OwnStory, Position }
 import ../account { signed_in }
-import ../editors { EditorIds, fill_book, noor }
+import ../editors { EditorIds, fill_book }
 import ../ladders { TestStory, limit_change }
 import ../main { play }
 import ../stories
+import /share/samples { ended, march, noor, yes_from }
 
 with scenarios
 

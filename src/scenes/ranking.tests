@@ -1,12 +1,11 @@
-// Scenes start on March 1. Mara takes 7 days, Noor 3, Otto 14 and Pia 2, and the story's last
-// useful date is March 20.
+// Picking editors for a ladder and putting them in order.
 import email { Email }
 import test_tabs { BrowserTab, css }
 import server/scenarios { becomes_true, wait }
 import /share/editor { Editor }
-import /share/pitch { ended, march }
+import /share/samples { ended, mara, march }
 import /src/account { joined, signed_in }
-import /src/editors { change_entry, fill_book, mara }
+import /src/editors { change_entry, fill_book }
 import /src/ladders { TestStory }
 import /src/main { play }
 

@@ -2,9 +2,9 @@
 import test_tabs { BrowserTab }
 import server/scenarios
 import /share/editor { Editor, Name }
-import /share/pitch { ended, march }
+import /share/samples { ended, march, noor }
 import /src/account { joined, signed_in }
-import /src/editors { change_entry, fill_book, noor }
+import /src/editors { change_entry, fill_book }
 import /src/ladders { TestStory }
 import /src/main { play }
 import /src/people { invited }

@@ -1,15 +1,13 @@
-// Scenes start on March 1. Mara takes 7 days, Noor 3, Otto 14 and Pia 2, and the story's last
-// useful date is March 20.
+// Editors who aren't taking pitches.
 import test_tabs { css }
 import server/scenarios { wait }
 import /share/editor { Editor }
-import /share/pitch { march }
+import /share/samples { bees, mara, march, noor, pia }
 import /share/story { Idea }
 import /src/account { joined }
-import /src/editors { change_entry, fill_book, mara, noor, pia }
+import /src/editors { change_entry, fill_book }
 import /src/ladders { TestStory }
 import /src/main { play }
-import /src/stories { bees }
 import ./logging { summary }
 import ./ranking { open_story, turn_dates }
 

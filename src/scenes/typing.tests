@@ -1,13 +1,12 @@
 // What someone has typed in a dialog isn't lost by accident.
 import test_tabs { BrowserTab }
 import server/scenarios { wait }
-import /share/pitch { ended, march }
+import /share/samples { bees, ended, march }
 import /share/story { Idea }
 import /src/account { joined, signed_in }
 import /src/editors { fill_book }
 import /src/ladders { TestStory }
 import /src/main { play }
-import /src/stories { bees }
 
 with scenarios, test_tabs
 

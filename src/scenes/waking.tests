@@ -3,17 +3,15 @@ import test_tabs { BrowserTab, css }
 import time { Date }
 import server/scenarios { checkpoint, move_clock, wait }
 import /share/pitch { Day, Ending }
+import /share/samples { bees, january }
 import /share/story { Idea }
 import /src/account { joined }
 import /src/editors { fill_book }
 import /src/ladders { TestStory }
 import /src/main { play }
-import /src/stories { bees }
 import ./ranking { open_story, verdicts }
 
 with scenarios, test_tabs
-
-pub fn january(day: Int) -> Day { Date { year: 2027, month: 1, day } }
 
 // Sets the clock to noon on that day.
 pub fn jump_to(day: Date) {
