@@ -9,8 +9,10 @@ import ../share/pitch { Ending, LateYes, Outcome, Pitch }
 import ../share/samples { bees, ended, from_to, mara, march, noor, sent, yes_from }
 import ../share/story { Idea, OwnStory, Position }
 import ./account { joined, signed_in }
-import ./editors { EditorIds, fill_book }
-import ./ladders { TestStory, limit_change }
+import ./editors
+import ./helpers/book { EditorIds, fill_book }
+import ./helpers/test_story { TestStory, limit_change }
+import ./ladders
 import ./main { play }
 import ./people { invited }
 import ./stories

@@ -1,27 +1,12 @@
 import test_tabs { css }
-import server/scenarios { TestClient, anonymous }
-import ../share/samples { mara, noor, otto, pia }
+import server/scenarios { anonymous }
+import ../share/samples { mara, noor }
 import ./account { joined, signed_in }
+import ./helpers/book { change_entry, fill_book }
 import ./main { play }
 import ./people { invited }
 
 with scenarios
-
-pub data EditorIds { mara: Text, noor: Text, otto: Text, pia: Text }
-
-pub fn fill_book() -> EditorIds {
-  admin = signed_in("admin")
-  EditorIds {
-    otto: admin.send(Server.editors.add(otto)),
-    mara: admin.send(Server.editors.add(mara)),
-    pia: admin.send(Server.editors.add(pia)),
-    noor: admin.send(Server.editors.add(noor)),
-  }
-}
-
-pub fn change_entry(id: Str, was: Editor, now: Editor) {
-  _ = signed_in("admin").send(Server.editors.update(id, Edit.of(was, now)))
-}
 
 test "the book starts empty, and is only for those who have signed in" with test_tabs {
   play(() => {

@@ -6,8 +6,10 @@ import /share/correction { Details }
 import /share/pitch { Ending, Outcome }
 import /share/samples { ended, from_to, march, yes_from }
 import /src/account { joined }
-import /src/editors { fill_book }
-import /src/ladders { TestStory }
+import /src/editors
+import /src/helpers/book { fill_book }
+import /src/helpers/test_story { TestStory }
+import /src/ladders
 import /src/main { play }
 import /src/stories
 

@@ -4,12 +4,10 @@ import server/scenarios { wait }
 import /share/samples { bees, march }
 import /share/story { Idea }
 import /src/account { joined }
-import /src/editors { fill_book }
-import /src/ladders { TestStory }
+import /src/helpers/book { fill_book }
+import /src/helpers/story_page { open_story, status, summary }
+import /src/helpers/test_story { TestStory }
 import /src/main { play }
-import ./deadlines { status }
-import ./logging { summary }
-import ./ranking { open_story }
 
 with scenarios, test_tabs
 

@@ -7,14 +7,12 @@ import /share/pitch { Ending, LateYes }
 import /share/samples { bees, ended, from_to, mara, march, noor, sent, yes_from }
 import /share/story { Idea }
 import /src/account { joined }
-import /src/editors { EditorIds, change_entry, fill_book }
-import /src/ladders { TestStory }
+import /src/helpers/book { EditorIds, change_entry, fill_book }
+import /src/helpers/story_page { open_story, status, summary, turn_dates, verdicts }
+import /src/helpers/test_story { TestStory, all_four }
+import /src/ladders
 import /src/main { play }
 import /src/stories
-import ./deadlines { status }
-import ./limits { all_four }
-import ./logging { summary }
-import ./ranking { open_story, turn_dates, verdicts }
 
 with scenarios, test_tabs
 
@@ -22,7 +20,7 @@ const for_mara = "Correct pitch 1 to Mara"
 const for_noor = "Correct pitch 2 to Noor"
 
 // It's March 10. Mara had the story from March 1 to 4, and Noor has had it since March 8.
-fn with_noor(ids: EditorIds) -> TestStory {
+fn refused_then_with_noor(ids: EditorIds) -> TestStory {
   mine = all_four(ids)
   wait(24h * 9)
   mine.pitch(march(1))
@@ -44,7 +42,7 @@ fn notes(tab: BrowserTab) -> List<Text> { tab.texts(css(".who q")) }
 
 test "a writer corrects an earlier refusal's day and note, and then clears the note" {
   play(() => {
-    tab = open_story(with_noor(fill_book()))
+    tab = open_story(refused_then_with_noor(fill_book()))
     expect tab.texts(css(".correct")) == ["Correct", "Correct"]
     tab.click(for_mara)
     expect fields(tab)
@@ -71,7 +69,7 @@ test "a writer corrects an earlier refusal's day and note, and then clears the n
 
 test "correcting the open pitch moves the status, the turns, the advice and the story list" {
   play(() => {
-    tab = open_story(with_noor(fill_book()))
+    tab = open_story(refused_then_with_noor(fill_book()))
     expect status(tab) == "Awaiting answer" and turn_dates(tab)[2] == "Mar 11 – Mar 25"
     tab.click(for_noor)
     expect fields(tab) == [("Sent on", "2027-03-08")]
@@ -86,7 +84,7 @@ test "correcting the open pitch moves the status, the turns, the advice and the 
 test "a correction changes its editor's recent wait, and nobody's pitches out" {
   play(() => {
     ids = fill_book()
-    mine = with_noor(ids)
+    mine = refused_then_with_noor(ids)
     for refused_on in [2, 10] {
       other = TestStory(mine.writer, [ids.mara])
       other.pitch(march(1))
@@ -108,7 +106,7 @@ test "a correction changes its editor's recent wait, and nobody's pitches out" {
 test "a pitch keeps its publication through a correction, which undo doesn't take back" {
   play(() => {
     ids = fill_book()
-    mine = with_noor(ids)
+    mine = refused_then_with_noor(ids)
     change_entry(ids.mara, mara, Editor { ..mara, outlet: "The Courier", takes_pitches: false })
     tab = open_story(mine)
     tab.click(for_mara)
@@ -127,7 +125,7 @@ test "a pitch keeps its publication through a correction, which undo doesn't tak
 test "a late yes is corrected apart from the pitches, which can still be corrected themselves" {
   play(() => {
     ids = fill_book()
-    mine = with_noor(ids)
+    mine = refused_then_with_noor(ids)
     mine.end(ended(:withdrawn, 9))
     mine.sell_late(LateYes { ..yes_from(ids.mara, 10), note: "$400" })
     (before, tab) = (mine.ladder(), open_story(mine))
@@ -156,7 +154,7 @@ test "a late yes is corrected apart from the pitches, which can still be correct
 test "only a day sent that's changed has to be by the last useful date" {
   play(() => {
     ids = fill_book()
-    mine = with_noor(ids)
+    mine = refused_then_with_noor(ids)
     mine.end(ended(:refused, 9))
     scooped = Idea { ..bees(), last_useful: march(5) }
     _ = mine.writer.send(Server.stories.update(mine.id, Edit.of(bees(), scooped)))
@@ -181,7 +179,7 @@ test "only a day sent that's changed has to be by the last useful date" {
 test "a form that's open on the phone is refused once the laptop has changed its rung" {
   play(() => {
     ids = fill_book()
-    mine = with_noor(ids)
+    mine = refused_then_with_noor(ids)
     phone = open_story(mine)
     phone.click(for_noor)
     mine.writer.send(Server.ladders.undo(mine.seen()))
@@ -219,7 +217,7 @@ test "a day that doesn't fit is refused at its own field, with the reason" {
     ),
   )
   play(() => {
-    mine = with_noor(fill_book())
+    mine = refused_then_with_noor(fill_book())
     mine.give_until(march(9))
     (before, tab) = (mine.ladder(), open_story(mine))
     tab.click(opener)
@@ -231,7 +229,7 @@ test "a day that doesn't fit is refused at its own field, with the reason" {
 
 test "a day can't be cleared, and a note that's left alone is saved exactly as it was" {
   play(() => {
-    mine = with_noor(fill_book())
+    mine = refused_then_with_noor(fill_book())
     odd = " Too  local,\nshe said "
     mine.correct(0, from_to(1, 4, odd))
     (before, tab) = (mine.ladder(), open_story(mine))
@@ -263,7 +261,7 @@ test "a story that was stale only by a day that's been corrected is in play agai
 
 test "a correction is saved and its form closes, whatever the network does" {
   play(() => {
-    tab = open_story(with_noor(fill_book()))
+    tab = open_story(refused_then_with_noor(fill_book()))
     tab.click(for_mara)
     tab.set_network(each(:lost_request(1), :lost_reply(1), :repeat(5s)))
     save(tab, [("Note", "Too long")])
@@ -274,7 +272,7 @@ test "a correction is saved and its form closes, whatever the network does" {
 
 test "on a phone, each button is big enough for a thumb, and covers no words" {
   play(() => {
-    tab = open_story(with_noor(fill_book()))
+    tab = open_story(refused_then_with_noor(fill_book()))
     tab.resize(320, 700)
     words = tab.bounding_boxes(css(".who, .when"))
     for opener in [for_mara, for_noor] {

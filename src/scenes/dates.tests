@@ -7,7 +7,7 @@ import /share/samples { bees, mara, march, pia }
 import /share/story { Idea }
 import /src/account { signed_in }
 import /src/editors
-import /src/ladders { TestStory }
+import /src/helpers/test_story { TestStory }
 import /src/main { play }
 
 with scenarios, test_tabs

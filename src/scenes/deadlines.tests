@@ -1,19 +1,15 @@
 // The deadline that a pitch is sent with.
-import test_tabs { BrowserTab, css }
+import test_tabs { css }
 import server/scenarios { kill, start, wait }
 import /share/editor { Editor }
 import /share/samples { mara, march }
 import /src/account { joined }
-import /src/editors { change_entry, fill_book }
-import /src/ladders { TestStory }
+import /src/helpers/book { change_entry, fill_book }
+import /src/helpers/story_page { open_story, status, summary, turn_dates, type_limit, verdicts }
+import /src/helpers/test_story { TestStory, all_four }
 import /src/main { play }
-import ./limits { all_four, type_limit }
-import ./logging { summary }
-import ./ranking { open_story, turn_dates, verdicts }
 
 with scenarios, test_tabs
-
-pub fn status(tab: BrowserTab) -> Text { tab.texts(css(".badge")).join(", ") }
 
 test "when time's up it's the writer's move, even if nobody else is waiting" {
   (waiting, timing) = each((1, " by Mar 17 to leave time for Noor."), (0, "."))

@@ -6,11 +6,11 @@ import /share/pitch { Ending, LateYes }
 import /share/samples { bees, ended, march }
 import /share/story { Idea }
 import /src/account { joined }
-import /src/editors { fill_book }
-import /src/ladders { TestStory }
+import /src/helpers/book { fill_book }
+import /src/helpers/story_page { style_of }
+import /src/helpers/test_story { TestStory }
 import /src/main { play }
 import /src/stories
-import ./ranking { style_of }
 
 with scenarios, test_tabs
 

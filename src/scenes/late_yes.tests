@@ -4,17 +4,16 @@ import server/scenarios { kill, start, wait }
 import /share/editor { Editor }
 import /share/samples { ended, mara, march, yes_from }
 import /src/account { joined }
-import /src/editors { EditorIds, change_entry, fill_book }
-import /src/ladders { TestStory }
+import /src/helpers/book { EditorIds, change_entry, fill_book, turn_off }
+import /src/helpers/story_page { names_and_mark, open_story, summary, turn_dates, verdicts }
+import /src/helpers/test_story { TestStory }
+import /src/ladders
 import /src/main { play }
-import ./logging { summary }
-import ./ranking { names_and_mark, open_story, turn_dates, verdicts }
-import ./skipped { turn_off }
 
 with scenarios, test_tabs
 
 // Mara has the story from March 1 until it's withdrawn on March 9, and then Noor has it.
-fn with_noor(ids: EditorIds, today: Int) -> TestStory {
+fn withdrawn_then_with_noor(ids: EditorIds, today: Int) -> TestStory {
   mine = TestStory(joined("ann"), [ids.mara, ids.noor])
   wait(24h * (today - 1))
   mine.pitch(march(1))
@@ -26,7 +25,7 @@ fn with_noor(ids: EditorIds, today: Int) -> TestStory {
 test "a stale story is sold on a late yes from an editor who has stopped taking pitches" {
   play(() => {
     ids = fill_book()
-    mine = with_noor(ids, today: 22)
+    mine = withdrawn_then_with_noor(ids, today: 22)
     mine.end(ended(:refused, 11))
     turn_off(ids.mara, mara)
     (unsold, tab) = (mine.ladder(), open_story(mine))
@@ -58,7 +57,7 @@ test "a stale story is sold on a late yes from an editor who has stopped taking 
 
 test "a writer is told to withdraw a story before they log a late yes" {
   play(() => {
-    tab = open_story(with_noor(fill_book(), today: 10))
+    tab = open_story(withdrawn_then_with_noor(fill_book(), today: 10))
     hint = "To log another editor's late yes, withdraw the story from Noor first."
     expect tab.is_visible(hint) and not tab.is_visible("Log a late yes")
     for step in ["Withdrawn", "Log the withdrawal", "Log a late yes"] { tab.click(step) }
@@ -70,7 +69,7 @@ test "a writer is told to withdraw a story before they log a late yes" {
 test "an editor who was pitched twice is offered once, at the publication of their last pitch" {
   play(() => {
     ids = fill_book()
-    mine = with_noor(ids, today: 10)
+    mine = withdrawn_then_with_noor(ids, today: 10)
     mine.end(ended(:refused, 10))
     change_entry(ids.mara, mara, Editor { ..mara, outlet: "The Courier" })
     mine.writer.send(Server.ladders.add(mine.id, ids.mara))
@@ -87,7 +86,7 @@ test "an editor who was pitched twice is offered once, at the publication of the
 test "a form that's open for a late yes can't give a story a second buyer" {
   play(() => {
     ids = fill_book()
-    mine = with_noor(ids, today: 10)
+    mine = withdrawn_then_with_noor(ids, today: 10)
     mine.end(ended(:refused, 10))
     tab = open_story(mine)
     for step in ["Log a late yes", "Mara at The Ledger"] { tab.click(step) }

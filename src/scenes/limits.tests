@@ -1,28 +1,20 @@
 // A story's limit, an editor's own, and the offer to fit everyone in.
-import test_tabs { BrowserTab, css }
+import test_tabs { css }
 import server/scenarios { wait }
 import /share/editor { Editor }
 import /share/samples { bees, march, otto }
 import /share/story { Idea }
-import /src/account { joined, signed_in }
-import /src/editors { EditorIds, fill_book }
-import /src/ladders { TestStory }
+import /src/account { signed_in }
+import /src/editors
+import /src/helpers/book { fill_book, turn_off }
+import /src/helpers/story_page {
+  mark, names_and_mark, offer, open_story, summary, turn_dates, type_limit,
+}
+import /src/helpers/test_story { TestStory, all_four }
+import /src/ladders
 import /src/main { play }
-import ./logging { summary }
-import ./ranking { mark, names_and_mark, open_story, turn_dates }
-import ./skipped { turn_off }
 
 with scenarios, test_tabs
-
-pub fn all_four(ids: EditorIds) -> TestStory {
-  TestStory(joined("ann"), [ids.mara, ids.noor, ids.otto, ids.pia])
-}
-
-pub fn type_limit(tab: BrowserTab, opener: Str, days: Str) {
-  tab.click(opener)
-  tab.type("Limit in days", days)
-  tab.click("Save")
-}
 
 test "limits set the turns, the count, the advice and the story list" {
   play(() => {
@@ -104,8 +96,6 @@ test "a limit's form that's open for an editor who has left the ranking is refus
     expect tab.has_text(css("dialog"), "no longer waiting") and mine.ladder().own_limits.is_empty()
   })
 }
-
-pub fn offer(tab: BrowserTab) -> List<Text> { tab.texts(css(".fit-offer > *")) }
 
 test "one click sets the longest story limit that fits everyone in" {
   play(() => {

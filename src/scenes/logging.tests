@@ -1,21 +1,18 @@
 // Logging a pitch and how it ended, and undoing those.
-import test_tabs { BrowserTab, css }
+import test_tabs { css }
 import time { Date }
 import server/scenarios { kill, start, wait }
 import /share/editor { Editor }
 import /share/samples { bees, ended, march, noor, sent }
 import /share/story { Idea }
 import /src/account { joined }
-import /src/editors { change_entry, fill_book }
-import /src/ladders { TestStory }
+import /src/helpers/book { change_entry, fill_book }
+import /src/helpers/story_page { mark, names_and_mark, open_story, summary, turn_dates, verdicts }
+import /src/helpers/test_story { TestStory }
+import /src/ladders
 import /src/main { play }
-import ./ranking { mark, names_and_mark, open_story, turn_dates, verdicts }
 
 with scenarios, test_tabs
-
-pub fn summary(tab: BrowserTab) -> List<Text> {
-  tab.texts(css(".tally strong, .standing h2, .advice"))
-}
 
 test "an early refusal moves every turn forward, and brings another editor into reach" {
   play(() => {

@@ -7,7 +7,8 @@ import /share/editor { Editor, Name }
 import /share/samples { bees }
 import /share/story { Idea }
 import /src/account { signed_in }
-import /src/editors { change_entry }
+import /src/editors
+import /src/helpers/book { change_entry }
 import /src/main { play }
 import /src/stories
 import ./invitations { january_disk }

@@ -2,20 +2,13 @@
 import test_tabs { BrowserTab, css }
 import server/scenarios { wait }
 import /share/samples { ended, march }
-import /src/editors { fill_book }
-import /src/ladders { TestStory }
+import /src/editors
+import /src/helpers/book { fill_book }
+import /src/helpers/story_page { offer, open_story, status, turn_dates, type_deadline, verdicts }
+import /src/helpers/test_story { TestStory, all_four }
 import /src/main { play }
-import ./deadlines { status }
-import ./limits { all_four, offer }
-import ./ranking { open_story, turn_dates, verdicts }
 
 with scenarios, test_tabs
-
-pub fn type_deadline(tab: BrowserTab, day: Str) {
-  tab.click("New deadline")
-  tab.type("Theirs until", day)
-  tab.click("Log the new deadline")
-}
 
 fn deadlines(tab: BrowserTab) -> List<Text> { tab.texts(css(".deadline")) }
 

@@ -4,13 +4,13 @@ import server/scenarios { TestClient, anonymous, checkpoint, kill, start }
 import /share/editor { Editor }
 import /share/samples { ended, mara, march }
 import /src/account { joined, mailed_code, signed_in }
-import /src/editors { change_entry, fill_book }
-import /src/ladders { TestStory }
+import /src/editors
+import /src/helpers/book { change_entry, fill_book }
+import /src/helpers/story_page { open_story, summary, type_deadline }
+import /src/helpers/test_story { TestStory }
+import /src/ladders
 import /src/main { play }
 import /src/reset
-import ./logging { summary }
-import ./new_deadlines { type_deadline }
-import ./ranking { open_story }
 
 with scenarios, test_tabs
 

@@ -3,17 +3,17 @@
 import calls { Seen }
 import tasks
 import server/scenarios { TestClient }
-import ../../share/correction { Details }
-import ../../share/editor { Book }
-import ../../share/ladder { Ladder }
-import ../../share/pitch { Day, Outcome }
-import ../../share/story { OwnStory, Position }
-import ../account { signed_in }
-import ../editors { EditorIds, fill_book }
-import ../ladders { TestStory, limit_change }
-import ../main { play }
-import ../stories
+import /share/correction { Details }
+import /share/ladder { Ladder }
+import /share/pitch { Day, Outcome }
+import /share/story { OwnStory, Position }
+import /src/account { signed_in }
+import /src/main { play }
+import /src/stories
 import /share/samples { ended, march, noor, yes_from }
+import /src/helpers/book { EditorIds, fill_book }
+import /src/helpers/test_story { TestStory, limit_change }
+import /src/ladders
 
 with scenarios
 

@@ -1,22 +1,17 @@
 // Picking editors for a ladder and putting them in order.
 import email { Email }
-import test_tabs { BrowserTab, css }
+import test_tabs { css }
 import server/scenarios { becomes_true, wait }
 import /share/editor { Editor }
 import /share/samples { ended, mara, march }
 import /src/account { joined, signed_in }
-import /src/editors { change_entry, fill_book }
-import /src/ladders { TestStory }
+import /src/editors
+import /src/helpers/book { change_entry, fill_book }
+import /src/helpers/story_page { mark, names_and_mark, open_story, style_of, turn_dates, verdicts }
+import /src/helpers/test_story { TestStory }
 import /src/main { play }
 
 with scenarios, test_tabs
-
-pub const mark = "Time runs out here, after Mar 20"
-
-pub fn open_story(mine: TestStory) -> BrowserTab { mine.writer.open_tab("/stories/{mine.id}") }
-pub fn names_and_mark(tab: BrowserTab) -> List<Text> { tab.texts(css(".who strong, .cutoff")) }
-pub fn turn_dates(tab: BrowserTab) -> List<Text> { tab.texts(css(".when span")) }
-pub fn verdicts(tab: BrowserTab) -> List<Text> { tab.texts(css(".when small")) }
 
 test "a writer builds a ladder, and sees each turn and where time runs out" {
   play(() => {
@@ -68,10 +63,6 @@ test "an open ladder follows the coordinator's changes to the book" {
     expect becomes_true(15s, () => turn_dates(tab) == ["Skipped", "Mar 1 – Mar 4"])
     expect names_and_mark(tab) == ["Mara", "Noor", mark]
   })
-}
-
-pub fn style_of(tab: BrowserTab, selector: Str) -> Text {
-  tab.attribute(css(selector), "style") else ""
 }
 
 // The calendar has 25 days, from the day before the first turn to three days after the last.

@@ -4,12 +4,12 @@ import server/scenarios
 import /share/editor { Editor, Name }
 import /share/samples { ended, march, noor }
 import /src/account { joined, signed_in }
-import /src/editors { change_entry, fill_book }
-import /src/ladders { TestStory }
+import /src/editors
+import /src/helpers/book { change_entry, fill_book }
+import /src/helpers/story_page { open_story, summary }
+import /src/helpers/test_story { TestStory }
 import /src/main { play }
 import /src/people { invited }
-import ./logging { summary }
-import ./ranking { open_story }
 
 with scenarios, test_tabs
 

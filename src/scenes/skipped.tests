@@ -1,21 +1,16 @@
 // Editors who aren't taking pitches.
 import test_tabs { css }
 import server/scenarios { wait }
-import /share/editor { Editor }
 import /share/samples { bees, mara, march, noor, pia }
 import /share/story { Idea }
 import /src/account { joined }
-import /src/editors { change_entry, fill_book }
-import /src/ladders { TestStory }
+import /src/helpers/book { fill_book, turn_off }
+import /src/helpers/story_page { open_story, summary, turn_dates }
+import /src/helpers/test_story { TestStory }
+import /src/ladders
 import /src/main { play }
-import ./logging { summary }
-import ./ranking { open_story, turn_dates }
 
 with scenarios, test_tabs
-
-pub fn turn_off(id: Str, entry: Editor) {
-  change_entry(id, entry, Editor { ..entry, takes_pitches: false })
-}
 
 test "a writer logs a pitch that they sent before its editor was turned off" {
   play(() => {

@@ -4,8 +4,9 @@ import server/scenarios { wait }
 import /share/samples { bees, ended, march }
 import /share/story { Idea }
 import /src/account { joined, signed_in }
-import /src/editors { fill_book }
-import /src/ladders { TestStory }
+import /src/helpers/book { fill_book }
+import /src/helpers/test_story { TestStory }
+import /src/ladders
 import /src/main { play }
 
 with scenarios, test_tabs

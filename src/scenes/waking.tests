@@ -2,14 +2,14 @@
 import test_tabs { BrowserTab, css }
 import time { Date }
 import server/scenarios { checkpoint, move_clock, wait }
-import /share/pitch { Day, Ending }
+import /share/pitch { Ending }
 import /share/samples { bees, january }
 import /share/story { Idea }
 import /src/account { joined }
-import /src/editors { fill_book }
-import /src/ladders { TestStory }
+import /src/helpers/book { fill_book }
+import /src/helpers/story_page { open_story, verdicts }
+import /src/helpers/test_story { TestStory }
 import /src/main { play }
-import ./ranking { open_story, verdicts }
 
 with scenarios, test_tabs
 
