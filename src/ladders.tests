@@ -1,13 +1,14 @@
 // These call the server directly, as anyone could.
 import calls { ExportCall }
 import tasks
-import server/scenarios { wait }
+import server/scenarios
 import ../share/editor { Editor }
 import ../share/pitch { Outcome, Remark }
 import ../share/samples { bees, ended, from_to, mara, march, noor, sent, yes_from }
 import ../share/story { Idea }
 import ./account { joined, signed_in }
 import ./helpers/book { change_entry, fill_book }
+import ./helpers/clock { jump_to }
 import ./helpers/test_story { TestStory, limit_change }
 import ./main { play }
 import ./stories
@@ -18,7 +19,7 @@ test "each step that's out of order is refused, with its reason" {
   play(() => {
     (ids, ann) = (fill_book(), joined("ann"))
     mine = TestStory(ann, [ids.mara, ids.noor, ids.otto])
-    wait(24h * 4)
+    jump_to(march(5))
     expect mine.end(ended(:sold, 2)) fails e and e.message == "No editor is considering this story."
     expect ann.send(Server.ladders.undo(mine.seen())) fails e
       and e.message.contains("Nothing has been logged")
@@ -46,7 +47,7 @@ test "a stale story can get an answer, but not a new pitch" {
   play(() => {
     ids = fill_book()
     mine = TestStory(joined("ann"), [ids.mara, ids.noor], Idea { ..bees(), last_useful: march(2) })
-    wait(48h)
+    jump_to(march(3))
     mine.pitch(march(2))
     mine.end(ended(:refused, 3))
     expect mine.pitch(march(3)) fails e and e.message.contains("last useful date is March 2")
@@ -58,7 +59,7 @@ test "a deadline may be any day from the one sent, even after the last useful da
   play(() => {
     ids = fill_book()
     mine = TestStory(joined("ann"), [ids.mara])
-    wait(96h)
+    jump_to(march(5))
     expect mine.pitch(march(2), deadline: march(1)) fails e
       and e.message == "A deadline can't be before the day sent, March 2, 2027."
     mine.pitch(march(2), deadline: deadline)
@@ -70,7 +71,7 @@ test "a late yes is accepted once, for a story that's free, from its last entry 
   play(() => {
     ids = fill_book()
     mine = TestStory(joined("ann"), [ids.mara, ids.noor, ids.otto])
-    wait(24h * 9)
+    jump_to(march(10))
     mine.pitch(march(1))
     mine.end(ended(:withdrawn, 9))
     mine.pitch(march(9))
@@ -97,10 +98,10 @@ test "entries that a fast clock let in can be undone once it's put right" {
   play(() => {
     (ids, ann) = (fill_book(), joined("ann"))
     mine = TestStory(ann, [ids.mara])
-    scenarios.move_clock(96h)
+    jump_to(march(5))
     mine.pitch(march(4))
     mine.end(ended(:refused, 5))
-    scenarios.move_clock(-96h)
+    jump_to(march(1))
     for _ in 0..2 { ann.send(Server.ladders.undo(mine.seen())) }
     expect mine.ladder() == Ladder { waiting: [ids.mara] }
   })
@@ -110,11 +111,11 @@ test "a day can't be corrected to one that hasn't come, but one that a fast cloc
   play(() => {
     ids = fill_book()
     mine = TestStory(joined("ann"), [ids.mara])
-    scenarios.move_clock(96h)
+    jump_to(march(5))
     mine.pitch(march(3))
     mine.end(ended(:refused, 4))
     mine.sell_late(yes_from(ids.mara, 5))
-    scenarios.move_clock(-96h)
+    jump_to(march(1))
     for (place, details) in [
       (0, from_to(2, 4)),
       (0, from_to(3, 3)),
@@ -137,7 +138,7 @@ test "a correction is refused if its own rung has changed, and not if another ha
   play(() => {
     (ids, ann) = (fill_book(), joined("ann"))
     mine = TestStory(ann, [ids.mara, ids.noor])
-    wait(96h)
+    jump_to(march(5))
     mine.pitch(march(1))
     mine.end(ended(:refused, 2))
     mine.pitch(march(4))
@@ -160,7 +161,7 @@ test "a rung that was changed and put back still refuses an old form, though not
   play(() => {
     (ids, ann) = (fill_book(), joined("ann"))
     mine = TestStory(ann, [ids.mara])
-    wait(96h)
+    jump_to(march(5))
     mine.pitch(march(1))
     mine.end(ended(:refused, 2))
     mine.sell_late(yes_from(ids.mara, 4))

@@ -2,6 +2,7 @@ import test_tabs { css, open_blank_tab }
 import server/scenarios { anonymous, kill, start }
 import ../share/samples { bees, march }
 import ./account { joined, sign_in_by_form, signed_in }
+import ./helpers/clock { jump_to }
 import ./main { play }
 import ./people { invited }
 
@@ -41,7 +42,7 @@ test "nobody else can read, change or delete a story, whatever their role" {
 test "a new story can't be stale already, but an old one can be made so" {
   play(() => {
     ann = joined("ann")
-    scenarios.wait(48h)
+    jump_to(march(3))
     scooped = Idea { ..bees(), last_useful: march(1) }
     expect ann.send(Server.stories.add(scooped)) fails e
       and e.message == "That date has already passed."
@@ -103,7 +104,7 @@ test "today is the writer's own, and moves on at their midnight" with test_tabs 
     tab.visit("/stories/{id}")
     sign_in_by_form(tab, "ann", "a-password")
     expect tab.is_visible("Last useful tomorrow: Mon, Mar 1, 2027")
-    scenarios.move_clock(59m)
+    jump_to(march(1), at: 9h + 59m)
     scenarios.wait(2m)
     expect tab.is_visible("Last useful today: Mon, Mar 1, 2027")
   })

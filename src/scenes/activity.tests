@@ -1,13 +1,14 @@
 // What the book shows of everyone's pitches.
 import calls { Seen }
 import test_tabs { css }
-import server/scenarios { TestClient, wait }
+import server/scenarios { TestClient }
 import /share/correction { Details }
 import /share/pitch { Ending, Outcome }
 import /share/samples { ended, from_to, march, yes_from }
 import /src/account { joined }
 import /src/editors
 import /src/helpers/book { fill_book }
+import /src/helpers/clock { jump_to }
 import /src/helpers/test_story { TestStory }
 import /src/ladders
 import /src/main { play }
@@ -24,7 +25,7 @@ fn log_round(writer: TestClient, editor_id: Text, sent_on: Int, ending: Ending) 
 test "the book counts every writer's open pitches, and their answers but not their withdrawals" {
   play(() => {
     (ids, ann, bo) = (fill_book(), joined("ann"), joined("bo"))
-    wait(24h * 12)
+    jump_to(march(13))
     for editor_id in [ids.mara, ids.noor, ids.otto] {
       log_round(ann, editor_id, 1, ended(:refused, 7))
       log_round(bo, editor_id, 8, ended(:sold, 8))
@@ -46,7 +47,7 @@ test "the book counts every writer's open pitches, and their answers but not the
 test "only an editor's last ten answers count" {
   play(() => {
     (ids, ann) = (fill_book(), joined("ann"))
-    wait(24h * 12)
+    jump_to(march(13))
     for _ in 0..6 { log_round(ann, ids.mara, 8, ended(:refused, 12)) }
     for _ in 0..7 { log_round(ann, ids.mara, 1, ended(:refused, 10)) }
     expect ann.open_tab("/editors").texts(css(".lately"))[0] == "Quicker: 4 days"
@@ -62,7 +63,7 @@ fn figures(reader: TestClient, editor_id: Str) -> (Int, Int?) {
 test "the figures take the longer of the middle two, and follow an undo or a deletion" {
   play(() => {
     (ids, ann) = (fill_book(), joined("ann"))
-    wait(24h * 12)
+    jump_to(march(13))
     for day in [2, 3, 6] { log_round(ann, ids.mara, 1, ended(:refused, day)) }
     slowest = TestStory(ann, [ids.mara])
     slowest.pitch(march(1))
@@ -99,7 +100,7 @@ test "a late yes is an answer to a withdrawn pitch, and adds nothing to a refusa
   play(() => {
     (ids, ann) = (fill_book(), joined("ann"))
     three = List.filled_by(3, _ => TestStory(ann, [ids.mara]))
-    wait(24h * 22)
+    jump_to(march(23))
     for story in three {
       story.pitch(march(1))
       story.end(ended(outcome, 9))
@@ -119,7 +120,7 @@ test "only its editor's last pitch decides whether a late yes counts, and from w
     each<(Outcome, Outcome, Int?)>((:refused, :withdrawn, 7), (:withdrawn, :refused, none))
   play(() => {
     (ids, ann) = (fill_book(), joined("ann"))
-    wait(24h * 12)
+    jump_to(march(13))
     log_round(ann, ids.mara, 1, ended(:refused, 13))
     mine = TestStory(ann, [])
     for (editor_id, day, outcome) in [
@@ -140,7 +141,7 @@ test "only its editor's last pitch decides whether a late yes counts, and from w
 test "a late yes's answer follows a correction to its own day, or to its pitch's day sent" {
   play(() => {
     (ids, ann) = (fill_book(), joined("ann"))
-    wait(24h * 12)
+    jump_to(march(13))
     for day in [1, 13] { log_round(ann, ids.mara, 1, ended(:refused, day)) }
     mine = TestStory(ann, [ids.mara])
     mine.pitch(march(3))

@@ -1,10 +1,11 @@
 // The day that a writer is advised to act by, and the warnings that come with it.
 import test_tabs
-import server/scenarios { wait }
+import server/scenarios
 import /share/samples { bees, march }
 import /share/story { Idea }
 import /src/account { joined }
 import /src/helpers/book { fill_book }
+import /src/helpers/clock { jump_to }
 import /src/helpers/story_page { open_story, status, summary }
 import /src/helpers/test_story { TestStory }
 import /src/main { play }
@@ -20,7 +21,7 @@ test "a writer is told to send a story while its editor could still answer in ti
   play(() => {
     ids = fill_book()
     mine = TestStory(joined("ann"), [ids.otto])
-    wait(24h * (today - 1))
+    jump_to(march(today))
     expect summary(open_story(mine)) == ["1 of 1", "Pitch Otto at Longhand", advised]
   })
 }
@@ -67,7 +68,7 @@ test "the advice says if an answer is due after the last useful date, until the 
     ids = fill_book()
     mine = TestStory(joined("ann"), [ids.otto], Idea { ..bees(), last_useful: march(last_useful) })
     mine.pitch(march(1))
-    wait(24h * (today - 1))
+    jump_to(march(today))
     expect summary(open_story(mine)) == ["With Otto at Longhand", advised]
   })
 }
@@ -86,7 +87,7 @@ test "if the open pitch leaves no try, the writer is told when they'd have to wi
     mine = TestStory(joined("ann"), [ids.otto, ids.pia])
     mine.limit_editor(ids.pia, limit)
     mine.pitch(march(1), deadline: march(25))
-    wait(24h * (today - 1))
+    jump_to(march(today))
     expect summary(open_story(mine)) == [
       "0 of 1",
       "With Otto at Longhand",
@@ -100,7 +101,7 @@ test "a stale story's status says so before it says that time's up" {
     ids = fill_book()
     mine = TestStory(joined("ann"), [ids.otto, ids.pia])
     mine.pitch(march(1), deadline: march(25))
-    wait(24h * 25)
+    jump_to(march(26))
     expect status(open_story(mine)) == "Stale, still out"
   })
 }

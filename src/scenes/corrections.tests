@@ -8,6 +8,7 @@ import /share/samples { bees, ended, from_to, mara, march, noor, sent, yes_from 
 import /share/story { Idea }
 import /src/account { joined }
 import /src/helpers/book { EditorIds, change_entry, fill_book }
+import /src/helpers/clock { jump_to }
 import /src/helpers/story_page { open_story, status, summary, turn_dates, verdicts }
 import /src/helpers/test_story { TestStory, all_four }
 import /src/ladders
@@ -22,7 +23,7 @@ const for_noor = "Correct pitch 2 to Noor"
 // It's March 10. Mara had the story from March 1 to 4, and Noor has had it since March 8.
 fn refused_then_with_noor(ids: EditorIds) -> TestStory {
   mine = all_four(ids)
-  wait(24h * 9)
+  jump_to(march(10))
   mine.pitch(march(1))
   mine.end(Ending { ..ended(:refused, 4), note: "Too local" })
   mine.pitch(march(8))
@@ -247,7 +248,7 @@ test "a story that was stale only by a day that's been corrected is in play agai
     ids = fill_book()
     mine = TestStory(joined("ann"), [ids.mara, ids.noor], Idea { ..bees(), last_useful: march(1) })
     mine.pitch(march(1))
-    wait(2h)
+    jump_to(march(1), at: 11h)
     mine.end(ended(:refused, 2))
     tab = open_story(mine)
     tab.click(for_mara)

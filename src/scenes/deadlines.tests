@@ -5,6 +5,7 @@ import /share/editor { Editor }
 import /share/samples { mara, march }
 import /src/account { joined }
 import /src/helpers/book { change_entry, fill_book }
+import /src/helpers/clock { jump_to }
 import /src/helpers/story_page { open_story, status, summary, turn_dates, type_limit, verdicts }
 import /src/helpers/test_story { TestStory, all_four }
 import /src/main { play }
@@ -17,7 +18,7 @@ test "when time's up it's the writer's move, even if nobody else is waiting" {
     ids = fill_book()
     mine = TestStory(joined("ann"), [ids.mara, ids.noor][..1 + waiting])
     mine.pitch(march(1), deadline: march(5))
-    wait(24h * 5)
+    jump_to(march(6))
     tab = open_story(mine)
     expect status(tab) == "Time's up"
     expect summary(tab).last()
@@ -45,10 +46,10 @@ test "a suggested deadline stays put through edits to the book and the limit, an
     expect tab.texts(css(".deadline")) == ["Deadline Mar 5"]
     tab.close()
 
-    wait(24h * 4)
+    jump_to(march(5))
     later = open_story(mine)
     expect status(later) == "Awaiting answer"
-    scenarios.move_clock(24h)
+    jump_to(march(6))
     wait(2s)
     expect status(later) == "Time's up" and turn_dates(later)[1] == "Mar 6 – Mar 9"
     expect not later.is_visible("I've pitched it")
@@ -60,7 +61,7 @@ test "an own limit follows a drag and suggests a deadline, and an undo brings it
   play(() => {
     ids = fill_book()
     mine = all_four(ids)
-    wait(48h)
+    jump_to(march(3))
     tab = open_story(mine)
     type_limit(tab, "Set a limit for Otto", "5")
     tab.press_in(css(".waiting > li:nth-child(3) > button"), "space")
@@ -90,7 +91,7 @@ test "a deadline that's cleared stays cleared, and the pitch goes by the usual w
   play(() => {
     mine = all_four(fill_book())
     mine.limit_story(4)
-    wait(24h)
+    jump_to(march(2))
     tab = open_story(mine)
     tab.click("I've pitched it")
     if is_changed_first { tab.type("Deadline", "2027-03-09") }

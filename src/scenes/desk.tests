@@ -1,12 +1,13 @@
 // A writer's list of stories.
 import calls { Edit }
 import test_tabs { css }
-import server/scenarios { TestClient, wait }
+import server/scenarios { TestClient }
 import /share/pitch { Ending, LateYes }
 import /share/samples { bees, ended, march }
 import /share/story { Idea }
 import /src/account { joined }
 import /src/helpers/book { fill_book }
+import /src/helpers/clock { jump_to }
 import /src/helpers/story_page { style_of }
 import /src/helpers/test_story { TestStory }
 import /src/main { play }
@@ -30,7 +31,7 @@ fn busy_writer() -> TestClient {
   TestStory(ann, [ids.otto, ids.pia], about("Patient", 10)).pitch(march(1))
   bought = TestStory(ann, [ids.pia, ids.otto], about("Bought", 4))
   bought.pitch(march(1))
-  wait(24h * 5)
+  jump_to(march(6))
   bought.end(Ending { ..ended(:sold, 3), note: "$400" })
   ann
 }
@@ -67,7 +68,7 @@ test "the list has every pitch's bar, the open one's deadline, and the last entr
   play(() => {
     (ids, ann) = (fill_book(), joined("ann"))
     mine = TestStory(ann, [ids.mara, ids.noor])
-    wait(24h * 5)
+    jump_to(march(6))
     mine.pitch(march(1), deadline: march(9))
     mine.end(Ending { ..ended(:refused, 3), note: "Too local" })
     mine.pitch(march(4), deadline: march(12))

@@ -4,12 +4,12 @@ import test_tabs
 import server/scenarios { TestClient, anonymous, checkpoint, kill, start }
 import /share/samples { january }
 import /src/account { mailed_code, signed_in }
+import /src/helpers/clock { jump_to }
 import /src/main { play }
 import /src/people { id_of, invited }
 import /src/reset
 import /src/roles { Role }
 import ./publications { recovered_admin }
-import ./waking { jump_to }
 
 with scenarios, test_tabs
 

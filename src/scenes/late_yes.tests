@@ -5,6 +5,7 @@ import /share/editor { Editor }
 import /share/samples { ended, mara, march, yes_from }
 import /src/account { joined }
 import /src/helpers/book { EditorIds, change_entry, fill_book, turn_off }
+import /src/helpers/clock { jump_to }
 import /src/helpers/story_page { names_and_mark, open_story, summary, turn_dates, verdicts }
 import /src/helpers/test_story { TestStory }
 import /src/ladders
@@ -15,7 +16,7 @@ with scenarios, test_tabs
 // Mara has the story from March 1 until it's withdrawn on March 9, and then Noor has it.
 fn withdrawn_then_with_noor(ids: EditorIds, today: Int) -> TestStory {
   mine = TestStory(joined("ann"), [ids.mara, ids.noor])
-  wait(24h * (today - 1))
+  jump_to(march(today))
   mine.pitch(march(1))
   mine.end(ended(:withdrawn, 9))
   mine.pitch(march(9))

@@ -7,6 +7,7 @@ import /share/samples { bees, ended, march, noor, sent }
 import /share/story { Idea }
 import /src/account { joined }
 import /src/helpers/book { change_entry, fill_book }
+import /src/helpers/clock { jump_to }
 import /src/helpers/story_page { mark, names_and_mark, open_story, summary, turn_dates, verdicts }
 import /src/helpers/test_story { TestStory }
 import /src/ladders
@@ -18,7 +19,7 @@ test "an early refusal moves every turn forward, and brings another editor into 
   play(() => {
     ids = fill_book()
     mine = TestStory(joined("ann"), [ids.mara, ids.otto, ids.noor, ids.pia])
-    wait(72h)
+    jump_to(march(4))
     tab = open_story(mine)
     expect summary(tab) == [
       "2 of 4",
@@ -56,7 +57,7 @@ test "a writer withdraws from a silent editor, and sells to the next after a res
     ids = fill_book()
     mine = TestStory(joined("ann"), [ids.noor, ids.otto, ids.pia])
     mine.pitch(march(1))
-    wait(24h * 5)
+    jump_to(march(6))
     tab = open_story(mine)
     expect verdicts(tab)[0] == "2 days overdue" and turn_dates(tab)[1] == "Mar 6 – Mar 20"
     expect summary(tab)[2]
@@ -141,7 +142,7 @@ test "a stale story takes only a pitch that was sent in time" {
   play(() => {
     ids = fill_book()
     mine = TestStory(joined("ann"), [ids.mara], Idea { ..bees(), last_useful: march(1) })
-    wait(24h)
+    jump_to(march(2))
     tab = open_story(mine)
     expect names_and_mark(tab) == ["Time ran out here, after Mar 1", "Mara"]
     tab.click("Log an earlier pitch")
@@ -159,7 +160,7 @@ test "a story that came back after its last useful date is stale, whatever the d
     ids = fill_book()
     mine = TestStory(joined("ann"), [ids.mara, ids.noor], Idea { ..bees(), last_useful: march(1) })
     mine.pitch(march(1))
-    wait(2h)
+    jump_to(march(1), at: 11h)
     mine.end(ended(:refused, 2))
     expect summary(open_story(mine)) == [
       "Time has run out",
@@ -173,7 +174,7 @@ test "a story that was withdrawn after going stale isn't offered an earlier pitc
     ids = fill_book()
     mine = TestStory(joined("ann"), [ids.mara, ids.noor], Idea { ..bees(), last_useful: march(2) })
     mine.pitch(march(1))
-    wait(48h)
+    jump_to(march(3))
     (withdrawn_on, has_room) = each((2, true), (3, false))
     mine.end(ended(:withdrawn, withdrawn_on))
     expect open_story(mine).is_visible("Log an earlier pitch") == has_room
@@ -184,7 +185,7 @@ test "a writer who has flown west can carry on from the day that they last logge
   play(() => {
     ids = fill_book()
     mine = TestStory(joined("ann"), [ids.mara, ids.noor])
-    wait(2h)
+    jump_to(march(1), at: 11h)
     mine.pitch(march(2))
     tab = open_story(mine)
     tab.click("Refused")

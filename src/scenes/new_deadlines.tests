@@ -4,6 +4,7 @@ import server/scenarios { wait }
 import /share/samples { ended, march }
 import /src/editors
 import /src/helpers/book { fill_book }
+import /src/helpers/clock { jump_to }
 import /src/helpers/story_page { offer, open_story, status, turn_dates, type_deadline, verdicts }
 import /src/helpers/test_story { TestStory, all_four }
 import /src/main { play }
@@ -17,7 +18,7 @@ test "a writer gives an editor more time, and takes that back" {
     mine = all_four(fill_book())
     mine.limit_story(4)
     mine.pitch(march(1), deadline: march(5))
-    wait(24h * 5)
+    jump_to(march(6))
     tab = open_story(mine)
     type_deadline(tab, "2027-03-12")
     expect status(tab) == "Awaiting answer"
@@ -49,7 +50,7 @@ test "a refusal before the deadline moves the turns forward, and is timed from t
     mine = all_four(ids)
     mine.pitch(march(1))
     mine.give_until(march(12))
-    wait(24h * 7)
+    jump_to(march(8))
 
     // With these two, the middle answer of three is the one that's logged below.
     for (sent_on, refused_on) in [(2, 8), (-1, 8)] {
@@ -98,7 +99,7 @@ test "a stale story takes a new deadline, and an ended pitch still shows its fir
   play(() => {
     mine = all_four(fill_book())
     mine.pitch(march(1), deadline: march(5))
-    wait(24h * 21)
+    jump_to(march(22))
     tab = open_story(mine)
     for day in [30, last] {
       type_deadline(tab, "{march(day)}")

@@ -6,14 +6,14 @@ import server/scenarios { TestClient }
 import /share/correction { Details }
 import /share/ladder { Ladder }
 import /share/pitch { Day, Outcome }
+import /share/samples { ended, march, noor, yes_from }
 import /share/story { OwnStory, Position }
 import /src/account { signed_in }
-import /src/main { play }
-import /src/stories
-import /share/samples { ended, march, noor, yes_from }
 import /src/helpers/book { EditorIds, fill_book }
 import /src/helpers/test_story { TestStory, limit_change }
 import /src/ladders
+import /src/main { play }
+import /src/stories
 
 with scenarios
 

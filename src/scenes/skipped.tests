@@ -1,10 +1,11 @@
 // Editors who aren't taking pitches.
 import test_tabs { css }
-import server/scenarios { wait }
+import server/scenarios
 import /share/samples { bees, mara, march, noor, pia }
 import /share/story { Idea }
 import /src/account { joined }
 import /src/helpers/book { fill_book, turn_off }
+import /src/helpers/clock { jump_to }
 import /src/helpers/story_page { open_story, summary, turn_dates }
 import /src/helpers/test_story { TestStory }
 import /src/ladders
@@ -16,9 +17,9 @@ test "a writer logs a pitch that they sent before its editor was turned off" {
   play(() => {
     ids = fill_book()
     mine = TestStory(joined("ann"), [ids.mara, ids.noor])
-    wait(24h)
+    jump_to(march(2))
     turn_off(ids.mara, mara)
-    wait(24h)
+    jump_to(march(3))
     tab = open_story(mine)
     expect summary(tab)[1] == "Pitch Noor at Fieldnotes"
     expect turn_dates(tab) == ["Skipped", "Mar 3 – Mar 6"]
@@ -72,7 +73,7 @@ test "a stale story whose only editor is skipped still takes a pitch that was se
     ids = fill_book()
     mine = TestStory(joined("ann"), [ids.mara], Idea { ..bees(), last_useful: march(1) })
     turn_off(ids.mara, mara)
-    wait(24h)
+    jump_to(march(2))
     tab = open_story(mine)
     for step in ["I pitched a skipped editor", "Mara at The Ledger", "Log the pitch"] {
       tab.click(step)

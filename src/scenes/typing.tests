@@ -5,6 +5,7 @@ import /share/samples { bees, ended, march }
 import /share/story { Idea }
 import /src/account { joined, signed_in }
 import /src/helpers/book { fill_book }
+import /src/helpers/clock { jump_to }
 import /src/helpers/test_story { TestStory }
 import /src/ladders
 import /src/main { play }
@@ -113,7 +114,7 @@ test "what was typed for one editor doesn't come back in the next one's form" {
     (ids, ann) = (fill_book(), joined("ann"))
     mine = TestStory(ann, [ids.mara, ids.noor])
     mine.pitch(march(1))
-    wait(48h)
+    jump_to(march(3))
     tab = ann.open_tab("/stories/{mine.id}")
     tab.click("Refused")
     tab.type("Refused on", "2027-03-02")
@@ -133,7 +134,7 @@ test "what was typed for one rung doesn't come back in another's form" {
   play(() => {
     (ids, ann) = (fill_book(), joined("ann"))
     mine = TestStory(ann, [ids.mara, ids.noor])
-    wait(48h)
+    jump_to(march(3))
     mine.pitch(march(1))
     mine.end(ended(:refused, 2))
     tab = ann.open_tab("/stories/{mine.id}")

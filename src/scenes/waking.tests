@@ -1,22 +1,17 @@
 // A device's timers stop while it sleeps, so when it wakes, only its clock has moved on.
 import test_tabs { BrowserTab, css }
-import time { Date }
-import server/scenarios { checkpoint, move_clock, wait }
+import server/scenarios { wait }
 import /share/pitch { Ending }
 import /share/samples { bees, january }
 import /share/story { Idea }
 import /src/account { joined }
 import /src/helpers/book { fill_book }
+import /src/helpers/clock { jump_to }
 import /src/helpers/story_page { open_story, verdicts }
 import /src/helpers/test_story { TestStory }
 import /src/main { play }
 
 with scenarios, test_tabs
-
-// Sets the clock to noon on that day.
-pub fn jump_to(day: Date) {
-  move_clock(day.start_of_day() + 12h - Moment.epoch() - Duration.from_ms(checkpoint().at))
-}
 
 test "a refusal and a pitch that are logged on waking have the new day" {
   play(() => {
