@@ -5,11 +5,13 @@ import server/scenarios { TestClient, anonymous, checkpoint, kill, start }
 import /share/samples { january }
 import /src/account { mailed_code, signed_in }
 import /src/helpers/clock { jump_to }
+import /src/helpers/old_releases {
+  code_for_eve, disk_before_senders_and_name_checks, recovered_admin,
+}
 import /src/main { play }
 import /src/people { id_of, invited }
 import /src/reset
 import /src/roles { Role }
-import ./publications { recovered_admin }
 
 with scenarios, test_tabs
 
@@ -79,13 +81,8 @@ test "an admin is told of every invitation that was canceled, until they dismiss
   })
 }
 
-// The last build that didn't save who sent an invitation wrote this, on January 8. Dee, an admin,
-// had just sent Eve this code.
-pub const january_disk = embed "january_disk/"
-const code_for_eve = "f8ad039f7231a9ae95096fde8797950n"
-
 test "an invitation that was saved with no sender stays" {
-  play(files: january_disk, () => {
+  play(files: disk_before_senders_and_name_checks, () => {
     jump_to(january(9))
     admin = recovered_admin()
     expect admin.send(Server.people.set_disabled(id_of(admin, "dee"), true)).is_empty()

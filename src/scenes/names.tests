@@ -9,10 +9,9 @@ import /share/story { Idea }
 import /src/account { signed_in }
 import /src/editors
 import /src/helpers/book { change_entry }
+import /src/helpers/old_releases { disk_before_senders_and_name_checks, recovered_admin }
 import /src/main { play }
 import /src/stories
-import ./invitations { january_disk }
-import ./publications { recovered_admin }
 
 with scenarios, test_tabs
 
@@ -60,12 +59,11 @@ test "a name, a publication or a subject that doesn't show is refused as blank" 
   })
 }
 
-// On this disk, Bianet has these and Mara Lee, and the admin's story has only `unseen` for a
-// subject.
+// The first three editors on the old disk.
 const saved_names: List<Name> = ["İpek Işık", "İPEK IŞIK", unseen]
 
 test "what was saved as a duplicate or a blank still opens, and can be edited" {
-  play(files: january_disk, () => {
+  play(files: disk_before_senders_and_name_checks, () => {
     admin = recovered_admin()
     tab = admin.open_tab("/editors")
     for name in saved_names {
@@ -94,7 +92,7 @@ test "what was saved as a duplicate or a blank still opens, and can be edited" {
 }
 
 test "a saved duplicate can have its publication respelled, but can't be renamed to another" {
-  play(files: january_disk, () => {
+  play(files: disk_before_senders_and_name_checks, () => {
     listed = copy recovered_admin().send(Server.editors.list())[1]
     expect change_entry(listed.id, listed.editor, at("Bianet", "İpek Işık")) fails e
       and e.message == "İpek Işık at Bianet is already in the book."

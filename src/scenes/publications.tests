@@ -1,16 +1,16 @@
 // Mara is at The Ledger, and then moves.
 import test_tabs { css }
-import server/scenarios { TestClient, anonymous, checkpoint, kill, start }
+import server/scenarios { kill, start }
 import /share/editor { Editor }
 import /share/samples { ended, mara, march }
-import /src/account { joined, mailed_code, signed_in }
+import /src/account { joined, signed_in }
 import /src/editors
 import /src/helpers/book { change_entry, fill_book }
+import /src/helpers/old_releases { disk_before_publications, recovered_admin }
 import /src/helpers/story_page { open_story, summary, type_deadline }
 import /src/helpers/test_story { TestStory }
 import /src/ladders
 import /src/main { play }
-import /src/reset
 
 with scenarios, test_tabs
 
@@ -74,20 +74,8 @@ test "a coordinator's form can still be saved after another has moved its editor
   })
 }
 
-// The last build whose pitches had no publication wrote this. The admin pitched two stories to Mara
-// on January 4, and two days later sold "Bought" and withdrew "Taken back".
-const old_disk = embed "old_disk/"
-
-// In a test, no password matches a hash that a real build made.
-pub fn recovered_admin() -> TestClient {
-  since = checkpoint()
-  anonymous().send(Server.reset.send_link("admin@example.com"))
-  anonymous().send(Server.reset.set_password(mailed_code("admin", since), "a-password"))
-  signed_in("admin")
-}
-
 test "a sale that was saved with no publication keeps the one that it showed" {
-  play(files: old_disk, () => {
+  play(files: disk_before_publications, () => {
     tab = recovered_admin().open_tab("/?shelf=sold")
     expect tab.is_visible("Sold to Mara at The Ledger")
     for outlet in ["The Courier", "The Courier", "The Bugle"] {
@@ -101,7 +89,7 @@ test "a sale that was saved with no publication keeps the one that it showed" {
 }
 
 test "a late yes to a pitch that was saved with no publication has the one that it showed" {
-  play(files: old_disk, () => {
+  play(files: disk_before_publications, () => {
     admin = recovered_admin()
     move_again("The Courier")
     tab = admin.open_tab("/")
@@ -114,7 +102,7 @@ test "a late yes to a pitch that was saved with no publication has the one that 
 }
 
 test "a story that was saved before there were limits and deadlines has none, and can be given one" {
-  play(files: old_disk, () => {
+  play(files: disk_before_publications, () => {
     tab = recovered_admin().open_tab("/")
     for step in ["Taken back", "Undo the withdrawal", "Take it back"] { tab.click(step) }
     expect tab.is_visible("Set a story limit") and tab.is_visible("Answer overdue")
@@ -128,7 +116,7 @@ test "a story that was saved before there were limits and deadlines has none, an
 }
 
 test "a sale that an early release saved can be corrected, and keeps its publication" {
-  play(files: old_disk, () => {
+  play(files: disk_before_publications, () => {
     admin = recovered_admin()
     move_again("The Courier")
     tab = admin.open_tab("/?shelf=sold")
