@@ -91,6 +91,56 @@ test "the list has every pitch's bar, the open one's deadline, and the last entr
   })
 }
 
+test "an empty shelf says what it's for" {
+  play(() => {
+    mine = TestStory(joined("ann"), [])
+    tab = mine.writer.open_tab("/")
+    tab.click("Sold (0)")
+    expect tab.texts(css(".empty")) == ["The stories that you sell will be kept here."]
+    tab.click("Stale (0)")
+    expect tab.texts(css(".empty")) == ["None of your stories has run out of time."]
+  })
+}
+
+test "sold stories are listed latest first, by the day of a sale or a late yes as corrected" {
+  play(() => {
+    (ids, ann) = (fill_book(), joined("ann"))
+    three = [about("Bees", 20), about("Tides", 8), about("Rents", 4)].map(
+      idea => TestStory(ann, [ids.mara], idea)
+    )
+    jump_to(march(10))
+    for i, ending in [ended(:sold, 3), ended(:sold, 6), ended(:withdrawn, 2)] {
+      three[i].pitch(march(1))
+      three[i].end(ending)
+    }
+
+    tab = ann.open_tab("/?shelf=stale")
+    expect tab.texts(css(".story a, .step span, .story small"))
+      == ["Rents", "Stale", "Time has run out", "Last useful on Thu, Mar 4, 2027"]
+
+    for step in ["Rents", "Log a late yes", "Mara at The Ledger"] { tab.click(step) }
+    tab.type("Sold on", "2027-03-09")
+    for step in ["Log the late yes", "Stories"] { tab.click(step) }
+    expect tab.texts(css(".empty")) == ["Nothing is in play. Time for a new idea?"]
+    tab.click("Sold (3)")
+    expect tab.texts(css(".story a")) == ["Rents", "Tides", "Bees"]
+
+    for step in ["Rents", "Correct Mara's late yes"] { tab.click(step) }
+    tab.type("Sold on", "2027-03-05")
+    for step in ["Save", "Stories", "Sold (3)"] { tab.click(step) }
+    expect tab.texts(css(".story a")) == ["Tides", "Rents", "Bees"]
+  })
+}
+
+test "the browser's title, which goes in its history, never has a subject" {
+  play(() => {
+    tab = TestStory(joined("ann"), []).writer.open_tab("/")
+    expect tab.title() == "Your stories"
+    tab.click("City bees")
+    expect tab.title() == "Your story"
+  })
+}
+
 test "a story is still in play on its last useful date" {
   play(() => {
     (ids, ann) = (fill_book(), joined("ann"))

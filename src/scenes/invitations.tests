@@ -1,4 +1,4 @@
-// What becomes of someone's invitations when they're disabled or demoted.
+// What becomes of an invitation when it's canceled, or its sender is disabled or demoted.
 import tasks
 import test_tabs
 import server/scenarios { TestClient, anonymous, checkpoint, kill, start }
@@ -29,6 +29,18 @@ fn joins(code: Str) -> Bool {
   }
 
   true
+}
+
+test "a coordinator cancels an invitation, and can then invite the same address again" {
+  play(() => {
+    (cora, _) = invited("cora", :coordinator)
+    link = invite(cora, "eve")
+    tab = cora.open_tab("/people")
+    expect tab.is_visible("eve@example.com · writer")
+    for step in ["Change eve@example.com", "Cancel the invitation"] { tab.click(step) }
+    expect not tab.is_visible("eve@example.com · writer") and not joins(link)
+    expect joins(invite(cora, "eve"))
+  })
 }
 
 test "disabling an admin cancels their invitations for good, but whoever has joined stays" {

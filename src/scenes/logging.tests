@@ -9,7 +9,7 @@ import /src/account { joined }
 import /src/helpers/book { change_entry, fill_book }
 import /src/helpers/clock { jump_to }
 import /src/helpers/story_page { mark, names_and_mark, open_story, summary, turn_dates, verdicts }
-import /src/helpers/test_story { TestStory }
+import /src/helpers/test_story { TestStory, all_four }
 import /src/ladders
 import /src/main { play }
 
@@ -83,6 +83,22 @@ test "a writer withdraws from a silent editor, and sells to the next after a res
     tab.click("Undo the pitch")
     tab.click("Take it back")
     expect summary(tab)[1] == "Pitch Otto at Longhand"
+  })
+}
+
+test "an undo asks first, and then says what it took back" {
+  play(() => {
+    mine = all_four(fill_book())
+    mine.pitch(march(1))
+    mine.end(ended(:refused, 1))
+    tab = open_story(mine)
+    tab.click("Undo the refusal")
+    tab.press("escape")
+    expect verdicts(tab)[0] == "Refused the same day"
+
+    for step in ["Undo the refusal", "Take it back"] { tab.click(step) }
+    expect tab.is_visible("Took back the refusal that you logged for Mara.")
+    expect verdicts(tab)[0] == "Answer due in 7 days"
   })
 }
 

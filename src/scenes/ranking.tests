@@ -3,11 +3,13 @@ import email { Email }
 import test_tabs { css }
 import server/scenarios { becomes_true, wait }
 import /share/editor { Editor }
-import /share/samples { ended, mara, march }
+import /share/samples { ended, mara, march, pia }
 import /src/account { joined, signed_in }
 import /src/editors
 import /src/helpers/book { change_entry, fill_book }
-import /src/helpers/story_page { mark, names_and_mark, open_story, style_of, turn_dates, verdicts }
+import /src/helpers/story_page {
+  mark, names_and_mark, open_story, status, style_of, summary, turn_dates, verdicts,
+}
 import /src/helpers/test_story { TestStory }
 import /src/main { play }
 
@@ -33,6 +35,29 @@ test "a writer builds a ladder, and sees each turn and where time runs out" {
 
     tab.click("Take Mara off the ladder")
     expect names_and_mark(tab) == ["Noor", "Otto", "Pia", mark]
+  })
+}
+
+test "with an empty book, a new story needs editors, and has no picker" {
+  play(() => {
+    tab = open_story(TestStory(joined("ann"), []))
+    expect status(tab) == "Needs editors" and summary(tab)[0] == "Choose who to try"
+    expect tab.texts(css(".picker"))
+      == ["The editor book is empty. A coordinator has to fill it first."]
+    expect not tab.is_visible("Add an editor")
+  })
+}
+
+test "the picker matches every word, in a name, a publication or what an editor wants" {
+  play(() => {
+    ids = fill_book()
+    change_entry(ids.pia, pia, Editor { ..pia, wants: "Short science pieces" })
+    tab = open_story(TestStory(joined("ann"), []))
+    tab.type("Add an editor", "science daily")
+    expect tab.texts(css("[role=option] span")) == ["Pia, The Daily"]
+    tab.type("Add an editor", "science ledger")
+    expect tab.count(css(".candidate")) == 0
+    expect tab.is_visible("No other editor in the book matches.")
   })
 }
 
