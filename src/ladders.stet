@@ -21,7 +21,10 @@ spec fn saved_ladder(db: State, user: User, id: Str) -> Ladder? {
   saved_story(db, user, id)?.ladder
 }
 
-// The ladder's revisions follow it.
+// ## What every mutation here claims
+
+// Whether a change left every other story alone, and this one's idea too. Its revisions have to go
+// up for just the rungs that changed, so that a form which was open on one of those is refused.
 spec fn only_ladder_differs(before: State, after: State, user: User, id: Str) -> Bool {
   (was, now) = (saved_story(before, user, id), saved_story(after, user, id))
   after.stories.differs_only_at(before.stories, id)
@@ -32,6 +35,32 @@ spec fn only_ladder_differs(before: State, after: State, user: User, id: Str) ->
       true
     })
 }
+
+// All that the proof of State.rules needs to know of a change. `today` is none for a mutation
+// that dates nothing.
+spec fn keeps_the_rules(
+  before: State,
+  after: State,
+  user: User,
+  id: Str,
+  today: time.Date?,
+) -> Bool {
+  saved_ladder(before, user, id) is some(was)
+    and saved_ladder(after, user, id) is some(now)
+    and may_replace(now, was, today)
+}
+
+// The rules let an old ladder stay as it was, even if it breaks one of them.
+spec fn may_replace(now: Ladder, was: Ladder, today: time.Date?) -> Bool {
+  now.rung_count() <= max(max_rungs, was.rung_count())
+    and (was.holder_is_waiting() or not now.holder_is_waiting())
+    and (if now.last_logged() is some(day) {
+      (was.last_logged() is some(before) and day <= before)
+        or (today is some(latest) and day <= latest)
+    })
+}
+
+// ## Saving
 
 fn save_ladder(edit db: State, user: User, id: Str, take ladder: Ladder) {
   claim succeeds == (old saved_story(db, user, id) is not none)

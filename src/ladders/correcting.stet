@@ -19,14 +19,11 @@ export mutation correct(
       and correction.is_corrected(now, was, seen.value.place, details)
   }
 
-  claim if succeeds {
-    old saved_ladder(db, user, id) is some(was)
-      and saved_ladder(db, user, id) is some(now)
-      and keeps_the_rules(now, was, calendar.latest_today(tx.now))
-  }
-
   claim if fails { identical(db.stories, old db.stories) }
   claim only_ladder_differs(old db, db, user, id)
+  claim if succeeds {
+    keeps_the_rules(old db, db, user, id, today: calendar.latest_today(tx.now))
+  }
 
   saved = access.own_story(db, user, seen.value.story_id)
   save_ladder(edit db, user, seen.value.story_id, corrected_ladder(saved, seen, details, tx.now))
@@ -50,15 +47,6 @@ spec fn is_kept_or_by(day: Day?, saved: Day?, latest: time.Date) -> Bool {
   day == saved or (day is some(changed) and changed <= latest)
 }
 
-// What State.rules needs to know of a corrected ladder.
-spec fn keeps_the_rules(now: Ladder, was: Ladder, today: time.Date) -> Bool {
-  now.rung_count() == was.rung_count()
-    and now.holder_is_waiting() == was.holder_is_waiting()
-    and was.last_logged() is some(before)
-    and now.last_logged() is some(day)
-    and (day <= before or day <= today)
-}
-
 fn corrected_ladder(saved: Story, seen: Seen<OpenedRung>, details: Details, now: Moment) -> Ladder {
   claim succeeds == may_correct(saved, seen.value, details, calendar.latest_today(now))
   claim if succeeds {
@@ -66,7 +54,7 @@ fn corrected_ladder(saved: Story, seen: Seen<OpenedRung>, details: Details, now:
   }
 
   claim if succeeds {
-    keeps_the_rules(result, saved.ladder, calendar.latest_today(now))
+    may_replace(result, saved.ladder, calendar.latest_today(now))
   }
 
   current = OpenedRung(seen.value.story_id, seen.value.place, saved.ladder, saved.revisions)

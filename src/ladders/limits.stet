@@ -19,6 +19,7 @@ export mutation set_story_limit(
   }
 
   claim only_ladder_differs(old db, db, user, id)
+  claim if succeeds { keeps_the_rules(old db, db, user, id, today: none) }
 
   var ladder = access.own_story(db, user, id).ladder
   setting = change.over(LimitSetting { days: ladder.story_limit })
@@ -50,6 +51,7 @@ export mutation set_own_limit(
   }
 
   claim only_ladder_differs(old db, db, user, id)
+  claim if succeeds { keeps_the_rules(old db, db, user, id, today: none) }
 
   var ladder = access.own_story(db, user, id).ladder
   setting = change.over(LimitSetting { days: ladder.own_limits.get(editor_id) })

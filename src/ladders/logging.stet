@@ -57,15 +57,18 @@ export mutation log_pitch(
   }
 
   claim only_ladder_differs(old db, db, user, id)
+  claim if succeeds {
+    keeps_the_rules(old db, db, user, id, today: calendar.latest_today(tx.now))
+  }
 
   saved = access.own_story(db, user, seen.value.story_id)
   check_is_current(seen, saved.ladder)
-  entry = entry_to_pitch(editor_id, saved.ladder, db)
+  listed = editor_to_pitch(editor_id, saved.ladder, db)
   check_has_come(day, tx.now)
   check_is_useful(day, saved.idea.last_useful)
 
   var ladder = saved.ladder
-  ladder.send(editor_id, entry.outlet, day, deadline: deadline) catch obstacle {
+  ladder.send(editor_id, listed.outlet, day, deadline: deadline) catch obstacle {
     fail explain(obstacle)
   }
 
@@ -81,13 +84,13 @@ spec fn passes_nobody_over(editor_id: Str, ladder: Ladder, db: State) -> Bool {
   }
 }
 
-// The editor's entry, unless it isn't their turn.
-fn entry_to_pitch(editor_id: Str, ladder: Ladder, db: State) -> Editor {
+// The editor as the book has them, unless it isn't their turn.
+fn editor_to_pitch(editor_id: Str, ladder: Ladder, db: State) -> Editor {
   claim succeeds == passes_nobody_over(editor_id, ladder, db)
   claim if succeeds { result == db.editors.row(editor_id) }
 
   book = db.editors.all().to_map()
-  if ladder.may_pitch(editor_id, book) and book.get(editor_id) is some(entry) { return entry }
+  if ladder.may_pitch(editor_id, book) and book.get(editor_id) is some(listed) { return listed }
   if ladder.next_editor(book) is none { fail calls.invalid("Add an editor to the ladder first.") }
   fail calls.invalid(has_moved_on)
 }
@@ -108,11 +111,10 @@ export mutation log_deadline(user: User, edit db: State, seen: Seen<Position>, d
     old saved_ladder(db, user, id) is some(was)
       and saved_ladder(db, user, id) is some(now)
       and now.adds_deadline(day, was)
-      and now.holder_is_waiting() == was.holder_is_waiting()
-      and now.last_logged() == was.last_logged()
   }
 
   claim only_ladder_differs(old db, db, user, id)
+  claim if succeeds { keeps_the_rules(old db, db, user, id, today: none) }
 
   var ladder = access.own_story(db, user, seen.value.story_id).ladder
   check_is_current(seen, ladder)
@@ -148,6 +150,9 @@ export mutation log_ending(
   }
 
   claim only_ladder_differs(old db, db, user, id)
+  claim if succeeds {
+    keeps_the_rules(old db, db, user, id, today: calendar.latest_today(tx.now))
+  }
 
   var ladder = access.own_story(db, user, seen.value.story_id).ladder
   check_is_current(seen, ladder)
@@ -181,10 +186,12 @@ export mutation log_late_yes(
       and identical(now.pitches, was.pitches)
       and now.waiting == was.waiting_except(sale.editor_id)
       and now.keeps_limits_except(sale.editor_id, was)
-      and not now.holder_is_waiting()
   }
 
   claim only_ladder_differs(old db, db, user, id)
+  claim if succeeds {
+    keeps_the_rules(old db, db, user, id, today: calendar.latest_today(tx.now))
+  }
 
   var ladder = access.own_story(db, user, seen.value.story_id).ladder
   check_is_current(seen, ladder)
@@ -222,19 +229,8 @@ export mutation undo(user: User, edit db: State, seen: Seen<Position>) {
       })
   }
 
-  // State.rules goes by these two.
-  claim if succeeds {
-    old saved_ladder(db, user, id) is some(was)
-      and saved_ladder(db, user, id) is some(now)
-      and (was.holder_is_waiting() or not now.holder_is_waiting())
-      and (if now.last_logged() is some(day) {
-        was.last_logged() is some(before) and day <= before
-      } else {
-        true
-      })
-  }
-
   claim only_ladder_differs(old db, db, user, id)
+  claim if succeeds { keeps_the_rules(old db, db, user, id, today: none) }
 
   var ladder = access.own_story(db, user, seen.value.story_id).ladder
   check_is_current(seen, ladder)

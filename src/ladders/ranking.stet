@@ -11,18 +11,12 @@ export mutation add(user: User, edit db: State, id: Text, editor_id: Text) {
     saved_ladder(db, user, id) == Ladder { ..was, waiting: was.waiting + [editor_id] }
   }
 
-  // State.rules goes by this.
-  claim if succeeds {
-    old saved_ladder(db, user, id) is some(was)
-      and saved_ladder(db, user, id) is some(now)
-      and now.holder_is_waiting() == was.holder_is_waiting()
-  }
-
   claim only_ladder_differs(old db, db, user, id)
+  claim if succeeds { keeps_the_rules(old db, db, user, id, today: none) }
 
   var ladder = access.own_story(db, user, id).ladder
-  entry = db.editors.get(editor_id) else fail calls.not_found("That editor isn't in the book.")
-  if not entry.takes_pitches { fail calls.invalid("{entry.name} isn't taking pitches.") }
+  listed = db.editors.get(editor_id) else fail calls.not_found("That editor isn't in the book.")
+  if not listed.takes_pitches { fail calls.invalid("{listed.name} isn't taking pitches.") }
   ladder.add(editor_id) catch obstacle { fail explain(obstacle) }
   save_ladder(edit db, user, id, ladder)
 }
@@ -38,6 +32,7 @@ export mutation remove(user: User, edit db: State, id: Text, editor_id: Text) {
   }
 
   claim only_ladder_differs(old db, db, user, id)
+  claim if succeeds { keeps_the_rules(old db, db, user, id, today: none) }
 
   var ladder = access.own_story(db, user, id).ladder
   ladder.remove(editor_id)
@@ -65,15 +60,8 @@ export mutation move(user: User, edit db: State, id: Text, editor_id: Text, abov
     }
   }
 
-  // State.rules goes by these two.
-  claim if succeeds {
-    old saved_ladder(db, user, id) is some(was)
-      and saved_ladder(db, user, id) is some(now)
-      and now.holder_is_waiting() == was.holder_is_waiting()
-      and now.last_logged() == was.last_logged()
-  }
-
   claim only_ladder_differs(old db, db, user, id)
+  claim if succeeds { keeps_the_rules(old db, db, user, id, today: none) }
 
   var ladder = access.own_story(db, user, id).ladder
   ladder.move(editor_id, above)
