@@ -2,9 +2,9 @@
 import time { DayNumber }
 import ./editor { Book }
 import ./ladder { Ladder }
-import ./outlook { Outlook, all_answer_in_time }
+import ./outlook { Outlook }
 import ./pitch { Limit }
-import ./projection
+import ./projection { all_answer_in_time }
 
 pub type Offer = limit(Limit) | none_fits
 

@@ -5,7 +5,10 @@ import time { DayNumber }
 import ./editor { Book, Editor }
 import ./ladder { Ladder }
 import ./pitch { Limit, Outcome, Pitch }
-import ./projection { Turn }
+import ./projection { Turn, all_answer_in_time }
+
+// These only prove what the page tells a writer, in terms of their ladder and the book.
+part outlook/choices, outlook/standing, outlook/advice, outlook/unmoved
 
 pub type Standing =
   | ended(Outcome)
@@ -302,356 +305,4 @@ pub fn Outlook.withdraw_by(self) -> Int? {
   next = try @next()
   last_day = @last_useful - (next.ends - next.starts)
   if last_day < @latest_day() { none } else { last_day }
-}
-
-// ## What the page tells a writer, in terms of their ladder and the book
-
-// The page advises `next`, and also offers `passed_over`. The server goes by `may_pitch`.
-pub proof fn the_editor_named_is_the_one_pitched(
-  ladder: Ladder,
-  book: Book,
-  today: DayNumber,
-  last_useful: DayNumber,
-) {
-  spec ahead = Outlook(ladder, book, today, last_useful)
-  claim ahead.next()?.editor_id == ladder.next_editor(book)
-  claim every rung in ahead.passed_over() { not rung.editor.takes_pitches }
-  claim every id: Text {
-    is_offered =
-      ahead.next()?.editor_id == id or (any rung in ahead.passed_over() { rung.editor_id == id })
-    is_offered == ladder.may_pitch(id, book)
-  }
-}
-
-// An answer is logged against the open pitch, and the page names its editor by `holder`.
-pub proof fn the_editor_named_is_the_one_who_has_it(
-  ladder: Ladder,
-  book: Book,
-  today: DayNumber,
-  last_useful: DayNumber,
-) {
-  spec named = Outlook(ladder, book, today, last_useful).holder()?.editor_id
-  claim if ladder.late_yes is some(sale) {
-    named == sale.editor_id
-  } else if ladder.is_sold() {
-    named == ladder.pitches.last()?.editor_id
-  } else {
-    named == ladder.open_pitch()?.editor_id
-  }
-}
-
-// When a story is free, the page offers a late yes from just those whom the server would accept.
-pub proof fn a_late_yes_is_offered_from_each_editor_tried(
-  ladder: Ladder,
-  book: Book,
-  today: DayNumber,
-  last_useful: DayNumber,
-  editor_id: Text,
-) {
-  spec ahead = Outlook(ladder, book, today, last_useful)
-  claim if ahead.holder() is none {
-    (any rung in ahead.came_back() { rung.editor_id == editor_id })
-      == ladder.was_pitched_to(editor_id)
-  }
-
-  spec their_last = ladder.pitches.find_last_where(pitch => pitch.editor_id == editor_id)
-  prove every i, rung in ahead.tried { rung.editor_id == ladder.pitches[i].editor_id }
-  prove if ahead.holder() is none {
-    every rung in ahead.tried { rung.standing is :ended(:refused | :withdrawn) }
-  }
-
-  prove if ahead.holder() is none and their_last is some(i) {
-    ahead.came_back().has(ahead.tried[i])
-  }
-}
-
-// A pitch has to be dated from the last entry to the last useful date, and an answer from its
-// pitch.
-pub proof fn a_form_always_has_a_day_that_fits(
-  ladder: Ladder,
-  book: Book,
-  today: DayNumber,
-  last_useful: DayNumber,
-) {
-  spec ahead = Outlook(ladder, book, today, last_useful)
-  spec is_back_in_time = every pitch in ladder.pitches {
-    pitch.ending is some(ending)
-      and ending.outcome != :sold
-      and ending.day.day_number() <= last_useful
-  }
-
-  claim ahead.can_log_pitch()
-    == (is_back_in_time and ladder.late_yes is none and not ladder.waiting.is_empty())
-  claim ahead.latest_day() >= today
-  claim if ladder.last_logged() is some(day) { ahead.latest_day() >= day.day_number() }
-}
-
-pub proof fn editors_are_counted_by_their_turns(
-  ladder: Ladder,
-  book: Book,
-  today: DayNumber,
-  last_useful: DayNumber,
-) {
-  spec ahead = Outlook(ladder, book, today, last_useful)
-  spec turns = projection.turns(ladder, book, today)
-  claim ahead.editors_left() == ladder.waiting.count(id => book.get(id)?.takes_pitches == true)
-  claim ahead.tries_left() == range_list(0, turns.size).count(i => {
-    book.get(ladder.waiting[i])?.takes_pitches == true and turns[i].starts <= last_useful
-  })
-
-  // Nobody is promised more tries than there are editors, or any at all for a stale story.
-  claim ahead.tries_left() <= ahead.editors_left()
-  claim if today > last_useful { ahead.tries_left() == 0 }
-}
-
-pub proof fn status_follows_the_ladder(
-  ladder: Ladder,
-  book: Book,
-  today: DayNumber,
-  last_useful: DayNumber,
-) {
-  spec ahead = Outlook(ladder, book, today, last_useful)
-  spec status = ahead.status()
-  spec is_stale = today > last_useful
-    or (any pitch in ladder.pitches {
-      (pitch.ending?.day else pitch.sent_on).day_number() > last_useful
-    })
-
-  claim (status is :sold) == ladder.is_sold()
-  claim (status is :out | :overdue | :times_up | :stale_but_out)
-    == (ladder.open_pitch() is not none)
-  claim (status is :stale | :stale_but_out) == (is_stale and not ladder.is_sold())
-  claim if status is :ready | :needs_editors {
-    (status is :ready) == (ladder.next_editor(book) is not none)
-  }
-
-  claim if not is_stale
-      and ladder.open_pitch() is some(open)
-      and book.get(open.editor_id) is some(holder) {
-    if open.deadline() is some(deadline) {
-      if today > deadline.day_number() { status is :times_up } else { status is :out }
-    } else if today > open.sent_on.day_number() + holder.wait_days {
-      status is :overdue
-    } else {
-      status is :out
-    }
-  }
-
-  // Nobody is told to send a pitch when there's no time left for one.
-  claim if status is :ready { ahead.tries_left() > 0 }
-
-  // Skipped editors take no time, so the next one's turn starts as soon as the story is free.
-  prove if ahead.next() is some(next) { next.starts == projection.free_from(ladder, book, today) }
-}
-
-// Waiting until the day to move on by loses no try. If an editor is tight, any longer loses one.
-pub proof fn the_day_to_move_on_by_is_the_last_safe_one(
-  ladder: Ladder,
-  book: Book,
-  today: DayNumber,
-  last_useful: DayNumber,
-  later: DayNumber,
-) {
-  require later >= today
-
-  spec ahead = Outlook(ladder, book, today, last_useful)
-  spec then = Outlook(ladder, book, later, last_useful)
-  claim (ahead.move_on_by() is none) == (ahead.tries_left() == 0)
-  claim if ahead.move_on_by() is some(last_day) { today <= last_day <= last_useful }
-  claim if ahead.move_on_by() is some(last_day) {
-    loses_no_try = every i, rung in ahead.waiting {
-      rung.can_be_tried() == then.waiting[i].can_be_tried()
-    }
-
-    then.waiting.size == ahead.waiting.size
-      and (if later <= last_day { loses_no_try } else { ahead.tight() is none or not loses_no_try })
-  }
-
-  // Waiting puts every turn off by the same number of days.
-  prove every i, rung in ahead.waiting {
-    delay = max(0, later - ahead.waiting[0].starts)
-    then.waiting[i].can_be_tried() == (rung.can_be_tried() and rung.starts + delay <= last_useful)
-  }
-}
-
-// Whether every waiting editor who is taking pitches would answer by the last useful date.
-pub spec fn all_answer_in_time(
-  ladder: Ladder,
-  book: Book,
-  today: DayNumber,
-  last_useful: DayNumber,
-) -> Bool {
-  every i, turn in projection.turns(ladder, book, today) {
-    if book.get(ladder.waiting[i])?.takes_pitches == true { turn.ends <= last_useful }
-  }
-}
-
-// If every editor would answer in time, they still would on the day to move on by, and not after.
-pub proof fn following_the_advice_loses_no_answer(
-  ladder: Ladder,
-  book: Book,
-  today: DayNumber,
-  last_useful: DayNumber,
-  later: DayNumber,
-) {
-  require later >= today
-
-  claim if all_answer_in_time(ladder, book, today, last_useful)
-      and Outlook(ladder, book, today, last_useful).move_on_by() is some(last_day) {
-    (later <= last_day) == all_answer_in_time(ladder, book, later, last_useful)
-  }
-}
-
-// The page promises time for the tries that are left unless `tight` gives it an editor to warn of.
-pub proof fn time_is_promised_only_if_every_answer_fits(
-  ladder: Ladder,
-  book: Book,
-  today: DayNumber,
-  last_useful: DayNumber,
-) {
-  spec ahead = Outlook(ladder, book, today, last_useful)
-  claim if ahead.tries_left() > 0 {
-    (ahead.tight() is none) == all_answer_in_time(ladder, book, today, last_useful)
-  }
-
-  claim every rung in ahead.waiting { (rung.standing is :tight) == (ahead.tight() == rung) }
-
-  // If time runs out partway down the ladder, it does so during the last turn above the mark.
-  prove if 0 < ahead.cutoff < ahead.waiting.size {
-    ahead.waiting[ahead.cutoff - 1].standing is :tight
-  }
-}
-
-proof fn the_next_turn_starts_when_the_story_is_free(
-  ladder: Ladder,
-  book: Book,
-  today: DayNumber,
-  last_useful: DayNumber,
-) {
-  spec ahead = Outlook(ladder, book, today, last_useful)
-  claim ahead.next()?.editor_id == ladder.next_editor(book)
-  claim if ahead.next() is some(next) { next.starts == projection.free_from(ladder, book, today) }
-  claim if ahead.next() is some(next) {
-    book.get(next.editor_id) is some(listed)
-      and next.ends - next.starts
-        == (ladder.limit_for(next.editor_id, listed.wait_days) else listed.wait_days)
-      and (next.standing is :in_time) == (next.ends <= last_useful)
-  }
-
-  // Skipped editors take no time.
-  spec place = ahead.waiting.find_where(rung => rung.standing != :skipped)
-  prove if place is some(i) {
-    every higher in 0..i {
-      projection.days_with(ladder, book, ladder.waiting[higher]) == 0
-    }
-  }
-
-  prove if place is some(i) {
-    ladder.waiting[..i].sum(id => projection.days_with(ladder, book, id)) == 0
-  }
-}
-
-// If the story is withdrawn on some day, the next editor's turn ends in time just if that's no
-// later than the advised one. With no advised day, it's too late for that already.
-pub proof fn withdrawing_as_advised_leaves_time_for_the_next(
-  ladder: Ladder,
-  withdrawn: Ladder,
-  book: Book,
-  today: DayNumber,
-  last_useful: DayNumber,
-  later: DayNumber,
-) {
-  require identical(withdrawn.waiting, ladder.waiting) and withdrawn.keeps_limits(ladder)
-  require withdrawn.pitches.last()?.ending?.day.day_number() == later
-
-  spec ahead = Outlook(ladder, book, today, last_useful)
-  spec then = Outlook(withdrawn, book, later, last_useful)
-  claim if then.next() is some(next) and later >= ahead.latest_day() {
-    (next.standing is :in_time) == (ahead.withdraw_by() is some(last_day) and later <= last_day)
-  }
-
-  claim if ahead.withdraw_by() is some(last_day) { ahead.latest_day() <= last_day < last_useful }
-
-  proof the_next_turn_starts_when_the_story_is_free(ladder, book, today, last_useful)
-  proof the_next_turn_starts_when_the_story_is_free(withdrawn, book, later, last_useful)
-  prove withdrawn.next_editor(book) == ladder.next_editor(book)
-  prove projection.free_from(withdrawn, book, later) == later
-}
-
-pub proof fn no_edit_to_the_book_moves_a_pitch(
-  ladder: Ladder,
-  book: Book,
-  edited: Book,
-  today: DayNumber,
-  last_useful: DayNumber,
-) {
-  // This is all that State.rules promises of an edit.
-  require every id, listed in book {
-    edited.get(id)?.original_outlet() == listed.original_outlet()
-  }
-
-  spec before = Outlook(ladder, book, today, last_useful)
-  spec after = Outlook(ladder, edited, today, last_useful)
-  claim every i, rung in before.tried {
-    if book.has(rung.editor_id) { after.tried[i].editor.outlet == rung.editor.outlet }
-  }
-
-  claim if before.holder() is some(holder) and book.has(holder.editor_id) {
-    after.holder()?.editor.outlet == holder.editor.outlet
-  }
-}
-
-// Only the pitches decide a deadline, and the day that an answer is due by one. The book, the
-// limits, the ranking and the dates may all be different.
-pub proof fn no_edit_moves_a_deadline(
-  ladder: Ladder,
-  edited: Ladder,
-  books: (Book, Book),
-  todays: (DayNumber, DayNumber),
-  last_usefuls: (DayNumber, DayNumber),
-) {
-  // The mutations that edit the book, a limit, the ranking or the idea all claim this.
-  require edited.pitches == ladder.pitches
-
-  spec before = Outlook(ladder, books.0, todays.0, last_usefuls.0)
-  spec after = Outlook(edited, books.1, todays.1, last_usefuls.1)
-  claim every i, rung in before.tried {
-    after.tried[i].deadline == rung.deadline
-      and after.tried[i].first_deadline == rung.first_deadline
-      and (rung.deadline is none or after.tried[i].ends == rung.ends)
-  }
-}
-
-// The list of stories is drawn from abridged ladders. All that it lacks is the notes and the
-// deadlines on the pitches before the last, which it doesn't show.
-pub proof fn the_list_agrees_with_the_story(
-  ladder: Ladder,
-  short: Ladder,
-  book: Book,
-  today: DayNumber,
-  last_useful: DayNumber,
-) {
-  require identical(short, ladder.abridged())
-
-  spec whole = Outlook(ladder, book, today, last_useful)
-  spec listed = Outlook(short, book, today, last_useful)
-  claim listed.tried.size == whole.tried.size and listed.tried.last() == whole.tried.last()
-  claim every i, rung in whole.tried {
-    i == whole.tried.size - 1
-      or listed.tried[i] == Rung { ..rung, note: "", deadline: none, first_deadline: none }
-  }
-
-  claim listed.waiting == whole.waiting and listed.cutoff == whole.cutoff
-  claim listed.late_yes == whole.late_yes and listed.last_logged == whole.last_logged
-
-  prove short.pitches.last() == ladder.pitches.last()
-  prove short.answered_late() == ladder.answered_late()
-  prove projection.free_from(short, book, today) == projection.free_from(ladder, book, today)
-  prove every id: Text {
-    projection.days_with(short, book, id) == projection.days_with(ladder, book, id)
-  }
-
-  prove every i, turn in projection.turns(ladder, book, today) {
-    projection.turns(short, book, today)[i] == turn
-  }
 }

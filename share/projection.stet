@@ -78,6 +78,18 @@ pub fn cutoff(ladder: Ladder, book: Book, today: DayNumber, last_useful: DayNumb
   projected.find_where(turn => turn.starts > last_useful) else projected.size
 }
 
+// Whether every waiting editor who is taking pitches would answer by the last useful date.
+pub spec fn all_answer_in_time(
+  ladder: Ladder,
+  book: Book,
+  today: DayNumber,
+  last_useful: DayNumber,
+) -> Bool {
+  every i, turn in turns(ladder, book, today) {
+    if book.get(ladder.waiting[i])?.takes_pitches == true { turn.ends <= last_useful }
+  }
+}
+
 // Nothing calls this. It proves that logging an early refusal moves every later turn forward by the
 // days that were left to wait.
 pub fn early_refusal_moves_every_turn(
