@@ -70,7 +70,7 @@ pub fn Outlook.new(
     if rung.can_be_tried() { today <= rung.starts <= last_useful }
   }
 
-  // Each rung has its own editor's entry, and is tight just if their answer would come too late.
+  // Each rung has its own editor from the book, and is tight just if they'd answer too late.
   claim result.today == today and result.last_useful == last_useful
   claim every rung in result.waiting {
     if book.get(rung.editor_id) is some(editor) { rung.editor == editor }
@@ -152,7 +152,7 @@ spec fn Rung.shows(self, pitch: Pitch, book: Book, today: DayNumber) -> Bool {
 
 fn tried_rung(pitch: Pitch, book: Book, today: DayNumber) -> Rung {
   (editor_id, editor, starts) =
-    (pitch.editor_id, entry_as_pitched(book, pitch), pitch.sent_on.day_number())
+    (pitch.editor_id, editor_as_pitched(book, pitch), pitch.sent_on.day_number())
   due = pitch.due(editor.wait_days)
   open = Rung {
     editor_id,
@@ -175,7 +175,7 @@ fn tried_rung(pitch: Pitch, book: Book, today: DayNumber) -> Rung {
 
 fn late_yes_rung(ladder: Ladder, book: Book) -> Rung? {
   sale = try ladder.late_yes
-  editor = entry_as_pitched(book, ladder.pitches[try ladder.answered_late()])
+  editor = editor_as_pitched(book, ladder.pitches[try ladder.answered_late()])
   day = sale.day.day_number()
   Rung {
     editor_id: sale.editor_id,
@@ -194,7 +194,7 @@ fn waiting_rung(
   book: Book,
   last_useful: DayNumber,
 ) -> Rung {
-  editor = entry(book, editor_id)
+  editor = editor_as_listed(book, editor_id)
   standing = prospect(editor.takes_pitches, turn.starts <= last_useful, turn.ends <= last_useful)
   Rung {
     editor_id,
@@ -215,12 +215,12 @@ table prospect(takes_pitches: Bool, starts_in_time: Bool, ends_in_time: Bool) ->
 }
 
 // A page fetches a ladder and the book separately, so for a moment it may lack a new editor.
-fn entry(book: Book, editor_id: Str) -> Editor {
+fn editor_as_listed(book: Book, editor_id: Str) -> Editor {
   book.get(editor_id) else Editor { name: "…", outlet: "…", wait_days: 1, takes_pitches: false }
 }
 
-fn entry_as_pitched(book: Book, pitch: Pitch) -> Editor {
-  listed = entry(book, pitch.editor_id)
+fn editor_as_pitched(book: Book, pitch: Pitch) -> Editor {
+  listed = editor_as_listed(book, pitch.editor_id)
   Editor { ..listed, outlet: pitch.outlet else listed.original_outlet() }
 }
 

@@ -10,10 +10,10 @@ pub data Turn { starts: Int, ends: Int }
 // An editor who isn't taking pitches is skipped, which takes no time.
 pub fn days_with(ladder: Ladder, book: Book, editor_id: Str) -> Int {
   claim 0 <= result <= 365
-  claim if book.get(editor_id) is some(entry) {
-    at_most_usual = min(entry.wait_days, ladder.story_limit else entry.wait_days)
+  claim if book.get(editor_id) is some(listed) {
+    at_most_usual = min(listed.wait_days, ladder.story_limit else listed.wait_days)
     given = ladder.own_limits.get(editor_id) else at_most_usual
-    result == (if entry.takes_pitches { given } else { 0 })
+    result == (if listed.takes_pitches { given } else { 0 })
   }
 
   editor = book.get(editor_id) else return 0

@@ -68,6 +68,8 @@ pub proof fn withdrawing_as_advised_leaves_time_for_the_next(
 
   claim if ahead.withdraw_by() is some(last_day) { ahead.latest_day() <= last_day < last_useful }
 
+  proof the_editor_named_is_the_one_pitched(ladder, book, today, last_useful)
+  proof the_editor_named_is_the_one_pitched(withdrawn, book, later, last_useful)
   proof the_next_turn_starts_when_the_story_is_free(ladder, book, today, last_useful)
   proof the_next_turn_starts_when_the_story_is_free(withdrawn, book, later, last_useful)
   prove withdrawn.next_editor(book) == ladder.next_editor(book)

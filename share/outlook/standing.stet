@@ -8,7 +8,6 @@ proof fn the_next_turn_starts_when_the_story_is_free(
   last_useful: DayNumber,
 ) {
   spec ahead = Outlook(ladder, book, today, last_useful)
-  claim ahead.next()?.editor_id == ladder.next_editor(book)
   claim if ahead.next() is some(next) { next.starts == projection.free_from(ladder, book, today) }
   claim if ahead.next() is some(next) {
     book.get(next.editor_id) is some(listed)
@@ -66,8 +65,7 @@ pub proof fn status_follows_the_ladder(
   // Nobody is told to send a pitch when there's no time left for one.
   claim if status is :ready { ahead.tries_left() > 0 }
 
-  // Skipped editors take no time, so the next one's turn starts as soon as the story is free.
-  prove if ahead.next() is some(next) { next.starts == projection.free_from(ladder, book, today) }
+  proof the_next_turn_starts_when_the_story_is_free(ladder, book, today, last_useful)
 }
 
 pub proof fn editors_are_counted_by_their_turns(
