@@ -389,6 +389,8 @@ pub fn Ladder.remove(edit self, editor_id: Text) {
   claim never panics
 
   _ = @own_limits.swap_remove(editor_id)
+
+  // allow(slow-guard): a change removes one editor, and checks at most 50 limits against 50 ids.
   if @waiting.find(editor_id) is some(position) { _ = @waiting.remove(position) }
 }
 
@@ -417,7 +419,10 @@ pub fn Ladder.move(edit self, editor_id: Text, above: Text?) {
 
 // Ranks an editor who has just been removed.
 fn Ladder.put_back(edit self, position: Int, editor_id: Text, own_limit: Limit?) {
+  // allow(slow-guard): only a move or an undo looks for a repeat, once, among at most 50 ids.
   @waiting.insert(position, editor_id)
+
+  // allow(slow-guard): as in `remove`, this checks at most 50 limits.
   if own_limit is some(days) { @own_limits[editor_id] = days }
 }
 
@@ -431,6 +436,8 @@ pub fn Ladder.set_own_limit(edit self, editor_id: Text, limit: Limit?) {
   claim never panics
 
   if not @waiting.has(editor_id) { fail Obstacle.not_waiting }
+
+  // allow(slow-guard): this runs once when a limit's form is saved, and checks at most 50 limits.
   match limit {
     some(days) => @own_limits[editor_id] = days
     none => _ = @own_limits.swap_remove(editor_id)
