@@ -31,3 +31,5 @@ pub data Listing { key id: Text, editor: Editor }
 
 // Editors by id.
 pub type Book = Map<Text, Editor>
+
+pub fn book_of(listings: [Listing]) -> Book { Map.of(listings, it => (it.id, it.editor)) }

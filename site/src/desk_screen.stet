@@ -1,6 +1,7 @@
 // The first screen, with all of a writer's stories, the most pressing first.
 import icons { Icon }
 import widgets/tabs
+import ../../share/editor { book_of }
 import ../../share/outlook { Outlook, Status }
 import ../../src/editors
 import ../../src/stories
@@ -25,11 +26,11 @@ table shelf_for(status: Status) -> Shelf {
 view DeskScreen(edit shelf: Shelf = :active) at "/" in Shell {
   live mine = await Server.stories.mine()
   live listings = await Server.editors.list()
-  live book = Map.of(@listings, it => (it.id, it.editor))
-  live summaries = @mine.map(own => Summary {
-    id: own.id,
-    subject: own.subject,
-    ahead: Outlook(own.ladder, @book, days.today, own.last_useful.day_number()),
+  live book = book_of(@listings)
+  live summaries = @mine.map(listed => Summary {
+    id: listed.id,
+    subject: listed.subject,
+    ahead: Outlook(listed.ladder, @book, days.today, listed.last_useful.day_number()),
   })
 
   var is_adding = false

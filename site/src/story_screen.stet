@@ -3,7 +3,7 @@ import calls
 import icons { Icon }
 import router
 import widgets/dialog
-import ../../share/editor { Editor, Listing }
+import ../../share/editor { Editor, Listing, book_of }
 import ../../share/fit { Offer }
 import ../../share/outlook { Outlook }
 import ../../share/story { OpenedRung, OwnStory, Position }
@@ -24,7 +24,7 @@ import ./timeline { Legend }
 view StoryScreen(id: Text) at "/stories/{id}" in Shell {
   live own = await Server.stories.one(id)
   live listings = await Server.editors.list()
-  live book = Map.of(@listings, it => (it.id, it.editor))
+  live book = book_of(@listings)
 
   // A move shows at once, with its new dates, before the server has saved it.
   live shown_ladder = {

@@ -2,6 +2,7 @@
 import calls { Edit, Seen }
 import server/scenarios { TestClient }
 import /share/correction { Details }
+import /share/editor { book_of }
 import /share/ladder { Ladder }
 import /share/pitch { Day, Ending, LateYes, Limit }
 import /share/samples { bees }
@@ -31,7 +32,7 @@ pub fn TestStory.ladder(self) -> Ladder { copy @writer.send(Server.stories.one(@
 pub fn TestStory.seen(self) -> Seen<Position> { Seen.of(Position(@id, @ladder())) }
 
 pub fn TestStory.pitch(self, day: Day, deadline: Day? = none) {
-  book = Map.of(@writer.send(Server.editors.list()), it => (it.id, it.editor))
+  book = book_of(@writer.send(Server.editors.list()))
   editor_id = @ladder().next_editor(book) else "nobody"
   @writer.send(Server.ladders.log_pitch(@seen(), editor_id, day, deadline))
 }
