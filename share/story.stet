@@ -30,6 +30,11 @@ pub fn Position.new(story_id: Str, ladder: Ladder) -> Position {
   }
 }
 
+pub fn Position.last_rung(self) -> Logged? {
+  if @late_yes is some(sale) { return :late_yes(sale) }
+  :pitch(try @last_pitch)
+}
+
 // A rung as its form found it, which the page sends back with a correction.
 pub data OpenedRung { story_id: Text, place: Int, logged: Logged?, revision: Int }
 

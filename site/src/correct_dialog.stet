@@ -1,19 +1,19 @@
 // The form for putting right a rung's days and its note.
 import calls
 import editing { Draft }
-import ../../share/correction { Details, Logged }
+import ../../share/correction { Details }
 import ../../share/editor { Editor }
 import ../../share/story { OpenedRung }
 import ../../src/ladders
 import ./days
+import ./entry_kind { wording }
 import ./form_dialog { FormDialog }
 import ./layout { Field, FormButtons }
-import ./log_dialog { EntryKind }
 
 // `opened` is a copy from when the form opened. If that rung changes meanwhile, the server refuses
 // the form, and doesn't merge it or apply it to whoever has that place now.
 pub view CorrectDialog(opened: OpenedRung, editor: Editor, latest_day: Int, on.close) {
-  live kind = last_kind(opened.logged)
+  live kind = entry_kind.last_dated(opened.logged)
   live title = if @kind is :late_yes { "Correct the late yes" } else { "Correct the pitch" }
   live latest: Text = "{days.date(latest_day)}"
 
@@ -44,7 +44,7 @@ pub view CorrectDialog(opened: OpenedRung, editor: Editor, latest_day: Int, on.c
         />
       }
       if @kind is not :pitch {
-        words = log_dialog.wording(@kind)
+        words = wording(@kind)
         <Field
           label={words.date_label}
           type="date"
@@ -63,13 +63,4 @@ pub view CorrectDialog(opened: OpenedRung, editor: Editor, latest_day: Int, on.c
       <FormButtons accept="Save" on.cancel={on.close()}/>
     </form>
   </FormDialog>
-}
-
-// The last entry on a rung that has a date of its own.
-fn last_kind(logged: Logged?) -> EntryKind {
-  match logged {
-    some(:pitch(pitch)) if pitch.ending is some(ending) => :ending(ending.outcome)
-    some(:late_yes(_)) => :late_yes
-    else => :pitch
-  }
 }

@@ -3,14 +3,13 @@ import calls
 import form_state
 import time { Date }
 import ../../share/editor { Editor }
-import ../../share/pitch { Day, Ending, LateYes, Limit, Outcome, Remark }
+import ../../share/pitch { Day, Ending, LateYes, Limit, Remark }
 import ../../share/story { Position }
 import ../../src/ladders
 import ./days
+import ./entry_kind { EntryKind, wording }
 import ./form_dialog { FormDialog }
 import ./layout { Field, FormButtons }
-
-pub type EntryKind = pitch | deadline | ending(Outcome) | late_yes
 
 // What a form is about is fixed when it opens. If the story moves on meanwhile, as on another
 // device, the server refuses the form, and doesn't apply it to the next editor.
@@ -119,41 +118,4 @@ view DeadlineField(sent_on: Date?, limit: Limit?) {
 fn suggestion(sent_on: Date?, limit: Limit?) -> Text {
   deadline = sent_on?.plus_days(limit else return "") else return ""
   "{deadline}"
-}
-
-pub data Wording { noun: Text, date_label: Text, note_hint: Text = "" }
-
-pub fn wording(kind: EntryKind) -> Wording {
-  match kind {
-    :pitch => Wording { noun: "pitch", date_label: "Sent on" }
-    :deadline => Wording { noun: "new deadline", date_label: "Theirs until" }
-    :ending(:refused) => Wording {
-      noun: "refusal",
-      date_label: "Refused on",
-      note_hint: "Optional. What did they say?",
-    }
-    :ending(:withdrawn) => Wording {
-      noun: "withdrawal",
-      date_label: "Withdrawn on",
-      note_hint: "Optional. Remember to tell the editor too.",
-    }
-    :ending(:sold) => Wording {
-      noun: "sale",
-      date_label: "Sold on",
-      note_hint: "Optional. The fee, length and deadline.",
-    }
-    :late_yes => Wording { ..wording(:ending(:sold)), noun: "late yes" }
-  }
-}
-
-// What the last thing that was logged is called.
-pub fn last_noun(position: Position) -> Text {
-  kind: EntryKind = match (position.late_yes, position.last_pitch?.ending) {
-    (some(_), _) => :late_yes
-    (none, some(ending)) => :ending(ending.outcome)
-    (none, none) if position.last_pitch?.last_entry_is_deadline() == true => :deadline
-    (none, none) => :pitch
-  }
-
-  wording(kind).noun
 }

@@ -8,7 +8,8 @@ import ../../share/outlook { Outlook, Rung }
 import ../../share/story { Position }
 import ../../src/ladders
 import ./advice { StatusBadge }
-import ./log_dialog { Entry, EntryKind, LogDialog }
+import ./entry_kind { EntryKind, wording }
+import ./log_dialog { Entry, LogDialog }
 
 pub view NextStep(position: Position, ahead: Outlook) {
   live status = ahead.status()
@@ -111,7 +112,7 @@ view MailLink(rung: Rung) {
 
 view UndoButton(position: Position, name: Str) {
   live decision = calls.deciding_on(position)
-  live noun = log_dialog.last_noun(position)
+  live noun = wording(entry_kind.last(position)).noun
 
   fn undo() {
     logged = "the {@noun} that you logged for {name}"
