@@ -26,7 +26,6 @@ h2 { font-family: var(--font-heading); font-size: 1.45rem }
 .me { display: flex; align-items: center; gap: .5rem; color: inherit; text-decoration: none }
 
 .field-pair { display: grid; grid-template-columns: repeat(auto-fit, minmax(11rem, 1fr)); gap: 1rem }
-.unboxed { display: contents }
 .hint { display: block; margin-top: .3rem; color: var(--muted-foreground) }
 .two-lines { display: grid; min-width: 0; line-height: 1.35 }
 .two-lines small { color: var(--muted-foreground); font-weight: normal }

@@ -154,6 +154,23 @@ test "a writer who types last year's date can see why it's refused" {
   })
 }
 
+test "a note that's too long is refused at its field, and one of only spaces is saved as none" {
+  play(() => {
+    mine = all_four(fill_book())
+    mine.pitch(march(1))
+    tab = open_story(mine)
+    tab.click("Refused")
+    tab.type("Note", "x".repeat(501))
+    tab.click("Log the refusal")
+    expect tab.texts(css(".field-error")) == ["Keep the note to 500 characters."]
+    expect tab.is_focused("Note")
+
+    tab.type("Note", "  ")
+    tab.click("Log the refusal")
+    expect mine.ladder().pitches[0].ending == ended(:refused, 1)
+  })
+}
+
 test "a stale story takes only a pitch that was sent in time" {
   play(() => {
     ids = fill_book()
