@@ -1,12 +1,10 @@
 // An entry in the collective's editor book.
 import email { Email }
 import json { Json }
-import unicode
+import ./naming
 
 // A form shows the message that follows each `where`.
-pub type Name = Text
-  where not unicode.trim(it).is_empty() and it.char_count() <= 80,
-    "Enter a name of up to 80 characters."
+pub type Name = Text where naming.can_be_saved(it, 80), "Enter a name of up to 80 characters."
 
 pub type Advice = Text where it.char_count() <= 300, "Keep this to 300 characters."
 pub type WaitDays = Int where 1 <= it <= 365, "Enter a number of days from 1 to 365."

@@ -1,12 +1,11 @@
 // A story as its writer sees it.
-import unicode
 import ./correction { Logged, Revisions }
 import ./ladder { Ladder }
+import ./naming
 import ./pitch { Day, LateYes, Pitch }
 
 pub type Subject = Text
-  where not unicode.trim(it).is_empty() and it.char_count() <= 160,
-    "Say what it's about, in up to 160 characters."
+  where naming.can_be_saved(it, 160), "Say what it's about, in up to 160 characters."
 
 pub type Notes = Text where it.char_count() <= 5_000, "Keep the notes to 5,000 characters."
 

@@ -1,8 +1,8 @@
 // The editor book, which everyone reads and the coordinators keep.
 import calls { Edit }
 import server/backend { Staff, Tx, User }
-import ../share/editor { Editor, Listing }
-import ./names
+import ../share/editor { Editor, Listing, Name }
+import ../share/naming { check_not_blank }
 import ./state { State }
 
 export query list(_user: User, db: State) -> List<Listing> {
@@ -32,8 +32,8 @@ export mutation add(_staff: Staff, edit db: State, edit tx: Tx, entry: Editor) -
   claim identical(db.stories, old db.stories)
 
   id = tx.new_id()
-  check_not_blank(entry.name, "name")
-  check_not_blank(entry.outlet, "outlet")
+  check_not_blank<Name>(entry.name, field: "name")
+  check_not_blank<Name>(entry.outlet, field: "outlet")
   check_not_listed(db, id, entry)
   db.editors.insert(id, Editor { ..entry, first_moved_from: none })
   id
@@ -48,20 +48,14 @@ export mutation update(_staff: Staff, edit db: State, id: Text, change: Edit<Edi
   if entry.outlet != saved.outlet { entry.first_moved_from = saved.original_outlet() }
 
   // An older release may have saved a blank or a duplicate, which needn't be renamed to be edited.
-  if entry.name != saved.name { check_not_blank(entry.name, "name") }
-  if entry.outlet != saved.outlet { check_not_blank(entry.outlet, "outlet") }
+  if entry.name != saved.name { check_not_blank<Name>(entry.name, field: "name") }
+  if entry.outlet != saved.outlet { check_not_blank<Name>(entry.outlet, field: "outlet") }
   if entry.name != saved.name or identity(entry) != identity(saved) {
     check_not_listed(db, id, entry)
   }
 
   db.editors.put(id, entry)
   entry
-}
-
-fn check_not_blank(name: Str, field: Str) {
-  if names.is_blank(name) {
-    fail calls.invalid("Enter a name of up to 80 characters.", field: field)
-  }
 }
 
 // With two entries, one editor could be waiting twice on a ladder.
@@ -75,4 +69,4 @@ fn check_not_listed(db: State, id: Str, entry: Editor) {
   }
 }
 
-fn identity(entry: Editor) -> (Text, Text) { (names.key(entry.name), names.key(entry.outlet)) }
+fn identity(entry: Editor) -> (Text, Text) { (naming.key(entry.name), naming.key(entry.outlet)) }

@@ -4,17 +4,14 @@
 //
 // Nothing here sets a password or an address, since whoever can do that can sign in as anyone, and
 // read what's private to them. People choose their own passwords, by a link that's mailed to them.
-import calls
 import server/backend { After, Staff, Tx }
 import server/members
 import server/password_reset
+import ../share/naming { check_not_blank }
 import ./account
-import ./account { UserName }
 import ./account_mail
-import ./names
-import ./roles
 import ./roles { Role }
-import ./state { database, State }
+import ./state { State, UserName, database }
 
 // If the role went to whoever joined first, a stranger could take over a new server. If no admin
 // can sign in, a new ADMIN_EMAIL adds another, who can then disable the old ones.
@@ -55,10 +52,7 @@ export query list(staff: Staff) -> List<Person> {
 // Checking the mail settings needs a port, which a transaction can't use. So this returns `After`,
 // and Invitation's `save` is the transaction.
 export mutation invite(_: Staff, name: UserName, email: Text, role: Role) -> After<Invitation, ()> {
-  if names.is_blank(name) {
-    fail calls.invalid("Enter a name of up to 100 characters.", field: "name")
-  }
-
+  check_not_blank<UserName>(name, field: "name")
   account_mail.check_can_send()
   After(Invitation { name, email, role })
 }

@@ -8,13 +8,13 @@ import server/store
 import ../share/correction { Revisions }
 import ../share/editor { Editor }
 import ../share/ladder { Ladder, max_rungs }
+import ../share/naming
 import ../share/story { Idea }
 import ./calendar
 import ./roles { Role }
 
 // A form shows the message that follows each `where`.
-pub type UserName = Text
-  where not it.is_blank() and it.char_count() <= 100, "Enter a name of up to 100 characters."
+pub type UserName = Text where naming.can_be_saved(it, 100), "Enter a name of up to 100 characters."
 
 // How many one writer may keep, which bounds what an account can take of the server's memory.
 pub const max_stories = 2_000

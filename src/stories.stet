@@ -2,10 +2,10 @@
 import calls { Edit, Seen }
 import server/backend { Tx, User }
 import server/private_rows { Private }
-import ../share/story { Idea, ListedStory, OwnStory }
+import ../share/naming { check_not_blank }
+import ../share/story { Idea, ListedStory, OwnStory, Subject }
 import ./access
 import ./calendar
-import ./names
 import ./state { State, Story, max_stories }
 
 export query mine(user: User, db: State) -> List<ListedStory> {
@@ -40,13 +40,13 @@ export query one(user: User, db: State, id: Text) -> OwnStory {
 export mutation add(user: User, edit db: State, edit tx: Tx, idea: Idea) -> Text {
   spec has_room = old db.stories.rows_with(it => it.writer, user.id).size() < 2_000
   spec is_timely = idea.last_useful >= calendar.earliest_today(old tx.now)
-  claim succeeds == (has_room and is_timely and not names.is_blank(idea.subject))
+  claim succeeds == (has_room and is_timely and not naming.is_blank(idea.subject))
   claim if succeeds {
     access.saved_story(db, user, result) == Story { idea }
       and db.stories.differs_only_at(old db.stories, result)
   }
 
-  check_not_blank(idea.subject)
+  check_not_blank<Subject>(idea.subject, field: "subject")
   if idea.last_useful < calendar.earliest_today(tx.now) {
     fail calls.invalid("That date has already passed.", field: "last_useful")
   }
@@ -66,7 +66,7 @@ export mutation add(user: User, edit db: State, edit tx: Tx, idea: Idea) -> Text
 export mutation update(user: User, edit db: State, id: Text, change: Edit<Idea>) -> Idea {
   claim if old access.saved_story(db, user, id) is some(was) {
     if typed_over(was.idea, change) is some(typed)
-        and (typed.subject == was.idea.subject or not names.is_blank(typed.subject)) {
+        and (typed.subject == was.idea.subject or not naming.is_blank(typed.subject)) {
       succeeds and result == typed
     } else {
       fails
@@ -84,15 +84,9 @@ export mutation update(user: User, edit db: State, id: Text, change: Edit<Idea>)
   idea = change.over(saved.idea)
 
   // An older release may have saved a blank subject, which can stay.
-  if idea.subject != saved.idea.subject { check_not_blank(idea.subject) }
+  if idea.subject != saved.idea.subject { check_not_blank<Subject>(idea.subject, field: "subject") }
   db.stories.put(id, Private(user.id, Story { ..saved, idea }))
   idea
-}
-
-fn check_not_blank(subject: Str) {
-  if names.is_blank(subject) {
-    fail calls.invalid("Say what it's about, in up to 160 characters.", field: "subject")
-  }
 }
 
 // What the writer typed, unless their form began from some other idea than this.

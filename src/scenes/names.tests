@@ -1,6 +1,5 @@
 // Which names the book takes as the same, and which as blank.
 import calls { Edit }
-import json
 import test_tabs { css }
 import server/scenarios
 import /share/editor { Editor, Name }
@@ -11,6 +10,7 @@ import /src/editors
 import /src/helpers/book { change_entry }
 import /src/helpers/old_releases { disk_before_senders_and_name_checks, recovered_admin }
 import /src/main { play }
+import /src/people
 import /src/stories
 
 with scenarios, test_tabs
@@ -56,6 +56,17 @@ test "a name, a publication or a subject that doesn't show is refused as blank" 
     tab.type("Last useful date", "2027-03-20")
     tab.click("Start its ladder")
     expect tab.texts(css(".field-error")) == ["Say what it's about, in up to 160 characters."]
+  })
+}
+
+test "every kind of blank is refused in the same words in an invitation" {
+  play(() => {
+    tab = signed_in("admin").open_tab("/people")
+    tab.type("Their name", each(" ", unseen, "\u{ad}"))
+    tab.type("Their email", "ann@example.com")
+    tab.click("Invite")
+    expect tab.texts(css(".field-error")) == ["Enter a name of up to 100 characters."]
+    expect tab.is_focused("Their name") and not tab.is_visible("Invited")
   })
 }
 
@@ -190,11 +201,7 @@ test "wherever a name is typed, it's accepted just if some of it shows" (
       ),
       admin.post_call(Server.stories.add(idea)),
       admin.post_call(Server.stories.update(story_id, Edit.of(bees(), idea))),
-      // Some blanks don't fit a UserName, so this call is written out.
-      admin.post(
-        "/_calls/people/invite",
-        json.fill(`{"name": ?, "email": "ann@example.com", "role": "writer"}`, typed),
-      ),
+      admin.post_call(Server.people.invite(typed, "ann@example.com", :writer)),
     ]
 
     expect replies.map(it => it.status()) == List.filled(6, if shows { 200 } else { 400 })
